@@ -7,3 +7,10 @@ pub type Tonnes = Decimal(3)
 pub type Load = Tonnes where 0 <= it <= 1_000_000, "must be from 0 to 1,000,000"
 
 pub type Celsius = Decimal(3)
+
+// A temperature that the user enters. The range is wide, and is only there to catch slips.
+pub type Reading = Celsius where -100 <= it <= 300, "must be from -100 to 300"
+
+// Seven places make one unit a billionth of the whole.
+pub type AnyPercent = Decimal(7)
+pub type Percent = AnyPercent where 0 <= it <= 100, "must be from 0 to 100"
