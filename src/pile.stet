@@ -1,5 +1,7 @@
 // A pile is a stack of layers, one for each delivery, that can only be dug from its ends.
-import ./units { Celsius, Load, Tonnes }
+import ./decay
+import ./heat
+import ./units { Area, Celsius, Load, Percent, Reading, Tonnes }
 
 pub type End = top | bottom
 
@@ -16,11 +18,22 @@ pub table can_reach(equipment: Equipment, end: End) -> Bool {
 // What remains of one delivery, or a part that was dug from it.
 pub data Layer {
   delivery: Size,  // the delivery's position in the order of arrival
+  species: Size,   // the position of its decay curve
   mass: Load,
   temperature: Celsius,
+  carry: decay.Carry = decay.first_carry,
 }
 
-pub data Site { name: Text, equipment: Equipment }
+pub fn Layer.decay_rate(self, curves: [decay.Curve]) -> Percent {
+  curves[@species].rate_at(@temperature)
+}
+
+pub data Site {
+  name: Text,
+  equipment: Equipment,
+  area: Area,
+  venting: Percent,  // the share of a layer's excess heat that leaves through the sides in a day
+}
 
 pub type Pile {
   pub readonly site: Site,
@@ -84,4 +97,47 @@ pub fn Pile.dig(edit self, end: End, wanted: Load) -> Layer {
   if wanted >= @layers[index].mass { return @layers.remove(index) }
   @layers[index].mass -= wanted
   Layer { ..@layers[index], mass: wanted }
+}
+
+// Runs one day of decay and heat flow, and returns the mass that decayed.
+pub fn Pile.age(edit self, curves: [decay.Curve], air: Reading) -> Tonnes {
+  claim @mass() + result == (old self).mass() and result >= 0
+
+  // No delivery gains mass in storage.
+  claim every delivery: Int { @mass_from(delivery) <= (old self).mass_from(delivery) }
+
+  rates = @layers.map(layer => layer.decay_rate(curves))
+  temperatures = @next_temperatures(rates, air)
+  var aged = List<Layer>(), decayed: Tonnes = 0
+  for at, layer in @layers {
+    invariant aged.sum(each => each.mass) + decayed == @layers[..at].sum(each => each.mass)
+    invariant every delivery: Int {
+      aged.sum(each => share(each, delivery)) <= @layers[..at].sum(each => share(each, delivery))
+    }
+
+    loss = decay.daily_loss(layer.mass, rates[at], layer.carry)
+    decayed += loss.mass
+    if loss.mass == layer.mass { continue }
+    aged.push(Layer {
+      ..layer,
+      mass: layer.mass - loss.mass,
+      temperature: temperatures[at],
+      carry: loss.carry,
+    })
+  }
+
+  @layers = aged
+  decayed
+}
+
+// Returns each layer's temperature after a day of decay at these rates.
+fn Pile.next_temperatures(self, rates: [Percent], air: Reading) -> List<Celsius> {
+  slabs = List.filled_by(@layers.size, at => heat.Slab {
+    thickness: heat.thickness(F64(@layers[at].mass), F64(@site.area)),
+    celsius: F64(@layers[at].temperature) + heat.warming(F64(rates[at]) / 100.0),
+  })
+
+  heat.spread(slabs, F64(air), F64(@site.venting) / 100.0).map(celsius => {
+    Celsius.units((celsius * 1000.0).round().to_int() else panic("a temperature is finite"))
+  })
 }

@@ -14,3 +14,7 @@ pub type Reading = Celsius where -100 <= it <= 300, "must be from -100 to 300"
 // Seven places make one unit a billionth of the whole.
 pub type AnyPercent = Decimal(7)
 pub type Percent = AnyPercent where 0 <= it <= 100, "must be from 0 to 100"
+
+// The ground that a pile covers.
+pub type SquareMeters = Decimal(2)
+pub type Area = SquareMeters where it > 0, "must be above 0"
