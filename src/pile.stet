@@ -45,6 +45,21 @@ pub fn Pile.new(site: Site) -> Pile { Pile { site } }
 
 pub fn Pile.mass(self) -> Tonnes { @layers.sum(layer => layer.mass) }
 
+// A pile's temperature is that of its hottest layer. An empty pile has none.
+pub fn Pile.temperature(self) -> Celsius? {
+  claim (result is none) == @layers.is_empty()
+  claim if result is some(peak) {
+    @layers.all(layer => layer.temperature <= peak)
+      and @layers.any(layer => layer.temperature == peak)
+  }
+
+  @layers.max_by(layer => layer.temperature)?.temperature
+}
+
+pub spec fn Pile.is_over(self, limit: Celsius) -> Bool {
+  any layer in @layers { layer.temperature > limit }
+}
+
 // How much of one delivery is in a layer.
 pub spec fn share(layer: Layer, delivery: Int) -> Tonnes {
   if layer.delivery == delivery { layer.mass } else { 0 }
@@ -70,6 +85,24 @@ pub fn Pile.exposed_at(self, end: End) -> Int {
   match end {
     :top => @layers.size - 1
     :bottom => 0
+  }
+}
+
+// Of the ends that can be dug, returns the one with the least mass in the way of the hottest layer.
+pub fn Pile.end_nearest_heat(self) -> End {
+  claim can_reach(@site.equipment, result)
+
+  match @site.equipment {
+    :top => :top
+    :bottom => :bottom
+    :both => {
+      peak = @temperature()
+      lowest = @layers.find_where(layer => layer.temperature == peak) else return :bottom
+      highest = @layers.find_last_where(layer => layer.temperature == peak) else lowest
+      below = @layers[..lowest].sum(layer => layer.mass)
+      above = @layers[highest + 1..].sum(layer => layer.mass)
+      if above < below { :top } else { :bottom }
+    }
   }
 }
 

@@ -1,0 +1,85 @@
+// Decides where to dig next. Heat comes first, and a policy only has a say while no pile is hot.
+import ./decay
+import ./pile { End, Layer, Pile }
+import ./units { Celsius }
+
+pub type Policy =
+  | oldest   // the exposed layer that arrived first
+  | newest   // the exposed layer that arrived last
+  | hottest  // the hottest pile, even while it's below the warning temperature
+  | fastest  // the exposed layer that's decaying fastest
+
+// An end of a pile. `pile` is its position in the yard.
+pub data Face { pile: Size, end: End }
+
+pub data Choice { face: Face, is_for_heat: Bool }
+
+pub spec fn is_open(piles: [Pile], face: Face) -> Bool {
+  face.pile < piles.size and piles[face.pile].can_dig(face.end)
+}
+
+// No layer in the yard is hotter than this pile's hottest.
+pub spec fn is_hottest(piles: [Pile], at: Int) -> Bool {
+  0 <= at < piles.size and any layer in piles[at].layers {
+    every other in piles { not other.is_over(layer.temperature) }
+  }
+}
+
+pub fn choose(piles: [Pile], policy: Policy, warning: Celsius, curves: [decay.Curve]) -> Choice? {
+  claim (result is none) == piles.all(each => each.layers.is_empty())
+  claim if result is some(choice) { is_open(piles, choice.face) }
+  claim if result is some(choice) {
+    choice.is_for_heat == (any each in piles { each.is_over(warning) })
+  }
+
+  claim if result is some(choice) and choice.is_for_heat { is_hottest(piles, choice.face.pile) }
+
+  (hottest, peak) = try hottest_pile(piles)
+  is_for_heat = peak > warning
+  face = match if is_for_heat { Policy.hottest } else { policy } {
+    :hottest => Face { pile: hottest, end: piles[hottest].end_nearest_heat() }
+    :oldest => best_face(piles, layer => layer.delivery)
+    :newest => best_face(piles, layer => -layer.delivery)
+    :fastest => best_face(piles, layer => -layer.decay_rate(curves).units)
+  }
+
+  Choice { face, is_for_heat }
+}
+
+// Returns the position and the temperature of the hottest pile, or of the first one in a tie.
+fn hottest_pile(piles: [Pile]) -> (Size, Celsius)? {
+  claim (result is none) == piles.all(each => each.layers.is_empty())
+  claim if result is some((at, peak)) {
+    at < piles.size
+      and piles[at].layers.any(layer => layer.temperature == peak)
+      and every each in piles { not each.is_over(peak) }
+  }
+
+  var hottest: (Size, Celsius)? = none
+  for at, each in piles {
+    temperature = each.temperature() else continue
+    if hottest is some((_, peak)) and peak >= temperature { continue }
+    hottest = (at, temperature)
+  }
+
+  hottest
+}
+
+// Returns the open face whose layer has the lowest rank. A tie goes to the earlier delivery.
+fn best_face(piles: [Pile], rank: fn(Layer) -> Int) -> Face {
+  claim is_open(piles, result)
+
+  var faces = List<Face>()
+  for at, each in piles {
+    for end in End.all {
+      if each.can_dig(end) { faces.push(Face { pile: at, end }) }
+    }
+  }
+
+  best = faces.min_by(face => {
+    layer = piles[face.pile].layers[piles[face.pile].exposed_at(face.end)]
+    (rank(layer), layer.delivery)
+  })
+
+  best else panic("a yard that has chips has an open face")
+}

@@ -1,0 +1,77 @@
+import ./pile { Equipment, Site }
+import ./units { Load }
+
+// Each layer is a delivery, a mass and a temperature, from the ground up.
+fn pile_of(equipment: Equipment, layers: [(Size, Load, Celsius)]) -> Pile {
+  var built = Pile(Site { name: "Pile", equipment, area: 1000, venting: 3 })
+  for (delivery, mass, temperature) in layers {
+    if mass > 0 {
+      built.stack(Layer { delivery, species: 0, mass, temperature })
+    }
+  }
+
+  built
+}
+
+// The warning is at 55 °C, and decay is fastest at 30 °C.
+fn chosen(piles: [Pile], policy: Policy) -> Text {
+  curve = decay.Curve {
+    points: [
+      decay.Point { temperature: 0, rate: 0 },
+      decay.Point { temperature: 30, rate: 1 },
+      decay.Point { temperature: 60, rate: 0 },
+    ],
+  }
+
+  choice = choose(piles, policy, 55, [curve]) else return "nothing"
+  "{choice.face.pile} {choice.face.end}{if choice.is_for_heat { " for heat" } else { "" }}"
+}
+
+test "each policy has its own choice, and passes over what's buried or out of reach" {
+  piles = [
+    pile_of(:top, [(0, 10, 30), (4, 10, 50), (5, 10, 5)]),
+    pile_of(:bottom, [(2, 10, 10), (8, 10, 30)]),
+    pile_of(:both, [(3, 10, 25), (7, 10, 10)]),
+  ]
+
+  expect chosen(piles, :oldest) == "1 bottom"
+  expect chosen(piles, :newest) == "2 top"
+  expect chosen(piles, :hottest) == "0 top"
+  expect chosen(piles, :fastest) == "2 bottom"
+}
+
+test "a tie in decay goes to the earlier delivery" {
+  expect chosen([pile_of(:top, [(1, 10, 20)]), pile_of(:top, [(0, 10, 40)])], :fastest) == "1 top"
+}
+
+test "a pile with a buried layer over the warning comes first, whatever the policy" {
+  piles = [pile_of(:both, [(0, 10, 30), (9, 10, 30)]), pile_of(:top, [(1, 10, 55.001), (2, 10, 0)])]
+
+  expect chosen(piles, each(Policy.all)) == "1 top for heat"
+}
+
+test "a pile that's exactly at the warning isn't over it" {
+  expect chosen([pile_of(:top, [(0, 10, 30)]), pile_of(:top, [(1, 10, 55)])], :oldest) == "0 top"
+}
+
+test "the hottest of several hot piles comes first, and the earlier one in a tie" {
+  piles = [
+    pile_of(:top, [(0, 10, 60)]),
+    pile_of(:bottom, [(1, 10, 70)]),
+    pile_of(:top, [(2, 10, 70)]),
+  ]
+
+  expect chosen(piles, each(Policy.all)) == "1 bottom for heat"
+}
+
+test "a hot pile is dug from the end with the least mass in the way" {
+  near_top = pile_of(:both, [(0, 50, 20), (1, 10, 70), (2, 20, 20), (3, 20, 20)])
+  near_bottom = pile_of(:both, [(0, 20, 20), (1, 20, 20), (2, 10, 70), (3, 50, 20)])
+  halfway = pile_of(:both, [(0, 20, 20), (1, 10, 70), (2, 20, 20)])
+  expect chosen([near_top], :oldest) == "0 top for heat"
+  expect chosen([near_bottom], :newest) == "0 bottom for heat"
+  expect chosen([halfway], :newest) == "0 bottom for heat"
+}
+
+expect chosen([], each(Policy.all)) == "nothing"
+expect chosen([pile_of(:both, [])], each(Policy.all)) == "nothing"
