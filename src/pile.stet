@@ -43,7 +43,13 @@ pub type Pile {
 
 pub fn Pile.new(site: Site) -> Pile { Pile { site } }
 
-pub fn Pile.mass(self) -> Tonnes { @layers.sum(layer => layer.mass) }
+pub spec fn Pile.total(self) -> Tonnes { @layers.sum(layer => layer.mass) }
+
+pub fn Pile.mass(self) -> Tonnes {
+  claim result == @total()
+
+  @layers.sum(layer => layer.mass)
+}
 
 // A pile's temperature is that of its hottest layer. An empty pile has none.
 pub fn Pile.temperature(self) -> Celsius? {
@@ -122,6 +128,7 @@ pub fn Pile.dig(edit self, end: End, wanted: Load) -> Layer {
     }
 
   // Nothing appears or vanishes, and nothing is put down to the wrong delivery.
+  claim @total() + result.mass == (old self).total()
   claim every delivery: Int {
     @mass_from(delivery) + share(result, delivery) == (old self).mass_from(delivery)
   }
@@ -134,7 +141,7 @@ pub fn Pile.dig(edit self, end: End, wanted: Load) -> Layer {
 
 // Runs one day of decay and heat flow, and returns the mass that decayed.
 pub fn Pile.age(edit self, curves: [decay.Curve], air: Reading) -> Tonnes {
-  claim @mass() + result == (old self).mass() and result >= 0
+  claim @total() + result == (old self).total() and result >= 0
 
   // No delivery gains mass in storage.
   claim every delivery: Int { @mass_from(delivery) <= (old self).mass_from(delivery) }

@@ -1,0 +1,130 @@
+// The piles, and the books that account for every kilogram that came into them.
+import ./decay
+import ./pile { Layer, Pile, Site, share }
+import ./policy { Choice, Policy }
+import ./units { Celsius, Load, Reading, Tonnes }
+
+// Chips that went to the mill from one layer, and where and why they were dug.
+pub data Cut { choice: Choice, chips: Layer }
+
+pub type Yard {
+  pub readonly piles: List<Pile>,
+  pub readonly delivered: Tonnes = 0,
+  pub readonly used: Tonnes = 0,
+  pub readonly decayed: Tonnes = 0,
+}
+  claim @delivered == mass_of(@piles) + @used + @decayed
+
+spec fn mass_of(piles: [Pile]) -> Tonnes { piles.sum(each => each.total()) }
+
+spec fn mass_from(piles: [Pile], delivery: Int) -> Tonnes {
+  piles.sum(each => each.mass_from(delivery))
+}
+
+spec fn is_hot(piles: [Pile], at: Int, warning: Celsius) -> Bool {
+  0 <= at < piles.size and piles[at].is_over(warning)
+}
+
+pub fn Yard.new(sites: [Site]) -> Yard { Yard { piles: sites.map(site => Pile(site)) } }
+
+// This weighs the piles, and doesn't work the answer out from the books.
+pub fn Yard.stored(self) -> Tonnes {
+  claim @delivered == result + @used + @decayed
+
+  @piles.sum(each => each.mass())
+}
+
+// Puts a delivery on top of the pile at this position.
+pub fn Yard.receive(edit self, at: Size, layer: Layer) {
+  claim @delivered == old @delivered + layer.mass
+  claim @used == old @used
+
+  if layer.mass == 0 { return }
+  @piles[at].stack(layer)
+  @delivered += layer.mass
+}
+
+pub fn Yard.age(edit self, curves: [decay.Curve], air: Reading) {
+  claim @delivered == old @delivered and @used == old @used
+
+  for at in 0..@piles.size {
+    invariant @delivered == mass_of(@piles) + @used + @decayed
+
+    @decayed += @piles[at].age(curves, air)
+  }
+}
+
+// Digs for the mill, and returns the cuts in the order that they have to be made. The choice is
+// made afresh for each one, so a hot pile stops coming first once its hot layers are out.
+pub fn Yard.feed(
+  edit self,
+  demand: Load,
+  rule: Policy,
+  warning: Celsius,
+  curves: [decay.Curve],
+) -> List<Cut> {
+  // The mill gets no more than it asked for, and less only if the yard is left empty.
+  spec fed = result.sum(cut => cut.chips.mass)
+  claim fed <= demand and (fed == demand or @piles.all(each => each.layers.is_empty()))
+  claim @used == old @used + fed and @delivered == old @delivered
+
+  // The cuts list just what each delivery lost to the mill.
+  claim every delivery: Int {
+    result.sum(cut => share(cut.chips, delivery))
+      == mass_from(old @piles, delivery) - mass_from(@piles, delivery)
+  }
+
+  // If a pile is left too hot, no digging was spent on a pile that wasn't.
+  claim if any each in @piles { each.is_over(warning) } {
+    every cut in result { is_hot(old @piles, cut.choice.face.pile, warning) }
+  }
+
+  var cuts = List<Cut>(), wanted = demand
+  while wanted > 0 {
+    invariant every at: Int {
+      if is_hot(@piles, at, warning) { is_hot(old @piles, at, warning) }
+    }
+
+    invariant if any each in @piles { each.is_over(warning) } {
+      every cut in cuts { is_hot(old @piles, cut.choice.face.pile, warning) }
+    }
+
+    cut = @dig_next(wanted, rule, warning, curves) else break
+    wanted -= cut.chips.mass
+    cuts.push(cut)
+  }
+
+  cuts
+}
+
+fn Yard.dig_next(
+  edit self,
+  wanted: Load,
+  rule: Policy,
+  warning: Celsius,
+  curves: [decay.Curve],
+) -> Cut? {
+  proved require wanted > 0
+
+  // Each cut is from an open face, and from the hottest pile if any is over the warning.
+  claim if result is some(cut) { policy.is_open(old @piles, cut.choice.face) }
+  claim if result is some(cut) and any each in old @piles { each.is_over(warning) } {
+    policy.is_hottest(old @piles, cut.choice.face.pile)
+  }
+
+  // The chips are from the face that the cut names.
+  claim if result is some(cut) {
+    before = (old @piles)[cut.choice.face.pile]
+    cut.chips.delivery == before.layers[before.exposed_at(cut.choice.face.end)].delivery
+  }
+
+  // Digging heats no pile.
+  claim every at: Int {
+    if is_hot(@piles, at, warning) { is_hot(old @piles, at, warning) }
+  }
+
+  choice = try policy.choose(@piles, rule, warning, curves)
+  chips = @piles[choice.face.pile].dig(choice.face.end, wanted)
+  @used += chips.mass
+  Cut { choice, chips }
+}

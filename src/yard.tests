@@ -1,0 +1,51 @@
+import ./pile { Equipment }
+
+// Every layer loses 1% a day.
+fn curves() -> List<decay.Curve> {
+  [decay.Curve { points: [decay.Point { temperature: 0, rate: 1 }] }]
+}
+
+// Each delivery is a pile's position, a mass and a temperature.
+fn yard_of(equipment: [Equipment], deliveries: [(Size, Load, Celsius)]) -> Yard {
+  var yard = Yard(equipment.map(each => Site { name: "", equipment: each, area: 100, venting: 3 }))
+  for delivery, (at, mass, temperature) in deliveries {
+    yard.receive(at, Layer { delivery, species: 0, mass, temperature })
+  }
+
+  yard
+}
+
+// Returns each cut's delivery and mass. The warning is at 55 °C.
+fn Yard.fed(edit self, demand: Load, rule: Policy) -> List<(Size, Tonnes)> {
+  @feed(demand, rule, 55, curves()).map(cut => (cut.chips.delivery, Tonnes(cut.chips.mass)))
+}
+
+test "a feed lists each delivery that it took from, across piles" {
+  var yard = yard_of([:bottom, :top], [(0, 10, 20), (1, 10, 20), (0, 10, 20), (1, 10, 20)])
+  expect yard.fed(35, :oldest) == [(0, 10), (2, 10), (3, 10), (1, 5)]
+  expect yard.used == 35 and yard.stored() == 5
+}
+
+test "the policy takes over once the hot layer is out" {
+  var yard = yard_of([:bottom, :top], [(0, 10, 20), (1, 10, 20), (1, 10, 60), (1, 10, 20)])
+  expect yard.fed(25, :oldest) == [(3, 10), (2, 10), (0, 5)]
+}
+
+test "a second hot pile doesn't wait for the first to be emptied" {
+  var yard = yard_of([:top, :top], [(0, 10, 20), (0, 10, 70), (1, 10, 60)])
+  expect yard.fed(25, each(Policy.all)) == [(1, 10), (2, 10), (0, 5)]
+}
+
+test "an emptied yard gives what it has" {
+  var yard = yard_of([:both], [(0, 10, 20), (0, 0, 20)])
+  expect yard.fed(0, :newest).is_empty()
+  expect yard.fed(25, :newest) == [(0, 10)]
+  expect yard.fed(25, :newest).is_empty()
+}
+
+test "the books count decay in every pile" {
+  var yard = yard_of([:top, :top], [(0, 100, 20), (1, 200, 20)])
+  yard.age(curves(), 20)
+  _ = yard.fed(50, :oldest)
+  expect [yard.delivered, yard.stored(), yard.used, yard.decayed] == [300, 247, 50, 3]
+}
