@@ -1,0 +1,29 @@
+// All that the yard manager entered, after it has been checked and its names looked up.
+import time { Date }
+import ./decay
+import ./pile { Site }
+import ./units { Load, Reading }
+
+pub data Delivery {
+  name: Text,
+  date: Date,
+  species: Size,  // a position in `Plan.species`
+  pile: Size,     // a position in `Plan.sites`
+  mass: Load,
+  temperature: Reading?,  // none if the chips are as warm as the air
+}
+
+pub data Day { date: Date, air: Reading, demand: Load }
+
+pub data Plan {
+  sites: List<Site>,
+  species: List<Text>,
+  curves: List<decay.Curve>,   // one for each species
+  deliveries: List<Delivery>,  // in the order of arrival
+  days: List<Day>,             // one after another, with no gaps
+}
+  where not days.is_empty(),
+    every at in 1..deliveries.size { deliveries[at - 1].date <= deliveries[at].date }
+
+pub fn Plan.first_date(self) -> Date { @days[0].date }
+pub fn Plan.last_date(self) -> Date { @days[@days.size - 1].date }

@@ -1,0 +1,77 @@
+import ./decay
+import ./pile { Equipment, Site }
+import ./plan { Delivery }
+import ./units { Load, Percent, Reading }
+
+fn june(day: Int) -> Date { Date.of(2027, 6, day) else panic("that's a date") }
+
+// Two piles, and one species. The days begin on 10 June, and the air is at 20 °C.
+fn plan_of(equipment: Equipment, rate: Percent, deliveries: [Delivery], demands: [Load]) -> Plan {
+  Plan {
+    sites: [
+      Site { name: "North", equipment, area: 1000, venting: 3 },
+      Site { name: "South", equipment: :top, area: 50, venting: 0 },
+    ],
+    species: ["pine"],
+    curves: [decay.Curve { points: [decay.Point { temperature: 0, rate }] }],
+    deliveries: deliveries.sorted_by(delivery => delivery.date),
+    days: List.filled_by(demands.size, at => Day {
+      date: june(10 + at),
+      air: 20,
+      demand: demands[at],
+    }),
+  }
+}
+
+fn pine(day: Int, mass: Load, temperature: Reading? = none, pile: Size = 0) -> Delivery {
+  Delivery { name: "", date: june(day), species: 0, pile, mass, temperature }
+}
+
+test "chips can be dug on the day that they arrive, and age from the next" {
+  plan = plan_of(:top, 0.1, [pine(11, 1700)], [5, 100, 0])
+  run = simulate(plan, :oldest, 55, june(12))
+  expect run.logs.map(log => log.fed()) == [0, 100, 0]
+  expect run.logs.map(log => log.shortfall()) == [5, 0, 0]
+  expect run.logs.map(log => log.temperatures[0]) == [none, some(20), some(23.171)]
+  expect run.yard.decayed == 1.6
+}
+
+test "opening stock starts with the mass and the temperature that were given" {
+  run = simulate(plan_of(:top, 0.1, [pine(1, 500, 48)], [0]), :oldest, 55, june(10))
+  expect run.logs[0].temperatures[0] == 48 and run.yard.stored() == 500
+}
+
+test "a run can stop early" {
+  plan = plan_of(:top, 0, [pine(10, 50), pine(12, 70)], [1, 1, 1])
+  run = simulate(plan, :oldest, 55, june(11))
+  expect run.logs.size == 2 and run.yard.delivered == 50
+}
+
+type Arrival = Int where 8 <= it <= 15
+
+test "every delivery is booked, and none is fed early or for more than it weighed" (
+  equipment: Equipment,
+  policy: Policy,
+  rate: Percent,
+  arrivals: List<(Arrival, Load, Reading?, Bool)>,
+  demands: [Load; 6],
+) {
+  deliveries = arrivals.map(((day, mass, temperature, is_south)) => {
+    pine(day, mass, temperature, if is_south { 1 } else { 0 })
+  })
+
+  plan = plan_of(equipment, rate, deliveries, demands)
+  run = simulate(plan, policy, 55, plan.last_date())
+  expect run.yard.delivered == deliveries.sum(delivery => delivery.mass)
+  var left = plan.deliveries.map(delivery => Tonnes(delivery.mass))
+  for log in run.logs {
+    for cut in log.cuts {
+      source = plan.deliveries[cut.chips.delivery]
+      expect source.date <= log.day.date and source.pile == cut.choice.face.pile
+      left[cut.chips.delivery] -= cut.chips.mass
+    }
+  }
+
+  expect left.all(mass => mass >= 0)
+  expect left.sum() == run.yard.stored() + run.yard.decayed
+}
