@@ -1,0 +1,105 @@
+import ./samples { small_yard }
+
+fn Sheets.text(self, sheet: Sheet) -> edit Text {
+  match sheet {
+    :piles => @piles
+    :decay => @decay
+    :weather => @weather
+    :demand => @demand
+    :deliveries => @deliveries
+  }
+}
+
+// Returns the message that the small yard gets once some of a sheet's text is replaced.
+fn refusal(sheet: Sheet, from: Str, to: Str) -> Text {
+  var sheets = small_yard()
+  edit text = sheets.text(sheet)
+  text = text.replace(from, to)
+  _ = parse(sheets) catch e { return e.message }
+  "accepted"
+}
+
+test "rows may be in any order, and a day's deliveries keep theirs" {
+  plan = parse(small_yard())
+  expect plan.sites == [
+    Site { name: "North", equipment: :both, area: 100, venting: 3 },
+    Site { name: "South", equipment: :top, area: 50.5, venting: 2 },
+  ]
+
+  expect plan.species == ["pine", "aspen"] and plan.curves[0].rate_at(25) == 0.05
+  expect plan.days.map(day => "{day.date} {day.air} {day.demand}")
+    == ["2027-06-01 15.000 150.000", "2027-06-02 -2.500 0.000", "2027-06-03 18.000 250.000"]
+  expect plan.deliveries.map(each => "{each.name} {each.species} {each.pile} {each.mass}")
+    == ["D-1 0 0 200.000", "D-3 1 1 60.000", "D-2 0 1 40.000", "D-4 0 0 80.250"]
+  expect plan.deliveries.map(each => each.temperature) == [some(40), some(58), some(30), none]
+}
+
+test "a spreadsheet's export is read as it comes" {
+  demand = "\u{feff}Note, Dry_T ,Date\r\n\"a, b\", 150 ,2027-06-01\r\n,,\r\n,0,2027-06-02\r\n"
+  expect parse(Sheets { ..small_yard(), demand }).days.map(day => day.demand) == [150, 0]
+}
+
+test "a cell that's wrong is refused with its place" {
+  expect refusal(:piles, "both", "side")
+    == "piles.csv: line 2: dig_from: must be one of the allowed values (top, bottom, both)"
+  expect refusal(:piles, "100", "0") == "piles.csv: line 2: area_m2: must be above 0"
+  expect refusal(:piles, "North", " ") == "piles.csv: line 2: pile: can't be blank"
+  expect refusal(:piles, "North", "\"No\nrth\"")
+    == "piles.csv: line 2: pile: can't have control characters"
+  expect refusal(:piles, ",2\n", "\n")
+    == "piles.csv: line 3: a row has a different number of cells than the header"
+  expect refusal(:decay, "0.2", "101") == "decay.csv: line 3: loss_percent: must be from 0 to 100"
+  expect refusal(:weather, "18", "1800") == "weather.csv: line 5: air_c: must be from -100 to 300"
+  expect refusal(:demand, "150", "-1") == "demand.csv: line 3: dry_t: must be from 0 to 1,000,000"
+  expect refusal(:demand, "06-03", "06-31")
+    == "demand.csv: line 4: date: must be a date, such as 2026-01-02"
+  expect refusal(:deliveries, "80.25", "80.2501")
+    == "deliveries.csv: line 2: dry_t: must be a number with at most 3 decimal places"
+}
+
+test "a misspelled heading is refused, even if its cells are optional" {
+  expect refusal(:deliveries, "temp_c", "temp")
+    == "deliveries.csv: line 1: there's no column temp_c"
+}
+
+test "nothing may be listed twice" {
+  expect refusal(:piles, "South", "North") == "piles.csv: line 3: the pile North is listed twice"
+  expect refusal(:decay, "pine,0", "pine,50.0")
+    == "decay.csv: line 4: pine already has a rate for this temperature"
+  expect refusal(:weather, "05-31", "06-01") == "weather.csv: line 3: 2027-06-01 is listed twice"
+  expect refusal(:demand, "06-03", "06-02") == "demand.csv: line 4: 2027-06-02 is listed twice"
+  expect refusal(:deliveries, "D-2", "D-1")
+    == "deliveries.csv: line 5: the delivery D-1 is listed twice"
+}
+
+test "every day needs its demand and its weather" {
+  expect refusal(:demand, "2027-06-02,0\n", "")
+    == "demand.csv: line 3: days are missing between 2027-06-01 and 2027-06-03 (write 0 for a day off)"
+  expect refusal(:weather, "06-02", "07-02")
+    == "demand.csv: line 2: 2027-06-02 isn't in weather.csv"
+  expect parse(Sheets { ..small_yard(), demand: "date,dry_t\n" }) fails Invalid {
+    message: "demand.csv: line 1: there are no days to plan",
+  }
+}
+
+test "a delivery has to fit the other sheets" {
+  expect refusal(:deliveries, "aspen", "oak")
+    == "deliveries.csv: line 4: the species oak isn't in decay.csv"
+  expect refusal(:deliveries, "South", "East")
+    == "deliveries.csv: line 4: the pile East isn't in piles.csv"
+  expect refusal(:deliveries, "2027-06-02", "2027-06-04")
+    == "deliveries.csv: line 2: 2027-06-04 is after the last day in demand.csv"
+  expect refusal(:deliveries, "2027-06-02", "2027-05-31")
+    == "deliveries.csv: line 2: stock from before 2027-06-01 needs a temp_c"
+  expect refusal(:deliveries, "2027-06-02", each("2027-06-01", "2027-06-03")) == "accepted"
+}
+
+test "a damaged sheet is read or refused, and never panics" (sheet: Sheet, at: u8, byte: u8?) {
+  var sheets = small_yard()
+  edit text = sheets.text(sheet)
+  var bytes = copy text.bytes
+  index = Int(at) % bytes.size
+  if byte is some(damage) { bytes[index] = damage } else { bytes.truncate(index) }
+  text = bytes.utf8_lossy()
+  _ = parse(sheets) catch e { expect e.message.contains(".csv: line ") }
+}

@@ -1,0 +1,43 @@
+// A yard that's small enough to follow by hand.
+import ./input { Sheets }
+
+pub fn small_yard() -> Sheets {
+  Sheets {
+    piles: """
+      pile,dig_from,area_m2,venting_percent
+      North,both,100,
+      South,top,50.5,2
+
+      """,
+    decay: """
+      species,temp_c,loss_percent
+      pine,50,0.1
+      aspen,20,0.2
+      pine,0,0
+
+      """,
+    weather: """
+      date,air_c
+      2027-05-31,14
+      2027-06-01,15
+      2027-06-02,-2.5
+      2027-06-03,18
+
+      """,
+    demand: """
+      date,dry_t
+      2027-06-02,0
+      2027-06-01,150
+      2027-06-03,250
+
+      """,
+    deliveries: """
+      delivery,date,species,pile,dry_t,temp_c
+      D-4,2027-06-02,pine,North,80.25,
+      D-1,2027-05-01,pine,North,200,40
+      D-3,2027-05-20,aspen,South,60,58
+      D-2,2027-05-20,pine,South,40,30
+
+      """,
+  }
+}
