@@ -11,6 +11,18 @@ pub type Celsius = Decimal(3)
 // A temperature that the user enters. The range is wide, and is only there to catch slips.
 pub type Reading = Celsius where -100 <= it <= 300, "must be from -100 to 300"
 
+// Degrees as they're printed.
+pub type Tenths = Decimal(1)
+
+// Rounding up means that a pile is printed as over the warning exactly when it is.
+pub fn round_up(degrees: Celsius) -> Tenths {
+  claim every warning: Tenths { (result > warning) == (degrees.units > warning.units * 100) }
+
+  Tenths.units(degrees.units.ceil_div(100))
+}
+
+expect [round_up(55), round_up(55.001), round_up(-0.199)] == [55, 55.1, -0.1]
+
 // Seven places make one unit a billionth of the whole.
 pub type AnyPercent = Decimal(7)
 pub type Percent = AnyPercent where 0 <= it <= 100, "must be from 0 to 100"

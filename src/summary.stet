@@ -1,0 +1,52 @@
+// Scores a run by the fiber that it lost and the heat risk that it ran.
+import ./plan { Plan }
+import ./policy { Policy }
+import ./simulation { Run }
+import ./units { Celsius, Tenths, Tonnes }
+
+pub data Summary {
+  policy: Policy,
+  delivered: Tonnes,
+  used: Tonnes,
+  stored: Tonnes,
+  decayed: Tonnes,
+  shortfall: Tonnes,
+  peak: Celsius?,  // none if the yard never had any chips
+  hot_pile_days: Size,
+  degree_days: Tenths,  // degrees over the warning, added up for every pile and day
+}
+
+pub fn summarize(run: Run) -> Summary {
+  claim result.delivered == result.stored + result.used + result.decayed
+
+  temperatures = run.logs.flat_map(log => log.temperatures.filter_map(each => each))
+  hot = temperatures.filter(temperature => temperature > run.warning)
+  Summary {
+    policy: run.policy,
+    delivered: run.yard.delivered,
+    used: run.yard.used,
+    stored: run.yard.stored(),
+    decayed: run.yard.decayed,
+    shortfall: run.logs.sum(log => log.shortfall()),
+    peak: temperatures.max(),
+    hot_pile_days: hot.size,
+    degree_days: units.round_up(hot.sum(temperature => temperature - run.warning)),
+  }
+}
+
+// Runs the whole plan under each policy.
+pub fn compare(plan: Plan, warning: Celsius) -> List<Summary> {
+  Policy.all.map(policy => summarize(simulation.simulate(plan, policy, warning, plan.last_date())))
+}
+
+// Heat risk counts before fiber, since a fire costs more than decay.
+pub fn recommended(summaries: [Summary]) -> Summary {
+  require not summaries.is_empty()
+  claim summaries.has(result)
+  claim every other in summaries {
+    result.degree_days < other.degree_days
+      or (result.degree_days == other.degree_days and result.decayed <= other.decayed)
+  }
+
+  summaries.min_by(each => (each.degree_days, each.decayed)) else panic("there's a summary")
+}
