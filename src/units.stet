@@ -13,10 +13,13 @@ pub type Reading = Celsius where -100 <= it <= 300, "must be from -100 to 300"
 
 // Degrees as they're printed.
 pub type Tenths = Decimal(1)
+pub type Warning = Tenths where -100 <= it <= 300, "must be from -100 to 300"
+
+pub fn in_full(warning: Warning) -> Celsius { Celsius.units(warning.units * 100) }
 
 // Rounding up means that a pile is printed as over the warning exactly when it is.
 pub fn round_up(degrees: Celsius) -> Tenths {
-  claim every warning: Tenths { (result > warning) == (degrees.units > warning.units * 100) }
+  claim every warning: Warning { (result > warning) == (degrees > in_full(warning)) }
 
   Tenths.units(degrees.units.ceil_div(100))
 }

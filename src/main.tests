@@ -1,0 +1,70 @@
+// These tests run the real main on a simulated machine, which has the small yard in yard/.
+import server/scenarios { CommandResult, run_command, write_file }
+import ./samples { small_yard }
+
+fn with_yard(scene: fn()) {
+  sheets = small_yard()
+  scenarios.run(
+    main,
+    autostart: false,
+    files: [
+      ("yard/piles.csv", sheets.piles),
+      ("yard/decay.csv", sheets.decay),
+      ("yard/weather.csv", sheets.weather),
+      ("yard/demand.csv", sheets.demand),
+      ("yard/deliveries.csv", sheets.deliveries),
+    ],
+    scene,
+  )
+}
+
+// After the first day, only North has chips, and the third day empties it whatever the policy.
+test "compare scores each policy, and shows that its books balance" with scenarios {
+  expected = """
+    Reclaim policies from 2027-06-01 to 2027-06-03, with a warning over 50.5 °C
+
+    policy   fiber lost, t  of delivered     peak  hot pile-days  degree-days  mill short, t
+    oldest           0.244         0.06%  58.0 °C              1          7.5         19.994
+    newest           0.244         0.06%  58.0 °C              1          7.5         19.994
+    hottest          0.244         0.06%  58.0 °C              1          7.5         19.994
+    fastest          0.244         0.06%  58.0 °C              1          7.5         19.994
+
+    policy   delivered, t  = stored   + used  + decayed
+    oldest        380.250     0.000  380.006      0.244
+    newest        380.250     0.000  380.006      0.244
+    hottest       380.250     0.000  380.006      0.244
+    fastest       380.250     0.000  380.006      0.244
+
+    Recommended: oldest (fewest degree-days over the warning, then least fiber lost)
+
+    """
+
+  with_yard(() => {
+    expect run_command("compare yard --warning 50.5") == CommandResult { stdout: expected }
+    expect run_command("compare yard").stdout.contains("with a warning over 55.0 °C")
+  })
+}
+
+test "a yard with no deliveries can be compared" with scenarios {
+  with_yard(() => {
+    write_file("yard/deliveries.csv", "delivery,date,species,pile,dry_t,temp_c\n")
+    expect run_command("compare yard").stdout.lines()[3].words().list()
+      == ["oldest", "0.000", "-", "-", "0", "0.0", "400.000"]
+  })
+}
+
+test "a mistake in a sheet exits with 1, and a wrong command line with 2" with scenarios {
+  with_yard(() => {
+    expect run_command("compare nowhere") == CommandResult {
+      exit_code: 2,
+      stderr: "chippile: \"nowhere/piles.csv\": no such file or folder\n",
+    }
+
+    expect run_command("compare yard --warning 550").exit_code == 2
+    write_file("yard/demand.csv", "date,dry_t\n2027-06-01,-5\n")
+    expect run_command("compare yard") == CommandResult {
+      exit_code: 1,
+      stderr: "chippile: demand.csv: line 2: dry_t: must be from 0 to 1,000,000\n",
+    }
+  })
+}
