@@ -2,11 +2,14 @@
 import cli
 import io
 import system
+import time { Date }
 import ./input { Sheet, Sheets }
 import ./plan { Plan }
+import ./policy { Policy }
 import ./report
+import ./simulation { Run }
 import ./summary
-import ./units { Warning }
+import ./units { Celsius, Warning }
 
 // Ages wood chip piles layer by layer, and plans how to dig them out.
 // YARD is a folder with piles.csv, decay.csv, weather.csv, demand.csv and deliveries.csv.
@@ -16,9 +19,16 @@ data Options {
 }
 
 type Command =
-  | compare(yard: cli.File)  // compare the reclaim policies by fiber lost and heat risk
+  | compare(yard: cli.File)       // compare the reclaim policies by fiber lost and heat risk
+  | orders(yard: cli.File, View)  // print each day's digging orders
+
+data View {
+  policy: Policy?,  // follow this policy, and not the recommended one
+  date: Date?,      // show only this day
+}
 
 Options is cli.Cli { warning as "--warning DEGREES", command as "COMMAND" }
+View is cli.Cli { policy as "--policy", date as "--date DATE" }
 
 fn read_plan(folder: Path) -> Plan {
   input.parse(Sheets {
@@ -32,12 +42,28 @@ fn read_plan(folder: Path) -> Plan {
 
 fn read_sheet(folder: Path, sheet: Sheet) -> Text { io.read_text("{folder}/{sheet.file_name()}") }
 
+// The recommendation is for the whole plan, so that a day's orders are the same with or
+// without --date.
+fn simulate_view(plan: Plan, warning: Celsius, view: View) -> Run {
+  last = view.date else plan.last_date()
+  if not plan.first_date() <= last <= plan.last_date() {
+    fail cli.invalid("chippile", "--date must be from {plan.first_date()} to {plan.last_date()}")
+  }
+
+  chosen = view.policy else summary.recommended(summary.compare(plan, warning)).policy
+  simulation.simulate(plan, chosen, warning, last)
+}
+
 fn run(options: Options) -> Text {
   warning = units.in_full(options.warning)
   match options.command {
     :compare(folder) => {
       plan = read_plan(folder.path())
       report.comparison(plan, warning, summary.compare(plan, warning))
+    }
+    :orders(folder, view) => {
+      plan = read_plan(folder.path())
+      report.orders(plan, simulate_view(plan, warning, view), view.date else plan.first_date())
     }
   }
 }
@@ -47,6 +73,7 @@ fn main() -> u8 {
   output = run(options) catch e {
     return match e {
       input.Invalid(invalid) => io.report(1, "chippile: {system.unquoted_line(invalid.message)}")
+      cli.Error(error) => cli.report(error)
       io.Error(error) => io.report(2, "chippile: {error}")
     }
   }

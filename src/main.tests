@@ -68,3 +68,53 @@ test "a mistake in a sheet exits with 1, and a wrong command line with 2" with s
     }
   })
 }
+
+test "orders say where to dig and why, and list the deliveries in each feed" with scenarios {
+  expected = """
+    Digging orders under the oldest policy, with a warning over 55.0 °C
+
+    2027-06-01: the mill needs 150.000 t
+      HOT: South is at 58.0 °C
+      1. Dig 100.000 t from the top of South, which is too hot
+         D-2  of 2027-05-20  pine   40.000 t  30.0 °C
+         D-3  of 2027-05-20  aspen  60.000 t  58.0 °C
+      2. Dig 50.000 t from the top of North
+         D-1  of 2027-05-01  pine  50.000 t  40.0 °C
+
+    2027-06-02: the mill needs 0.000 t
+
+    2027-06-03: the mill needs 250.000 t
+      1. Dig 149.756 t from the bottom of North
+         D-1  of 2027-05-01  pine  149.756 t  43.1 °C
+      2. Dig 80.250 t from the top of North
+         D-4  of 2027-06-02  pine  80.250 t  -1.6 °C
+      SHORT by 19.994 t: the yard is empty
+
+    So far: 380.250 t delivered = 0.000 stored + 380.006 used + 0.244 decayed
+
+    """
+
+  with_yard(() => {
+    expect run_command("orders yard") == CommandResult { stdout: expected }
+  })
+}
+
+test "orders can be for one day, and for another policy" with scenarios {
+  expected = """
+    Digging orders under the newest policy, with a warning over 55.0 °C
+
+    2027-06-02: the mill needs 0.000 t
+
+    So far: 380.250 t delivered = 230.130 stored + 150.000 used + 0.120 decayed
+
+    """
+
+  with_yard(() => {
+    expect run_command("orders yard --date 2027-06-02 --policy newest")
+      == CommandResult { stdout: expected }
+    expect run_command("orders yard --date {each("2027-05-31", "2027-06-04")}") == CommandResult {
+      exit_code: 2,
+      stderr: "chippile: --date must be from 2027-06-01 to 2027-06-03 (see --help)\n",
+    }
+  })
+}

@@ -1,8 +1,12 @@
 // Words the results for the yard manager.
+import time { Date }
 import unicode
+import ./pile { Layer }
 import ./plan { Plan }
+import ./simulation { DayLog, Run }
 import ./summary { Summary }
 import ./units { Celsius, Tonnes }
+import ./yard { Cut }
 
 fn amount(mass: Tonnes) -> Text { mass.text().with_commas() }
 fn degrees(temperature: Celsius) -> Text { "{units.round_up(temperature)} °C" }
@@ -52,4 +56,72 @@ pub fn comparison(plan: Plan, warning: Celsius, summaries: [Summary]) -> Text {
     unicode.format_table(books, alignments),
     "Recommended: {best} (fewest degree-days over the warning, then least fiber lost)\n",
   ].join("\n")
+}
+
+// Lists the orders for the run's days, from `first` on.
+pub fn orders(plan: Plan, run: Run, first: Date) -> Text {
+  var text = "Digging orders {terms(run)}\n"
+  for log in run.logs {
+    if log.day.date >= first { text.add("\n{day_orders(plan, log, run.warning)}") }
+  }
+
+  text + "\n{balance(run)}\n"
+}
+
+fn terms(run: Run) -> Text {
+  "under the {run.policy} policy, with a warning over {degrees(run.warning)}"
+}
+
+fn balance(run: Run) -> Text {
+  books = run.yard
+  "So far: {amount(books.delivered)} t delivered = {amount(books.stored())} stored"
+    + " + {amount(books.used)} used + {amount(books.decayed)} decayed"
+}
+
+fn day_orders(plan: Plan, log: DayLog, warning: Celsius) -> Text {
+  var text = "{log.day.date}: the mill needs {amount(log.day.demand)} t\n"
+  for at, reading in log.temperatures {
+    if reading is some(temperature) and temperature > warning {
+      text.add("  HOT: {plan.sites[at].name} is at {degrees(temperature)}\n")
+    }
+  }
+
+  // Cuts that follow each other at one face, and for one reason, make one order.
+  var number = 0
+  for cuts in log.cuts.chunks_by(cut => cut.choice) {
+    number += 1
+    text.add("  {number}. {order(plan, cuts)}")
+  }
+
+  if log.shortfall() > 0 {
+    text.add("  SHORT by {amount(log.shortfall())} t: the yard is empty\n")
+  }
+
+  text
+}
+
+fn order(plan: Plan, cuts: [Cut]) -> Text {
+  choice = cuts[0].choice
+  mass = amount(cuts.sum(cut => cut.chips.mass))
+  reason = if choice.is_for_heat { ", which is too hot" } else { "" }
+  face = "the {choice.face.end} of {plan.sites[choice.face.pile].name}"
+  "Dig {mass} t from {face}{reason}\n" + layer_table(plan, cuts.map(cut => cut.chips), "     ")
+}
+
+// Gives each layer a line that says which delivery it came from.
+fn layer_table(plan: Plan, layers: [Layer], indent: Str) -> Text {
+  rows = layers.map(layer => layer_row(plan, layer))
+  lines = unicode.format_table(rows, [:left, :left, :left, :right, :right])
+  lines.lines().map(line => "{indent}{line}\n").join("")
+}
+
+fn layer_row(plan: Plan, layer: Layer) -> List<Text> {
+  delivery = plan.deliveries[layer.delivery]
+  [
+    delivery.name,
+    "of {delivery.date}",
+    plan.species[delivery.species],
+    "{amount(layer.mass)} t",
+    degrees(layer.temperature),
+  ]
 }
