@@ -21,6 +21,7 @@ data Options {
 type Command =
   | compare(yard: cli.File)       // compare the reclaim policies by fiber lost and heat risk
   | orders(yard: cli.File, View)  // print each day's digging orders
+  | piles(yard: cli.File, View)   // show each pile's layers after the last day, or after --date
 
 data View {
   policy: Policy?,  // follow this policy, and not the recommended one
@@ -64,6 +65,10 @@ fn run(options: Options) -> Text {
     :orders(folder, view) => {
       plan = read_plan(folder.path())
       report.orders(plan, simulate_view(plan, warning, view), view.date else plan.first_date())
+    }
+    :piles(folder, view) => {
+      plan = read_plan(folder.path())
+      report.piles(plan, simulate_view(plan, warning, view))
     }
   }
 }

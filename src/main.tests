@@ -118,3 +118,24 @@ test "orders can be for one day, and for another policy" with scenarios {
     }
   })
 }
+
+test "piles shows the layers that are left, from the top down" with scenarios {
+  expected = """
+    Piles after the digging on 2027-06-02, under the oldest policy, with a warning over 41.0 °C
+
+    North, dug from either end: 230.130 t, at up to 41.3 °C (HOT)
+      D-4  of 2027-06-02  pine   80.250 t  -2.5 °C
+      D-1  of 2027-05-01  pine  149.880 t  41.3 °C
+
+    South, dug from the top: empty
+
+    So far: 380.250 t delivered = 230.130 stored + 150.000 used + 0.120 decayed
+
+    """
+
+  with_yard(() => {
+    expect run_command("piles yard --date 2027-06-02 --warning 41")
+      == CommandResult { stdout: expected }
+    expect run_command("piles yard").stdout.starts_with("Piles after the digging on 2027-06-03")
+  })
+}

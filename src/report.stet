@@ -1,7 +1,7 @@
 // Words the results for the yard manager.
 import time { Date }
 import unicode
-import ./pile { Layer }
+import ./pile { Equipment, Layer }
 import ./plan { Plan }
 import ./simulation { DayLog, Run }
 import ./summary { Summary }
@@ -66,6 +66,30 @@ pub fn orders(plan: Plan, run: Run, first: Date) -> Text {
   }
 
   text + "\n{balance(run)}\n"
+}
+
+// Shows what each pile holds once the run's last day has been dug, with its top layer first.
+pub fn piles(plan: Plan, run: Run) -> Text {
+  date = run.logs[run.logs.size - 1].day.date
+  var text = "Piles after the digging on {date}, {terms(run)}\n"
+  for each in run.yard.piles {
+    text.add("\n{each.site.name}, dug from {reach(each.site.equipment)}: ")
+    if each.temperature() is some(peak) {
+      flag = if peak > run.warning { " (HOT)" } else { "" }
+      text.add("{amount(each.mass())} t, at up to {degrees(peak)}{flag}\n")
+      text.add(layer_table(plan, each.layers.reversed(), "  "))
+    } else {
+      text.add("empty\n")
+    }
+  }
+
+  text + "\n{balance(run)}\n"
+}
+
+table reach(equipment: Equipment) -> Str {
+  :top    => "the top"
+  :bottom => "the bottom"
+  :both   => "either end"
 }
 
 fn terms(run: Run) -> Text {
