@@ -139,3 +139,15 @@ test "piles shows the layers that are left, from the top down" with scenarios {
     expect run_command("piles yard").stdout.starts_with("Piles after the digging on 2027-06-03")
   })
 }
+
+test "orders point out deliveries that go onto a hot pile" with scenarios {
+  with_yard(() => {
+    orders = run_command("orders yard --warning 30").stdout
+    expect orders.lines().filter(line => line.contains("HOT")) == [
+      "  HOT: North is at 40.0 °C",
+      "  HOT: South is at 58.0 °C",
+      "  HOT: North is at 41.3 °C, and today's deliveries put 80.250 t on it",
+      "  HOT: North is at 43.1 °C",
+    ]
+  })
+}

@@ -27,3 +27,9 @@ pub data Plan {
 
 pub fn Plan.first_date(self) -> Date { @days[0].date }
 pub fn Plan.last_date(self) -> Date { @days[@days.size - 1].date }
+
+pub fn Plan.deliveries_on(self, date: Date) -> [Delivery] {
+  start = @deliveries.partition_point(delivery => delivery.date < date)
+  end = @deliveries.partition_point(delivery => delivery.date <= date)
+  @deliveries[start..end]
+}

@@ -106,7 +106,8 @@ fn day_orders(plan: Plan, log: DayLog, warning: Celsius) -> Text {
   var text = "{log.day.date}: the mill needs {amount(log.day.demand)} t\n"
   for at, reading in log.temperatures {
     if reading is some(temperature) and temperature > warning {
-      text.add("  HOT: {plan.sites[at].name} is at {degrees(temperature)}\n")
+      text.add("  HOT: {plan.sites[at].name} is at {degrees(temperature)}")
+      text.add("{stacking_note(plan, at, log.day.date)}\n")
     }
   }
 
@@ -122,6 +123,13 @@ fn day_orders(plan: Plan, log: DayLog, warning: Celsius) -> Text {
   }
 
   text
+}
+
+// Fresh chips bury the heat deeper, and can keep it out of reach however much is dug. Only the
+// manager can send them elsewhere.
+fn stacking_note(plan: Plan, site: Size, date: Date) -> Text {
+  mass = plan.deliveries_on(date).filter(each => each.pile == site).sum(each => each.mass)
+  if mass == 0 { "" } else { ", and today's deliveries put {amount(mass)} t on it" }
 }
 
 fn order(plan: Plan, cuts: [Cut]) -> Text {
