@@ -78,16 +78,15 @@ test "orders say where to dig and why, and list the deliveries in each feed" wit
       1. Dig 100.000 t from the top of South, which is too hot
          D-2  of 2027-05-20  pine   40.000 t  30.0 °C
          D-3  of 2027-05-20  aspen  60.000 t  58.0 °C
-      2. Dig 50.000 t from the top of North
+      2. Dig 50.000 t from the bottom of North
          D-1  of 2027-05-01  pine  50.000 t  40.0 °C
 
     2027-06-02: the mill needs 0.000 t
 
     2027-06-03: the mill needs 250.000 t
-      1. Dig 149.756 t from the bottom of North
+      1. Dig 230.006 t from the bottom of North
          D-1  of 2027-05-01  pine  149.756 t  43.1 °C
-      2. Dig 80.250 t from the top of North
-         D-4  of 2027-06-02  pine  80.250 t  -1.6 °C
+         D-4  of 2027-06-02  pine   80.250 t  -1.6 °C
       SHORT by 19.994 t: the yard is empty
 
     So far: 380.250 t delivered = 0.000 stored + 380.006 used + 0.244 decayed

@@ -38,9 +38,9 @@ pub fn choose(piles: [Pile], policy: Policy, warning: Celsius, curves: [decay.Cu
   is_for_heat = peak > warning
   face = match if is_for_heat { Policy.hottest } else { policy } {
     :hottest => Face { pile: hottest, end: piles[hottest].end_nearest_heat() }
-    :oldest => best_face(piles, layer => layer.delivery)
-    :newest => best_face(piles, layer => -layer.delivery)
-    :fastest => best_face(piles, layer => -layer.decay_rate(curves).units)
+    :oldest => best_face(piles, :bottom, layer => layer.delivery)
+    :newest => best_face(piles, :top, layer => -layer.delivery)
+    :fastest => best_face(piles, :bottom, layer => -layer.decay_rate(curves).units)
   }
 
   Choice { face, is_for_heat }
@@ -65,8 +65,9 @@ fn hottest_pile(piles: [Pile]) -> (Size, Celsius)? {
   hottest
 }
 
-// Returns the open face whose layer has the lowest rank. A tie goes to the earlier delivery.
-fn best_face(piles: [Pile], rank: fn(Layer) -> Int) -> Face {
+// Returns the open face whose layer has the lowest rank. A tie goes to the earlier delivery. A
+// pile's last layer is at both of its ends, and `usual_end` saves moving the equipment for it.
+fn best_face(piles: [Pile], usual_end: End, rank: fn(Layer) -> Int) -> Face {
   claim is_open(piles, result)
 
   var faces = List<Face>()
@@ -78,7 +79,7 @@ fn best_face(piles: [Pile], rank: fn(Layer) -> Int) -> Face {
 
   best = faces.min_by(face => {
     layer = piles[face.pile].layers[piles[face.pile].exposed_at(face.end)]
-    (rank(layer), layer.delivery)
+    (rank(layer), layer.delivery, face.end != usual_end)
   })
 
   best else panic("a yard that has chips has an open face")

@@ -44,6 +44,12 @@ test "a tie in decay goes to the earlier delivery" {
   expect chosen([pile_of(:top, [(1, 10, 20)]), pile_of(:top, [(0, 10, 40)])], :fastest) == "1 top"
 }
 
+test "a pile's last layer is dug from the policy's usual end" {
+  piles = [pile_of(:both, [(0, 10, 20)])]
+  expect chosen(piles, each(:oldest, :hottest, :fastest)) == "0 bottom"
+  expect chosen(piles, :newest) == "0 top"
+}
+
 test "a pile with a buried layer over the warning comes first, whatever the policy" {
   piles = [pile_of(:both, [(0, 10, 30), (9, 10, 30)]), pile_of(:top, [(1, 10, 55.001), (2, 10, 0)])]
 
