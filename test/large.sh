@@ -1,0 +1,35 @@
+#!/bin/sh
+# Runs each command on ten years of a large mill's yard, with a delivery for every truck.
+set -eu
+
+python3 - <<'PYTHON'
+import datetime, math
+
+start = datetime.date(2027, 1, 1)
+days = [start + datetime.timedelta(n) for n in range(3650)]
+
+def write(name, header, rows):
+    with open(name + ".csv", "w") as sheet:
+        sheet.writelines(line + "\n" for line in [header, *rows])
+
+write("piles", "pile,dig_from,area_m2,venting_percent",
+      (f"P{n},{['top', 'bottom', 'both'][n % 3]},1500," for n in range(6)))
+write("decay", "species,temp_c,loss_percent", ["pine,0,0.005", "pine,40,0.07", "pine,70,0.06"])
+write("weather", "date,air_c",
+      (f"{day},{round(8 - 14 * math.cos(n * math.tau / 365))}" for n, day in enumerate(days)))
+
+# The mill starts a month after the trucks do, so the yard holds about 3,000 layers.
+write("demand", "date,dry_t", (f"{day},{0 if n < 30 else 1480}" for n, day in enumerate(days)))
+write("deliveries", "delivery,date,species,pile,dry_t,temp_c",
+      (f"T{n}-{truck},{day},pine,P{truck % 6},15," for n, day in enumerate(days) for truck in range(100)))
+PYTHON
+
+"$PROGRAM" compare . > out
+test "$(grep -c ' 5,475,000.000 ' out)" = 4
+
+"$PROGRAM" orders . --policy oldest > out
+test "$(grep -c 'the mill needs' out)" = 3650
+tail -n 1 out | grep -q '^So far: 5,475,000.000 t delivered'
+
+"$PROGRAM" piles . --policy newest > out
+test "$(grep -c ', dug from ' out)" = 6
