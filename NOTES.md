@@ -8,6 +8,9 @@
   temperature, and the physical constants are round estimates, not fitted to a real pile.
 - **May a hot pile be dug beyond what the mill needs?** Taken as no, since the chips would have
   nowhere to go. It's dug first, and reported each day for as long as it stays hot.
+- **Should deliveries be turned away from a hot pile?** Taken as no: the manager names each
+  delivery's pile. On a pile that's dug from the top, fresh chips can keep the heat out of reach, so
+  the orders point this out.
 
 ## Rules that must always hold
 1. I'm only told to dig a layer that's exposed, at an end that the pile's equipment can reach.
@@ -15,3 +18,22 @@
 3. While any pile is over the warning temperature, no cooler pile is dug, whatever the policy.
 4. Delivered dry mass equals stored, used and decayed mass.
 5. The mill gets what it asked for and no more, and goes short only when the yard is empty.
+
+## Other rules
+- A pile that's exactly at the warning temperature isn't over it. Temperatures are printed rounded up
+  to a tenth, so a pile reads as over the warning exactly when it is.
+- Where to dig is decided afresh for each layer, so a pile stops coming first once its hot layers are
+  out, and a second hot pile doesn't wait for the first to be emptied.
+- Deliveries with the same date arrive in the order of their rows, and can be dug that day.
+- Ties: between hot piles, the first in piles.csv; between layers that decay equally fast, the
+  earlier delivery; between policies, the first in `compare`'s table.
+- If both ends can be dug and are equally good, the bottom is. The exception is that `newest` digs a
+  pile's last layer from the top.
+- Demand that can't be met is reported as short, and isn't carried over to the next day. A shortfall
+  or a hot pile doesn't change the exit code.
+- Decay is booked in whole kilograms, and each layer carries its fraction over to the next day.
+- These are refused: a name or a date that's listed twice, an unknown pile or species, a delivery
+  after the last day of demand, and opening stock with no temperature. Names are matched exactly,
+  apart from the spaces around them.
+- One delivery or one day's demand is at most 1,000,000 t, and an entered temperature is from -100
+  to 300 °C.
