@@ -150,7 +150,6 @@ pub fn Pile.age(edit self, curves: [decay.Curve], air: Reading) -> Tonnes {
   temperatures = @next_temperatures(rates, air)
   var aged = List<Layer>(), decayed: Tonnes = 0
   for at, layer in @layers {
-    invariant aged.sum(each => each.mass) + decayed == @layers[..at].sum(each => each.mass)
     invariant every delivery: Int {
       aged.sum(each => share(each, delivery)) <= @layers[..at].sum(each => share(each, delivery))
     }

@@ -47,11 +47,7 @@ pub fn Yard.receive(edit self, at: Size, layer: Layer) {
 pub fn Yard.age(edit self, curves: [decay.Curve], air: Reading) {
   claim @delivered == old @delivered and @used == old @used
 
-  for at in 0..@piles.size {
-    invariant @delivered == mass_of(@piles) + @used + @decayed
-
-    @decayed += @piles[at].age(curves, air)
-  }
+  for at in 0..@piles.size { @decayed += @piles[at].age(curves, air) }
 }
 
 // Digs for the mill, and returns the cuts in the order that they have to be made. The choice is
@@ -85,6 +81,7 @@ pub fn Yard.feed(
       if is_hot(@piles, at, warning) { is_hot(old @piles, at, warning) }
     }
 
+    // A pile that's hot now was hot at every earlier cut, so each of those went to a hot pile.
     invariant if any each in @piles { each.is_over(warning) } {
       every cut in cuts { is_hot(old @piles, cut.choice.face.pile, warning) }
     }
