@@ -68,7 +68,7 @@ Proved, for any yard:
   pile too hot, none of it was spent on a pile that wasn't.
 - The mass that has been stacked equals the stored, used and decayed mass, to the kilogram.
 - The mill never gets more than it asked for, and gets less only if the yard is left empty.
-- No policy has a better score than the recommended one.
+- Of the scores that are compared, none is better than the recommended one.
 
 Only tested: reading the sheets, stacking each delivery on its day and its pile, the temperatures and
 decay rates, each policy's own choice, the scores, and all that's printed. The heat flow is compared
