@@ -25,7 +25,30 @@ pub data Layer {
 }
 
 pub fn Layer.decay_rate(self, curves: [decay.Curve]) -> Percent {
+  claim result == @rate(curves)
+
   curves[@species].rate_at(@temperature)
+}
+
+// The same rate, as claims name it. The code never goes on with a species that has no curve.
+pub spec fn Layer.rate(self, curves: [decay.Curve]) -> Percent {
+  if curves.get(@species) is some(curve) { curve.rate_at(@temperature) } else { 0 }
+}
+
+// All of a layer but its temperature, which no claim predicts.
+pub spec data Contents { delivery: Int, species: Int, kilograms: Int, carry: Int }
+
+pub spec fn Layer.contents(self) -> Contents {
+  Contents { delivery: @delivery, species: @species, kilograms: @mass.units, carry: @carry }
+}
+
+pub spec fn Layer.contents_tomorrow(self, curves: [decay.Curve]) -> Contents {
+  billionths = @mass.units * @rate(curves).units + @carry
+  Contents {
+    ..@contents(),
+    kilograms: @mass.units - billionths / 1_000_000_000,
+    carry: billionths % 1_000_000_000,
+  }
 }
 
 pub data Site {
@@ -139,8 +162,18 @@ pub fn Pile.dig(edit self, end: End, wanted: Load) -> Layer {
   Layer { ..@layers[index], mass: wanted }
 }
 
+// Each layer has lost a day's decay and kept its place. One is gone only if all of it decayed.
+pub spec fn Pile.is_aged_from(self, before: Pile, curves: [decay.Curve]) -> Bool {
+  @site == before.site
+    and @layers.map(layer => layer.contents())
+      == before.layers
+        .map(layer => layer.contents_tomorrow(curves))
+        .filter(left => left.kilograms > 0)
+}
+
 // Runs one day of decay and heat flow, and returns the mass that decayed.
 pub fn Pile.age(edit self, curves: [decay.Curve], air: Reading) -> Tonnes {
+  claim @is_aged_from(old self, curves)
   claim @total() + result == (old self).total() and result >= 0
 
   // No delivery gains mass in storage.
@@ -153,6 +186,11 @@ pub fn Pile.age(edit self, curves: [decay.Curve], air: Reading) -> Tonnes {
     invariant every delivery: Int {
       aged.sum(each => share(each, delivery)) <= @layers[..at].sum(each => share(each, delivery))
     }
+
+    invariant aged.map(each => each.contents())
+      == @layers[..at]
+        .map(each => each.contents_tomorrow(curves))
+        .filter(left => left.kilograms > 0)
 
     loss = decay.daily_loss(layer.mass, rates[at], layer.carry)
     decayed += loss.mass

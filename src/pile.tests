@@ -105,3 +105,15 @@ test "aging keeps the layers in their order" (loads: List<(Load, Reading, Percen
   _ = pile.age(loads.map(((_, _, rate)) => steady(rate)), air)
   expect pile.layers.map(layer => layer.delivery).is_sorted()
 }
+
+test "a layer that decays away from the middle leaves the others in their order" {
+  var pile = pile_of(List.filled_by(4, delivery => Layer {
+    delivery,
+    species: if delivery == 1 { 1 } else { 0 },
+    mass: 5,
+    temperature: 10,
+  }))
+
+  expect pile.age([steady(1), steady(100)], 10) == 5.15
+  expect contents(pile) == "0:4.950 2:4.950 3:4.950"
+}

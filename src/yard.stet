@@ -44,7 +44,12 @@ pub fn Yard.receive(edit self, at: Size, layer: Layer) {
   @delivered += layer.mass
 }
 
+pub spec fn are_aged(before: [Pile], after: [Pile], curves: [decay.Curve]) -> Bool {
+  after.size == before.size and every at, each in after { each.is_aged_from(before[at], curves) }
+}
+
 pub fn Yard.age(edit self, curves: [decay.Curve], air: Reading) {
+  claim are_aged(old @piles, @piles, curves)
   claim @delivered == old @delivered and @used == old @used
 
   for at in 0..@piles.size { @decayed += @piles[at].age(curves, air) }
