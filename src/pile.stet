@@ -106,11 +106,17 @@ pub fn Pile.stack(edit self, layer: Layer) {
 }
 
 pub fn Pile.can_dig(self, end: End) -> Bool {
+  // Other claims call this too, so it's spelled out here without the table.
+  spec other_end_only = if end is :top { Equipment.bottom } else { Equipment.top }
+  claim result == (@layers.size > 0 and @site.equipment != other_end_only)
+
   not @layers.is_empty() and can_reach(@site.equipment, end)
 }
 
 // Returns the position of the layer that's exposed at this end.
 pub fn Pile.exposed_at(self, end: End) -> Int {
+  claim result == if end is :top { @layers.size - 1 } else { 0 }
+
   match end {
     :top => @layers.size - 1
     :bottom => 0
@@ -135,6 +141,21 @@ pub fn Pile.end_nearest_heat(self) -> End {
   }
 }
 
+// These chips are all or part of the layer that's exposed at an end that the equipment can dig.
+pub spec fn Pile.offers(self, end: End, chips: Layer) -> Bool {
+  if not @can_dig(end) { return false }
+  exposed = @layers[@exposed_at(end)]
+  0 < chips.mass <= exposed.mass and chips == Layer { ..exposed, mass: chips.mass }
+}
+
+// The pile that's left once this much is taken from the layer at one end.
+pub spec fn Pile.after_digging(self, end: End, mass: Load) -> Pile {
+  at = @exposed_at(end)
+  exposed = @layers.get(at) else return self
+  if mass >= exposed.mass { return Pile { ..self, layers: @layers.without(at) } }
+  Pile { ..self, layers: @layers.with_item_at(at, Layer { ..exposed, mass: exposed.mass - mass }) }
+}
+
 // Digs up to `wanted` from the one layer that's exposed at this end, and returns what came out.
 pub fn Pile.dig(edit self, end: End, wanted: Load) -> Layer {
   proved require @can_dig(end), wanted > 0
@@ -149,6 +170,8 @@ pub fn Pile.dig(edit self, end: End, wanted: Load) -> Layer {
     } else {
       before.with_item_at(at, Layer { ..before[at], mass: before[at].mass - wanted })
     }
+
+  claim (old self).offers(end, result) and self == (old self).after_digging(end, result.mass)
 
   // Nothing appears or vanishes, and nothing is put down to the wrong delivery.
   claim @total() + result.mass == (old self).total()

@@ -55,6 +55,34 @@ pub fn Yard.age(edit self, curves: [decay.Curve], air: Reading) {
   for at in 0..@piles.size { @decayed += @piles[at].age(curves, air) }
 }
 
+// The piles that a crew leaves by making this cut.
+pub spec fn after_cut(piles: [Pile], cut: Cut) -> [Pile] {
+  face = cut.choice.face
+  dug = piles.get(face.pile) else return piles
+  piles.with_item_at(face.pile, dug.after_digging(face.end, cut.chips.mass))
+}
+
+// The piles that a crew leaves by making these cuts, from the first to the last.
+pub spec fn after_cuts(piles: [Pile], cuts: [Cut]) -> [Pile] {
+  last = cuts.last() else return piles
+  after_cut(after_cuts(piles, cuts[..cuts.size - 1]), last)
+}
+
+// A crew that finds the piles like this can make the cut, and gets the chips that it lists. If any
+// pile is over the warning, the cut is from the hottest, and it says so then and only then.
+pub spec fn is_allowed(piles: [Pile], cut: Cut, warning: Celsius) -> Bool {
+  face = cut.choice.face
+  face.pile < piles.size
+    and piles[face.pile].offers(face.end, cut.chips)
+    and cut.choice.is_for_heat == (any each in piles { each.is_over(warning) })
+    and if cut.choice.is_for_heat { policy.is_hottest(piles, face.pile) }
+}
+
+// Each cut is allowed by the time that its turn comes.
+pub spec fn can_follow(piles: [Pile], cuts: [Cut], warning: Celsius) -> Bool {
+  every at, cut in cuts { is_allowed(after_cuts(piles, cuts[..at]), cut, warning) }
+}
+
 // Digs for the mill, and returns the cuts in the order that they have to be made. The choice is
 // made afresh for each one, so a hot pile stops coming first once its hot layers are out.
 pub fn Yard.feed(
@@ -69,6 +97,9 @@ pub fn Yard.feed(
   claim fed <= demand and (fed == demand or @piles.all(each => each.layers.is_empty()))
   claim @used == old @used + fed and @delivered == old @delivered
 
+  // The cuts can be made in the order listed, and they're all that happened to the piles.
+  claim can_follow(old @piles, result, warning) and @piles == after_cuts(old @piles, result)
+
   // The cuts list just what each delivery lost to the mill.
   claim every delivery: Int {
     result.sum(cut => share(cut.chips, delivery))
@@ -82,6 +113,7 @@ pub fn Yard.feed(
 
   var cuts = List<Cut>(), wanted = demand
   while wanted > 0 {
+    invariant can_follow(old @piles, cuts, warning) and @piles == after_cuts(old @piles, cuts)
     invariant every at: Int {
       if is_hot(@piles, at, warning) { is_hot(old @piles, at, warning) }
     }
@@ -108,16 +140,8 @@ fn Yard.dig_next(
 ) -> Cut? {
   proved require wanted > 0
 
-  // Each cut is from an open face, and from the hottest pile if any is over the warning.
-  claim if result is some(cut) { policy.is_open(old @piles, cut.choice.face) }
-  claim if result is some(cut) and any each in old @piles { each.is_over(warning) } {
-    policy.is_hottest(old @piles, cut.choice.face.pile)
-  }
-
-  // The chips are from the face that the cut names.
   claim if result is some(cut) {
-    before = (old @piles)[cut.choice.face.pile]
-    cut.chips.delivery == before.layers[before.exposed_at(cut.choice.face.end)].delivery
+    is_allowed(old @piles, cut, warning) and @piles == after_cut(old @piles, cut)
   }
 
   // Digging heats no pile.
