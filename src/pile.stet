@@ -76,13 +76,15 @@ pub fn Pile.mass(self) -> Tonnes {
 
 // A pile's temperature is that of its hottest layer. An empty pile has none.
 pub fn Pile.temperature(self) -> Celsius? {
-  claim (result is none) == @layers.is_empty()
-  claim if result is some(peak) {
-    @layers.all(layer => layer.temperature <= peak)
-      and @layers.any(layer => layer.temperature == peak)
-  }
+  claim @has_temperature(result)
 
   @layers.max_by(layer => layer.temperature)?.temperature
+}
+
+pub spec fn Pile.has_temperature(self, reading: Celsius?) -> Bool {
+  peak = reading else return @layers.is_empty()
+  @layers.all(layer => layer.temperature <= peak)
+    and @layers.any(layer => layer.temperature == peak)
 }
 
 pub spec fn Pile.is_over(self, limit: Celsius) -> Bool {

@@ -23,6 +23,7 @@ pub data Plan {
   days: List<Day>,             // one after another, with no gaps
 }
   where not days.is_empty(),
+    every at in 1..days.size { days[at - 1].date < days[at].date },
     every at in 1..deliveries.size { deliveries[at - 1].date <= deliveries[at].date }
 
 pub fn Plan.first_date(self) -> Date { @days[0].date }

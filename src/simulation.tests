@@ -47,6 +47,21 @@ test "a run can stop early" {
   expect run.logs.size == 2 and run.yard.delivered == 50
 }
 
+test "the largest demand is met from the largest deliveries" {
+  plan = plan_of(:bottom, 0, [pine(10, 1_000_000), pine(10, 999_999.999)], [1_000_000, 1_000_000])
+  run = simulate(plan, each(Policy.all), 55, june(11))
+  expect run.logs.map(log => log.fed()) == [1_000_000, 999_999.999]
+  expect run.logs.map(log => log.shortfall()) == [0, 0.001]
+}
+
+test "a pile comes first from a thousandth of a degree over the run's warning" {
+  warning: Reading = each(-5, 55, 120)
+  over: Celsius = each(0, 0.001)
+  plan = plan_of(:top, 0, [pine(10, 9, -10), pine(10, 9, warning + over, 1)], [1])
+  choice = simulate(plan, :oldest, warning, june(10)).logs[0].cuts[0].choice
+  expect (choice.face.pile, choice.is_for_heat) == if over > 0 { (1, true) } else { (0, false) }
+}
+
 type Arrival = Int where 8 <= it <= 15
 
 test "every delivery is booked, and none is fed early or for more than it weighed" (
