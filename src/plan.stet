@@ -24,7 +24,8 @@ pub data Plan {
 }
   where not days.is_empty(),
     every at in 1..days.size { days[at - 1].date < days[at].date },
-    every at in 1..deliveries.size { deliveries[at - 1].date <= deliveries[at].date }
+    every at in 1..deliveries.size { deliveries[at - 1].date <= deliveries[at].date },
+    every delivery in deliveries { delivery.date <= days[days.size - 1].date }
 
 pub fn Plan.first_date(self) -> Date { @days[0].date }
 pub fn Plan.last_date(self) -> Date { @days[@days.size - 1].date }

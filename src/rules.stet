@@ -1,14 +1,71 @@
 // What has to be true of a run, in terms of the plan that the yard manager entered. None of this is
 // built into the program. `simulate` is proved to keep it.
-import ./pile { Pile }
-import ./plan { Plan }
+import ./pile { Layer, Pile }
+import ./plan { Day, Plan }
 import ./simulation { DayLog, Run }
-import ./units { Celsius }
+import ./units { Celsius, Tonnes }
 import ./yard
 
 pub spec fn follows_plan(run: Run, plan: Plan) -> Bool {
-  run.logs.size <= plan.days.size and every at, log in run.logs {
-    log.day == plan.days[at] and is_read(log) and is_dug(log, run.warning)
+  are_days_kept(plan, run.logs, run.warning)
+    and run.yard.piles == piles_left(plan, run.logs)
+    and run.yard.delivered == mass_due(plan, run.logs.size)
+    and run.yard.used == run.logs.sum(log => log.cuts.sum(cut => cut.chips.mass))
+}
+
+// The logs are of the plan's first days, and each starts from the piles that the one before left.
+pub spec fn are_days_kept(plan: Plan, logs: [DayLog], warning: Celsius) -> Bool {
+  logs.size <= plan.days.size and every day, log in logs {
+    log.day == plan.days[day]
+      and yard.are_aged(piles_left(plan, logs[..day]), log.aged, plan.curves)
+      and is_stacked(log.aged, log.stacked, plan, day, plan.deliveries.size)
+      and is_read(log)
+      and is_dug(log, warning)
+  }
+}
+
+pub spec fn piles_left(plan: Plan, logs: [DayLog]) -> [Pile] {
+  last = logs.last() else return plan.sites.map(site => Pile(site))
+  piles_after(last)
+}
+
+// This delivery is dated in the plan's first `days` days, or is opening stock.
+pub spec fn is_due(plan: Plan, delivery: Int, days: Int) -> Bool {
+  0 <= delivery < plan.deliveries.size
+    and 0 < days <= plan.days.size
+    and plan.deliveries[delivery].date <= plan.days[days - 1].date
+}
+
+// The deliveries that are due in the first `days` days are just the first `count`.
+pub spec fn is_count_due(plan: Plan, days: Int, count: Int) -> Bool {
+  0 <= count <= plan.deliveries.size and every delivery in 0..plan.deliveries.size {
+    (delivery < count) == is_due(plan, delivery, days)
+  }
+}
+
+pub spec fn mass_due(plan: Plan, days: Int) -> Tonnes {
+  last = plan.days.get(days - 1) else return 0
+  plan.deliveries.sum(each => if each.date <= last.date { each.mass } else { 0 })
+}
+
+// The layer that a delivery adds to this pile on this day, if it adds one.
+pub spec fn new_layers(plan: Plan, delivery: Int, pile: Int, day: Int) -> [Layer] {
+  if not is_due(plan, delivery, day + 1) or is_due(plan, delivery, day) { return [] }
+  entered = plan.deliveries[delivery]
+  if entered.pile != pile or entered.mass == 0 { return [] }
+  temperature = entered.temperature else plan.days[day].air
+  [Layer { delivery, species: entered.species, mass: entered.mass, temperature }]
+}
+
+spec fn all_new_layers(plan: Plan, count: Int, pile: Int, day: Int) -> [Layer] {
+  range_list(0, count).flat_map(delivery => new_layers(plan, delivery, pile, day))
+}
+
+// Of the plan's first `count` deliveries, this day's went on top of their piles in order.
+pub spec fn is_stacked(before: [Pile], after: [Pile], plan: Plan, day: Int, count: Int) -> Bool {
+  after.size == before.size and every at, each in after {
+    added = all_new_layers(plan, count, at, day)
+    each.site == before[at].site and each.layers == before[at].layers + added
   }
 }
 
@@ -28,3 +85,26 @@ pub spec fn is_dug(log: DayLog, warning: Celsius) -> Bool {
 }
 
 pub spec fn piles_after(log: DayLog) -> [Pile] { yard.after_cuts(log.stacked, log.cuts) }
+
+pub proof fn mass_due_is_of_the_first(plan: Plan, days: Int, count: Int) {
+  require 0 <= days <= plan.days.size, is_count_due(plan, days, count)
+  claim mass_due(plan, days) == plan.deliveries[..count].sum(each => each.mass)
+
+  if plan.days.get(days - 1) is some(last) {
+    prove every end in 0..=plan.deliveries.size {
+      plan.deliveries[..end].sum(each => if each.date <= last.date { each.mass } else { 0 })
+        == plan.deliveries[..min(end, count)].sum(each => each.mass)
+    }
+  }
+}
+
+pub proof fn later_deliveries_add_nothing(plan: Plan, day: Int, count: Int, end: Int) {
+  require is_count_due(plan, day + 1, count), count <= end
+  claim every pile: Int {
+    all_new_layers(plan, end, pile, day) == all_new_layers(plan, count, pile, day)
+  }
+
+  decreases end - count
+
+  if end > count { later_deliveries_add_nothing(plan, day, count, end - 1) }
+}

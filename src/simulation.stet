@@ -11,7 +11,10 @@ pub data DayLog {
   day: Day,
   temperatures: List<Celsius?>,  // of each pile, just before the digging
   cuts: List<Cut>,
-  stacked: ProofOnly<List<Pile>>,  // the piles just before the digging
+
+  // For claims, the piles as they were before the day's deliveries, and after them.
+  aged: ProofOnly<List<Pile>>,
+  stacked: ProofOnly<List<Pile>>,
 }
 
 pub fn DayLog.fed(self) -> Tonnes { @cuts.sum(cut => cut.chips.mass) }
@@ -29,37 +32,69 @@ pub fn simulate(plan: Plan, policy: Policy, warning: Celsius, last: Date) -> Run
   // It covers each day up to `last`, and no others.
   claim every at, day in plan.days { (at < result.logs.size) == (day.date <= last) }
 
-  // All that the books call used is in some day's feed.
-  claim result.yard.used == result.logs.sum(log => log.cuts.sum(cut => cut.chips.mass))
+  // A run of the whole plan books every delivery in full.
+  claim if last >= plan.last_date() {
+    result.yard.delivered == plan.deliveries.sum(each => each.mass)
+  }
 
   var yard = Yard(plan.sites), logs = List<DayLog>(), arrived = 0
   for at, day in plan.days {
-    invariant logs.size == at
-    invariant every earlier, log in logs {
-      log.day == plan.days[earlier]
-        and log.day.date <= last
-        and rules.is_read(log)
-        and rules.is_dug(log, warning)
-    }
+    invariant logs.size == at and (at == 0 or plan.days[at - 1].date <= last)
+    invariant rules.are_days_kept(plan, logs, warning)
+    invariant yard.piles == rules.piles_left(plan, logs)
+    invariant yard.used == logs.sum(log => log.cuts.sum(cut => cut.chips.mass))
+    invariant rules.is_count_due(plan, at, arrived)
+    invariant yard.delivered == plan.deliveries[..arrived].sum(each => each.mass)
 
     if day.date > last { break }
     yard.age(plan.curves, day.air)
-    while plan.deliveries.get(arrived) is some(delivery) and delivery.date <= day.date {
-      yard.receive(delivery.pile, Layer {
-        delivery: arrived,
-        species: delivery.species,
-        mass: delivery.mass,
-        temperature: delivery.temperature else day.air,
-      })
-
-      arrived += 1
-    }
-
-    temperatures = yard.piles.map(each => each.temperature())
+    spec aged = yard.piles
+    arrived = stack_deliveries(edit yard, plan, at, arrived)
     spec stacked = yard.piles
+    temperatures = yard.piles.map(each => each.temperature())
     cuts = yard.feed(day.demand, policy, warning, plan.curves)
-    logs.push(DayLog { day, temperatures, cuts, stacked: proof_only(stacked) })
+    logs.push(DayLog {
+      day,
+      temperatures,
+      cuts,
+      aged: proof_only(aged),
+      stacked: proof_only(stacked),
+    })
   }
 
+  proof rules.mass_due_is_of_the_first(plan, logs.size, arrived)
   Run { policy, warning, logs, yard }
+}
+
+// Stacks the deliveries of the day at this position, which begin at `first`. Returns where the next
+// day's begin.
+fn stack_deliveries(edit yard: Yard, plan: Plan, at: Size, first: Size) -> Size {
+  proved require at < plan.days.size, rules.is_count_due(plan, at, first)
+  claim first <= result and rules.is_count_due(plan, at + 1, result)
+  claim rules.is_stacked((old yard).piles, yard.piles, plan, at, plan.deliveries.size)
+  claim yard.delivered
+    == (old yard).delivered + plan.deliveries[first..result].sum(each => each.mass)
+  claim yard.used == (old yard).used
+
+  day = plan.days[at]
+  var next = first
+  while plan.deliveries.get(next) is some(delivery) and delivery.date <= day.date {
+    invariant first <= next <= plan.deliveries.size
+    invariant every earlier in 0..next { rules.is_due(plan, earlier, at + 1) }
+    invariant rules.is_stacked((old yard).piles, yard.piles, plan, at, next)
+    invariant yard.delivered
+      == (old yard).delivered + plan.deliveries[first..next].sum(each => each.mass)
+
+    yard.receive(delivery.pile, Layer {
+      delivery: next,
+      species: delivery.species,
+      mass: delivery.mass,
+      temperature: delivery.temperature else day.air,
+    })
+
+    next += 1
+  }
+
+  proof rules.later_deliveries_add_nothing(plan, at, next, plan.deliveries.size)
+  next
 }

@@ -62,6 +62,13 @@ test "a pile comes first from a thousandth of a degree over the run's warning" {
   expect (choice.face.pile, choice.is_for_heat) == if over > 0 { (1, true) } else { (0, false) }
 }
 
+test "deliveries are stacked in order on their own piles, and an empty truck makes no layer" {
+  deliveries = [pine(11, 4), pine(10, 1, none, 1), pine(10, 0), pine(2, 2, 30), pine(10, 3)]
+  run = simulate(plan_of(:top, 0, deliveries, [0, 0]), :oldest, 55, june(11))
+  expect run.yard.piles.map(each => each.layers.map(layer => "{layer.mass}").join(" "))
+    == ["2.000 3.000 4.000", "1.000"]
+}
+
 type Arrival = Int where 8 <= it <= 15
 
 test "every delivery is booked, and none is fed early or for more than it weighed" (

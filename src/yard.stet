@@ -39,6 +39,13 @@ pub fn Yard.receive(edit self, at: Size, layer: Layer) {
   claim @delivered == old @delivered + layer.mass
   claim @used == old @used
 
+  // Only that pile changes, and an empty truck makes no layer.
+  claim @piles.size == (old @piles).size and every position, each in @piles {
+    before = (old @piles)[position]
+    added = if position == at and layer.mass > 0 { [layer] } else { [] }
+    each.site == before.site and each.layers == before.layers + added
+  }
+
   if layer.mass == 0 { return }
   @piles[at].stack(layer)
   @delivered += layer.mass
