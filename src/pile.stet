@@ -188,17 +188,14 @@ pub fn Pile.dig(edit self, end: End, wanted: Load) -> Layer {
 }
 
 // Each layer has lost a day's decay and kept its place. One is gone only if all of it decayed.
-pub spec fn Pile.is_aged_from(self, before: Pile, curves: [decay.Curve]) -> Bool {
-  @site == before.site
-    and @layers.map(layer => layer.contents())
-      == before.layers
-        .map(layer => layer.contents_tomorrow(curves))
-        .filter(left => left.kilograms > 0)
+pub spec fn are_layers_aged(before: [Layer], after: [Layer], curves: [decay.Curve]) -> Bool {
+  after.map(layer => layer.contents())
+    == before.map(layer => layer.contents_tomorrow(curves)).filter(left => left.kilograms > 0)
 }
 
 // Runs one day of decay and heat flow, and returns the mass that decayed.
 pub fn Pile.age(edit self, curves: [decay.Curve], air: Reading) -> Tonnes {
-  claim @is_aged_from(old self, curves)
+  claim are_layers_aged(old @layers, @layers, curves)
   claim @total() + result == (old self).total() and result >= 0
 
   // No delivery gains mass in storage.
@@ -212,10 +209,7 @@ pub fn Pile.age(edit self, curves: [decay.Curve], air: Reading) -> Tonnes {
       aged.sum(each => share(each, delivery)) <= @layers[..at].sum(each => share(each, delivery))
     }
 
-    invariant aged.map(each => each.contents())
-      == @layers[..at]
-        .map(each => each.contents_tomorrow(curves))
-        .filter(left => left.kilograms > 0)
+    invariant are_layers_aged(@layers[..at], aged, curves)
 
     loss = decay.daily_loss(layer.mass, rates[at], layer.carry)
     decayed += loss.mass

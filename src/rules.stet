@@ -57,7 +57,7 @@ pub spec fn new_layers(plan: Plan, delivery: Int, pile: Int, day: Int) -> [Layer
   [Layer { delivery, species: entered.species, mass: entered.mass, temperature }]
 }
 
-spec fn all_new_layers(plan: Plan, count: Int, pile: Int, day: Int) -> [Layer] {
+pub spec fn all_new_layers(plan: Plan, count: Int, pile: Int, day: Int) -> [Layer] {
   range_list(0, count).flat_map(delivery => new_layers(plan, delivery, pile, day))
 }
 

@@ -1,5 +1,6 @@
 // Steps a yard through a plan's days under one policy.
 import time { Date }
+import ./harm
 import ./pile { Layer, Pile }
 import ./plan { Day, Plan }
 import ./policy { Policy }
@@ -27,6 +28,7 @@ pub data Run { policy: Policy, warning: Celsius, logs: List<DayLog>, yard: Yard 
 // first so that the run doesn't end with heat that no day's temperatures would show.
 pub fn simulate(plan: Plan, policy: Policy, warning: Celsius, last: Date) -> Run {
   claim rules.follows_plan(result, plan)
+  claim harm.is_harmless(plan, result.logs)
   claim result.policy == policy and result.warning == warning
 
   // It covers each day up to `last`, and no others.
@@ -63,6 +65,7 @@ pub fn simulate(plan: Plan, policy: Policy, warning: Celsius, last: Date) -> Run
   }
 
   proof rules.mass_due_is_of_the_first(plan, logs.size, arrived)
+  proof harm.rules_prevent_harm(plan, logs, warning)
   Run { policy, warning, logs, yard }
 }
 

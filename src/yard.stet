@@ -17,7 +17,7 @@ pub type Yard {
 
 spec fn mass_of(piles: [Pile]) -> Tonnes { piles.sum(each => each.total()) }
 
-spec fn mass_from(piles: [Pile], delivery: Int) -> Tonnes {
+pub spec fn mass_from(piles: [Pile], delivery: Int) -> Tonnes {
   piles.sum(each => each.mass_from(delivery))
 }
 
@@ -52,7 +52,9 @@ pub fn Yard.receive(edit self, at: Size, layer: Layer) {
 }
 
 pub spec fn are_aged(before: [Pile], after: [Pile], curves: [decay.Curve]) -> Bool {
-  after.size == before.size and every at, each in after { each.is_aged_from(before[at], curves) }
+  after.size == before.size and every at, each in after {
+    each.site == before[at].site and pile.are_layers_aged(before[at].layers, each.layers, curves)
+  }
 }
 
 pub fn Yard.age(edit self, curves: [decay.Curve], air: Reading) {

@@ -1,0 +1,67 @@
+// What must never happen to someone who relies on a run, worded without the daily steps that are in
+// rules.stet. It's proved from those rules alone, which shows that they leave no way to do it.
+part proofs/harm
+
+import ./pile { Layer, Pile, are_layers_aged, share }
+import ./plan { Plan }
+import ./rules { is_due, piles_left }
+import ./simulation { DayLog }
+import ./units { Celsius, Tonnes }
+import ./yard { Cut, after_cuts, mass_from }
+
+pub spec fn is_harmless(plan: Plan, logs: [DayLog]) -> Bool {
+  is_traceable(plan, logs) and every delivery: Int { is_not_overdrawn(plan, logs, delivery) }
+}
+
+// Nobody is sent for chips that haven't come yet, or that went to another pile.
+spec fn is_traceable(plan: Plan, logs: [DayLog]) -> Bool {
+  are_piles_traced(piles_left(plan, logs), plan, logs.size) and every day, log in logs {
+    are_piles_traced(log.stacked, plan, day + 1)
+      and every cut in log.cuts { is_traced(cut.chips, plan, cut.choice.face.pile, day + 1) }
+  }
+}
+
+// The piles are the plan's, with the equipment that it gives them.
+spec fn are_piles_traced(piles: [Pile], plan: Plan, days: Int) -> Bool {
+  piles.size == plan.sites.size and every at, each in piles {
+    each.site == plan.sites[at] and are_layers_traced(each.layers, plan, at, days)
+  }
+}
+
+spec fn are_layers_traced(layers: [Layer], plan: Plan, pile: Int, days: Int) -> Bool {
+  is_in_order(layers) and every layer in layers { is_traced(layer, plan, pile, days) }
+}
+
+// No layer lies on one that arrived after it.
+spec fn is_in_order(layers: [Layer]) -> Bool {
+  every upper in 0..layers.size {
+    every lower in 0..upper { layers[lower].delivery < layers[upper].delivery }
+  }
+}
+
+// These chips are from a delivery that came to this pile in the first `days` days.
+spec fn is_traced(chips: Layer, plan: Plan, pile: Int, days: Int) -> Bool {
+  is_due(plan, chips.delivery, days)
+    and plan.deliveries[chips.delivery].pile == pile
+    and plan.deliveries[chips.delivery].species == chips.species
+}
+
+// What the mill has had of a delivery, with what's still stored, is no more than it weighed.
+spec fn is_not_overdrawn(plan: Plan, logs: [DayLog], delivery: Int) -> Bool {
+  fed = logs.sum(log => log.cuts.sum(cut => share(cut.chips, delivery)))
+  fed + mass_from(piles_left(plan, logs), delivery) <= weight_by(plan, delivery, logs.size)
+}
+
+spec fn weight_by(plan: Plan, delivery: Int, days: Int) -> Tonnes {
+  if is_due(plan, delivery, days) { plan.deliveries[delivery].mass } else { 0 }
+}
+
+pub proof fn rules_prevent_harm(plan: Plan, logs: [DayLog], warning: Celsius) {
+  require rules.are_days_kept(plan, logs, warning)
+  claim is_harmless(plan, logs)
+
+  days_keep_traces(plan, logs, warning)
+  prove every delivery: Int { is_not_overdrawn(plan, logs, delivery) } by {
+    days_overdraw_nothing(plan, logs, warning, delivery)
+  }
+}

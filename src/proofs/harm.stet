@@ -1,0 +1,119 @@
+// Two inductions over the days, each with a lemma for aging, for stacking and for digging.
+part of harm
+
+proof fn days_keep_traces(plan: Plan, logs: [DayLog], warning: Celsius) {
+  require rules.are_days_kept(plan, logs, warning)
+  claim is_traceable(plan, logs)
+
+  if logs.last() is some(log) {
+    day = logs.size - 1
+    days_keep_traces(plan, logs[..day], warning)
+    before = piles_left(plan, logs[..day])
+    prove every at, each in log.aged { are_layers_traced(each.layers, plan, at, day) } by {
+      aging_keeps_traces(before[at].layers, each.layers, plan, at, day)
+    }
+
+    prove every at, each in log.stacked { are_layers_traced(each.layers, plan, at, day + 1) } by {
+      stacking_keeps_traces(log.aged[at].layers, plan, at, day, plan.deliveries.size)
+    }
+
+    digging_keeps_traces(log.stacked, log.cuts, warning, plan, day + 1)
+  }
+}
+
+proof fn aging_keeps_traces(before: [Layer], after: [Layer], plan: Plan, pile: Int, days: Int) {
+  require are_layers_traced(before, plan, pile, days), are_layers_aged(before, after, plan.curves)
+  claim are_layers_traced(after, plan, pile, days)
+}
+
+proof fn stacking_keeps_traces(layers: [Layer], plan: Plan, pile: Int, day: Int, count: Int) {
+  require are_layers_traced(layers, plan, pile, day), 0 <= day < plan.days.size, count >= 0
+
+  spec added = rules.all_new_layers(plan, count, pile, day)
+  claim are_layers_traced(layers + added, plan, pile, day + 1)
+  claim every layer in added { layer.delivery < count }
+
+  if count > 0 { stacking_keeps_traces(layers, plan, pile, day, count - 1) }
+}
+
+proof fn digging_keeps_traces(piles: [Pile], cuts: [Cut], warning: Celsius, plan: Plan, days: Int) {
+  require are_piles_traced(piles, plan, days), yard.can_follow(piles, cuts, warning)
+  claim are_piles_traced(after_cuts(piles, cuts), plan, days)
+  claim every cut in cuts { is_traced(cut.chips, plan, cut.choice.face.pile, days) }
+
+  if cuts.size > 0 {
+    digging_keeps_traces(piles, cuts[..cuts.size - 1], warning, plan, days)
+  }
+}
+
+proof fn days_overdraw_nothing(plan: Plan, logs: [DayLog], warning: Celsius, delivery: Int) {
+  require rules.are_days_kept(plan, logs, warning)
+  claim is_not_overdrawn(plan, logs, delivery)
+
+  if logs.last() is some(log) {
+    day = logs.size - 1
+    days_overdraw_nothing(plan, logs[..day], warning, delivery)
+    before = piles_left(plan, logs[..day])
+    prove every at, each in log.aged {
+      each.mass_from(delivery) <= before[at].mass_from(delivery)
+    } by {
+      aging_adds_nothing(before[at].layers, each.layers, plan, delivery)
+    }
+
+    prove mass_from(log.aged, delivery) <= mass_from(before, delivery)
+    stacking_adds_once(log.aged, log.stacked, plan, day, delivery, log.aged.size)
+    digging_moves_mass(log.stacked, log.cuts, warning, delivery)
+  }
+}
+
+proof fn aging_adds_nothing(before: [Layer], after: [Layer], plan: Plan, delivery: Int) {
+  require are_layers_aged(before, after, plan.curves)
+  claim after.sum(layer => share(layer, delivery)) <= before.sum(layer => share(layer, delivery))
+}
+
+// What a delivery adds on this day to the piles in `from..to`.
+spec fn gain(plan: Plan, delivery: Int, day: Int, from: Int, to: Int) -> Tonnes {
+  is_new = is_due(plan, delivery, day + 1) and not is_due(plan, delivery, day)
+  if is_new and from <= plan.deliveries[delivery].pile < to {
+    plan.deliveries[delivery].mass
+  } else {
+    0
+  }
+}
+
+proof fn stacking_adds_once(
+  before: [Pile],
+  after: [Pile],
+  plan: Plan,
+  day: Int,
+  delivery: Int,
+  count: Int,
+) {
+  require rules.is_stacked(before, after, plan, day, plan.deliveries.size), 0 <= count <= after.size
+  claim mass_from(after[..count], delivery)
+    == mass_from(before[..count], delivery) + gain(plan, delivery, day, 0, count)
+
+  if count > 0 {
+    stacking_adds_once(before, after, plan, day, delivery, count - 1)
+    pile_gains_once(plan, plan.deliveries.size, count - 1, day, delivery)
+  }
+}
+
+proof fn pile_gains_once(plan: Plan, count: Int, pile: Int, day: Int, delivery: Int) {
+  require count >= 0
+  claim rules.all_new_layers(plan, count, pile, day).sum(layer => share(layer, delivery))
+    == if delivery < count { gain(plan, delivery, day, pile, pile + 1) } else { 0 }
+
+  if count > 0 { pile_gains_once(plan, count - 1, pile, day, delivery) }
+}
+
+proof fn digging_moves_mass(piles: [Pile], cuts: [Cut], warning: Celsius, delivery: Int) {
+  require yard.can_follow(piles, cuts, warning)
+
+  spec fed = cuts.sum(cut => share(cut.chips, delivery))
+  claim mass_from(after_cuts(piles, cuts), delivery) + fed == mass_from(piles, delivery)
+
+  if cuts.size > 0 {
+    digging_moves_mass(piles, cuts[..cuts.size - 1], warning, delivery)
+  }
+}
