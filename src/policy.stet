@@ -25,6 +25,30 @@ pub spec fn is_hottest(piles: [Pile], at: Int) -> Bool {
   }
 }
 
+// The layer that's exposed at a face, if the face is open.
+spec fn layer_at(piles: [Pile], face: Face) -> Layer? {
+  if is_open(piles, face) {
+    piles[face.pile].layers[piles[face.pile].exposed_at(face.end)]
+  } else {
+    none
+  }
+}
+
+// No open face has a layer that this policy would rather dig.
+pub spec fn is_preferred(piles: [Pile], face: Face, policy: Policy, curves: [decay.Curve]) -> Bool {
+  chosen = layer_at(piles, face) else return false
+  every other: Face {
+    if layer_at(piles, other) is some(rival) {
+      match policy {
+        :oldest => chosen.delivery <= rival.delivery
+        :newest => chosen.delivery >= rival.delivery
+        :hottest => is_hottest(piles, face.pile)
+        :fastest => chosen.rate(curves) >= rival.rate(curves)
+      }
+    }
+  }
+}
+
 pub fn choose(piles: [Pile], policy: Policy, warning: Celsius, curves: [decay.Curve]) -> Choice? {
   claim (result is none) == piles.all(each => each.layers.is_empty())
   claim if result is some(choice) { is_open(piles, choice.face) }
@@ -33,6 +57,9 @@ pub fn choose(piles: [Pile], policy: Policy, warning: Celsius, curves: [decay.Cu
   }
 
   claim if result is some(choice) and choice.is_for_heat { is_hottest(piles, choice.face.pile) }
+  claim if result is some(choice) and not choice.is_for_heat {
+    is_preferred(piles, choice.face, policy, curves)
+  }
 
   (hottest, peak) = try hottest_pile(piles)
   is_for_heat = peak > warning
@@ -69,10 +96,26 @@ fn hottest_pile(piles: [Pile]) -> (Size, Celsius)? {
 // pile's last layer is at both of its ends, and `usual_end` saves moving the equipment for it.
 fn best_face(piles: [Pile], usual_end: End, rank: fn(Layer) -> Int) -> Face {
   claim is_open(piles, result)
+  claim every other: Face {
+    if layer_at(piles, result) is some(chosen) and layer_at(piles, other) is some(rival) {
+      rank(chosen) <= rank(rival)
+    }
+  }
 
   var faces = List<Face>()
   for at, each in piles {
-    for end in End.all {
+    invariant every face in faces { is_open(piles, face) }
+    invariant every face: Face {
+      if face.pile < at and is_open(piles, face) { faces.has(face) }
+    }
+
+    for tried, end in End.all {
+      invariant every face in faces { is_open(piles, face) }
+      invariant every face: Face {
+        is_passed = face.pile < at or (face.pile == at and Int(face.end) < tried)
+        if is_passed and is_open(piles, face) { faces.has(face) }
+      }
+
       if each.can_dig(end) { faces.push(Face { pile: at, end }) }
     }
   }

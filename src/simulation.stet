@@ -6,7 +6,7 @@ import ./plan { Day, Plan }
 import ./policy { Policy }
 import ./rules
 import ./units { Celsius, Tonnes }
-import ./yard { Cut, Yard }
+import ./yard { Cut, Yard, follows_policy }
 
 pub data DayLog {
   day: Day,
@@ -43,6 +43,7 @@ pub fn simulate(plan: Plan, policy: Policy, warning: Celsius, last: Date) -> Run
   for at, day in plan.days {
     invariant logs.size == at and (at == 0 or plan.days[at - 1].date <= last)
     invariant rules.are_days_kept(plan, logs, warning)
+    invariant logs.all(log => follows_policy(log.stacked, log.cuts, policy, plan.curves))
     invariant yard.piles == rules.piles_left(plan, logs)
     invariant yard.used == logs.sum(log => log.cuts.sum(cut => cut.chips.mass))
     invariant rules.is_count_due(plan, at, arrived)

@@ -92,6 +92,19 @@ pub spec fn can_follow(piles: [Pile], cuts: [Cut], warning: Celsius) -> Bool {
   every at, cut in cuts { is_allowed(after_cuts(piles, cuts[..at]), cut, warning) }
 }
 
+// Each cut that isn't for heat is the policy's choice by the time that its turn comes.
+pub spec fn follows_policy(
+  piles: [Pile],
+  cuts: [Cut],
+  rule: Policy,
+  curves: [decay.Curve],
+) -> Bool {
+  every at, cut in cuts {
+    cut.choice.is_for_heat
+      or policy.is_preferred(after_cuts(piles, cuts[..at]), cut.choice.face, rule, curves)
+  }
+}
+
 // Digs for the mill, and returns the cuts in the order that they have to be made. The choice is
 // made afresh for each one, so a hot pile stops coming first once its hot layers are out.
 pub fn Yard.feed(
@@ -108,6 +121,7 @@ pub fn Yard.feed(
 
   // The cuts can be made in the order listed, and they're all that happened to the piles.
   claim can_follow(old @piles, result, warning) and @piles == after_cuts(old @piles, result)
+  claim follows_policy(old @piles, result, rule, curves)
 
   // The cuts list just what each delivery lost to the mill.
   claim every delivery: Int {
@@ -123,6 +137,7 @@ pub fn Yard.feed(
   var cuts = List<Cut>(), wanted = demand
   while wanted > 0 {
     invariant can_follow(old @piles, cuts, warning) and @piles == after_cuts(old @piles, cuts)
+    invariant follows_policy(old @piles, cuts, rule, curves)
     invariant every at: Int {
       if is_hot(@piles, at, warning) { is_hot(old @piles, at, warning) }
     }
@@ -151,6 +166,10 @@ fn Yard.dig_next(
 
   claim if result is some(cut) {
     is_allowed(old @piles, cut, warning) and @piles == after_cut(old @piles, cut)
+  }
+
+  claim if result is some(cut) and not cut.choice.is_for_heat {
+    policy.is_preferred(old @piles, cut.choice.face, rule, curves)
   }
 
   // Digging heats no pile.
