@@ -14,15 +14,34 @@ pub fn Curve.rate_at(self, temperature: Celsius) -> Percent {
   // Each rate lies between two of those that the user gave.
   claim @points.any(point => point.rate <= result) and @points.any(point => point.rate >= result)
 
+  // It's level beyond the ends, and on the line between the two points around this temperature.
+  spec last = @points[@points.size - 1]
+  claim if temperature <= @points[0].temperature { result == @points[0].rate }
+  claim if temperature >= last.temperature { result == last.rate }
+  claim every at in 1..@points.size {
+    if @points[at - 1].temperature <= temperature < @points[at].temperature {
+      is_on_line(@points[at - 1], @points[at], temperature, result)
+    }
+  }
+
   next = @points.find_where(point => point.temperature > temperature)
     else return @points[@points.size - 1].rate
   if next == 0 { return @points[0].rate }
   between(@points[next - 1], @points[next], temperature)
 }
 
+// The rate is less than a billionth from the straight line through these two points.
+spec fn is_on_line(colder: Point, warmer: Point, temperature: Celsius, rate: Percent) -> Bool {
+  to_colder = temperature.units - colder.temperature.units
+  to_warmer = warmer.temperature.units - temperature.units
+  span = to_colder + to_warmer
+  -span < rate.units * span - colder.rate.units * to_warmer - warmer.rate.units * to_colder < span
+}
+
 fn between(colder: Point, warmer: Point, temperature: Celsius) -> Percent {
   require colder.temperature <= temperature < warmer.temperature
   claim min(colder.rate, warmer.rate) <= result <= max(colder.rate, warmer.rate)
+  claim is_on_line(colder, warmer, temperature, result)
 
   rise = (warmer.rate - colder.rate).units * (temperature - colder.temperature).units
   colder.rate + AnyPercent.units(rise / (warmer.temperature - colder.temperature).units)
