@@ -1,7 +1,9 @@
 // Scores a run by the fiber that it lost and the heat risk that it ran.
+part proofs/summary
+
 import ./plan { Plan }
 import ./policy { Policy }
-import ./simulation { Run }
+import ./simulation { DayLog, Run }
 import ./units { Celsius, Tenths, Tonnes }
 
 pub data Summary {
@@ -16,11 +18,29 @@ pub data Summary {
   degree_days: Tenths,  // degrees over the warning, added up for every pile and day
 }
 
+// The summary has the run's books, and counts each pile on each day that it was over the warning.
+spec fn Summary.scores(self, run: Run) -> Bool {
+  hot_days = run.logs.sum(log => log.temperatures.count(each => excess(each, run.warning) > 0))
+  degree_days = run.logs.sum(log => log.temperatures.sum(each => excess(each, run.warning)))
+  @policy == run.policy
+    and (@delivered, @used, @decayed) == (run.yard.delivered, run.yard.used, run.yard.decayed)
+    and @shortfall == run.logs.sum(log => log.day.demand - log.cuts.sum(cut => cut.chips.mass))
+    and @hot_pile_days == hot_days
+    and @degree_days.units == degree_days.ceil_div(100)
+}
+
+// In thousandths of a degree.
+spec fn excess(reading: Celsius?, warning: Celsius) -> Int {
+  if reading is some(temperature) { max(temperature.units - warning.units, 0) } else { 0 }
+}
+
 pub fn summarize(run: Run) -> Summary {
+  claim result.scores(run)
   claim result.delivered == result.stored + result.used + result.decayed
 
   temperatures = run.logs.flat_map(log => log.temperatures.filter_map(each => each))
   hot = temperatures.filter(temperature => temperature > run.warning)
+  proof hot_readings_by_day(run.logs, run.warning)
   Summary {
     policy: run.policy,
     delivered: run.yard.delivered,
@@ -36,6 +56,10 @@ pub fn summarize(run: Run) -> Summary {
 
 // Runs the whole plan under each policy.
 pub fn compare(plan: Plan, warning: Celsius) -> List<Summary> {
+  claim result.size == Policy.all.size and every at, policy in Policy.all {
+    result[at].scores(simulation.simulate(plan, policy, warning, plan.last_date()))
+  }
+
   Policy.all.map(policy => summarize(simulation.simulate(plan, policy, warning, plan.last_date())))
 }
 
