@@ -7,6 +7,7 @@ import ./input { Sheet, Sheets }
 import ./plan { Plan }
 import ./policy { Policy }
 import ./report
+import ./rules
 import ./simulation { Run }
 import ./summary
 import ./units { Celsius, Warning }
@@ -43,9 +44,26 @@ fn read_plan(folder: Path) -> Plan {
 
 fn read_sheet(folder: Path, sheet: Sheet) -> Text { io.read_text("{folder}/{sheet.file_name()}") }
 
+// The run has the warning, the last day and any policy that the command line gave.
+spec fn is_asked_for(run: Run, plan: Plan, warning: Celsius, view: View) -> Bool {
+  run.warning == warning
+    and run.policy == (view.policy else run.policy)
+    and every at, day in plan.days {
+      (at < run.logs.size) == (day.date <= (view.date else day.date))
+    }
+}
+
 // The recommendation is for the whole plan, so that a day's orders are the same with or
 // without --date.
 fn simulate_view(plan: Plan, warning: Celsius, view: View) -> Run {
+  claim if succeeds {
+    rules.follows_plan(result, plan) and is_asked_for(result, plan, warning, view)
+  }
+
+  claim if succeeds and view.policy is none {
+    result.policy == summary.recommended(summary.compare(plan, warning)).policy
+  }
+
   last = view.date else plan.last_date()
   if not plan.first_date() <= last <= plan.last_date() {
     fail cli.invalid("chippile", "--date must be from {plan.first_date()} to {plan.last_date()}")
@@ -56,6 +74,29 @@ fn simulate_view(plan: Plan, warning: Celsius, view: View) -> Run {
 }
 
 fn run(options: Options) -> Text {
+  // Each report is of the plan that was read, and of what the command line asked for.
+  claim before report.comparison(shown, limit, summaries) {
+    last read_plan returned read
+      and identical(read, shown)
+      and limit == units.in_full(options.warning)
+      and summaries == summary.compare(shown, limit)
+  }
+
+  claim before report.orders(shown, simulated, first) {
+    last read_plan returned read
+      and identical(read, shown)
+      and options.command is :orders(_, view)
+      and is_asked_for(simulated, shown, units.in_full(options.warning), view)
+      and first == (view.date else shown.first_date())
+  }
+
+  claim before report.piles(shown, simulated) {
+    last read_plan returned read
+      and identical(read, shown)
+      and options.command is :piles(_, view)
+      and is_asked_for(simulated, shown, units.in_full(options.warning), view)
+  }
+
   warning = units.in_full(options.warning)
   match options.command {
     :compare(folder) => {

@@ -3,6 +3,7 @@ import time { Date }
 import unicode
 import ./pile { Equipment, Layer }
 import ./plan { Plan }
+import ./rules
 import ./simulation { DayLog, Run }
 import ./summary { Summary }
 import ./units { Celsius, Tonnes }
@@ -60,6 +61,8 @@ pub fn comparison(plan: Plan, warning: Celsius, summaries: [Summary]) -> Text {
 
 // Lists the orders for the run's days, from `first` on.
 pub fn orders(plan: Plan, run: Run, first: Date) -> Text {
+  proved require rules.follows_plan(run, plan)
+
   var text = "Digging orders {terms(run)}\n"
   for log in run.logs {
     if log.day.date >= first { text.add("\n{day_orders(plan, log, run.warning)}") }
@@ -70,6 +73,8 @@ pub fn orders(plan: Plan, run: Run, first: Date) -> Text {
 
 // Shows what each pile holds once the run's last day has been dug, with its top layer first.
 pub fn piles(plan: Plan, run: Run) -> Text {
+  proved require rules.follows_plan(run, plan), not run.logs.is_empty()
+
   date = run.logs[run.logs.size - 1].day.date
   var text = "Piles after the digging on {date}, {terms(run)}\n"
   for each in run.yard.piles {
@@ -133,6 +138,9 @@ fn stacking_note(plan: Plan, site: Size, date: Date) -> Text {
 }
 
 fn order(plan: Plan, cuts: [Cut]) -> Text {
+  // An order names one face and one reason for all of its cuts.
+  proved require not cuts.is_empty(), cuts.all(cut => cut.choice == cuts[0].choice)
+
   choice = cuts[0].choice
   mass = amount(cuts.sum(cut => cut.chips.mass))
   reason = if choice.is_for_heat { ", which is too hot" } else { "" }
