@@ -2,29 +2,31 @@
 """Compares the built program with a slow, plain model of README.md's rules, on random yards.
 
 The model shares nothing with the program. It solves the heat equations by Gaussian elimination.
+Every word of each report is compared. The spacing is left to src/main.tests.
 """
-import datetime, math, os, random, re, subprocess
+import copy, datetime, itertools, math, os, random, subprocess
 from fractions import Fraction
 
 POLICIES = ["oldest", "newest", "hottest", "fastest"]
 START = datetime.date(2027, 12, 20)
+USUAL_WARNING = 55_000
 
 
-def random_yard(rng):
-    """Masses are in kilograms, and temperatures in thousandths of a degree."""
+def random_yard(rng, scale):
+    """Masses are in kilograms. A scale of 1,000 brings the loads near the most that can be entered."""
     piles = {
-        f"P{n}": dict(ends=rng.choice(["top", "bottom", "both"]), area=rng.randint(100, 900), venting=rng.randint(0, 6))
+        f"P{n}": dict(ends=rng.choice(["top", "bottom", "both"]), area=scale * rng.randint(100, 900), venting=rng.randint(0, 6))
         for n in range(rng.randint(1, 4))
     }
     # Each rate is in hundredths of a percent.
     curves = {name: {t: rng.randint(0, 25) for t in rng.sample(range(-10, 80), rng.randint(1, 4))} for name in ["fir", "oak"]}
-    days = [dict(air=rng.randint(-20, 30), demand=rng.choice([0, rng.randint(1, 500_000)])) for _ in range(20)]
+    days = [dict(air=rng.randint(-20, 30), demand=rng.choice([0, rng.randint(1, scale * 500_000)])) for _ in range(20)]
     deliveries = []
     for n in range(rng.randint(0, 30)):
         day = rng.randint(-4, 19)
         deliveries.append(dict(
             name=f"D{n}", day=day, species=rng.choice(list(curves)), pile=rng.choice(list(piles)),
-            kg=rng.choice([rng.randint(1, 50), rng.randint(1, 900_000)]),
+            kg=rng.choice([rng.randint(1, 50), rng.randint(1, scale * 900_000)]),
             celsius=rng.choice([20, 55, 60]) if day < 0 or rng.random() < 0.3 else None,
         ))
     return piles, curves, days, deliveries
@@ -114,66 +116,142 @@ def next_face(stacks, piles, curves, policy, warning):
 
 
 def simulate(piles, curves, days, deliveries, policy, warning):
-    """Returns the cuts, the excess heat of each hot pile on each day, and the books."""
+    """Returns a record of each day. Temperatures are in thousandths of a degree."""
     stacks = {name: [] for name in piles}
-    cuts, excesses, decayed, used = [], [], 0, 0
+    logs, delivered, decayed, used = [], 0, 0, 0
     for n, day in enumerate(days):
         decayed += sum(age(stacks[name], piles[name], curves, day["air"]) for name in piles)
         for arrival, d in enumerate(sorted(deliveries, key=lambda d: d["day"])):
             if max(d["day"], 0) == n:
                 temperature = (d["celsius"] or day["air"]) * 1000
                 stacks[d["pile"]].append(dict(d, arrival=arrival, temperature=temperature, owed=Fraction(1, 2)))
-        excesses += [peak(layers) - warning for layers in stacks.values() if layers and peak(layers) > warning]
-        wanted = day["demand"]
+                delivered += d["kg"]
+        peaks = {name: peak(layers) for name, layers in stacks.items() if layers}
+        cuts, wanted = [], day["demand"]
         while wanted and any(stacks.values()):
             name, end, is_hot = next_face(stacks, piles, curves, policy, warning)
             layer = stacks[name][0 if end == "bottom" else -1]
             kg = min(wanted, layer["kg"])
-            cuts.append((str(date(n)), end, name, is_hot, layer["name"], layer["species"], kg))
+            cuts.append(((name, end, is_hot), dict(layer, kg=kg)))
             wanted, used, layer["kg"] = wanted - kg, used + kg, layer["kg"] - kg
             stacks[name] = [layer for layer in stacks[name] if layer["kg"]]
-    stored = sum(layer["kg"] for layers in stacks.values() for layer in layers)
-    return cuts, excesses, [sum(d["kg"] for d in deliveries), stored, used, decayed]
+        stored = sum(mass(layers) for layers in stacks.values())
+        logs.append(dict(
+            day=n, demand=day["demand"], peaks=peaks, cuts=cuts, short=wanted,
+            stacks=copy.deepcopy(stacks), books=[delivered, stored, used, decayed],
+        ))
+    return logs
 
 
-def run(*arguments):
-    return subprocess.run([os.environ["PROGRAM"], *arguments], check=True, capture_output=True, encoding="utf-8").stdout
+def mass(layers):
+    return sum(layer["kg"] for layer in layers)
 
 
-def digits(number):
-    return int(re.sub("[,.]", "", number))
+def tonnes(kg):
+    return f"{kg // 1000:,}.{kg % 1000:03}"
 
 
-def printed_cuts(orders):
-    cuts = []
-    for line in orders.splitlines():
-        if found := re.match(r"(\S+): the mill needs", line):
-            day = found[1]
-        elif found := re.match(r"  \d+\. Dig \S+ t from the (\w+) of (\w+)(, which is too hot)?", line):
-            face = found[1], found[2], bool(found[3])
-        elif found := re.match(r"     (\S+) +of \S+ +(\w+) +(\S+) t", line):
-            cuts.append((day, *face, found[1], found[2], digits(found[3])))
-    return cuts
+def tenths(temperature):
+    return math.ceil(Fraction(temperature, 100))
 
 
-def check(seed):
-    yard = random_yard(random.Random(seed))
+def degrees(temperature):
+    return f"{tenths(temperature) / 10:.1f} °C"
+
+
+def layer_line(layer):
+    return f"{layer['name']} of {date(layer['day'])} {layer['species']} {tonnes(layer['kg'])} t {degrees(layer['temperature'])}"
+
+
+def balance_line(log):
+    return "So far: {} t delivered = {} stored + {} used + {} decayed".format(*map(tonnes, log["books"]))
+
+
+def orders_lines(logs, deliveries, policy, warning):
+    yield f"Digging orders under the {policy} policy, with a warning over {degrees(warning)}"
+    for log in logs:
+        yield f"{date(log['day'])}: the mill needs {tonnes(log['demand'])} t"
+        for name, temperature in log["peaks"].items():
+            if temperature > warning:
+                fresh = mass(d for d in deliveries if (d["day"], d["pile"]) == (log["day"], name))
+                note = f", and today's deliveries put {tonnes(fresh)} t on it" if fresh else ""
+                yield f"HOT: {name} is at {degrees(temperature)}{note}"
+        for number, ((name, end, is_hot), cuts) in enumerate(itertools.groupby(log["cuts"], lambda cut: cut[0]), 1):
+            chips = [layer for _, layer in cuts]
+            yield f"{number}. Dig {tonnes(mass(chips))} t from the {end} of {name}{', which is too hot' if is_hot else ''}"
+            yield from map(layer_line, chips)
+        if log["short"]:
+            yield f"SHORT by {tonnes(log['short'])} t: the yard is empty"
+    yield balance_line(logs[-1])
+
+
+def piles_lines(log, piles, policy, warning):
+    yield f"Piles after the digging on {date(log['day'])}, under the {policy} policy, with a warning over {degrees(warning)}"
+    for name, layers in log["stacks"].items():
+        reach = "either end" if piles[name]["ends"] == "both" else "the " + piles[name]["ends"]
+        if layers:
+            flag = " (HOT)" if peak(layers) > warning else ""
+            yield f"{name}, dug from {reach}: {tonnes(mass(layers))} t, at up to {degrees(peak(layers))}{flag}"
+            yield from map(layer_line, reversed(layers))
+        else:
+            yield f"{name}, dug from {reach}: empty"
+    yield balance_line(log)
+
+
+def readings(logs):
+    return [temperature for log in logs for temperature in log["peaks"].values()]
+
+
+def excesses(logs, warning):
+    return [temperature - warning for temperature in readings(logs) if temperature > warning]
+
+
+def recommended(runs, warning):
+    return min(POLICIES, key=lambda policy: (tenths(sum(excesses(runs[policy], warning))), runs[policy][-1]["books"][3]))
+
+
+def comparison_lines(runs, last_day, warning):
+    yield f"Reclaim policies from {date(0)} to {date(last_day)}, with a warning over {degrees(warning)}"
+    yield "policy fiber lost, t of delivered peak hot pile-days degree-days mill short, t"
+    for policy, logs in runs.items():
+        delivered, _, _, decayed = logs[-1]["books"]
+        share_and_peak = f"{100 * decayed / delivered:.2f}% {degrees(max(readings(logs)))}" if delivered else "- -"
+        over = excesses(logs, warning)
+        short = sum(log["short"] for log in logs)
+        yield f"{policy} {tonnes(decayed)} {share_and_peak} {len(over)} {tenths(sum(over)) / 10:,.1f} {tonnes(short)}"
+    yield "policy delivered, t = stored + used + decayed"
+    for policy, logs in runs.items():
+        yield " ".join([policy, *map(tonnes, logs[-1]["books"])])
+    yield f"Recommended: {recommended(runs, warning)} (fewest degree-days over the warning, then least fiber lost)"
+
+
+def check(seed, scale, warning):
+    rng = random.Random(seed)
+    yard = piles, _, days, deliveries = random_yard(rng, scale)
     write_sheets(*yard)
-    comparison = run("compare", ".")
-    scores = {}
-    for policy in POLICIES:
-        cuts, excesses, books = simulate(*yard, policy, 55_000)
-        assert printed_cuts(run("orders", ".", "--policy", policy)) == cuts, (seed, policy)
-        risks, printed_books = [line.split() for line in comparison.splitlines() if line.startswith(policy)]
-        assert [digits(cell) for cell in printed_books[1:]] == books, (seed, policy)
-        tenths = math.ceil(Fraction(sum(excesses), 100))
-        shortfall = sum(day["demand"] for day in yard[2]) - books[2]
-        assert [digits(cell) for cell in [risks[1], *risks[-3:]]] == [books[3], len(excesses), tenths, shortfall], (seed, policy)
-        scores[policy] = tenths, books[3]
-    best = min(POLICIES, key=scores.get)
-    assert f"Recommended: {best} " in comparison, seed
-    assert run("orders", ".") == run("orders", ".", "--policy", best), seed
+
+    def expect(command, lines):
+        arguments = [os.environ["PROGRAM"], *command.split(), "."]
+        if warning != USUAL_WARNING:
+            arguments += ["--warning", str(warning / 1000)]
+        output = subprocess.run(arguments, check=True, capture_output=True, encoding="utf-8").stdout
+        printed = [" ".join(line.split()) for line in output.splitlines() if line]
+        for found, wanted in itertools.zip_longest(printed, lines):
+            assert found == wanted, f"seed {seed}, {command}:\nprinted: {found}\n  model: {wanted}"
+
+    runs = {policy: simulate(*yard, policy, warning) for policy in POLICIES}
+    expect("compare", comparison_lines(runs, len(days) - 1, warning))
+    best = recommended(runs, warning)
+    for policy, option in [(best, ""), *((policy, f"--policy {policy}") for policy in POLICIES)]:
+        logs = runs[policy]
+        expect(f"orders {option}", orders_lines(logs, deliveries, policy, warning))
+        expect(f"piles {option}", piles_lines(logs[-1], piles, policy, warning))
+        log = rng.choice(logs)
+        expect(f"orders {option} --date {date(log['day'])}", orders_lines([log], deliveries, policy, warning))
+        expect(f"piles {option} --date {date(log['day'])}", piles_lines(log, piles, policy, warning))
 
 
 for seed in range(40):
-    check(seed)
+    check(seed, 1, USUAL_WARNING)
+for seed in range(40, 64):
+    check(seed, [1, 40, 1000][seed % 3], [-4_500, 20_000, 41_300, 60_000][seed % 4])
