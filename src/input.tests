@@ -57,6 +57,44 @@ test "a cell that's wrong is refused with its place" {
     == "deliveries.csv: line 2: dry_t: must be a number with at most 3 decimal places"
 }
 
+test "a number at its limit is accepted, and the next one is refused" {
+  (sheet, from, limit, beyond, reason) = each(
+    (Sheet.demand, "150", "1000000", "1000000.001", "dry_t: must be from 0 to 1,000,000"),
+    (:deliveries, "80.25", "1000000", "1000000.001", "dry_t: must be from 0 to 1,000,000"),
+    (:deliveries, "80.25", "0", "-0.001", "dry_t: must be from 0 to 1,000,000"),
+    (:deliveries, "58", "300", "300.001", "temp_c: must be from -100 to 300"),
+    (:weather, "18", "-100", "-100.001", "air_c: must be from -100 to 300"),
+    (:decay, "0.2", "100", "100.0000001", "loss_percent: must be from 0 to 100"),
+    (:decay, "0.2", "0", "-0.0000001", "loss_percent: must be from 0 to 100"),
+    (:piles, "100", "0.01", "0", "area_m2: must be above 0"),
+  )
+
+  expect refusal(sheet, from, limit) == "accepted"
+  expect refusal(sheet, from, beyond).ends_with(reason)
+}
+
+test "every mass that's entered reaches the plan, to the kilogram" (masses: [Load; 3]) {
+  var sheets = Sheets {
+    ..small_yard(),
+    demand: "date,dry_t\n",
+    deliveries: "delivery,date,species,pile,dry_t,temp_c\n",
+  }
+
+  for at, mass in masses {
+    sheets.demand.add("2027-06-0{at + 1},{mass}\n")
+    sheets.deliveries.add("D-{at},2027-06-0{at + 1},pine,North,{mass},\n")
+  }
+
+  plan = parse(sheets)
+  expect plan.days.map(day => day.demand) == masses
+  expect plan.deliveries.map(delivery => delivery.mass) == masses
+}
+
+test "a heading that's repeated is refused, even if its column isn't used" {
+  expect refusal(:demand, "dry_t", each("dry_t,Dry_T", "dry_t,note,note"))
+    == "demand.csv: line 1: two columns have the same name"
+}
+
 test "a misspelled heading is refused, even if its cells are optional" {
   expect refusal(:deliveries, "temp_c", "temp")
     == "deliveries.csv: line 1: there's no column temp_c"

@@ -69,6 +69,16 @@ test "a mistake in a sheet exits with 1, and a wrong command line with 2" with s
   })
 }
 
+test "a sheet that isn't UTF-8 can't be read" with scenarios {
+  with_yard(() => {
+    write_file("yard/piles.csv", concat(["pile\nN", [0xf6], "rth\n"]))
+    expect run_command("orders yard") == CommandResult {
+      exit_code: 2,
+      stderr: "chippile: \"yard/piles.csv\": it isn't UTF-8 text\n",
+    }
+  })
+}
+
 test "orders say where to dig and why, and list the deliveries in each feed" with scenarios {
   expected = """
     Digging orders under the oldest policy, with a warning over 55.0 °C

@@ -117,3 +117,22 @@ test "a layer that decays away from the middle leaves the others in their order"
   expect pile.age([steady(1), steady(100)], 10) == 5.15
   expect contents(pile) == "0:4.950 2:4.950 3:4.950"
 }
+
+// The widest and the narrowest piles, with slivers beside the largest loads. Nothing here decays,
+// so heat can only even out.
+test "at the limits of what can be entered, temperatures stay between the extremes" {
+  area: Area = each(0.01, 92_233_720_368_547_758.07)
+  var pile = Pile(Site { ..north(:both), area, venting: each(0, 100) })
+  for delivery in 0..3 {
+    mass: Load = each(0.001, 1_000_000)
+    pile.stack(Layer {
+      delivery,
+      species: 0,
+      mass,
+      temperature: if delivery == 1 { 300 } else { -100 },
+    })
+  }
+
+  expect pile.age([steady(0)], each(-100, 300)) == 0
+  expect pile.layers.size == 3 and pile.layers.all(layer => -100 <= layer.temperature <= 300)
+}
