@@ -24,12 +24,28 @@ write("deliveries", "delivery,date,species,pile,dry_t,temp_c",
       (f"T{n}-{truck},{day},pine,P{truck % 6},15," for n, day in enumerate(days) for truck in range(100)))
 PYTHON
 
+# Adds up the lines that name a delivery, in kilograms.
+listed() { awk '$2 == "of" { gsub(/[,.]/, "", $5); kg += $5 } END { printf "%.0f", kg }' out; }
+
+# The kilograms that the last line calls stored or used.
+booked() { tail -n 1 out | tr -d ,. | sed "s/.* \([0-9]*\) $1.*/\1/"; }
+
 "$PROGRAM" compare . > out
 test "$(grep -c ' 5,475,000.000 ' out)" = 4
 
 "$PROGRAM" orders . --policy oldest > out
 test "$(grep -c 'the mill needs' out)" = 3650
 tail -n 1 out | grep -q '^So far: 5,475,000.000 t delivered'
+test "$(listed)" -eq $((3620 * 1480 * 1000))
+test "$(listed)" -eq "$(booked used)"
 
 "$PROGRAM" piles . --policy newest > out
 test "$(grep -c ', dug from ' out)" = 6
+test "$(listed)" -eq "$(booked stored)"
+
+# A last day that digs out the whole yard lists every one of its thousands of layers.
+sed '$s/,1480$/,1000000/' demand.csv > raised
+mv raised demand.csv
+"$PROGRAM" orders . --policy oldest > out
+test "$(booked stored)" -eq 0
+test "$(listed)" -eq "$(booked used)"
