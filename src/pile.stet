@@ -209,6 +209,7 @@ pub fn Pile.age(edit self, curves: [decay.Curve], air: Reading) -> Tonnes {
       aged.sum(each => share(each, delivery)) <= @layers[..at].sum(each => share(each, delivery))
     }
 
+    // Layers are put back from the ground up, in the order that they had.
     invariant are_layers_aged(@layers[..at], aged, curves)
 
     loss = decay.daily_loss(layer.mass, rates[at], layer.carry)

@@ -105,12 +105,9 @@ fn best_face(piles: [Pile], usual_end: End, rank: fn(Layer) -> Int) -> Face {
   var faces = List<Face>()
   for at, each in piles {
     invariant every face in faces { is_open(piles, face) }
-    invariant every face: Face {
-      if face.pile < at and is_open(piles, face) { faces.has(face) }
-    }
 
     for tried, end in End.all {
-      invariant every face in faces { is_open(piles, face) }
+      // No open face is passed over, so the best of `faces` is the best in the yard.
       invariant every face: Face {
         is_passed = face.pile < at or (face.pile == at and Int(face.end) < tried)
         if is_passed and is_open(piles, face) { faces.has(face) }

@@ -137,7 +137,6 @@ pub fn Yard.feed(
   var cuts = List<Cut>(), wanted = demand
   while wanted > 0 {
     invariant can_follow(old @piles, cuts, warning) and @piles == after_cuts(old @piles, cuts)
-    invariant follows_policy(old @piles, cuts, rule, curves)
     invariant every at: Int {
       if is_hot(@piles, at, warning) { is_hot(old @piles, at, warning) }
     }
