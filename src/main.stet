@@ -44,10 +44,10 @@ fn read_plan(folder: Path) -> Plan {
 
 fn read_sheet(folder: Path, sheet: Sheet) -> Text { io.read_text("{folder}/{sheet.file_name()}") }
 
-// The run has the warning, the last day and any policy that the command line gave.
+// The run has the warning, the policy and the last day that the command line gave or implied.
 spec fn is_asked_for(run: Run, plan: Plan, warning: Celsius, view: View) -> Bool {
   run.warning == warning
-    and run.policy == (view.policy else run.policy)
+    and run.policy == (view.policy else summary.recommended(summary.compare(plan, warning)).policy)
     and every at, day in plan.days {
       (at < run.logs.size) == (day.date <= (view.date else day.date))
     }
@@ -58,10 +58,6 @@ spec fn is_asked_for(run: Run, plan: Plan, warning: Celsius, view: View) -> Bool
 fn simulate_view(plan: Plan, warning: Celsius, view: View) -> Run {
   claim if succeeds {
     rules.follows_plan(result, plan) and is_asked_for(result, plan, warning, view)
-  }
-
-  claim if succeeds and view.policy is none {
-    result.policy == summary.recommended(summary.compare(plan, warning)).policy
   }
 
   last = view.date else plan.last_date()
