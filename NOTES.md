@@ -14,6 +14,7 @@
 
 ## Rules that must always hold
 1. I'm only told to dig a layer that's exposed, at an end that the pile's equipment can reach.
+   That holds for each cut when its turn comes, and layers keep their order in storage.
 2. Every mill feed lists the deliveries that it came from, with the mass taken from each.
 3. While any pile is over the warning temperature, no cooler pile is dug, whatever the policy.
 4. Delivered dry mass equals stored, used and decayed mass.
@@ -35,5 +36,6 @@
 - These are refused: a name or a date that's listed twice, an unknown pile or species, a delivery
   after the last day of demand, and opening stock with no temperature. Names are matched exactly,
   apart from the spaces around them.
+- Two columns with the same heading are refused, even if they aren't among those that are read.
 - One delivery or one day's demand is at most 1,000,000 t, and an entered temperature is from -100
   to 300 °C.

@@ -61,17 +61,40 @@ area and has one temperature, the chips are taken to be half water, and there's 
 or fire. Adjust `venting_percent` until `piles` agrees with your probes. The example's rates are made up.
 
 ## What's proved, and what's tested
-Proved, for any yard:
-- Each cut is from the layer that's exposed at an end that the pile's equipment can dig.
-- A day's cuts account for exactly what each delivery lost to the mill that day.
-- While any pile is over the warning, each cut is from the hottest pile. If a day's digging leaves a
-  pile too hot, none of it was spent on a pile that wasn't.
-- The mass that has been stacked equals the stored, used and decayed mass, to the kilogram.
-- The mill never gets more than it asked for, and gets less only if the yard is left empty.
-- Of the scores that are compared, none is better than the recommended one.
+The proofs start from the plan that was read from the sheets, and stop at the days, piles and scores
+that are handed over to be printed. They cover any run that finishes, and don't say that it will.
+src/rules.stet and src/harm.stet state the main rules.
 
-Only tested: reading the sheets, stacking each delivery on its day and its pile, the temperatures and
-decay rates, each policy's own choice, the scores, and all that's printed. The heat flow is compared
-with an exact solution, and test/reference.py compares the built program with a separate model.
+Proved, for any yard and on every day:
+- Each delivery is stacked whole, on its day, on top of its own pile.
+- Layers lie in the order that they arrived. In storage, each loses a day's decay at the rate for its
+  species and temperature, and is gone only when all of it has decayed.
+- A day's cuts can be made in the order listed. Each is from the layer that's exposed by then, at an
+  end that the pile's equipment can dig, and the next day starts from the piles that they leave.
+- A day's cuts account for exactly what each delivery lost to the mill that day. No delivery is fed
+  before it arrives, or for more than it weighed.
+- While any pile is over the warning, each cut is from the hottest pile, and is marked as being for
+  heat. Otherwise there's no exposed layer that the policy would rather dig.
+- The mill gets just the day's demand, or less only if the yard is left empty.
+- The mass of the deliveries so far equals the stored, used and decayed mass, to the kilogram.
 
-Ten years of 100 truckloads a day take under 10 seconds and 160 MB.
+Proved of the commands:
+- `orders` and `piles` are given a run with the warning, the policy and the last day that you asked
+  for. With no `--policy`, it's the recommended one.
+- Each policy's fiber lost, hot pile-days, degree-days and shortfall are those of its own run of the
+  whole plan. Of those scores, none is better than the recommended one's.
+
+Checked on every run: the ranges of the numbers that are entered, that the days and the deliveries are
+in date order, and that no delivery comes after the last day.
+
+Only tested:
+- Reading the sheets and the command line.
+- How a layer's temperature changes from day to day. The proofs take it as it's worked out, so they
+  don't show that a real pile's heat is found. The heat flow is compared with an exact solution.
+- Which end a pile is dug from for heat or under `hottest`, how ties are broken, and the `peak` and
+  `of delivered` columns.
+- Wording the results, so that the printed text lists every cut and layer. test/reference.py compares
+  each word of the three reports with a separate model on 64 random yards, and test/large.sh checks
+  that ten years of orders add up.
+
+Ten years of 100 truckloads a day take about 10 seconds and 160 MB.
