@@ -110,6 +110,19 @@ test "nothing may be listed twice" {
     == "deliveries.csv: line 5: the delivery D-1 is listed twice"
 }
 
+test "a rate isn't lost to a capital or a no-break space in its species' name" {
+  var sheets = small_yard()
+  sheets.decay = sheets.decay.replace("pine,0", "{each("Pine", "pine\u{a0}")},0")
+  plan = parse(sheets)
+  expect plan.species == ["pine", "aspen"] and plan.curves[0].rate_at(25) == 0.05
+}
+
+test "a no-break space doesn't pass for a name, or for another name" {
+  expect refusal(:deliveries, "D-2", "\u{a0}") == "deliveries.csv: line 5: delivery: can't be blank"
+  expect refusal(:deliveries, "D-2", "D-1\u{a0}")
+    == "deliveries.csv: line 5: the delivery D-1 is listed twice"
+}
+
 test "every day needs its demand and its weather" {
   expect refusal(:demand, "2027-06-02,0\n", "")
     == "demand.csv: line 3: days are missing between 2027-06-01 and 2027-06-03 (write 0 for a day off)"
