@@ -1,3 +1,4 @@
+import unicode
 import ./samples { small_yard }
 
 fn Sheets.text(self, sheet: Sheet) -> edit Text {
@@ -15,6 +16,10 @@ fn refusal(sheet: Sheet, from: Str, to: Str) -> Text {
   var sheets = small_yard()
   edit text = sheets.text(sheet)
   text = text.replace(from, to)
+  outcome(sheets)
+}
+
+fn outcome(sheets: Sheets) -> Text {
   _ = parse(sheets) catch e { return e.message }
   "accepted"
 }
@@ -121,6 +126,45 @@ test "a no-break space doesn't pass for a name, or for another name" {
   expect refusal(:deliveries, "D-2", "\u{a0}") == "deliveries.csv: line 5: delivery: can't be blank"
   expect refusal(:deliveries, "D-2", "D-1\u{a0}")
     == "deliveries.csv: line 5: the delivery D-1 is listed twice"
+}
+
+type Spelling = usual | capitals | padded | no_break_space | wide_space | loose_accent
+
+fn Spelling.of(self, name: Str) -> Text {
+  match self {
+    :usual => name
+    :capitals => unicode.upper(name)
+    :padded => " {name}\t"
+    :no_break_space => "{name}\u{a0}"
+    :wide_space => "\u{3000}{name}"
+    :loose_accent => name.replace("ö", "o\u{308}")
+  }
+}
+
+test "a name means the same pile, species or delivery however it's typed" (ways: [Spelling; 7]) {
+  piles = "pile,dig_from,area_m2,venting_percent\nNord,top,1,\n{ways[0].of("Höjd")},top,1,\n"
+  decay = "species,temp_c,loss_percent\nek,0,9\n"
+    + "{ways[1].of("björk")},0,1\n{ways[2].of("björk")},10,2\n"
+  deliveries = "delivery,date,species,pile,dry_t,temp_c\n"
+    + "{ways[3].of("Sjö-1")},2027-06-01,{ways[4].of("björk")},{ways[5].of("Höjd")},5,\n"
+
+  sheets = Sheets { ..small_yard(), piles, decay, deliveries }
+  plan = parse(sheets)
+  expect plan.deliveries.map(each => (each.species, each.pile)) == [(1, 1)]
+  expect plan.curves.map(curve => curve.points.map(point => point.rate)) == [[9], [1, 2]]
+
+  // Typing it another way doesn't let it be listed twice.
+  again = ways[6]
+  (repeated, place) = each(
+    (Sheets { ..sheets, piles: "{piles}{again.of("Höjd")},top,1," }, "piles.csv: line 4"),
+    (Sheets { ..sheets, decay: "{decay}{again.of("björk")},10,3" }, "decay.csv: line 5"),
+    (
+      Sheets { ..sheets, deliveries: "{deliveries}{again.of("Sjö-1")},2027-06-01,ek,Nord,5," },
+      "deliveries.csv: line 3",
+    ),
+  )
+
+  expect outcome(repeated).starts_with(place)
 }
 
 test "every day needs its demand and its weather" {
