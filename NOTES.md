@@ -34,8 +34,9 @@
   or a hot pile doesn't change the exit code.
 - Decay is booked in whole kilograms, and each layer carries its fraction over to the next day.
 - These are refused: a name or a date that's listed twice, an unknown pile or species, a delivery
-  after the last day of demand, and opening stock with no temperature. Names are matched exactly,
-  apart from the spaces around them.
+  after the last day of demand, and opening stock with no temperature.
+- Names and headings match whatever their capitals, the spaces around them (no-break ones too), and
+  how an accent was typed. A pile or a species is printed as piles.csv or decay.csv first spells it.
 - Two columns with the same heading are refused, even if they aren't among those that are read.
 - One delivery or one day's demand is at most 1,000,000 t, and an entered temperature is from -100
   to 300 °C.

@@ -1,6 +1,7 @@
 // Reads the yard manager's five CSV sheets, and checks them against each other.
 import csv
 import time { Date }
+import unicode
 import ./decay
 import ./pile { Equipment, Site }
 import ./plan { Day, Delivery, Plan }
@@ -23,6 +24,11 @@ fn invalid(sheet: Sheet, line: Int, reason: Str) -> Invalid {
 type Name = Text
   where not it.is_empty(), "can't be blank",
     not it.chars.any(c => c.is_unsafe_to_print()), "can't have control characters"
+
+// Names are only ever matched by this, which ignores capitals and how an accent was typed.
+type NameKey = distinct Text
+
+fn key(name: Str) -> NameKey { NameKey(unicode.name_key(name)) }
 
 data PileRow { pile: Name, dig_from: Equipment, area_m2: Area, venting_percent: Percent? }
 data DecayRow { species: Name, temp_c: Reading, loss_percent: Percent }
@@ -48,9 +54,9 @@ const default_venting: Percent = 3
 
 pub fn parse(sheets: Sheets) -> Plan {
   sites = parse_sites(sheets.piles)
-  curves = parse_curves(sheets.decay)
+  (species, curves) = parse_curves(sheets.decay)
   days = parse_days(sheets.demand, parse_weather(sheets.weather))
-  var plan = Plan { sites, species: curves.keys(), curves: curves.values(), deliveries: [], days }
+  var plan = Plan { sites, species, curves, deliveries: [], days }
   plan.deliveries = parse_deliveries(sheets.deliveries, plan)
   plan
 }
@@ -61,37 +67,45 @@ fn rows<T: csv.Csv + Owned>(sheet: Sheet, text: Str) -> List<(Int, T)> {
   var found = List<(Int, T)>()
   {
     var reader = csv.named_reader(text, ',')
-    reader.rename_columns(name => name.trim().lower_ascii())
-    for column in csv.column_names<T>() {
-      if not reader.names.has(column) { fail invalid(sheet, 1, "there's no column {column}") }
-    }
+    reader.rename_columns(name => unicode.name_key(name))
+    columns = csv.column_names<T>().map(column => {
+      reader.names.find(column) else fail invalid(sheet, 1, "there's no column {column}")
+    })
 
     while reader.next() {
-      if reader.row.all(cell => cell.is_blank()) { continue }
-      found.push((reader.line, reader.decode<T>(csv.RecordOptions { trim_cells: true })))
+      cells = reader.row.map(cell => copy unicode.trim(cell))
+      if cells.all(cell => cell.is_empty()) { continue }
+      found.push((reader.line, decode<T>(sheet, reader.line, columns.map(at => cells[at]))))
     }
-  } catch e {
-    fail match e {
-      csv.ParseError(error) => invalid(sheet, error.line, error.kind.message().text())
-      csv.RecordError(error) => {
-        hint = if error.hint.is_empty() { "" } else { " ({error.hint})" }
-        invalid(sheet, error.line, "{error.column}: {error.message}{hint}")
-      }
-      Invalid(error) => error
-    }
+  } catch csv.ParseError(error) {
+    fail invalid(sheet, error.line, error.kind.message().text())
   }
 
   found
 }
 
+// `cells` has one for each of T's columns, in their order. csv only decodes text, so they're
+// written out as a sheet of one row.
+fn decode<T: csv.Csv + Owned>(sheet: Sheet, line: Int, cells: [Text]) -> T {
+  var text = ""
+  csv.add_exact_row(edit text, csv.column_names<T>(), ',')
+  csv.add_exact_row(edit text, cells, ',')
+  var reader = csv.named_reader(text, ',')
+  _ = reader.next()
+  reader.decode<T>() catch error {
+    hint = if error.hint.is_empty() { "" } else { " ({error.hint})" }
+    fail invalid(sheet, line, "{error.column}: {error.message}{hint}")
+  }
+}
+
 fn parse_sites(text: Str) -> List<Site> {
-  var sites = Map<Text, Site>()
+  var sites = Map<NameKey, Site>()
   for (line, row) in rows<PileRow>(:piles, text) {
-    if sites.has(row.pile) {
+    if sites.has(key(row.pile)) {
       fail invalid(:piles, line, "the pile {row.pile} is listed twice")
     }
 
-    sites[row.pile] = Site {
+    sites[key(row.pile)] = Site {
       name: row.pile,
       equipment: row.dig_from,
       area: row.area_m2,
@@ -102,23 +116,25 @@ fn parse_sites(text: Str) -> List<Site> {
   sites.values()
 }
 
-fn parse_curves(text: Str) -> Map<Text, decay.Curve> {
-  var points = Map<Text, List<decay.Point>>(), seen = Set<(Text, Reading)>()
+// Returns the species, each as it's first spelled, and their curves.
+fn parse_curves(text: Str) -> (List<Text>, List<decay.Curve>) {
+  var species = List<Text>(), points = Map<NameKey, List<decay.Point>>()
+  var seen = Set<(NameKey, Reading)>()
   for (line, row) in rows<DecayRow>(:decay, text) {
-    if not seen.add((row.species, row.temp_c)) {
+    name = key(row.species)
+    if not seen.add((name, row.temp_c)) {
       fail invalid(:decay, line, "{row.species} already has a rate for this temperature")
     }
 
+    if not points.has(name) { species.push(row.species) }
     point = decay.Point { temperature: row.temp_c, rate: row.loss_percent }
-    points.get_or_insert(row.species, []).push(point)
+    points.get_or_insert(name, []).push(point)
   }
 
-  var curves = Map<Text, decay.Curve>()
-  for species, unsorted in points {
-    curves[species] = decay.Curve { points: unsorted.sorted_by(point => point.temperature) }
-  }
+  curves = points.values()
+    .map(unsorted => decay.Curve { points: unsorted.sorted_by(point => point.temperature) })
 
-  curves
+  (species, curves)
 }
 
 fn parse_weather(text: Str) -> Map<Date, Reading> {
@@ -150,9 +166,9 @@ fn parse_days(text: Str, weather: Map<Date, Reading>) -> List<Day> {
   days
 }
 
-fn positions(names: [Text]) -> Map<Text, Size> {
-  var found = Map<Text, Size>()
-  for at, name in names { found[name] = at }
+fn positions(names: [Text]) -> Map<NameKey, Size> {
+  var found = Map<NameKey, Size>()
+  for at, name in names { found[key(name)] = at }
   found
 }
 
@@ -160,9 +176,9 @@ fn positions(names: [Text]) -> Map<Text, Size> {
 fn parse_deliveries(text: Str, plan: Plan) -> List<Delivery> {
   piles = positions(plan.sites.map(site => site.name))
   species = positions(plan.species)
-  var deliveries = List<Delivery>(), seen = Set<Text>()
+  var deliveries = List<Delivery>(), seen = Set<NameKey>()
   for (line, row) in rows<DeliveryRow>(:deliveries, text) {
-    if not seen.add(row.delivery) {
+    if not seen.add(key(row.delivery)) {
       fail invalid(:deliveries, line, "the delivery {row.delivery} is listed twice")
     }
 
@@ -178,9 +194,9 @@ fn parse_deliveries(text: Str, plan: Plan) -> List<Delivery> {
     deliveries.push(Delivery {
       name: row.delivery,
       date: row.date,
-      species: species.get(row.species)
+      species: species.get(key(row.species))
         else fail invalid(:deliveries, line, "the species {row.species} isn't in decay.csv"),
-      pile: piles.get(row.pile)
+      pile: piles.get(key(row.pile))
         else fail invalid(:deliveries, line, "the pile {row.pile} isn't in piles.csv"),
       mass: row.dry_t,
       temperature: row.temp_c,

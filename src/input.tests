@@ -44,6 +44,11 @@ test "a spreadsheet's export is read as it comes" {
   expect parse(Sheets { ..small_yard(), demand }).days.map(day => day.demand) == [150, 0]
 }
 
+test "a row that has only a note is refused" {
+  expect outcome(Sheets { ..small_yard(), demand: "date,dry_t,note\n,,closed\n" })
+    == "demand.csv: line 2: date: must be a date, such as 2026-01-02"
+}
+
 test "a cell that's wrong is refused with its place" {
   expect refusal(:piles, "both", "side")
     == "piles.csv: line 2: dig_from: must be one of the allowed values (top, bottom, both)"
