@@ -100,9 +100,14 @@ test "every mass that's entered reaches the plan, to the kilogram" (masses: [Loa
   expect plan.deliveries.map(delivery => delivery.mass) == masses
 }
 
-test "a heading that's repeated is refused, even if its column isn't used" {
-  expect refusal(:demand, "dry_t", each("dry_t,Dry_T", "dry_t,note,note"))
+test "a heading that's repeated is refused if its column is used" {
+  expect refusal(:demand, "dry_t", each("dry_t,Dry_T", "dry_t,dry_t"))
     == "demand.csv: line 1: two columns have the same name"
+}
+
+test "two columns that aren't used may have the same heading" {
+  demand = "date,note,dry_t,note\n2027-06-01,a,150,b\n2027-06-02,,0,\n"
+  expect outcome(Sheets { ..small_yard(), demand }) == "accepted"
 }
 
 test "a misspelled heading is refused, even if its cells are optional" {
