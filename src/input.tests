@@ -110,6 +110,33 @@ test "two columns that aren't used may have the same heading" {
   expect outcome(Sheets { ..small_yard(), demand }) == "accepted"
 }
 
+table Extra | cell: Str {
+  blank     | ""
+  note      | "note"
+  capitals  | " NOTE "
+  number    | "7"
+  quoted    | "\"a, \"\"b\"\"\""
+  two_lines | "\"two\nlines\""
+}
+
+test "other columns change nothing, wherever they are and whatever they say" (
+  sheet: Sheet,
+  columns: List<(u8, Extra, Extra)>,
+) {
+  var sheets = small_yard()
+  edit text = sheets.text(sheet)
+  var grid = text.lines().map(line => line.split(',').map(cell => copy cell))
+  for (place, heading, below) in columns {
+    at = Int(place) % (grid[0].size + 1)
+    for number, edit row in grid {
+      row.insert(at, if number == 0 { heading.cell } else { below.cell })
+    }
+  }
+
+  text = grid.map(row => row.join(",")).join("\n")
+  expect parse(sheets) == parse(small_yard())
+}
+
 test "a misspelled heading is refused, even if its cells are optional" {
   expect refusal(:deliveries, "temp_c", "temp")
     == "deliveries.csv: line 1: there's no column temp_c"
