@@ -61,18 +61,17 @@ pub fn parse(sheets: Sheets) -> Plan {
   plan
 }
 
-// Returns each row with its line number. An optional cell may be blank, but its column has to be
-// there, or a misspelled heading would quietly drop what's under it.
+// Returns each row with its line number.
 fn rows<T: csv.Csv + Owned>(sheet: Sheet, text: Str) -> List<(Int, T)> {
-  var found = List<(Int, T)>()
+  var reader = csv.reader(text, ','), found = List<(Int, T)>()
   {
-    var reader = csv.named_reader(text, ',')
-    reader.rename_columns(name => unicode.name_key(name))
-    columns = csv.column_names<T>().map(column => {
-      reader.names.find(column) else fail invalid(sheet, 1, "there's no column {column}")
-    })
-
+    headings = if reader.next() { copy reader.row } else { [] }
+    columns = csv.column_names<T>().map(name => find_column(sheet, headings, name))
     while reader.next() {
+      if reader.row.size != headings.size {
+        fail csv.ParseError { line: reader.line, kind: :wrong_cell_count }
+      }
+
       cells = reader.row.map(cell => copy unicode.trim(cell))
       if cells.all(cell => cell.is_empty()) { continue }
       found.push((reader.line, decode<T>(sheet, reader.line, columns.map(at => cells[at]))))
@@ -82,6 +81,17 @@ fn rows<T: csv.Csv + Owned>(sheet: Sheet, text: Str) -> List<(Int, T)> {
   }
 
   found
+}
+
+// An optional cell may be blank, but its column has to be there, or a misspelled heading would
+// quietly drop what's under it.
+fn find_column(sheet: Sheet, headings: [Text], name: Str) -> Size {
+  keys = headings.map(heading => key(heading))
+  if keys.count(each => each == key(name)) > 1 {
+    fail invalid(sheet, 1, "two columns have the same name")
+  }
+
+  keys.find(key(name)) else fail invalid(sheet, 1, "there's no column {name}")
 }
 
 // `cells` has one for each of T's columns, in their order. csv only decodes text, so they're
