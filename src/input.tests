@@ -44,6 +44,15 @@ test "a spreadsheet's export is read as it comes" {
   expect parse(Sheets { ..small_yard(), demand }).days.map(day => day.demand) == [150, 0]
 }
 
+test "an empty row may come before the headings, and a line of spaces after the last row" {
+  expect refusal(:demand, "date", ",\ndate") == "accepted"
+  expect refusal(:demand, "250\n", "250\n \n") == "accepted"
+}
+
+test "a mistake in the headings is reported on their line" {
+  expect refusal(:demand, "date", "\n\nday") == "demand.csv: line 3: there's no column date"
+}
+
 test "a row that has only a note is refused" {
   expect outcome(Sheets { ..small_yard(), demand: "date,dry_t,note\n,,closed\n" })
     == "demand.csv: line 2: date: must be a date, such as 2026-01-02"
