@@ -53,6 +53,33 @@ test "a mistake in the headings is reported on their line" {
   expect refusal(:demand, "date", "\n\nday") == "demand.csv: line 3: there's no column date"
 }
 
+table Blank | line: Str {
+  empty     | ""
+  spaces    | " \t\u{a0}"
+  narrow    | ","
+  wide      | ", ,\"\",,,,,"
+}
+
+test "blank rows change nothing but the line that a mistake is reported on" (
+  sheet: Sheet,
+  blanks: List<(u8, Blank)>,
+  mistake_at: u8,
+) {
+  var sheets = small_yard()
+  edit text = sheets.text(sheet)
+  var lines = text.lines().map(line => copy line)
+  row = copy lines[Int(mistake_at) % lines.size]
+  for (place, blank) in blanks { lines.insert(Int(place) % (lines.size + 1), blank.line) }
+  text = lines.join("\n")
+  expect parse(sheets) == parse(small_yard())
+
+  // Every sheet needs its first heading, and the cells under it.
+  at = lines.find(row) else panic("the row is still there")
+  lines[at] = row[row.find_or_end(',')..]
+  sheets.text(sheet) = lines.join("\n")
+  expect outcome(sheets).starts_with("{sheet.file_name()}: line {at + 1}: ")
+}
+
 test "a row that has only a note is refused" {
   expect outcome(Sheets { ..small_yard(), demand: "date,dry_t,note\n,,closed\n" })
     == "demand.csv: line 2: date: must be a date, such as 2026-01-02"
