@@ -37,6 +37,7 @@
   after the last day of demand, and opening stock with no temperature.
 - Names and headings match whatever their capitals, the spaces around them (no-break ones too), and
   how an accent was typed. A pile or a species is printed as piles.csv or decay.csv first spells it.
+- Blank rows are skipped wherever they are, so the headings are the first row that isn't blank.
 - Two columns with the same heading are refused only if it's one of those that are read.
 - One delivery or one day's demand is at most 1,000,000 t, and an entered temperature is from -100
   to 300 °C.

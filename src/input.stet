@@ -65,15 +65,13 @@ pub fn parse(sheets: Sheets) -> Plan {
 fn rows<T: csv.Csv + Owned>(sheet: Sheet, text: Str) -> List<(Int, T)> {
   var reader = csv.reader(text, ','), found = List<(Int, T)>()
   {
-    headings = if reader.next() { copy reader.row } else { [] }
-    columns = csv.column_names<T>().map(name => find_column(sheet, headings, name))
-    while reader.next() {
-      if reader.row.size != headings.size {
+    headings = next_cells(edit reader) else []
+    columns = csv.column_names<T>().map(name => find_column(sheet, reader.line, headings, name))
+    while next_cells(edit reader) is some(cells) {
+      if cells.size != headings.size {
         fail csv.ParseError { line: reader.line, kind: :wrong_cell_count }
       }
 
-      cells = reader.row.map(cell => copy unicode.trim(cell))
-      if cells.all(cell => cell.is_empty()) { continue }
       found.push((reader.line, decode<T>(sheet, reader.line, columns.map(at => cells[at]))))
     }
   } catch csv.ParseError(error) {
@@ -83,15 +81,25 @@ fn rows<T: csv.Csv + Owned>(sheet: Sheet, text: Str) -> List<(Int, T)> {
   found
 }
 
-// An optional cell may be blank, but its column has to be there, or a misspelled heading would
-// quietly drop what's under it.
-fn find_column(sheet: Sheet, headings: [Text], name: Str) -> Size {
-  keys = headings.map(heading => key(heading))
-  if keys.count(each => each == key(name)) > 1 {
-    fail invalid(sheet, 1, "two columns have the same name")
+// Reads up to the next row that isn't blank, and returns its cells without the spaces around them.
+fn next_cells(edit reader: csv.Reader) -> List<Text>? {
+  while reader.next() {
+    cells = reader.row.map(cell => copy unicode.trim(cell))
+    if cells.any(cell => not cell.is_empty()) { return cells }
   }
 
-  keys.find(key(name)) else fail invalid(sheet, 1, "there's no column {name}")
+  none
+}
+
+// An optional cell may be blank, but its column has to be there, or a misspelled heading would
+// quietly drop what's under it.
+fn find_column(sheet: Sheet, line: Int, headings: [Text], name: Str) -> Size {
+  keys = headings.map(heading => key(heading))
+  if keys.count(each => each == key(name)) > 1 {
+    fail invalid(sheet, line, "two columns have the same name")
+  }
+
+  keys.find(key(name)) else fail invalid(sheet, line, "there's no column {name}")
 }
 
 // `cells` has one for each of T's columns, in their order. csv only decodes text, so they're

@@ -80,6 +80,11 @@ test "blank rows change nothing but the line that a mistake is reported on" (
   expect outcome(sheets).starts_with("{sheet.file_name()}: line {at + 1}: ")
 }
 
+test "an empty sheet is refused" {
+  expect outcome(Sheets { ..small_yard(), deliveries: each("", ",\n") })
+    == "deliveries.csv: line 1: there's no column delivery"
+}
+
 test "a row that has only a note is refused" {
   expect outcome(Sheets { ..small_yard(), demand: "date,dry_t,note\n,,closed\n" })
     == "demand.csv: line 2: date: must be a date, such as 2026-01-02"
