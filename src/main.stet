@@ -60,6 +60,11 @@ fn simulate_view(plan: Plan, warning: Celsius, view: View) -> Run {
     rules.follows_plan(result, plan) and is_asked_for(result, plan, warning, view)
   }
 
+  // Only a date outside the plan is refused.
+  claim fails
+    == (view.date is some(date)
+      and not plan.days[0].date <= date <= plan.days[plan.days.size - 1].date)
+
   last = view.date else plan.last_date()
   if not plan.first_date() <= last <= plan.last_date() {
     fail cli.invalid("chippile", "--date must be from {plan.first_date()} to {plan.last_date()}")
@@ -83,7 +88,7 @@ fn run(options: Options) -> Text {
       and identical(read, shown)
       and options.command is :orders(_, view)
       and is_asked_for(simulated, shown, units.in_full(options.warning), view)
-      and first == (view.date else shown.first_date())
+      and first == (view.date else shown.days[0].date)
   }
 
   claim before report.piles(shown, simulated) {
