@@ -20,13 +20,28 @@ pub data Summary {
 
 // The summary has the run's books, and counts each pile on each day that it was over the warning.
 spec fn Summary.scores(self, run: Run) -> Bool {
-  hot_days = run.logs.sum(log => log.temperatures.count(each => excess(each, run.warning) > 0))
-  degree_days = run.logs.sum(log => log.temperatures.sum(each => excess(each, run.warning)))
   @policy == run.policy
     and (@delivered, @used, @decayed) == (run.yard.delivered, run.yard.used, run.yard.decayed)
+    and @delivered == @stored + @used + @decayed
+    and is_peak(@peak, run.logs)
     and @shortfall == run.logs.sum(log => log.day.demand - log.cuts.sum(cut => cut.chips.mass))
-    and @hot_pile_days == hot_days
-    and @degree_days.units == degree_days.ceil_div(100)
+    and @hot_pile_days == hot_days(run.logs, run.warning)
+    and @degree_days.units == total_excess(run.logs, run.warning).ceil_div(100)
+}
+
+spec fn hot_days(logs: [DayLog], warning: Celsius) -> Int {
+  logs.sum(log => log.temperatures.count(each => excess(each, warning) > 0))
+}
+
+spec fn total_excess(logs: [DayLog], warning: Celsius) -> Int {
+  logs.sum(log => log.temperatures.sum(each => excess(each, warning)))
+}
+
+// It's one of the days' readings, and none is higher.
+spec fn is_peak(peak: Celsius?, logs: [DayLog]) -> Bool {
+  highest = peak else return logs.all(log => log.temperatures.all(each => each is none))
+  logs.any(log => log.temperatures.has(peak))
+    and logs.all(log => log.temperatures.all(each => excess(each, highest) == 0))
 }
 
 // In thousandths of a degree.
@@ -36,11 +51,15 @@ spec fn excess(reading: Celsius?, warning: Celsius) -> Int {
 
 pub fn summarize(run: Run) -> Summary {
   claim result.scores(run)
-  claim result.delivered == result.stored + result.used + result.decayed
 
   temperatures = run.logs.flat_map(log => log.temperatures.filter_map(each => each))
   hot = temperatures.filter(temperature => temperature > run.warning)
-  proof hot_readings_by_day(run.logs, run.warning)
+  prove is_peak(temperatures.max(), run.logs) by { readings_by_day(run.logs) }
+  prove hot.size == hot_days(run.logs, run.warning)
+      and hot.sum(each => each - run.warning).units == total_excess(run.logs, run.warning) by {
+    hot_readings_by_day(run.logs, run.warning)
+  }
+
   Summary {
     policy: run.policy,
     delivered: run.yard.delivered,
