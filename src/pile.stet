@@ -125,9 +125,30 @@ pub fn Pile.exposed_at(self, end: End) -> Int {
   }
 }
 
+// What has to be dug from this end to expose the layer at this position.
+spec fn Pile.mass_in_way(self, end: End, at: Int) -> Tonnes {
+  if not 0 <= at < @layers.size { return 0 }
+  match end {
+    :top => @layers[at + 1..].sum(layer => layer.mass)
+    :bottom => @layers[..at].sum(layer => layer.mass)
+  }
+}
+
+// Digging at this end gets to a hottest layer at least as soon as digging at any other would.
+pub spec fn Pile.is_nearest_heat(self, end: End) -> Bool {
+  @site.equipment != :both or any at, layer in @layers {
+    not @is_over(layer.temperature) and every other, rival in @layers {
+      if rival.temperature == layer.temperature {
+        @mass_in_way(end, at) <= min(@mass_in_way(:top, other), @mass_in_way(:bottom, other))
+      }
+    }
+  }
+}
+
 // Of the ends that can be dug, returns the one with the least mass in the way of the hottest layer.
 pub fn Pile.end_nearest_heat(self) -> End {
   claim can_reach(@site.equipment, result)
+  claim @layers.is_empty() or @is_nearest_heat(result)
 
   match @site.equipment {
     :top => :top
@@ -138,6 +159,14 @@ pub fn Pile.end_nearest_heat(self) -> End {
       highest = @layers.find_last_where(layer => layer.temperature == peak) else lowest
       below = @layers[..lowest].sum(layer => layer.mass)
       above = @layers[highest + 1..].sum(layer => layer.mass)
+      prove every at, layer in @layers {
+        if layer.temperature == peak {
+          below <= @mass_in_way(:bottom, at) and above <= @mass_in_way(:top, at)
+        }
+      }
+
+      prove below == @mass_in_way(:bottom, lowest) and above == @mass_in_way(:top, highest)
+      prove @layers[lowest].temperature == peak and @layers[highest].temperature == peak
       if above < below { :top } else { :bottom }
     }
   }

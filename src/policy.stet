@@ -42,11 +42,21 @@ pub spec fn is_preferred(piles: [Pile], face: Face, policy: Policy, curves: [dec
       match policy {
         :oldest => chosen.delivery <= rival.delivery
         :newest => chosen.delivery >= rival.delivery
-        :hottest => is_hottest(piles, face.pile)
+        :hottest => is_hottest(piles, face.pile) and piles[face.pile].is_nearest_heat(face.end)
         :fastest => chosen.rate(curves) >= rival.rate(curves)
       }
     }
   }
+}
+
+// A cut for heat is where `hottest` would make it, and any other is where this policy would.
+pub spec fn is_right_choice(
+  piles: [Pile],
+  choice: Choice,
+  policy: Policy,
+  curves: [decay.Curve],
+) -> Bool {
+  is_preferred(piles, choice.face, if choice.is_for_heat { :hottest } else { policy }, curves)
 }
 
 pub fn choose(piles: [Pile], policy: Policy, warning: Celsius, curves: [decay.Curve]) -> Choice? {
@@ -57,9 +67,7 @@ pub fn choose(piles: [Pile], policy: Policy, warning: Celsius, curves: [decay.Cu
   }
 
   claim if result is some(choice) and choice.is_for_heat { is_hottest(piles, choice.face.pile) }
-  claim if result is some(choice) and not choice.is_for_heat {
-    is_preferred(piles, choice.face, policy, curves)
-  }
+  claim if result is some(choice) { is_right_choice(piles, choice, policy, curves) }
 
   (hottest, peak) = try hottest_pile(piles)
   is_for_heat = peak > warning

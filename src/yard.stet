@@ -92,7 +92,7 @@ pub spec fn can_follow(piles: [Pile], cuts: [Cut], warning: Celsius) -> Bool {
   every at, cut in cuts { is_allowed(after_cuts(piles, cuts[..at]), cut, warning) }
 }
 
-// Each cut that isn't for heat is the policy's choice by the time that its turn comes.
+// Each cut is at the face that heat or the policy calls for by the time that its turn comes.
 pub spec fn follows_policy(
   piles: [Pile],
   cuts: [Cut],
@@ -100,8 +100,7 @@ pub spec fn follows_policy(
   curves: [decay.Curve],
 ) -> Bool {
   every at, cut in cuts {
-    cut.choice.is_for_heat
-      or policy.is_preferred(after_cuts(piles, cuts[..at]), cut.choice.face, rule, curves)
+    policy.is_right_choice(after_cuts(piles, cuts[..at]), cut.choice, rule, curves)
   }
 }
 
@@ -167,9 +166,7 @@ fn Yard.dig_next(
     is_allowed(old @piles, cut, warning) and @piles == after_cut(old @piles, cut)
   }
 
-  claim if result is some(cut) and not cut.choice.is_for_heat {
-    policy.is_preferred(old @piles, cut.choice.face, rule, curves)
-  }
+  claim if result is some(cut) { policy.is_right_choice(old @piles, cut.choice, rule, curves) }
 
   // Digging heats no pile.
   claim every at: Int {
