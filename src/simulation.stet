@@ -27,6 +27,7 @@ pub data Run { policy: Policy, warning: Celsius, logs: List<DayLog>, yard: Yard 
 // Each day, the stored chips age, the deliveries are stacked, and then the mill is fed. Aging comes
 // first so that the run doesn't end with heat that no day's temperatures would show.
 pub fn simulate(plan: Plan, policy: Policy, warning: Celsius, last: Date) -> Run {
+  claim terminates
   claim rules.follows_plan(result, plan)
   claim harm.is_harmless(plan, result.logs)
   claim result.policy == policy and result.warning == warning

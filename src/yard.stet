@@ -135,6 +135,7 @@ pub fn Yard.feed(
 
   var cuts = List<Cut>(), wanted = demand
   while wanted > 0 {
+    decreases wanted.units
     invariant can_follow(old @piles, cuts, warning) and @piles == after_cuts(old @piles, cuts)
     invariant every at: Int {
       if is_hot(@piles, at, warning) { is_hot(old @piles, at, warning) }
