@@ -147,16 +147,18 @@ pub spec fn Pile.is_nearest_heat(self, end: End) -> Bool {
 
 // Of the ends that can be dug, returns the one with the least mass in the way of the hottest layer.
 pub fn Pile.end_nearest_heat(self) -> End {
-  claim can_reach(@site.equipment, result)
-  claim @layers.is_empty() or @is_nearest_heat(result)
+  proved require not @layers.is_empty()
+  claim can_reach(@site.equipment, result) and @is_nearest_heat(result)
 
   match @site.equipment {
     :top => :top
     :bottom => :bottom
     :both => {
       peak = @temperature()
-      lowest = @layers.find_where(layer => layer.temperature == peak) else return :bottom
-      highest = @layers.find_last_where(layer => layer.temperature == peak) else lowest
+      lowest =
+        @layers.find_where(layer => layer.temperature == peak) else panic("a layer is hottest")
+      highest =
+        @layers.find_last_where(layer => layer.temperature == peak) else panic("a layer is hottest")
       below = @layers[..lowest].sum(layer => layer.mass)
       above = @layers[highest + 1..].sum(layer => layer.mass)
       prove every at, layer in @layers {
