@@ -32,7 +32,7 @@ written as 2027-06-01. Every column has to be there, and others are ignored.
 
 | Sheet | Columns | |
 |-|-|-|
-| piles.csv | `pile`, `dig_from`, `area_m2`, `venting_percent` | `dig_from` is `top`, `bottom` or `both`. Venting is the share of a layer's heat above the air's that leaves through the sides in a day, and is 3 if blank. |
+| piles.csv | `pile`, `dig_from`, `area_m2`, `venting_percent` | `dig_from` is `top`, `bottom` or `both`. Venting is how fast the sides cool the pile, and is 3 if blank. Of a layer's heat above the air's, 3 takes 2.9% in a day, and 100 takes half. |
 | decay.csv | `species`, `temp_c`, `loss_percent` | The dry mass lost in a day. Rates are interpolated between a species' rows, and stay level beyond them. |
 | weather.csv | `date`, `air_c` | The mean air temperature, for at least every day in demand.csv. |
 | demand.csv | `date`, `dry_t` | The days to plan, with no gaps. Write 0 for a day off. |

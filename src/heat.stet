@@ -40,8 +40,8 @@ fn Pull.through(self, meters: F64) -> Pull {
 }
 
 // Returns each slab's temperature a day later. `slabs` runs from the ground up, and `venting` is
-// the fraction of a slab's excess over the air's temperature that leaves through the sides in a
-// day.
+// what the sides take from a slab in a day, as a fraction of the excess over the air's temperature
+// that it's left with.
 //
 // This is one implicit (backward Euler) step, since an explicit one blows up on layers as thin as a
 // truckload. Its tridiagonal system is solved with weighted means alone, so no subtraction can lose

@@ -55,7 +55,7 @@ pub data Site {
   name: Text,
   equipment: Equipment,
   area: Area,
-  venting: Percent,  // the share of a layer's excess heat that leaves through the sides in a day
+  venting: Percent,  // how fast the sides cool it, as `heat.spread` describes
 }
 
 pub type Pile {

@@ -57,6 +57,15 @@ test "decay takes mass and warms the layer" {
   expect contents(pile) == "0:1598.400" and pile.layers[0].temperature == 23.171
 }
 
+// The pile is so tall that its top takes next to nothing.
+test "of 100 degrees over the air, venting of 3 takes 2.9 in a day, and venting of 100 takes half" {
+  (venting, left): (Percent, Celsius) = each((0, 100), (3, 97.087), (100, 50))
+  var pile = Pile(Site { ..north(:top), area: 1, venting })
+  pile.stack(Layer { delivery: 0, species: 0, mass: 100_000, temperature: 100 })
+  _ = pile.age([steady(0)], 0)
+  expect pile.layers[0].temperature == left
+}
+
 test "each layer decays at its own species' rate, for its own temperature" {
   rising = decay.Curve {
     points: [decay.Point { temperature: 0, rate: 0 }, decay.Point { temperature: 50, rate: 5 }],
