@@ -1,6 +1,17 @@
 # Notes
 
 ## Open questions about the spec
+- **Which of two hot piles should be dug, if the hotter one's heat can't be reached?** Taken as the
+  hotter one, always. If it's dug from the top and gets a day's demand in fresh chips each day, the
+  mill only ever gets those, and the other pile isn't touched. In a 30-day trial, the other went from
+  58 to 98.5 °C, though three days' digging would have emptied it. Both are reported as HOT each day.
+  The alternative is to dig first the hot pile with the least mass in the way of its heat.
+- **Should a species in decay.csv that no delivery uses be refused?** Taken as no, so that one table
+  can serve every season. But a misspelled row, such as `apsen`, then quietly leaves the aspen
+  without that rate, which can hide a hot pile. The alternative is to refuse it, or to print a note.
+- **Should the recommended policy stay the same as a plan is extended?** Taken as no: nothing is
+  saved between runs. Adding a day can change it, and the orders then assume that the earlier days
+  were dug that way too. Someone who's following the orders should pass `--policy`.
 - **Does the mill ask for particular species?** Taken as no: demand is one dry mass a day. A recipe
   could conflict with reclaiming hot piles first. Species only sets how fast a layer decays.
 - **Is all decayed mass lost fiber?** Taken as yes, and all that remains is taken as usable.
@@ -37,6 +48,7 @@
   after the last day of demand, and opening stock with no temperature.
 - Names and headings match whatever their capitals, the spaces around them (no-break ones too), and
   how an accent was typed. A pile or a species is printed as piles.csv or decay.csv first spells it.
+- A sheet that's a link to a file outside the yard's folder can't be read.
 - Blank rows are skipped wherever they are, so the headings are the first row that isn't blank.
 - Two columns with the same heading are refused only if it's one of those that are read.
 - One delivery or one day's demand is at most 1,000,000 t, and an entered temperature is from -100

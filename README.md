@@ -24,7 +24,7 @@ to the mill, in the order that they're dug:
     So far: 11,550.000 t delivered = 7,330.374 stored + 4,200.000 used + 19.626 decayed
 
 It exits with 1 for a mistake in a sheet, with 2 for a wrong command line or a file that can't be
-read, and with 3 if output was lost.
+read, and with 3 if a report couldn't be written. A closed pipe ends it quietly, with 141.
 
 ## What you enter
 A yard is a folder of five CSV sheets, in UTF-8. Masses are dry tonnes, to the kilogram, and dates are
@@ -58,12 +58,13 @@ The recommended policy has the fewest degree-days over the whole plan, and then 
 
 The heat model is for planning, and is no substitute for probes. Each layer covers its pile's whole
 area and has one temperature, the chips are taken to be half water, and there's no freezing, boiling
-or fire. Adjust `venting_percent` until `piles` agrees with your probes. The example's rates are made up.
+or fire. So a large delivery's core reads a few degrees cooler as one row than as a row for each truck.
+Adjust `venting_percent` until `piles` agrees with your probes. The example's rates are made up.
 
 ## What's proved, and what's tested
 The proofs start from the plan that was read from the sheets, and stop at the days, piles and scores
-that are handed over to be printed. They cover any run that finishes, and don't say that it will.
-src/rules.stet and src/harm.stet state the main rules.
+that are handed over to be printed. A run can't go on forever, but they don't rule out its stopping
+with an internal error. src/rules.stet and src/harm.stet state the main rules.
 
 Proved, for any yard and on every day:
 - Each delivery is stacked whole, on its day, on top of its own pile.
@@ -75,14 +76,16 @@ Proved, for any yard and on every day:
   before it arrives, or for more than it weighed.
 - While any pile is over the warning, each cut is from the hottest pile, and is marked as being for
   heat. Otherwise there's no exposed layer that the policy would rather dig.
+- For heat, or under `hottest`, a pile is dug from the end with the least mass in the way of its
+  hottest layer, if there's a choice.
 - The mill gets just the day's demand, or less only if the yard is left empty.
 - The mass of the deliveries so far equals the stored, used and decayed mass, to the kilogram.
 
 Proved of the commands:
 - `orders` and `piles` are given a run with the warning, the policy and the last day that you asked
-  for. With no `--policy`, it's the recommended one.
-- Each policy's fiber lost, hot pile-days, degree-days and shortfall are those of its own run of the
-  whole plan. Of those scores, none is better than the recommended one's.
+  for. With no `--policy`, it's the recommended one. A date is refused only if it's outside the plan.
+- Each policy's books, peak, hot pile-days, degree-days and shortfall are those of its own run of the
+  whole plan. None does better than the recommended one, by degree-days and then by fiber lost.
 
 Checked on every run: the ranges of the numbers that are entered, that the days and the deliveries are
 in date order, and that no delivery comes after the last day.
@@ -91,10 +94,10 @@ Only tested:
 - Reading the sheets and the command line.
 - How a layer's temperature changes from day to day. The proofs take it as it's worked out, so they
   don't show that a real pile's heat is found. The heat flow is compared with an exact solution.
-- Which end a pile is dug from for heat or under `hottest`, how ties are broken, and the `peak` and
-  `of delivered` columns.
+- How ties are broken, and the `of delivered` column.
 - Wording the results, so that the printed text lists every cut and layer. test/reference.py compares
   each word of the three reports with a separate model on 64 random yards, and test/large.sh checks
   that ten years of orders add up.
 
-Ten years of 100 truckloads a day take about 10 seconds and 160 MB.
+Ten years of 100 truckloads a day take about 10 seconds and 160 MB with a month's chips in the yard,
+and about 25 seconds with three months'. Each cut looks at every layer in the yard.
