@@ -1,5 +1,6 @@
-// A yard that's small enough to follow by hand.
+// Yards that are small enough to follow by hand.
 import ./input { Sheets }
+import ./units { Load }
 
 pub fn small_yard() -> Sheets {
   Sheets {
@@ -39,5 +40,23 @@ pub fn small_yard() -> Sheets {
       D-2,2027-05-20,pine,South,40,30
 
       """,
+  }
+}
+
+// A yard of pine, from 1 June 2027, with the air at 20 °C. The rows come without their headings.
+pub fn june_yard(piles: Str, demands: [Load], deliveries: Str) -> Sheets {
+  var weather = "date,air_c\n", demand = "date,dry_t\n"
+  for at, mass in demands {
+    date = "2027-06-{(at + 1).zero_pad(2)}"
+    weather.add("{date},20\n")
+    demand.add("{date},{mass}\n")
+  }
+
+  Sheets {
+    piles: "pile,dig_from,area_m2,venting_percent\n{piles}\n",
+    decay: "species,temp_c,loss_percent\npine,20,0.025\npine,40,0.05\npine,55,0.045\npine,75,0.07\n",
+    weather,
+    demand,
+    deliveries: "delivery,date,species,pile,dry_t,temp_c\n{deliveries}\n",
   }
 }
