@@ -4,13 +4,37 @@ part proofs/harm
 
 import ./pile { Layer, Pile, are_layers_aged, share }
 import ./plan { Plan }
-import ./rules { is_due, piles_left }
+import ./rules { is_buried, is_due, piles_left }
 import ./simulation { DayLog }
 import ./units { Celsius, Tonnes }
 import ./yard { Cut, after_cuts, mass_from }
 
-pub spec fn is_harmless(plan: Plan, logs: [DayLog]) -> Bool {
-  is_traceable(plan, logs) and every delivery: Int { is_not_overdrawn(plan, logs, delivery) }
+pub spec fn is_harmless(plan: Plan, logs: [DayLog], warning: Celsius) -> Bool {
+  is_traceable(plan, logs)
+    and (every delivery: Int { is_not_overdrawn(plan, logs, delivery) })
+    and every log in logs { keeps_no_pile_waiting(plan, log, warning) and never_sends_back(log) }
+}
+
+// A buried pile is never dug while a hot pile that isn't buried is waiting.
+spec fn keeps_no_pile_waiting(plan: Plan, log: DayLog, warning: Celsius) -> Bool {
+  every at, cut in log.cuts {
+    if is_buried(plan, log.day, cut.choice.face.pile, warning) {
+      every other, each in after_cuts(log.stacked, log.cuts[..at]) {
+        if each.is_over(warning) { is_buried(plan, log.day, other, warning) }
+      }
+    }
+  }
+}
+
+// Once the crew has left a hot pile, it isn't sent back there for heat that day.
+spec fn never_sends_back(log: DayLog) -> Bool {
+  every later, cut in log.cuts {
+    every earlier in 0..later {
+      if cut.choice.is_for_heat and log.cuts[earlier].choice.face.pile == cut.choice.face.pile {
+        log.cuts[earlier + 1].choice.face.pile == cut.choice.face.pile
+      }
+    }
+  }
 }
 
 // Nobody is sent for chips that haven't come yet, or that went to another pile.
@@ -58,7 +82,7 @@ spec fn weight_by(plan: Plan, delivery: Int, days: Int) -> Tonnes {
 
 pub proof fn rules_prevent_harm(plan: Plan, logs: [DayLog], warning: Celsius) {
   require rules.are_days_kept(plan, logs, warning)
-  claim is_harmless(plan, logs)
+  claim is_harmless(plan, logs, warning)
 
   days_keep_traces(plan, logs, warning)
   prove every delivery: Int { is_not_overdrawn(plan, logs, delivery) } by {

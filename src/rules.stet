@@ -76,6 +76,16 @@ pub spec fn is_read(log: DayLog) -> Bool {
     and every at, each in log.stacked { each.has_temperature(log.temperatures[at]) }
 }
 
+// Digging this pile on this day could only lift off cool chips that have just come. An empty truck
+// brings no heat, whatever its temperature.
+pub spec fn is_buried(plan: Plan, day: Day, pile: Int, warning: Celsius) -> Bool {
+  fresh = plan.deliveries.filter(each => each.date == day.date and each.pile == pile)
+  0 <= pile < plan.sites.size
+    and plan.sites[pile].equipment == :top
+    and fresh.sum(each => each.mass) >= day.demand
+    and every each in fresh { each.mass == 0 or (each.temperature else day.air) <= warning }
+}
+
 // The cuts can be made as they're listed. They give the mill what it asked for and no more, or else
 // all that the yard had.
 pub spec fn is_dug(log: DayLog, warning: Celsius) -> Bool {

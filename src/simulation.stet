@@ -29,7 +29,7 @@ pub data Run { policy: Policy, warning: Celsius, logs: List<DayLog>, yard: Yard 
 pub fn simulate(plan: Plan, policy: Policy, warning: Celsius, last: Date) -> Run {
   claim terminates
   claim rules.follows_plan(result, plan)
-  claim harm.is_harmless(plan, result.logs)
+  claim harm.is_harmless(plan, result.logs, warning)
   claim result.policy == policy and result.warning == warning
 
   // It covers each day up to `last`, and no others.

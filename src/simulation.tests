@@ -97,3 +97,60 @@ test "every delivery is booked, and none is fed early or for more than it weighe
   expect left.all(mass => mass >= 0)
   expect left.sum() == run.yard.stored() + run.yard.decayed
 }
+
+// Masses and temperatures are drawn from so few that they often tie, or just meet a limit.
+type FewTonnes = Int where 0 <= it <= 6
+type NearWarning = Int where 53 <= it <= 59
+type OneOfThree = Int where 0 <= it <= 2
+
+data Truck { pile: OneOfThree, mass: FewTonnes }
+
+fn tonnes(whole: FewTonnes) -> Load { Tonnes.units(whole * 1000) }
+
+// One day in a yard of three piles. The opening stock is near the warning, and the day's own
+// deliveries are as cool as the air.
+fn warm_yard(
+  equipment: [Equipment; 3],
+  stock: [(Truck, NearWarning)],
+  fresh: [Truck],
+  demand: FewTonnes,
+) -> Plan {
+  deliveries = stock.map(((truck, degrees)) => {
+    pine(1, tonnes(truck.mass), Celsius.units(degrees * 1000), truck.pile)
+  }) + fresh.map(truck => pine(10, tonnes(truck.mass), none, truck.pile))
+
+  sites = equipment.map(each => Site { name: "", equipment: each, area: 100, venting: 3 })
+  Plan { ..plan_of(:top, 0, deliveries, [tonnes(demand)]), sites }
+}
+
+test "no day goes on lifting fresh chips while a hot pile that they can't cover is left" (
+  equipment: [Equipment; 3],
+  stock: [(Truck, NearWarning); 8],
+  fresh: [Truck; 3],
+  demand: FewTonnes,
+) {
+  plan = warm_yard(equipment, stock, fresh, demand)
+  run = simulate(plan, each(Policy.all), 55, june(10))
+  lifted = run.logs[0].cuts.filter(cut => {
+    plan.deliveries[cut.chips.delivery].date == june(10) and equipment[cut.choice.face.pile] == :top
+  })
+
+  for at, left in run.yard.piles {
+    is_in_reach = equipment[at] != :top or fresh.all(truck => truck.pile != at)
+    if demand > 0 and is_in_reach and left.layers.any(layer => layer.temperature > 55) {
+      expect lifted.sum(cut => cut.chips.mass) < tonnes(demand)
+    }
+  }
+}
+
+test "a day's digging for heat visits no pile twice" (
+  equipment: [Equipment; 3],
+  stock: [(Truck, NearWarning); 12],
+  fresh: [Truck; 3],
+) {
+  plan = warm_yard(equipment, stock, fresh, 6)
+  cuts = simulate(plan, each(Policy.all), 55, june(10)).logs[0].cuts
+  var visits = cuts.filter(cut => cut.choice.is_for_heat).map(cut => cut.choice.face.pile)
+  visits.dedup()
+  expect visits.size == Set.of(visits).size
+}
