@@ -1,11 +1,12 @@
 # Notes
 
 ## Open questions about the spec
-- **Which of two hot piles should be dug, if the hotter one's heat can't be reached?** Taken as the
-  hotter one, always. If it's dug from the top and gets a day's demand in fresh chips each day, the
-  mill only ever gets those, and the other pile isn't touched. In a 30-day trial, the other went from
-  58 to 98.5 °C, though three days' digging would have emptied it. Both are reported as HOT each day.
-  The alternative is to dig first the hot pile with the least mass in the way of its heat.
+- **Should more piles count as buried?** Taken as no: the rule is as the owner gave it. But fresh
+  chips can still keep a hot pile waiting behind a hotter one that can be dug from either end and has
+  its heat nearer the top, or that gets one hot load under a day's demand of cool ones. In a 30-day
+  trial of each, the other pile was never dug, and went from 58 to 102 °C.
+- **Does a delivery of 0 t that's over the warning keep a pile from being buried?** Taken as no, since
+  it puts no chips and no heat on the pile.
 - **Should a species in decay.csv that no delivery uses be refused?** Taken as no, so that one table
   can serve every season. But a misspelled row, such as `apsen`, then quietly leaves the aspen
   without that rate, which can hide a hot pile. The alternative is to refuse it, or to print a note.
@@ -27,18 +28,20 @@
 1. I'm only told to dig a layer that's exposed, at an end that the pile's equipment can reach.
    That holds for each cut when its turn comes, and layers keep their order in storage.
 2. Every mill feed lists the deliveries that it came from, with the mass taken from each.
-3. While any pile is over the warning temperature, no cooler pile is dug, whatever the policy.
+3. While any pile is over the warning temperature, only such a pile is dug, whatever the policy, and
+   it's the first in that day's order that is still over it. README.md gives the order.
 4. Delivered dry mass equals stored, used and decayed mass.
 5. The mill gets what it asked for and no more, and goes short only when the yard is empty.
+6. A buried pile is never dug while a hot pile that isn't buried is waiting.
 
 ## Other rules
 - A pile that's exactly at the warning temperature isn't over it. Temperatures are printed rounded up
   to a tenth, so a pile reads as over the warning exactly when it is.
-- Where to dig is decided afresh for each layer, so a pile stops coming first once its hot layers are
-  out, and a second hot pile doesn't wait for the first to be emptied.
+- While no pile is hot, the policy chooses afresh for each layer, so `hottest` can move to another
+  pile after every one.
 - Deliveries with the same date arrive in the order of their rows, and can be dug that day.
-- Ties: between hot piles, the first in piles.csv; between layers that decay equally fast, the
-  earlier delivery; between policies, the first in `compare`'s table.
+- Ties: between piles under `hottest`, the first in piles.csv; between layers that decay equally
+  fast, the earlier delivery; between policies, the first in `compare`'s table.
 - If both ends can be dug and are equally good, the bottom is. The exception is that `newest` digs a
   pile's last layer from the top.
 - Demand that can't be met is reported as short, and isn't carried over to the next day. A shortfall

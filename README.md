@@ -44,8 +44,8 @@ written as 2027-06-01. Every column has to be there, and others are ignored.
 2. **Deliveries are stacked,** each as one layer on top of its pile.
 3. **Temperatures are read.** A pile's is that of its hottest layer. Heat risk is counted from these,
    in *hot pile-days*, and in *degree-days*, which add up the degrees over the warning.
-4. **The mill is fed,** a layer at a time. While any pile is over the warning, the hottest is dug, from
-   the end nearest its heat if there's a choice. Otherwise the policy chooses:
+4. **The mill is fed,** a layer at a time. The piles that are over the warning come first, in the order
+   given under [Hot piles](#hot-piles). While none is, the policy chooses:
 
 | Policy | Digs |
 |-|-|
@@ -56,6 +56,24 @@ written as 2027-06-01. Every column has to be there, and others are ignored.
 
 The recommended policy has the fewest degree-days over the whole plan, and then the least fiber lost.
 
+### Hot piles
+The hot piles are put in order once a day, when temperatures are read.
+- A hot pile is *buried* that day if it can be dug only from the top, that day's deliveries put at
+  least the day's demand on it, and none of those deliveries is over the warning. Opening stock isn't
+  a delivery of the day.
+- Piles that aren't buried come first, and then the buried ones. In each group the higher reading
+  comes first, unrounded. A tie goes to the first in piles.csv.
+- Each is dug until it's empty or no longer over the warning, or the mill has what it needs. Only then
+  does the next begin, even if it's the hotter by then. Each layer is dug from the end nearest the
+  pile's heat, if there's a choice.
+- A buried pile still comes before every pile that isn't hot, and its cuts are marked as too hot.
+
+The order has its limits. A buried pile goes on heating, and one that gets a little less than the
+day's demand can still hold up the others. So can one that gets a single hot load under its cool ones,
+or that can be dug from either end and has its heat nearer the top. The cure for each is to deliver
+elsewhere.
+
+### The heat model
 The heat model is for planning, and is no substitute for probes. Each layer covers its pile's whole
 area and has one temperature, the chips are taken to be half water, and there's no freezing, boiling
 or fire. So a large delivery's core reads a few degrees cooler as one row than as a row for each truck.

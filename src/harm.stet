@@ -12,7 +12,9 @@ import ./yard { Cut, after_cuts, mass_from }
 pub spec fn is_harmless(plan: Plan, logs: [DayLog], warning: Celsius) -> Bool {
   is_traceable(plan, logs)
     and (every delivery: Int { is_not_overdrawn(plan, logs, delivery) })
-    and every log in logs { keeps_no_pile_waiting(plan, log, warning) and never_sends_back(log) }
+    and every log in logs {
+      keeps_no_pile_waiting(plan, log, warning) and never_sends_back(log)
+    }
 }
 
 // A buried pile is never dug while a hot pile that isn't buried is waiting.

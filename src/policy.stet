@@ -49,46 +49,80 @@ pub spec fn is_preferred(piles: [Pile], face: Face, policy: Policy, curves: [dec
   }
 }
 
-// A cut for heat is where `hottest` would make it, and any other is where this policy would.
+// A cut for heat is from the end nearest its pile's heat, and any other is where this policy would
+// make it.
 pub spec fn is_right_choice(
   piles: [Pile],
   choice: Choice,
   policy: Policy,
   curves: [decay.Curve],
 ) -> Bool {
-  is_preferred(piles, choice.face, if choice.is_for_heat { :hottest } else { policy }, curves)
+  face = choice.face
+  if choice.is_for_heat {
+    is_open(piles, face) and piles[face.pile].is_nearest_heat(face.end)
+  } else {
+    is_preferred(piles, face, policy, curves)
+  }
 }
 
-pub fn choose(piles: [Pile], policy: Policy, warning: Celsius, curves: [decay.Curve]) -> Choice? {
+pub spec fn is_hot(piles: [Pile], at: Int, warning: Celsius) -> Bool {
+  0 <= at < piles.size and piles[at].is_over(warning)
+}
+
+// The order has every pile that's hot. It may have some that no longer are.
+pub spec fn has_hot_piles(hot_order: [Size], piles: [Pile], warning: Celsius) -> Bool {
+  every at: Int {
+    if is_hot(piles, at, warning) {
+      any listed in hot_order { listed == at }
+    }
+  }
+}
+
+// A cut for heat is from the first pile in the order that's still hot.
+pub spec fn is_in_turn(piles: [Pile], choice: Choice, hot_order: [Size], warning: Celsius) -> Bool {
+  if choice.is_for_heat {
+    hot_order.first_where(at => is_hot(piles, at, warning)) == choice.face.pile
+  }
+}
+
+// `hot_order` has the positions of the day's hot piles, in the order that they're dug.
+pub fn choose(
+  piles: [Pile],
+  hot_order: [Size],
+  policy: Policy,
+  warning: Celsius,
+  curves: [decay.Curve],
+) -> Choice? {
+  proved require has_hot_piles(hot_order, piles, warning)
   claim (result is none) == piles.all(each => each.layers.is_empty())
   claim if result is some(choice) { is_open(piles, choice.face) }
   claim if result is some(choice) {
     choice.is_for_heat == (any each in piles { each.is_over(warning) })
   }
 
-  claim if result is some(choice) and choice.is_for_heat { is_hottest(piles, choice.face.pile) }
+  claim if result is some(choice) { is_in_turn(piles, choice, hot_order, warning) }
   claim if result is some(choice) { is_right_choice(piles, choice, policy, curves) }
 
-  (hottest, peak) = try hottest_pile(piles)
-  is_for_heat = peak > warning
-  face = match if is_for_heat { Policy.hottest } else { policy } {
+  hot = hot_order.first_where(at => piles[at].layers.any(layer => layer.temperature > warning))
+  if hot is some(at) {
+    return Choice { face: Face { pile: at, end: piles[at].end_nearest_heat() }, is_for_heat: true }
+  }
+
+  hottest = try hottest_pile(piles)
+  face = match policy {
     :hottest => Face { pile: hottest, end: piles[hottest].end_nearest_heat() }
     :oldest => best_face(piles, :bottom, layer => layer.delivery)
     :newest => best_face(piles, :top, layer => -layer.delivery)
     :fastest => best_face(piles, :bottom, layer => -layer.decay_rate(curves).units)
   }
 
-  Choice { face, is_for_heat }
+  Choice { face, is_for_heat: false }
 }
 
-// Returns the position and the temperature of the hottest pile, or of the first one in a tie.
-fn hottest_pile(piles: [Pile]) -> (Size, Celsius)? {
+// Returns the position of the hottest pile, or of the first one in a tie.
+fn hottest_pile(piles: [Pile]) -> Size? {
   claim (result is none) == piles.all(each => each.layers.is_empty())
-  claim if result is some((at, peak)) {
-    at < piles.size
-      and piles[at].layers.any(layer => layer.temperature == peak)
-      and every each in piles { not each.is_over(peak) }
-  }
+  claim if result is some(at) { is_hottest(piles, at) }
 
   var hottest: (Size, Celsius)? = none
   for at, each in piles {
@@ -97,7 +131,7 @@ fn hottest_pile(piles: [Pile]) -> (Size, Celsius)? {
     hottest = (at, temperature)
   }
 
-  hottest
+  hottest?.0
 }
 
 // Returns the open face whose layer has the lowest rank. A tie goes to the earlier delivery. A

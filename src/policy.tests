@@ -14,7 +14,7 @@ fn pile_of(equipment: Equipment, layers: [(Size, Load, Celsius)]) -> Pile {
 }
 
 // The warning is at 55 °C, and decay is fastest at 30 °C.
-fn chosen(piles: [Pile], policy: Policy) -> Text {
+fn chosen(piles: [Pile], policy: Policy, hot_order: [Size] = []) -> Text {
   curve = decay.Curve {
     points: [
       decay.Point { temperature: 0, rate: 0 },
@@ -23,7 +23,7 @@ fn chosen(piles: [Pile], policy: Policy) -> Text {
     ],
   }
 
-  choice = choose(piles, policy, 55, [curve]) else return "nothing"
+  choice = choose(piles, hot_order, policy, 55, [curve]) else return "nothing"
   "{choice.face.pile} {choice.face.end}{if choice.is_for_heat { " for heat" } else { "" }}"
 }
 
@@ -50,33 +50,45 @@ test "a pile's last layer is dug from the policy's usual end" {
   expect chosen(piles, :newest) == "0 top"
 }
 
-test "a pile with a buried layer over the warning comes first, whatever the policy" {
+test "a pile with a covered layer over the warning comes first, whatever the policy" {
   piles = [pile_of(:both, [(0, 10, 30), (9, 10, 30)]), pile_of(:top, [(1, 10, 55.001), (2, 10, 0)])]
 
-  expect chosen(piles, each(Policy.all)) == "1 top for heat"
+  expect chosen(piles, each(Policy.all), [1]) == "1 top for heat"
 }
 
 test "a pile that's exactly at the warning isn't over it" {
-  expect chosen([pile_of(:top, [(0, 10, 30)]), pile_of(:top, [(1, 10, 55)])], :oldest) == "0 top"
+  piles = [pile_of(:top, [(0, 10, 30)]), pile_of(:top, [(1, 10, 55)])]
+  expect chosen(piles, :oldest, [1]) == "0 top"
 }
 
-test "the hottest of several hot piles comes first, and the earlier one in a tie" {
+test "the first pile in the order that's still hot comes first, even if another is hotter" {
   piles = [
-    pile_of(:top, [(0, 10, 60)]),
-    pile_of(:bottom, [(1, 10, 70)]),
-    pile_of(:top, [(2, 10, 70)]),
+    pile_of(:top, [(0, 10, 70)]),
+    pile_of(:bottom, [(1, 10, 60)]),
+    pile_of(:top, [(2, 10, 50)]),
+    pile_of(:top, []),
   ]
 
-  expect chosen(piles, each(Policy.all)) == "1 bottom for heat"
+  expect chosen(piles, each(Policy.all), [3, 2, 1, 0]) == "1 bottom for heat"
+}
+
+test "while no pile is hot, `hottest` takes the earlier pile in a tie" {
+  piles = [
+    pile_of(:top, [(0, 10, 40)]),
+    pile_of(:bottom, [(1, 10, 50)]),
+    pile_of(:top, [(2, 10, 50)]),
+  ]
+
+  expect chosen(piles, :hottest) == "1 bottom"
 }
 
 test "a hot pile is dug from the end with the least mass in the way" {
   near_top = pile_of(:both, [(0, 50, 20), (1, 10, 70), (2, 20, 20), (3, 20, 20)])
   near_bottom = pile_of(:both, [(0, 20, 20), (1, 20, 20), (2, 10, 70), (3, 50, 20)])
   halfway = pile_of(:both, [(0, 20, 20), (1, 10, 70), (2, 20, 20)])
-  expect chosen([near_top], :oldest) == "0 top for heat"
-  expect chosen([near_bottom], :newest) == "0 bottom for heat"
-  expect chosen([halfway], :newest) == "0 bottom for heat"
+  expect chosen([near_top], :oldest, [0]) == "0 top for heat"
+  expect chosen([near_bottom], :newest, [0]) == "0 bottom for heat"
+  expect chosen([halfway], :newest, [0]) == "0 bottom for heat"
 }
 
 expect chosen([], each(Policy.all)) == "nothing"

@@ -21,6 +21,7 @@ pub spec fn are_days_kept(plan: Plan, logs: [DayLog], warning: Celsius) -> Bool 
       and yard.are_aged(piles_left(plan, logs[..day]), log.aged, plan.curves)
       and is_stacked(log.aged, log.stacked, plan, day, plan.deliveries.size)
       and is_read(log)
+      and is_hot_order(log.hot_order, plan, log.day, log.temperatures, warning)
       and is_dug(log, warning)
   }
 }
@@ -86,11 +87,54 @@ pub spec fn is_buried(plan: Plan, day: Day, pile: Int, warning: Celsius) -> Bool
     and every each in fresh { each.mass == 0 or (each.temperature else day.air) <= warning }
 }
 
-// The cuts can be made as they're listed. They give the mill what it asked for and no more, or else
-// all that the yard had.
+// The order has just the piles that read over the warning, and each goes before all that follow it.
+pub spec fn is_hot_order(
+  order: [Size],
+  plan: Plan,
+  day: Day,
+  readings: [Celsius?],
+  warning: Celsius,
+) -> Bool {
+  is_complete = every pile: Size {
+    order.has(pile) == (reading_of(readings, pile) is some(reading) and reading > warning)
+  }
+
+  is_complete and every later in 0..order.size {
+    every earlier in 0..later {
+      goes_before(order[earlier], order[later], plan, day, readings, warning)
+    }
+  }
+}
+
+spec fn reading_of(readings: [Celsius?], pile: Int) -> Celsius? {
+  if 0 <= pile < readings.size { readings[pile] } else { none }
+}
+
+// Piles that aren't buried come first. In each group the higher reading does, or else the pile
+// that's listed first.
+pub spec fn goes_before(
+  first: Int,
+  second: Int,
+  plan: Plan,
+  day: Day,
+  readings: [Celsius?],
+  warning: Celsius,
+) -> Bool {
+  first_reading = reading_of(readings, first) else return false
+  second_reading = reading_of(readings, second) else return false
+  if is_buried(plan, day, first, warning) != is_buried(plan, day, second, warning) {
+    return is_buried(plan, day, second, warning)
+  }
+
+  first_reading > second_reading or (first_reading == second_reading and first < second)
+}
+
+// The cuts can be made as they're listed, and take the hot piles in the day's order. They give the
+// mill what it asked for and no more, or else all that the yard had.
 pub spec fn is_dug(log: DayLog, warning: Celsius) -> Bool {
   fed = log.cuts.sum(cut => cut.chips.mass)
   yard.can_follow(log.stacked, log.cuts, warning)
+    and yard.follows_order(log.stacked, log.cuts, log.hot_order, warning)
     and fed <= log.day.demand
     and (fed == log.day.demand or piles_after(log).all(each => each.layers.is_empty()))
 }

@@ -4,6 +4,7 @@ import ./harm
 import ./pile { Layer, Pile }
 import ./plan { Day, Plan }
 import ./policy { Policy }
+import ./priority
 import ./rules
 import ./units { Celsius, Tonnes }
 import ./yard { Cut, Yard, follows_policy }
@@ -11,6 +12,7 @@ import ./yard { Cut, Yard, follows_policy }
 pub data DayLog {
   day: Day,
   temperatures: List<Celsius?>,  // of each pile, just before the digging
+  hot_order: List<Size>,  // the piles that were over the warning then, in the order of digging
   cuts: List<Cut>,
 
   // For claims, the piles as they were before the day's deliveries, and after them.
@@ -56,10 +58,12 @@ pub fn simulate(plan: Plan, policy: Policy, warning: Celsius, last: Date) -> Run
     arrived = stack_deliveries(edit yard, plan, at, arrived)
     spec stacked = yard.piles
     temperatures = yard.piles.map(each => each.temperature())
-    cuts = yard.feed(day.demand, policy, warning, plan.curves)
+    hot_order = priority.hot_order(plan, day, temperatures, warning)
+    cuts = yard.feed(day.demand, hot_order, policy, warning, plan.curves)
     logs.push(DayLog {
       day,
       temperatures,
+      hot_order,
       cuts,
       aged: proof_only(aged),
       stacked: proof_only(stacked),

@@ -1,7 +1,7 @@
 // The piles, and the books that account for every kilogram that came into them.
 import ./decay
 import ./pile { Layer, Pile, Site, share }
-import ./policy { Choice, Policy }
+import ./policy { Choice, Policy, has_hot_piles, is_hot }
 import ./units { Celsius, Load, Reading, Tonnes }
 
 // Chips that went to the mill from one layer, and where and why they were dug.
@@ -19,10 +19,6 @@ spec fn mass_of(piles: [Pile]) -> Tonnes { piles.sum(each => each.total()) }
 
 pub spec fn mass_from(piles: [Pile], delivery: Int) -> Tonnes {
   piles.sum(each => each.mass_from(delivery))
-}
-
-spec fn is_hot(piles: [Pile], at: Int, warning: Celsius) -> Bool {
-  0 <= at < piles.size and piles[at].is_over(warning)
 }
 
 pub fn Yard.new(sites: [Site]) -> Yard { Yard { piles: sites.map(site => Pile(site)) } }
@@ -78,18 +74,25 @@ pub spec fn after_cuts(piles: [Pile], cuts: [Cut]) -> [Pile] {
 }
 
 // A crew that finds the piles like this can make the cut, and gets the chips that it lists. If any
-// pile is over the warning, the cut is from the hottest, and it says so then and only then.
+// pile is over the warning, the cut is from such a pile, and it says so then and only then.
 pub spec fn is_allowed(piles: [Pile], cut: Cut, warning: Celsius) -> Bool {
   face = cut.choice.face
   face.pile < piles.size
     and piles[face.pile].offers(face.end, cut.chips)
     and cut.choice.is_for_heat == (any each in piles { each.is_over(warning) })
-    and if cut.choice.is_for_heat { policy.is_hottest(piles, face.pile) }
+    and if cut.choice.is_for_heat { is_hot(piles, face.pile, warning) }
 }
 
 // Each cut is allowed by the time that its turn comes.
 pub spec fn can_follow(piles: [Pile], cuts: [Cut], warning: Celsius) -> Bool {
   every at, cut in cuts { is_allowed(after_cuts(piles, cuts[..at]), cut, warning) }
+}
+
+// Each cut for heat is from the first pile in the order that's still hot when its turn comes.
+pub spec fn follows_order(piles: [Pile], cuts: [Cut], hot_order: [Size], warning: Celsius) -> Bool {
+  every at, cut in cuts {
+    policy.is_in_turn(after_cuts(piles, cuts[..at]), cut.choice, hot_order, warning)
+  }
 }
 
 // Each cut is at the face that heat or the policy calls for by the time that its turn comes.
@@ -104,15 +107,18 @@ pub spec fn follows_policy(
   }
 }
 
-// Digs for the mill, and returns the cuts in the order that they have to be made. The choice is
-// made afresh for each one, so a hot pile stops coming first once its hot layers are out.
+// Digs for the mill, and returns the cuts in the order that they have to be made. Each pile in
+// `hot_order` is dug until its hot layers are out, and the policy chooses after that.
 pub fn Yard.feed(
   edit self,
   demand: Load,
+  hot_order: [Size],
   rule: Policy,
   warning: Celsius,
   curves: [decay.Curve],
 ) -> List<Cut> {
+  proved require has_hot_piles(hot_order, @piles, warning)
+
   // The mill gets no more than it asked for, and less only if the yard is left empty.
   spec fed = result.sum(cut => cut.chips.mass)
   claim fed <= demand and (fed == demand or @piles.all(each => each.layers.is_empty()))
@@ -120,6 +126,7 @@ pub fn Yard.feed(
 
   // The cuts can be made in the order listed, and they're all that happened to the piles.
   claim can_follow(old @piles, result, warning) and @piles == after_cuts(old @piles, result)
+  claim follows_order(old @piles, result, hot_order, warning)
   claim follows_policy(old @piles, result, rule, curves)
 
   // The cuts list just what each delivery lost to the mill.
@@ -146,7 +153,7 @@ pub fn Yard.feed(
       every cut in cuts { is_hot(old @piles, cut.choice.face.pile, warning) }
     }
 
-    cut = @dig_next(wanted, rule, warning, curves) else break
+    cut = @dig_next(wanted, hot_order, rule, warning, curves) else break
     wanted -= cut.chips.mass
     cuts.push(cut)
   }
@@ -157,14 +164,19 @@ pub fn Yard.feed(
 fn Yard.dig_next(
   edit self,
   wanted: Load,
+  hot_order: [Size],
   rule: Policy,
   warning: Celsius,
   curves: [decay.Curve],
 ) -> Cut? {
-  proved require wanted > 0
+  proved require wanted > 0, has_hot_piles(hot_order, @piles, warning)
 
   claim if result is some(cut) {
     is_allowed(old @piles, cut, warning) and @piles == after_cut(old @piles, cut)
+  }
+
+  claim if result is some(cut) {
+    policy.is_in_turn(old @piles, cut.choice, hot_order, warning)
   }
 
   claim if result is some(cut) { policy.is_right_choice(old @piles, cut.choice, rule, curves) }
@@ -174,7 +186,7 @@ fn Yard.dig_next(
     if is_hot(@piles, at, warning) { is_hot(old @piles, at, warning) }
   }
 
-  choice = try policy.choose(@piles, rule, warning, curves)
+  choice = try policy.choose(@piles, hot_order, rule, warning, curves)
   chips = @piles[choice.face.pile].dig(choice.face.end, wanted)
   @used += chips.mass
   Cut { choice, chips }

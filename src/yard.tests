@@ -16,8 +16,9 @@ fn yard_of(equipment: [Equipment], deliveries: [(Size, Load, Celsius)]) -> Yard 
 }
 
 // Returns each cut's delivery and mass. The warning is at 55 °C.
-fn Yard.fed(edit self, demand: Load, rule: Policy) -> List<(Size, Tonnes)> {
-  @feed(demand, rule, 55, curves()).map(cut => (cut.chips.delivery, Tonnes(cut.chips.mass)))
+fn Yard.fed(edit self, demand: Load, rule: Policy, hot_order: [Size] = []) -> List<(Size, Tonnes)> {
+  @feed(demand, hot_order, rule, 55, curves())
+    .map(cut => (cut.chips.delivery, Tonnes(cut.chips.mass)))
 }
 
 test "a feed lists each delivery that it took from, across piles" {
@@ -28,12 +29,12 @@ test "a feed lists each delivery that it took from, across piles" {
 
 test "the policy takes over once the hot layer is out" {
   var yard = yard_of([:bottom, :top], [(0, 10, 20), (1, 10, 20), (1, 10, 60), (1, 10, 20)])
-  expect yard.fed(25, :oldest) == [(3, 10), (2, 10), (0, 5)]
+  expect yard.fed(25, :oldest, [1]) == [(3, 10), (2, 10), (0, 5)]
 }
 
 test "a second hot pile doesn't wait for the first to be emptied" {
   var yard = yard_of([:top, :top], [(0, 10, 20), (0, 10, 70), (1, 10, 60)])
-  expect yard.fed(25, each(Policy.all)) == [(1, 10), (2, 10), (0, 5)]
+  expect yard.fed(25, each(Policy.all), [0, 1]) == [(1, 10), (2, 10), (0, 5)]
 }
 
 test "an emptied yard gives what it has" {

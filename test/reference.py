@@ -95,16 +95,26 @@ def peak(layers):
     return max(layer["temperature"] for layer in layers)
 
 
-def next_face(stacks, piles, curves, policy, warning):
+def hot_order(peaks, piles, todays, day, warning):
+    def is_buried(name):
+        fresh = [d for d in todays if d["pile"] == name and d["kg"]]
+        is_cool = all((d["celsius"] or day["air"]) * 1000 <= warning for d in fresh)
+        return piles[name]["ends"] == "top" and mass(fresh) >= day["demand"] and is_cool
+
+    hot = sorted((name for name in peaks if peaks[name] > warning), key=lambda name: -peaks[name])
+    return [name for name in hot if not is_buried(name)] + [name for name in hot if is_buried(name)]
+
+
+def next_face(stacks, piles, curves, policy, hot_pile):
     faces = [(name, end) for name in stacks if stacks[name] for end in ["bottom", "top"] if piles[name]["ends"] in [end, "both"]]
-    hottest = max((name for name, _ in faces), key=lambda name: peak(stacks[name]))
-    is_hot = peak(stacks[hottest]) > warning
+    is_hot = hot_pile is not None
+    target = hot_pile or max((name for name, _ in faces), key=lambda name: peak(stacks[name]))
 
     def rank(face):
         inward = stacks[face[0]][:: 1 if face[1] == "bottom" else -1]
         if is_hot or policy == "hottest":
             depth = [layer["temperature"] for layer in inward].index(peak(inward))
-            return face[0] != hottest, sum(layer["kg"] for layer in inward[:depth])
+            return face[0] != target, sum(layer["kg"] for layer in inward[:depth])
         exposed = inward[0]
         if policy == "fastest":
             return -rate(curves[exposed["species"]], exposed["temperature"]), exposed["arrival"]
@@ -127,9 +137,12 @@ def simulate(piles, curves, days, deliveries, policy, warning):
                 stacks[d["pile"]].append(dict(d, arrival=arrival, temperature=temperature, owed=Fraction(1, 2)))
                 delivered += d["kg"]
         peaks = {name: peak(layers) for name, layers in stacks.items() if layers}
+        waiting = hot_order(peaks, piles, [d for d in deliveries if d["day"] == n], day, warning)
         cuts, wanted = [], day["demand"]
         while wanted and any(stacks.values()):
-            name, end, is_hot = next_face(stacks, piles, curves, policy, warning)
+            while waiting and not (stacks[waiting[0]] and peak(stacks[waiting[0]]) > warning):
+                waiting.pop(0)
+            name, end, is_hot = next_face(stacks, piles, curves, policy, waiting[0] if waiting else None)
             layer = stacks[name][0 if end == "bottom" else -1]
             kg = min(wanted, layer["kg"])
             cuts.append(((name, end, is_hot), dict(layer, kg=kg)))
