@@ -114,7 +114,7 @@ Only tested:
   don't show that a real pile's heat is found. The heat flow is compared with an exact solution.
 - How ties are broken, and the `of delivered` column.
 - Wording the results, so that the printed text lists every cut and layer. test/reference.py compares
-  each word of the three reports with a separate model on 64 random yards, and test/large.sh checks
+  each word of the three reports with a separate model on 88 random yards, and test/large.sh checks
   that ten years of orders add up.
 
 Ten years of 100 truckloads a day take about 10 seconds and 160 MB with a month's chips in the yard,

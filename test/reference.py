@@ -32,6 +32,22 @@ def random_yard(rng, scale):
     return piles, curves, days, deliveries
 
 
+def crowded_yard(rng, scale):
+    """Several piles are hot at once, and a day's deliveries often come to just about its demand."""
+    piles = {f"P{n}": dict(ends=rng.choice(["top", "top", "bottom", "both"]), area=scale * 20, venting=1) for n in range(4)}
+    curves = {"fir": {20: 2, 60: 8}}
+    days = [dict(air=rng.choice([10, 20, 56]), demand=scale * rng.choice([20_000, 40_000])) for _ in range(8)]
+    deliveries = []
+    for n in range(50):
+        day = rng.choice([-1, *range(8)]) if n >= 20 else -1
+        deliveries.append(dict(
+            name=f"D{n}", day=day, species="fir", pile=rng.choice(list(piles)),
+            kg=scale * rng.choice([19_999, 20_000, 20_000, 40_000]),
+            celsius=rng.choice([30, 56, 58, 64] if day < 0 else [None, None, None, 55, 57]),
+        ))
+    return piles, curves, days, deliveries
+
+
 def date(day):
     return START + datetime.timedelta(day)
 
@@ -238,9 +254,9 @@ def comparison_lines(runs, last_day, warning):
     yield f"Recommended: {recommended(runs, warning)} (fewest degree-days over the warning, then least fiber lost)"
 
 
-def check(seed, scale, warning):
+def check(seed, draw_yard, scale, warning):
     rng = random.Random(seed)
-    yard = piles, _, days, deliveries = random_yard(rng, scale)
+    yard = piles, _, days, deliveries = draw_yard(rng, scale)
     write_sheets(*yard)
 
     def expect(command, lines):
@@ -265,6 +281,8 @@ def check(seed, scale, warning):
 
 
 for seed in range(40):
-    check(seed, 1, USUAL_WARNING)
+    check(seed, random_yard, 1, USUAL_WARNING)
 for seed in range(40, 64):
-    check(seed, [1, 40, 1000][seed % 3], [-4_500, 20_000, 41_300, 60_000][seed % 4])
+    check(seed, random_yard, [1, 40, 1000][seed % 3], [-4_500, 20_000, 41_300, 60_000][seed % 4])
+for seed in range(64, 88):
+    check(seed, crowded_yard, 1, USUAL_WARNING)
