@@ -375,3 +375,25 @@ test "opening stock buries no pile, and nothing buries one that's dug from the b
 
   expect run_on(sheets, "orders yard --policy newest") == CommandResult { stdout: expected }
 }
+
+test "a misspelled species is noted once, and the report is as it was" with scenarios {
+  sheets = Sheets {
+    ..june_yard("North,bottom,2400,", [0, 100], "N-1,2027-05-01,aspen,North,1000,50"),
+    decay: "species,temp_c,loss_percent\naspen,20,0.04\napsen,40,0.08\nApsen,75,0.1\n",
+  }
+
+  expected = """
+    Piles after the digging on 2027-06-02, under the oldest policy, with a warning over 55.0 °C
+
+    North, dug from the bottom: 899.600 t, at up to 49.6 °C
+      N-1  of 2027-05-01  aspen  899.600 t  49.6 °C
+
+    So far: 1,000.000 t delivered = 899.600 stored + 100.000 used + 0.400 decayed
+
+    """
+
+  expect run_on(sheets, "piles yard --policy oldest") == CommandResult {
+    stdout: expected,
+    stderr: "chippile: decay.csv: line 3: note: no delivery is of the species apsen\n",
+  }
+}
