@@ -397,3 +397,60 @@ test "a misspelled species is noted once, and the report is as it was" with scen
     stderr: "chippile: decay.csv: line 3: note: no delivery is of the species apsen\n",
   }
 }
+
+// Each is a species, spelled in two ways that match.
+table Species | usual: Str | other: Str {
+  aspen       | "aspen"    | "ASPEN"
+  misspelled  | "apsen"    | "Apsen"
+  birch       | "björk"    | "bjo\u{308}rk"
+  red_pine    | "red pine" | "Red Pine"
+}
+
+table Use       | cells: Str {
+  opening_stock | "2027-05-01,5"
+  empty_truck   | "2027-06-01,0"
+  after_date    | "2027-06-02,5"
+}
+
+data RateRow { species: Species, is_spelled_otherwise: Bool, follows_blank_line: Bool }
+
+test "every row of decay.csv is either used by a delivery or has its species noted" (
+  rates: [RateRow; 5],
+  uses: [Use?; 4],
+) with scenarios {
+  var decay = "species,temp_c,loss_percent\n"
+  var deliveries = "delivery,species,date,dry_t,pile,temp_c\n"
+  var notes = "", seen = Set<Species>()
+  for degrees, row in rates {
+    name = if row.is_spelled_otherwise { row.species.other } else { row.species.usual }
+    if row.follows_blank_line { decay.add("\n") }
+    decay.add(" {name} ,{degrees},0.1\n")
+    if not seen.add(row.species) { continue }
+    if uses[Int(row.species)] is some(use) {
+      deliveries.add("D-{degrees},{row.species.other},{use.cells},North,20\n")
+    } else {
+      line = decay.lines().size
+      notes.add("chippile: decay.csv: line {line}: note: no delivery is of the species {name}\n")
+    }
+  }
+
+  sheets = Sheets { ..june_yard("North,top,100,", [1, 1], ""), decay, deliveries }
+  command = each("compare yard", "orders yard --date 2027-06-01", "piles yard --date 2027-06-01")
+  outcome = run_on(sheets, command)
+  expect (outcome.exit_code, outcome.stderr) == (0, notes)
+}
+
+test "species are noted once the sheets are accepted, and not before" with scenarios {
+  sheets = june_yard("North,top,100,", [1], "")
+  expect run_on(sheets, "orders yard --date 2027-06-02") == CommandResult {
+    exit_code: 2,
+    stderr: "chippile: decay.csv: line 2: note: no delivery is of the species pine\n"
+      + "chippile: --date must be from 2027-06-01 to 2027-06-01 (see --help)\n",
+  }
+
+  expect run_on(june_yard("North,top,100,", [1], "D-1,2027-06-01,oak,North,5,"), "orders yard")
+    == CommandResult {
+      exit_code: 1,
+      stderr: "chippile: deliveries.csv: line 2: the species oak isn't in decay.csv\n",
+    }
+}
