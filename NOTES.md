@@ -7,9 +7,6 @@
   trial of each, the other pile was never dug, and went from 58 to 102 °C.
 - **Does a delivery of 0 t that's over the warning keep a pile from being buried?** Taken as no, since
   it puts no chips and no heat on the pile.
-- **Should a species in decay.csv that no delivery uses be refused?** Taken as no, so that one table
-  can serve every season. But a misspelled row, such as `apsen`, then quietly leaves the aspen
-  without that rate, which can hide a hot pile. The alternative is to refuse it, or to print a note.
 - **Should the recommended policy stay the same as a plan is extended?** Taken as no: nothing is
   saved between runs. Adding a day can change it, and the orders then assume that the earlier days
   were dug that way too. Someone who's following the orders should pass `--policy`.
@@ -51,6 +48,7 @@
   after the last day of demand, and opening stock with no temperature.
 - Names and headings match whatever their capitals, the spaces around them (no-break ones too), and
   how an accent was typed. A pile or a species is printed as piles.csv or decay.csv first spells it.
+- Unused species are noted even if `--date` is then refused, but not if a sheet is.
 - A sheet that's a link to a file outside the yard's folder can't be read.
 - Blank rows are skipped wherever they are, so the headings are the first row that isn't blank.
 - Two columns with the same heading are refused only if it's one of those that are read.

@@ -38,6 +38,12 @@ written as 2027-06-01. Every column has to be there, and others are ignored.
 | demand.csv | `date`, `dry_t` | The days to plan, with no gaps. Write 0 for a day off. |
 | deliveries.csv | `delivery`, `date`, `species`, `pile`, `dry_t`, `temp_c` | A blank `temp_c` is that day's air. A row from before the first day is opening stock, so give the mass and the temperature that it has on that first day. |
 
+A species in decay.csv that no delivery has is accepted, so that one table can serve every season. In
+case it's a misspelling, each command notes it on standard error, by its first row. Opening stock and
+deliveries of 0 t count as uses, whatever `--date` is. The report and the exit code don't change.
+
+    chippile: decay.csv: line 3: note: no delivery is of the species apsen
+
 ## What it does each day
 1. **Stored chips age.** Each layer decays at the rate for its species and temperature, and each 1%
    lost warms it by 33 °C. Heat flows between layers, and out through the top and the sides.

@@ -16,8 +16,15 @@ pub data Sheets { piles: Text, decay: Text, weather: Text, demand: Text, deliver
 
 pub data Invalid { message: Text }
 
+// `notes` point out what may be a slip, but isn't refused.
+pub data Accepted { plan: Plan, notes: List<Text> }
+
+fn about_line(sheet: Sheet, line: Int, remark: Str) -> Text {
+  "{sheet.file_name()}: line {line}: {remark}"
+}
+
 fn invalid(sheet: Sheet, line: Int, reason: Str) -> Invalid {
-  Invalid { message: "{sheet.file_name()}: line {line}: {reason}" }
+  Invalid { message: about_line(sheet, line, reason) }
 }
 
 // Names are printed in the orders, where a line break or an escape could pass for another order.
@@ -52,13 +59,30 @@ DeliveryRow is csv.Csv
 
 const default_venting: Percent = 3
 
-pub fn parse(sheets: Sheets) -> Plan {
+// A species as its first row in decay.csv spells it, and that row's line.
+data Species { name: Text, line: Int }
+
+pub fn parse(sheets: Sheets) -> Accepted {
   sites = parse_sites(sheets.piles)
   (species, curves) = parse_curves(sheets.decay)
   days = parse_days(sheets.demand, parse_weather(sheets.weather))
-  var plan = Plan { sites, species, curves, deliveries: [], days }
+  var plan = Plan { sites, species: species.map(each => each.name), curves, deliveries: [], days }
   plan.deliveries = parse_deliveries(sheets.deliveries, plan)
-  plan
+  notes = unused_species_notes(species, plan.deliveries)
+  Accepted { plan, notes }
+}
+
+// One table serves every season, so an unused species is accepted. But it may be a misspelling,
+// which leaves the species that was meant without those rates.
+fn unused_species_notes(species: [Species], deliveries: [Delivery]) -> List<Text> {
+  used = Set.of(deliveries.map(delivery => delivery.species))
+  var notes = List<Text>()
+  for at, each in species {
+    if used.has(at) { continue }
+    notes.push(about_line(:decay, each.line, "note: no delivery is of the species {each.name}"))
+  }
+
+  notes
 }
 
 // Returns each row with its line number.
@@ -134,9 +158,9 @@ fn parse_sites(text: Str) -> List<Site> {
   sites.values()
 }
 
-// Returns the species, each as it's first spelled, and their curves.
-fn parse_curves(text: Str) -> (List<Text>, List<decay.Curve>) {
-  var species = List<Text>(), points = Map<NameKey, List<decay.Point>>()
+// Returns the species in the order of their first rows, and their curves.
+fn parse_curves(text: Str) -> (List<Species>, List<decay.Curve>) {
+  var species = List<Species>(), points = Map<NameKey, List<decay.Point>>()
   var seen = Set<(NameKey, Reading)>()
   for (line, row) in rows<DecayRow>(:decay, text) {
     name = key(row.species)
@@ -144,7 +168,7 @@ fn parse_curves(text: Str) -> (List<Text>, List<decay.Curve>) {
       fail invalid(:decay, line, "{row.species} already has a rate for this temperature")
     }
 
-    if not points.has(name) { species.push(row.species) }
+    if not points.has(name) { species.push(Species { name: row.species, line }) }
     point = decay.Point { temperature: row.temp_c, rate: row.loss_percent }
     points.get_or_insert(name, []).push(point)
   }

@@ -25,7 +25,7 @@ fn outcome(sheets: Sheets) -> Text {
 }
 
 test "rows may be in any order, and a day's deliveries keep theirs" {
-  plan = parse(small_yard())
+  plan = parse(small_yard()).plan
   expect plan.sites == [
     Site { name: "North", equipment: :both, area: 100, venting: 3 },
     Site { name: "South", equipment: :top, area: 50.5, venting: 2 },
@@ -41,7 +41,7 @@ test "rows may be in any order, and a day's deliveries keep theirs" {
 
 test "a spreadsheet's export is read as it comes" {
   demand = "\u{feff}Note, Dry_T ,Date\r\n\"a, b\", 150 ,2027-06-01\r\n,,\r\n,0,2027-06-02\r\n"
-  expect parse(Sheets { ..small_yard(), demand }).days.map(day => day.demand) == [150, 0]
+  expect parse(Sheets { ..small_yard(), demand }).plan.days.map(day => day.demand) == [150, 0]
 }
 
 test "an empty row may come before the headings, and a line of spaces after the last row" {
@@ -71,7 +71,7 @@ test "blank rows change nothing but the line that a mistake is reported on" (
   row = copy lines[Int(mistake_at) % lines.size]
   for (place, blank) in blanks { lines.insert(Int(place) % (lines.size + 1), blank.line) }
   text = lines.join("\n")
-  expect parse(sheets) == parse(small_yard())
+  expect parse(sheets).plan == parse(small_yard()).plan
 
   // Every sheet needs its first heading, and the cells under it.
   at = lines.find(row) else panic("the row is still there")
@@ -136,7 +136,7 @@ test "every mass that's entered reaches the plan, to the kilogram" (masses: [Loa
     sheets.deliveries.add("D-{at},2027-06-0{at + 1},pine,North,{mass},\n")
   }
 
-  plan = parse(sheets)
+  plan = parse(sheets).plan
   expect plan.days.map(day => day.demand) == masses
   expect plan.deliveries.map(delivery => delivery.mass) == masses
 }
@@ -175,7 +175,7 @@ test "other columns change nothing, wherever they are and whatever they say" (
   }
 
   text = grid.map(row => row.join(",")).join("\n")
-  expect parse(sheets) == parse(small_yard())
+  expect parse(sheets).plan == parse(small_yard()).plan
 }
 
 test "a misspelled heading is refused, even if its cells are optional" {
@@ -196,7 +196,7 @@ test "nothing may be listed twice" {
 test "a rate isn't lost to a capital or a no-break space in its species' name" {
   var sheets = small_yard()
   sheets.decay = sheets.decay.replace("pine,0", "{each("Pine", "pine\u{a0}")},0")
-  plan = parse(sheets)
+  plan = parse(sheets).plan
   expect plan.species == ["pine", "aspen"] and plan.curves[0].rate_at(25) == 0.05
 }
 
@@ -227,7 +227,7 @@ test "a name means the same pile, species or delivery however it's typed" (ways:
     + "{ways[3].of("Sjö-1")},2027-06-01,{ways[4].of("björk")},{ways[5].of("Höjd")},5,\n"
 
   sheets = Sheets { ..small_yard(), piles, decay, deliveries }
-  plan = parse(sheets)
+  plan = parse(sheets).plan
   expect plan.deliveries.map(each => (each.species, each.pile)) == [(1, 1)]
   expect plan.curves.map(curve => curve.points.map(point => point.rate)) == [[9], [1, 2]]
 

@@ -33,13 +33,16 @@ Options is cli.Cli { warning as "--warning DEGREES", command as "COMMAND" }
 View is cli.Cli { policy as "--policy", date as "--date DATE" }
 
 fn read_plan(folder: Path) -> Plan {
-  input.parse(Sheets {
+  accepted = input.parse(Sheets {
     piles: read_sheet(folder, :piles),
     decay: read_sheet(folder, :decay),
     weather: read_sheet(folder, :weather),
     demand: read_sheet(folder, :demand),
     deliveries: read_sheet(folder, :deliveries),
   })
+
+  for note in accepted.notes { io.print_error("chippile: {note}") }
+  accepted.plan
 }
 
 fn read_sheet(folder: Path, sheet: Sheet) -> Text { io.read_text("{folder}/{sheet.file_name()}") }

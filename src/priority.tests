@@ -3,7 +3,7 @@ import ./samples { june_yard }
 
 // Returns the order for the plan's last day, with the warning at 55 °C.
 fn order_of(sheets: Sheets, readings: [Celsius?]) -> List<Size> {
-  plan = input.parse(sheets)
+  plan = input.parse(sheets).plan
   hot_order(plan, plan.days[plan.days.size - 1], readings, 55)
 }
 

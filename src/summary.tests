@@ -8,7 +8,7 @@ fn still_yard(deliveries: Str) -> Plan {
     piles: "pile,dig_from,area_m2,venting_percent\nNorth,top,0.01,0\nSouth,top,0.01,0",
     decay: "species,temp_c,loss_percent\npine,0,0",
     deliveries: "delivery,date,species,pile,dry_t,temp_c\n{deliveries}",
-  })
+  }).plan
 }
 
 // The mill asks for 150, 0 and 250 t. South is emptied on the first day, and North on the third.

@@ -12,3 +12,11 @@ status=0
 "$PROGRAM" orders . >&- 2> errors || status=$?
 test "$status" = 3
 grep -q '^chippile: output was lost: ' errors
+
+# A note that can't be written costs neither the report nor its exit code.
+"$PROGRAM" orders . > expected
+echo 'apsen,0,0' >> decay.csv
+"$PROGRAM" orders . > out 2>&-
+cmp expected out
+"$PROGRAM" orders . > out 2> /dev/full
+cmp expected out
