@@ -7,19 +7,8 @@
   trial of each, the other pile was never dug, and went from 58 to 102 °C.
 - **Does a delivery of 0 t that's over the warning keep a pile from being buried?** Taken as no, since
   it puts no chips and no heat on the pile.
-- **Should the recommended policy stay the same as a plan is extended?** Taken as no: nothing is
-  saved between runs. Adding a day can change it, and the orders then assume that the earlier days
-  were dug that way too. Someone who's following the orders should pass `--policy`.
 - **Does the mill ask for particular species?** Taken as no: demand is one dry mass a day. A recipe
   could conflict with reclaiming hot piles first. Species only sets how fast a layer decays.
-- **Is all decayed mass lost fiber?** Taken as yes, and all that remains is taken as usable.
-- **How does heat move?** The spec gives no model. Weather is taken as the day's mean air
-  temperature, and the physical constants are round estimates, not fitted to a real pile.
-- **May a hot pile be dug beyond what the mill needs?** Taken as no, since the chips would have
-  nowhere to go. It's dug first, and reported each day for as long as it stays hot.
-- **Should deliveries be turned away from a hot pile?** Taken as no: the manager names each
-  delivery's pile. On a pile that's dug from the top, fresh chips can keep the heat out of reach, so
-  the orders point this out.
 
 ## Rules that must always hold
 1. I'm only told to dig a layer that's exposed, at an end that the pile's equipment can reach.
@@ -36,6 +25,7 @@
   to a tenth, so a pile reads as over the warning exactly when it is.
 - While no pile is hot, the policy chooses afresh for each layer, so `hottest` can move to another
   pile after every one.
+- A delivery goes on the pile that it names, even a hot one. The orders point that out.
 - Deliveries with the same date arrive in the order of their rows, and can be dug that day.
 - Ties: between piles under `hottest`, the first in piles.csv; between layers that decay equally
   fast, the earlier delivery; between policies, the first in `compare`'s table.

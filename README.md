@@ -23,6 +23,10 @@ to the mill, in the order that they're dug:
 
     So far: 11,550.000 t delivered = 7,330.374 stored + 4,200.000 used + 19.626 decayed
 
+**If you follow the orders from day to day, pass `--policy`.** Nothing is saved between runs, and the
+recommendation may change as the plan is extended. The orders would then assume that the earlier days
+were dug under the new policy too.
+
 It exits with 1 for a mistake in a sheet, with 2 for a wrong command line or a file that can't be
 read, and with 3 if a report couldn't be written. A closed pipe ends it quietly, with 141.
 
@@ -61,6 +65,7 @@ deliveries of 0 t count as uses, whatever `--date` is. The report and the exit c
 | `fastest` | the exposed layer that's losing the largest share of its mass |
 
 The recommended policy has the fewest degree-days over the whole plan, and then the least fiber lost.
+All decay counts as lost fiber. Nothing is dug beyond the mill's demand, even from a hot pile.
 
 ### Hot piles
 The hot piles are put in order once a day, when temperatures are read.
@@ -84,6 +89,18 @@ The heat model is for planning, and is no substitute for probes. Each layer cove
 area and has one temperature, the chips are taken to be half water, and there's no freezing, boiling
 or fire. So a large delivery's core reads a few degrees cooler as one row than as a row for each truck.
 Adjust `venting_percent` until `piles` agrees with your probes. The example's rates are made up.
+
+The air's temperature is all that it knows of the weather. The top of a pile is held at that
+temperature, and no heat goes into the ground. Its constants are round estimates:
+
+| Constant | Value | |
+|-|-|-|
+| Bulk density | 160 kg of dry wood per m³ | With `area_m2`, it gives each layer's thickness. |
+| Thermal diffusivity | 0.1 m² per day | It's well above still chips', since air and vapor carry heat too. |
+| Heat of decay | 18,000 kJ per kg of dry wood lost | All of it goes into the layer that decayed. |
+| Heat capacity | 5.5 kJ per °C per kg of dry wood | That includes the kilogram of water in it. So 1% lost warms a layer by 32.7 °C. |
+| Venting | 3% per day, unless piles.csv gives it | It's a share of the heat above the air's that a layer ends the day with. |
+| Time step | 1 day | |
 
 ## What's proved, and what's tested
 The proofs start from the plan that was read from the sheets, and stop at the days, piles and scores
