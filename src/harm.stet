@@ -4,6 +4,7 @@ part proofs/harm
 
 import ./pile { Layer, Pile, are_layers_aged, share }
 import ./plan { Plan }
+import ./policy { has_hot_piles, is_hot }
 import ./rules { is_buried, is_due, piles_left }
 import ./simulation { DayLog }
 import ./units { Celsius, Tonnes }
@@ -89,5 +90,12 @@ pub proof fn rules_prevent_harm(plan: Plan, logs: [DayLog], warning: Celsius) {
   days_keep_traces(plan, logs, warning)
   prove every delivery: Int { is_not_overdrawn(plan, logs, delivery) } by {
     days_overdraw_nothing(plan, logs, warning, delivery)
+  }
+
+  prove every log in logs {
+    keeps_no_pile_waiting(plan, log, warning) and never_sends_back(log)
+  } by {
+    order_keeps_no_pile_waiting(plan, log, warning)
+    order_never_sends_back(plan, log, warning)
   }
 }

@@ -31,7 +31,17 @@ pub fn Plan.first_date(self) -> Date { @days[0].date }
 pub fn Plan.last_date(self) -> Date { @days[@days.size - 1].date }
 
 pub fn Plan.deliveries_on(self, date: Date) -> [Delivery] {
+  claim result == @deliveries.filter(delivery => delivery.date == date)
+
+  prove every later in 0..@deliveries.size {
+    every earlier in 0..later { @deliveries[earlier].date <= @deliveries[later].date }
+  }
+
   start = @deliveries.partition_point(delivery => delivery.date < date)
   end = @deliveries.partition_point(delivery => delivery.date <= date)
+  proof filter_none(@deliveries[..start], delivery => delivery.date == date)
+  proof filter_all(@deliveries[start..end], delivery => delivery.date == date)
+  proof filter_none(@deliveries[end..], delivery => delivery.date == date)
+  prove @deliveries == @deliveries[..start] + @deliveries[start..end] + @deliveries[end..]
   @deliveries[start..end]
 }

@@ -126,6 +126,12 @@ fn hottest_pile(piles: [Pile]) -> Size? {
 
   var hottest: (Size, Celsius)? = none
   for at, each in piles {
+    invariant if hottest is some((found, peak)) {
+      found < at
+        and piles[found].layers.any(layer => layer.temperature == peak)
+        and every other in piles[..at] { not other.is_over(peak) }
+    }
+
     temperature = each.temperature() else continue
     if hottest is some((_, peak)) and peak >= temperature { continue }
     hottest = (at, temperature)

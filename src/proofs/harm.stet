@@ -1,4 +1,5 @@
-// Two inductions over the days, each with a lemma for aging, for stacking and for digging.
+// Two inductions over the days, each with a lemma for aging, for stacking and for digging. Then
+// come the lemmas on the order of one day's hot piles.
 part of harm
 
 proof fn days_keep_traces(plan: Plan, logs: [DayLog], warning: Celsius) {
@@ -116,4 +117,72 @@ proof fn digging_moves_mass(piles: [Pile], cuts: [Cut], warning: Celsius, delive
   if cuts.size > 0 {
     digging_moves_mass(piles, cuts[..cuts.size - 1], warning, delivery)
   }
+}
+
+spec fn is_dug_in_order(plan: Plan, log: DayLog, warning: Celsius) -> Bool {
+  rules.is_read(log)
+    and rules.is_hot_order(log.hot_order, plan, log.day, log.temperatures, warning)
+    and yard.can_follow(log.stacked, log.cuts, warning)
+    and yard.follows_order(log.stacked, log.cuts, log.hot_order, warning)
+}
+
+proof fn order_keeps_no_pile_waiting(plan: Plan, log: DayLog, warning: Celsius) {
+  require is_dug_in_order(plan, log, warning)
+  claim keeps_no_pile_waiting(plan, log, warning)
+
+  prove every at, cut in log.cuts {
+    every other, each in after_cuts(log.stacked, log.cuts[..at]) {
+      if each.is_over(warning) and is_buried(plan, log.day, cut.choice.face.pile, warning) {
+        is_buried(plan, log.day, other, warning)
+      }
+    }
+  } by {
+    cut_goes_first(plan, log, warning, at, other)
+  }
+}
+
+proof fn order_never_sends_back(plan: Plan, log: DayLog, warning: Celsius) {
+  require is_dug_in_order(plan, log, warning)
+  claim never_sends_back(log)
+
+  prove every later, cut in log.cuts {
+    every earlier in 0..later {
+      if cut.choice.is_for_heat and log.cuts[earlier].choice.face.pile == cut.choice.face.pile {
+        log.cuts[earlier + 1].choice.face.pile == cut.choice.face.pile
+      }
+    }
+  } by {
+    digging_heats_nothing(log.stacked, log.cuts, warning, earlier + 1, later)
+    digging_heats_nothing(log.stacked, log.cuts, warning, earlier, earlier + 1)
+    cut_goes_first(plan, log, warning, earlier, log.cuts[earlier + 1].choice.face.pile)
+    cut_goes_first(plan, log, warning, earlier + 1, cut.choice.face.pile)
+  }
+}
+
+// If a pile is hot by the time of this cut, so is the one that's dug, and it doesn't go after that.
+proof fn cut_goes_first(plan: Plan, log: DayLog, warning: Celsius, at: Int, other: Int) {
+  require is_dug_in_order(plan, log, warning), 0 <= at < log.cuts.size
+
+  spec dug = log.cuts[at].choice.face.pile
+  spec piles = after_cuts(log.stacked, log.cuts[..at])
+  claim if is_hot(piles, other, warning) {
+    is_hot(piles, dug, warning)
+      and (other == dug or rules.goes_before(dug, other, plan, log.day, log.temperatures, warning))
+  }
+
+  digging_heats_nothing(log.stacked, log.cuts, warning, 0, at)
+  prove has_hot_piles(log.hot_order, log.stacked, warning)
+}
+
+proof fn digging_heats_nothing(piles: [Pile], cuts: [Cut], warning: Celsius, from: Int, to: Int) {
+  require 0 <= from <= to <= cuts.size
+  claim every at: Int {
+    if is_hot(after_cuts(piles, cuts[..to]), at, warning) {
+      is_hot(after_cuts(piles, cuts[..from]), at, warning)
+    }
+  }
+
+  decreases to - from
+
+  if from < to { digging_heats_nothing(piles, cuts, warning, from, to - 1) }
 }
