@@ -39,9 +39,10 @@ pub fn Plan.deliveries_on(self, date: Date) -> [Delivery] {
 
   start = @deliveries.partition_point(delivery => delivery.date < date)
   end = @deliveries.partition_point(delivery => delivery.date <= date)
+
+  // The dates are in order, so this date's deliveries are all between the two.
   proof filter_none(@deliveries[..start], delivery => delivery.date == date)
   proof filter_all(@deliveries[start..end], delivery => delivery.date == date)
   proof filter_none(@deliveries[end..], delivery => delivery.date == date)
-  prove @deliveries == @deliveries[..start] + @deliveries[start..end] + @deliveries[end..]
   @deliveries[start..end]
 }

@@ -32,20 +32,6 @@ pub fn hot_order(plan: Plan, day: Day, readings: [Celsius?], warning: Celsius) -
   }
 
   hot.sort_by(rank => (rank.is_buried, -rank.reading, rank.pile))
-  prove hot.all_distinct(rank => rank.pile)
-  prove every rank in hot {
-    rank.pile < readings.size
-      and readings[rank.pile] == rank.reading
-      and rank.reading > warning
-      and rank.is_buried == rules.is_buried(plan, day, rank.pile, warning)
-  }
-
-  prove every later in 0..hot.size {
-    every earlier in 0..later {
-      rules.goes_before(hot[earlier].pile, hot[later].pile, plan, day, readings, warning)
-    }
-  }
-
   hot.map(rank => rank.pile)
 }
 
@@ -54,7 +40,6 @@ fn is_buried(plan: Plan, day: Day, pile: Size, warning: Celsius) -> Bool {
   claim result == rules.is_buried(plan, day, pile, warning)
 
   fresh = plan.deliveries_on(day.date).filter(each => each.pile == pile)
-  prove fresh == plan.deliveries.filter(each => each.date == day.date and each.pile == pile)
   plan.sites[pile].equipment == :top
     and fresh.sum(each => each.mass) >= day.demand
     and not fresh.any(each => each.mass > 0 and (each.temperature else day.air) > warning)

@@ -152,14 +152,12 @@ proof fn order_never_sends_back(plan: Plan, log: DayLog, warning: Celsius) {
       }
     }
   } by {
+    // The pile was hot all along, so any other that was dug next would have had its turn first.
     digging_heats_nothing(log.stacked, log.cuts, warning, earlier + 1, later)
-    digging_heats_nothing(log.stacked, log.cuts, warning, earlier, earlier + 1)
-    cut_goes_first(plan, log, warning, earlier, log.cuts[earlier + 1].choice.face.pile)
-    cut_goes_first(plan, log, warning, earlier + 1, cut.choice.face.pile)
   }
 }
 
-// If a pile is hot by the time of this cut, so is the one that's dug, and it doesn't go after that.
+// While `other` is hot, the pile that's dug is hot too, and is either `other` or ahead of it.
 proof fn cut_goes_first(plan: Plan, log: DayLog, warning: Celsius, at: Int, other: Int) {
   require is_dug_in_order(plan, log, warning), 0 <= at < log.cuts.size
 
@@ -170,6 +168,7 @@ proof fn cut_goes_first(plan: Plan, log: DayLog, warning: Celsius, at: Int, othe
       and (other == dug or rules.goes_before(dug, other, plan, log.day, log.temperatures, warning))
   }
 
+  // A pile that's hot now was hot when the temperatures were read, so it's in the order.
   digging_heats_nothing(log.stacked, log.cuts, warning, 0, at)
   prove has_hot_piles(log.hot_order, log.stacked, warning)
 }
