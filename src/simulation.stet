@@ -12,12 +12,14 @@ import ./yard { Cut, Yard, follows_policy }
 pub data DayLog {
   day: Day,
   temperatures: List<Celsius?>,  // of each pile, just before the digging
-  hot_order: List<Size>,  // the piles that were over the warning then, in the order of digging
   cuts: List<Cut>,
 
   // For claims, the piles as they were before the day's deliveries, and after them.
   aged: ProofOnly<List<Pile>>,
   stacked: ProofOnly<List<Pile>>,
+
+  // For claims, the piles that read over the warning, in the order that they're dug.
+  hot_order: ProofOnly<List<Size>>,
 }
 
 pub fn DayLog.fed(self) -> Tonnes { @cuts.sum(cut => cut.chips.mass) }
@@ -63,10 +65,10 @@ pub fn simulate(plan: Plan, policy: Policy, warning: Celsius, last: Date) -> Run
     logs.push(DayLog {
       day,
       temperatures,
-      hot_order,
       cuts,
       aged: proof_only(aged),
       stacked: proof_only(stacked),
+      hot_order: proof_only(hot_order),
     })
   }
 
