@@ -71,7 +71,7 @@ All decay counts as lost fiber. Nothing is dug beyond the mill's demand, even fr
 The hot piles are put in order once a day, when temperatures are read.
 - A hot pile is *buried* that day if it can be dug only from the top, that day's deliveries put at
   least the day's demand on it, and none of those deliveries is over the warning. Opening stock isn't
-  a delivery of the day.
+  a delivery of the day, and one of 0 t is ignored.
 - Piles that aren't buried come first, and then the buried ones. In each group the higher reading
   comes first, unrounded. A tie goes to the first in piles.csv.
 - Each is dug until it's empty or no longer over the warning, or the mill has what it needs. Only then
@@ -115,8 +115,12 @@ Proved, for any yard and on every day:
   end that the pile's equipment can dig, and the next day starts from the piles that they leave.
 - A day's cuts account for exactly what each delivery lost to the mill that day. No delivery is fed
   before it arrives, or for more than it weighed.
-- While any pile is over the warning, each cut is from the hottest pile, and is marked as being for
-  heat. Otherwise there's no exposed layer that the policy would rather dig.
+- The day's order has just the piles that read over the warning, placed as under
+  [Hot piles](#hot-piles), ties included. Which are buried is worked out from the plan's deliveries.
+- While any pile is over the warning, each cut is from the first in that order that's still over it,
+  and is marked as being for heat. Otherwise there's no exposed layer that the policy would rather dig.
+- A buried pile is never dug while a hot pile that isn't buried is waiting. Once the crew has left a
+  hot pile, it isn't sent back there for heat that day.
 - For heat, or under `hottest`, a pile is dug from the end with the least mass in the way of its
   hottest layer, if there's a choice.
 - The mill gets just the day's demand, or less only if the yard is left empty.
@@ -132,13 +136,14 @@ Checked on every run: the ranges of the numbers that are entered, that the days 
 in date order, and that no delivery comes after the last day.
 
 Only tested:
-- Reading the sheets and the command line.
+- Reading the sheets and the command line, and the notes on unused species.
 - How a layer's temperature changes from day to day. The proofs take it as it's worked out, so they
   don't show that a real pile's heat is found. The heat flow is compared with an exact solution.
-- How ties are broken, and the `of delivered` column.
+- How ties between layers, ends and policies are broken, and between piles under `hottest`.
+- The `of delivered` column.
 - Wording the results, so that the printed text lists every cut and layer. test/reference.py compares
   each word of the three reports with a separate model on 88 random yards, and test/large.sh checks
   that ten years of orders add up.
 
 Ten years of 100 truckloads a day take about 10 seconds and 160 MB with a month's chips in the yard,
-and about 25 seconds with three months'. Each cut looks at every layer in the yard.
+and about 25 seconds with three months'. A cut may look at every layer in the yard.
