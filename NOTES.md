@@ -1,14 +1,8 @@
 # Notes
 
 ## Open questions about the spec
-- **Should more piles count as buried?** Taken as no: the rule is as the owner gave it. But fresh
-  chips can still keep a hot pile waiting behind a hotter one that can be dug from either end and has
-  its heat nearer the top, or that gets one hot load under a day's demand of cool ones. In a 30-day
-  trial of each, the other pile was never dug, and went from 58 to 102 °C.
-- **Does a delivery of 0 t that's over the warning keep a pile from being buried?** Taken as no, since
-  it puts no chips and no heat on the pile.
-- **Does the mill ask for particular species?** Taken as no: demand is one dry mass a day. A recipe
-  could conflict with reclaiming hot piles first. Species only sets how fast a layer decays.
+- **Is a recipe.csv that's a link to nothing "there"?** Taken as yes, so it fails as unreadable.
+  Otherwise a moved file would quietly send the mill any blend.
 
 ## Rules that must always hold
 1. I'm only told to dig a layer that's exposed, at an end that the pile's equipment can reach.
@@ -19,12 +13,20 @@
 4. Delivered dry mass equals stored, used and decayed mass.
 5. The mill gets what it asked for and no more, and goes short only when the yard is empty.
 6. A buried pile is never dug while a hot pile that isn't buried is waiting.
+7. Except for heat, no share is overfilled while a wanted layer is exposed.
+8. A recipe never keeps a hot pile waiting, and never leaves the mill short.
+9. A day's shares add up to its demand, and its blend to its cuts.
 
 ## Other rules
 - A pile that's exactly at the warning temperature isn't over it. Temperatures are printed rounded up
   to a tenth, so a pile reads as over the warning exactly when it is.
-- While no pile is hot, the policy chooses afresh for each layer, so `hottest` can move to another
-  pile after every one.
+- While no pile is hot, the policy chooses afresh for each cut, so `hottest` can move to another
+  pile after every one. Under a recipe it chooses among the ends that expose a wanted layer, or else
+  among those with the least mass in the way of one.
+- A recipe.csv with only its headings has no recipes, but still gives `compare` its last column.
+- A recipe is checked even if no day of the plan uses it. Being in one doesn't make a species used,
+  so it's still noted if no delivery has it.
+- A recipe's `percent` has at most seven decimal places, like every other percent.
 - A delivery goes on the pile that it names, even a hot one. The orders point that out.
 - Deliveries with the same date arrive in the order of their rows, and can be dug that day.
 - Ties: between piles under `hottest`, the first in piles.csv; between layers that decay equally
