@@ -1,18 +1,26 @@
-// Reads the yard manager's five CSV sheets, and checks them against each other.
+// Reads the yard manager's CSV sheets, and checks them against each other.
 import csv
 import time { Date }
 import unicode
 import ./decay
 import ./pile { Equipment, Site }
 import ./plan { Day, Delivery, Plan }
+import ./recipe { Part, Recipe }
 import ./units { Area, Load, Percent, Reading }
 
-pub type Sheet = piles | decay | weather | demand | deliveries
+pub type Sheet = piles | decay | weather | demand | deliveries | recipe
 
 pub fn Sheet.file_name(self) -> Text { "{@name}.csv" }
 
-// The text of each sheet.
-pub data Sheets { piles: Text, decay: Text, weather: Text, demand: Text, deliveries: Text }
+// The text of each sheet. A yard needn't have a recipe.
+pub data Sheets {
+  piles: Text,
+  decay: Text,
+  weather: Text,
+  demand: Text,
+  deliveries: Text,
+  recipe: Text? = none,
+}
 
 pub data Invalid { message: Text }
 
@@ -41,6 +49,7 @@ data PileRow { pile: Name, dig_from: Equipment, area_m2: Area, venting_percent: 
 data DecayRow { species: Name, temp_c: Reading, loss_percent: Percent }
 data WeatherRow { date: Date, air_c: Reading }
 data DemandRow { date: Date, dry_t: Load }
+data RecipeRow { from: Date, species: Name, percent: Percent }
 
 data DeliveryRow {
   delivery: Name,
@@ -56,6 +65,7 @@ DecayRow is csv.Csv
 WeatherRow is csv.Csv
 DemandRow is csv.Csv
 DeliveryRow is csv.Csv
+RecipeRow is csv.Csv
 
 const default_venting: Percent = 3
 
@@ -68,6 +78,7 @@ pub fn parse(sheets: Sheets) -> Accepted {
   days = parse_days(sheets.demand, parse_weather(sheets.weather))
   var plan = Plan { sites, species: species.map(each => each.name), curves, deliveries: [], days }
   plan.deliveries = parse_deliveries(sheets.deliveries, plan)
+  plan.recipes = sheets.recipe.map(text => parse_recipes(text, plan.species))
   notes = unused_species_notes(species, plan.deliveries)
   Accepted { plan, notes }
 }
@@ -247,4 +258,24 @@ fn parse_deliveries(text: Str, plan: Plan) -> List<Delivery> {
 
   deliveries.sort_by(delivery => delivery.date)
   deliveries
+}
+
+fn parse_recipes(text: Str, species_names: [Text]) -> List<Recipe> {
+  known = positions(species_names)
+  var by_date = Map<Date, List<Part>>()
+  for (line, row) in rows<RecipeRow>(:recipe, text) {
+    species = known.get(key(row.species))
+      else fail invalid(:recipe, line, "the species {row.species} isn't in decay.csv")
+    edit parts = by_date.get_or_insert(row.from, [])
+    if parts.any(each => each.species == species) {
+      fail invalid(:recipe, line, "{row.species} is listed twice in the recipe from {row.from}")
+    }
+
+    parts.push(Part { species, percent: row.percent })
+    if parts.sum(each => each.percent) > 100 {
+      fail invalid(:recipe, line, "this takes the recipe from {row.from} over 100 percent")
+    }
+  }
+
+  by_date.map((from, parts) => Recipe { from, parts }).sorted_by(each => each.from)
 }

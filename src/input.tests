@@ -1,5 +1,5 @@
 import unicode
-import ./samples { small_yard }
+import ./samples { blended_yard, small_yard }
 
 fn Sheets.text(self, sheet: Sheet) -> edit Text {
   match sheet {
@@ -8,12 +8,13 @@ fn Sheets.text(self, sheet: Sheet) -> edit Text {
     :weather => @weather
     :demand => @demand
     :deliveries => @deliveries
+    :recipe => @recipe else panic("the yard has a recipe")
   }
 }
 
-// Returns the message that the small yard gets once some of a sheet's text is replaced.
+// Returns the message that the blended yard gets once some of a sheet's text is replaced.
 fn refusal(sheet: Sheet, from: Str, to: Str) -> Text {
-  var sheets = small_yard()
+  var sheets = blended_yard()
   edit text = sheets.text(sheet)
   text = text.replace(from, to)
   outcome(sheets)
@@ -65,13 +66,13 @@ test "blank rows change nothing but the line that a mistake is reported on" (
   blanks: List<(u8, Blank)>,
   mistake_at: u8,
 ) {
-  var sheets = small_yard()
+  var sheets = blended_yard()
   edit text = sheets.text(sheet)
   var lines = text.lines().map(line => copy line)
   row = copy lines[Int(mistake_at) % lines.size]
   for (place, blank) in blanks { lines.insert(Int(place) % (lines.size + 1), blank.line) }
   text = lines.join("\n")
-  expect parse(sheets).plan == parse(small_yard()).plan
+  expect parse(sheets).plan == parse(blended_yard()).plan
 
   // Every sheet needs its first heading, and the cells under it.
   at = lines.find(row) else panic("the row is still there")
@@ -118,6 +119,9 @@ test "a number at its limit is accepted, and the next one is refused" {
     (:decay, "0.2", "100", "100.0000001", "loss_percent: must be from 0 to 100"),
     (:decay, "0.2", "0", "-0.0000001", "loss_percent: must be from 0 to 100"),
     (:piles, "100", "0.01", "0", "area_m2: must be above 0"),
+    (:recipe, "90", "100", "100.0000001", "percent: must be from 0 to 100"),
+    (:recipe, "90", "0", "-0.0000001", "percent: must be from 0 to 100"),
+    (:recipe, "70.5", "75", "75.0000001", "over 100 percent"),
   )
 
   expect refusal(sheet, from, limit) == "accepted"
@@ -164,7 +168,7 @@ test "other columns change nothing, wherever they are and whatever they say" (
   sheet: Sheet,
   columns: List<(u8, Extra, Extra)>,
 ) {
-  var sheets = small_yard()
+  var sheets = blended_yard()
   edit text = sheets.text(sheet)
   var grid = text.lines().map(line => line.split(',').map(cell => copy cell))
   for (place, heading, below) in columns {
@@ -175,7 +179,7 @@ test "other columns change nothing, wherever they are and whatever they say" (
   }
 
   text = grid.map(row => row.join(",")).join("\n")
-  expect parse(sheets).plan == parse(small_yard()).plan
+  expect parse(sheets).plan == parse(blended_yard()).plan
 }
 
 test "a misspelled heading is refused, even if its cells are optional" {
@@ -267,8 +271,33 @@ test "a delivery has to fit the other sheets" {
   expect refusal(:deliveries, "2027-06-02", each("2027-06-01", "2027-06-03")) == "accepted"
 }
 
+test "rows with the same date make one recipe, wherever they are, and keep their order" {
+  recipes = parse(blended_yard()).plan.recipes else []
+  expect recipes.map(each => "{each.from}") == ["2027-05-01", "2027-06-03"]
+  expect recipes.map(each => each.parts) == [
+    [Part { species: 0, percent: 90 }],
+    [Part { species: 1, percent: 25 }, Part { species: 0, percent: 70.5 }],
+  ]
+}
+
+test "a recipe sheet with no rows isn't the same as no sheet" {
+  expect parse(small_yard()).plan.recipes is none
+  expect parse(Sheets { ..small_yard(), recipe: "from,species,percent" }).plan.recipes?.size == 0
+  expect outcome(Sheets { ..small_yard(), recipe: "" })
+    == "recipe.csv: line 1: there's no column from"
+}
+
+test "a recipe lists known species, once each, and up to 100 percent" {
+  expect refusal(:recipe, "aspen", "oak")
+    == "recipe.csv: line 2: the species oak isn't in decay.csv"
+  expect refusal(:recipe, "aspen", " PINE ")
+    == "recipe.csv: line 4: pine is listed twice in the recipe from 2027-06-03"
+  expect refusal(:recipe, "05-01", "06-03")
+    == "recipe.csv: line 3: this takes the recipe from 2027-06-03 over 100 percent"
+}
+
 test "a damaged sheet is read or refused, and never panics" (sheet: Sheet, at: u8, byte: u8?) {
-  var sheets = small_yard()
+  var sheets = blended_yard()
   edit text = sheets.text(sheet)
   var bytes = copy text.bytes
   index = Int(at) % bytes.size

@@ -14,6 +14,7 @@ import ./units { Celsius, Warning }
 
 // Ages wood chip piles layer by layer, and plans how to dig them out.
 // YARD is a folder with piles.csv, decay.csv, weather.csv, demand.csv and deliveries.csv.
+// It may have a recipe.csv too.
 data Options {
   warning: Warning = 55,  // dig a pile first when it's over this many °C
   command: Command,
@@ -39,6 +40,7 @@ fn read_plan(folder: Path) -> Plan {
     weather: read_sheet(folder, :weather),
     demand: read_sheet(folder, :demand),
     deliveries: read_sheet(folder, :deliveries),
+    recipe: read_optional_sheet(folder, :recipe),
   })
 
   for note in accepted.notes { io.print_error("chippile: {note}") }
@@ -46,6 +48,11 @@ fn read_plan(folder: Path) -> Plan {
 }
 
 fn read_sheet(folder: Path, sheet: Sheet) -> Text { io.read_text("{folder}/{sheet.file_name()}") }
+
+// A link to nothing exists, and can't be read. So a file that was moved isn't quietly left out.
+fn read_optional_sheet(folder: Path, sheet: Sheet) -> Text? {
+  if io.exists("{folder}/{sheet.file_name()}") { read_sheet(folder, sheet) } else { none }
+}
 
 // The run has the warning, the policy and the last day that the command line gave or implied.
 spec fn is_asked_for(run: Run, plan: Plan, warning: Celsius, view: View) -> Bool {

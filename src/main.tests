@@ -15,7 +15,10 @@ fn with_sheets(sheets: Sheets, scene: fn()) {
       ("yard/demand.csv", sheets.demand),
       ("yard/deliveries.csv", sheets.deliveries),
     ],
-    scene,
+    () => {
+      if sheets.recipe is some(text) { write_file("yard/recipe.csv", text) }
+      scene()
+    },
   )
 }
 
@@ -453,4 +456,35 @@ test "species are noted once the sheets are accepted, and not before" with scena
       exit_code: 1,
       stderr: "chippile: deliveries.csv: line 2: the species oak isn't in decay.csv\n",
     }
+}
+
+const every_command: List<Text> = ["compare yard", "orders yard", "piles yard"]
+
+test "every command refuses the row that takes a recipe over 100" with scenarios {
+  sheets = Sheets {
+    ..small_yard(),
+    decay: "species,temp_c,loss_percent\npine,20,0\naspen,20,0\nspruce,20,0\n",
+    recipe: """
+      from,species,percent
+      2027-06-01,pine,50
+      2027-07-01,pine,90
+      2027-06-01,spruce,30
+      2027-06-01,aspen,20.01
+      """,
+  }
+
+  expect run_on(sheets, each(every_command)) == CommandResult {
+    exit_code: 1,
+    stderr: "chippile: recipe.csv: line 5: this takes the recipe from 2027-06-01 over 100 percent\n",
+  }
+}
+
+test "a recipe that can't be read isn't taken for a missing one" with scenarios {
+  with_yard(() => {
+    write_file("yard/recipe.csv", concat(["from\n", [0xf6]]))
+    expect run_command(each(every_command)) == CommandResult {
+      exit_code: 2,
+      stderr: "chippile: \"yard/recipe.csv\": it isn't UTF-8 text\n",
+    }
+  })
 }

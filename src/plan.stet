@@ -2,6 +2,7 @@
 import time { Date }
 import ./decay
 import ./pile { Site }
+import ./recipe { Recipe }
 import ./units { Load, Reading }
 
 pub data Delivery {
@@ -21,6 +22,9 @@ pub data Plan {
   curves: List<decay.Curve>,   // one for each species
   deliveries: List<Delivery>,  // in the order of arrival
   days: List<Day>,             // one after another, with no gaps
+
+  // In date order. It's none if the yard has no recipe.csv.
+  recipes: List<Recipe>? = none,
 }
   where not days.is_empty(),
     every at in 1..days.size { days[at - 1].date < days[at].date },

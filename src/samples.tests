@@ -60,3 +60,17 @@ pub fn june_yard(piles: Str, demands: [Load], deliveries: Str) -> Sheets {
     deliveries: "delivery,date,species,pile,dry_t,temp_c\n{deliveries}\n",
   }
 }
+
+// The small yard with all six sheets.
+pub fn blended_yard() -> Sheets {
+  Sheets {
+    ..small_yard(),
+    recipe: """
+      from,species,percent
+      2027-06-03,aspen,25
+      2027-05-01,pine,90
+      2027-06-03,pine,70.5
+
+      """,
+  }
+}
