@@ -1,6 +1,6 @@
 // These tests run the real main on a simulated machine, which has a yard's sheets in yard/.
 import server/scenarios { CommandResult, run_command, write_file }
-import ./samples { june_yard, small_yard }
+import ./samples { june_yard, recipe_yard, small_yard }
 
 fn with_yard(scene: fn()) { with_sheets(small_yard(), scene) }
 
@@ -487,4 +487,60 @@ test "a recipe that can't be read isn't taken for a missing one" with scenarios 
       stderr: "chippile: \"yard/recipe.csv\": it isn't UTF-8 text\n",
     }
   })
+}
+
+// Returns what a command that succeeded printed. Unused species may have been noted.
+fn report_on(sheets: Sheets, command: Str) -> Text {
+  outcome = run_on(sheets, command)
+  expect outcome.exit_code == 0
+  expect outcome.stderr.lines().all(line => line.contains(": note: no delivery"))
+  outcome.stdout
+}
+
+test "the blend shows the others only if they were asked for or fed" with scenarios {
+  (recipe, expected) = each(
+    ("2027-06-01,pine,100", "  Blend: pine 5.000 of 5.000 t\n\n"),
+    (
+      "2027-06-01,pine,60",
+      "  Blend: pine 5.000 of 3.000 t, others 0.000 of 2.000 t\n  OFF RECIPE by 2.000 t\n\n",
+    ),
+    (
+      "2027-06-01,Aspen,100",
+      "  Blend: aspen 0.000 of 5.000 t, others 5.000 of 0.000 t\n  OFF RECIPE by 5.000 t\n\n",
+    ),
+  )
+
+  sheets = recipe_yard("North,top,100,", [5], "P1,2027-05-01,pine,North,9,20", recipe)
+  expect report_on(sheets, "orders yard").contains("°C\n{expected}So far")
+}
+
+test "what a hot pile gives counts toward the shares, and may overfill them" with scenarios {
+  sheets = recipe_yard(
+    piles: "Soft,bottom,1000,\nHard,top,1000,",
+    demands: [600],
+    deliveries: """
+      P1,2027-05-01,pine,Soft,900,20
+      A1,2027-05-02,aspen,Hard,400,30
+      A2,2027-05-03,aspen,Hard,200,61
+      """,
+    recipe: "2027-05-15,aspen,20",
+  )
+
+  expected = """
+    Digging orders under the oldest policy, with a warning over 55.0 °C
+
+    2027-06-01: the mill needs 600.000 t
+      HOT: Hard is at 61.0 °C
+      1. Dig 200.000 t from the top of Hard, which is too hot
+         A2  of 2027-05-03  aspen  200.000 t  61.0 °C
+      2. Dig 400.000 t from the bottom of Soft
+         P1  of 2027-05-01  pine  400.000 t  20.0 °C
+      Blend: aspen 200.000 of 120.000 t, others 400.000 of 480.000 t
+      OFF RECIPE by 80.000 t
+
+    So far: 1,500.000 t delivered = 900.000 stored + 600.000 used + 0.000 decayed
+
+    """
+
+  expect report_on(sheets, "orders yard --policy oldest") == expected
 }

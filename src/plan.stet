@@ -2,7 +2,7 @@
 import time { Date }
 import ./decay
 import ./pile { Site }
-import ./recipe { Recipe }
+import ./recipe { Part, Recipe }
 import ./units { Load, Reading }
 
 pub data Delivery {
@@ -29,7 +29,10 @@ pub data Plan {
   where not days.is_empty(),
     every at in 1..days.size { days[at - 1].date < days[at].date },
     every at in 1..deliveries.size { deliveries[at - 1].date <= deliveries[at].date },
-    every delivery in deliveries { delivery.date <= days[days.size - 1].date }
+    every delivery in deliveries { delivery.date <= days[days.size - 1].date },
+    if recipes is some(all) {
+      every at in 1..all.size { all[at - 1].from < all[at].from }
+    }
 
 pub fn Plan.first_date(self) -> Date { @days[0].date }
 pub fn Plan.last_date(self) -> Date { @days[@days.size - 1].date }
@@ -49,4 +52,11 @@ pub fn Plan.deliveries_on(self, date: Date) -> [Delivery] {
   proof filter_all(@deliveries[start..end], delivery => delivery.date == date)
   proof filter_none(@deliveries[end..], delivery => delivery.date == date)
   @deliveries[start..end]
+}
+
+// Returns the parts of the recipe that holds on this date. Before the first recipe there are none.
+pub fn Plan.recipe_on(self, date: Date) -> [Part] {
+  recipes = @recipes else return []
+  latest = recipes.last_where(each => each.from <= date) else return []
+  latest.parts
 }

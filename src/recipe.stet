@@ -7,7 +7,8 @@ pub data Part { species: Size, percent: Percent }
 
 // The parts are in the order of their rows. What they leave of 100% is for all other species.
 pub data Recipe { from: Date, parts: List<Part> }
-  where parts.sum(each => each.percent) <= 100,
+  where not parts.is_empty(),
+    parts.sum(each => each.percent) <= 100,
     every later in 0..parts.size {
       every earlier in 0..later { parts[earlier].species != parts[later].species }
     }

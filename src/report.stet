@@ -1,6 +1,7 @@
 // Words the results for the yard manager.
 import time { Date }
 import unicode
+import ./blend { Blend }
 import ./pile { Equipment, Layer }
 import ./plan { Plan }
 import ./rules
@@ -123,10 +124,27 @@ fn day_orders(plan: Plan, log: DayLog, warning: Celsius) -> Text {
     text.add("  {number}. {order(plan, cuts)}")
   }
 
+  if log.blend.has_recipe() and log.day.demand > 0 { text.add(blend_lines(plan, log.blend)) }
   if log.shortfall() > 0 {
     text.add("  SHORT by {amount(log.shortfall())} t: the yard is empty\n")
   }
 
+  text
+}
+
+fn blend_lines(plan: Plan, blend: Blend) -> Text {
+  var shares = List<Text>()
+  for at, asked in blend.asked {
+    masses = "{amount(blend.fed[at])} of {amount(asked)} t"
+    if blend.listed.get(at) is some(species) {
+      shares.push("{plan.species[species]} {masses}")
+    } else if asked > 0 or blend.fed[at] > 0 {
+      shares.push("others {masses}")
+    }
+  }
+
+  var text = "  Blend: {shares.join(", ")}\n"
+  if blend.off_recipe() > 0 { text.add("  OFF RECIPE by {amount(blend.off_recipe())} t\n") }
   text
 }
 

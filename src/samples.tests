@@ -74,3 +74,12 @@ pub fn blended_yard() -> Sheets {
       """,
   }
 }
+
+// A June yard of pine, aspen and spruce, in which nothing decays.
+pub fn recipe_yard(piles: Str, demands: [Load], deliveries: Str, recipe: Str) -> Sheets {
+  Sheets {
+    ..june_yard(piles, demands, deliveries),
+    decay: "species,temp_c,loss_percent\npine,20,0\naspen,20,0\nspruce,20,0\n",
+    recipe: "from,species,percent\n{recipe}\n",
+  }
+}

@@ -1,5 +1,6 @@
 // Steps a yard through a plan's days under one policy.
 import time { Date }
+import ./blend { Blend }
 import ./harm
 import ./pile { Layer, Pile }
 import ./plan { Day, Plan }
@@ -13,6 +14,7 @@ pub data DayLog {
   day: Day,
   temperatures: List<Celsius?>,  // of each pile, just before the digging
   cuts: List<Cut>,
+  blend: Blend,
 
   // For claims, the piles as they were before the day's deliveries, and after them.
   aged: ProofOnly<List<Pile>>,
@@ -61,11 +63,13 @@ pub fn simulate(plan: Plan, policy: Policy, warning: Celsius, last: Date) -> Run
     spec stacked = yard.piles
     temperatures = yard.piles.map(each => each.temperature())
     hot_order = priority.hot_order(plan, day, temperatures, warning)
-    cuts = yard.feed(day.demand, hot_order, policy, warning, plan.curves)
+    var blend = Blend(plan.recipe_on(day.date), day.demand)
+    cuts = yard.feed(day.demand, edit blend, hot_order, policy, warning, plan.curves)
     logs.push(DayLog {
       day,
       temperatures,
       cuts,
+      blend,
       aged: proof_only(aged),
       stacked: proof_only(stacked),
       hot_order: proof_only(hot_order),

@@ -1,4 +1,5 @@
 // The piles, and the books that account for every kilogram that came into them.
+import ./blend { Blend }
 import ./decay
 import ./pile { Layer, Pile, Site, share }
 import ./policy { Choice, Policy, has_hot_piles, is_hot }
@@ -108,10 +109,12 @@ pub spec fn follows_policy(
 }
 
 // Digs for the mill, and returns the cuts in the order that they have to be made. Each pile in
-// `hot_order` is dug until its hot layers are out, and the policy chooses after that.
+// `hot_order` is dug until its hot layers are out, and the policy chooses after that. Every cut is
+// counted in `blend`.
 pub fn Yard.feed(
   edit self,
   demand: Load,
+  edit blend: Blend,
   hot_order: [Size],
   rule: Policy,
   warning: Celsius,
@@ -155,6 +158,7 @@ pub fn Yard.feed(
 
     cut = @dig_next(wanted, hot_order, rule, warning, curves) else break
     wanted -= cut.chips.mass
+    blend.add(cut.chips.species, cut.chips.mass)
     cuts.push(cut)
   }
 

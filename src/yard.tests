@@ -17,7 +17,8 @@ fn yard_of(equipment: [Equipment], deliveries: [(Size, Load, Celsius)]) -> Yard 
 
 // Returns each cut's delivery and mass. The warning is at 55 °C.
 fn Yard.fed(edit self, demand: Load, rule: Policy, hot_order: [Size] = []) -> List<(Size, Tonnes)> {
-  @feed(demand, hot_order, rule, 55, curves())
+  var blend = Blend([], demand)
+  @feed(demand, edit blend, hot_order, rule, 55, curves())
     .map(cut => (cut.chips.delivery, Tonnes(cut.chips.mass)))
 }
 

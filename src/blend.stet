@@ -1,0 +1,44 @@
+// One day's shares of the mill's demand, and what each has been fed so far.
+import ./recipe { Part }
+import ./units { Load, Tonnes }
+
+// There's a share for each listed species, and then one for all the others. On a day with no recipe
+// nothing is listed, so the whole demand is one share that takes any species.
+pub type Blend {
+  pub readonly listed: List<Size>,  // positions in `Plan.species`
+  pub readonly asked: List<Tonnes>,
+  pub readonly fed: List<Tonnes>,
+}
+  claim @asked.size == @listed.size + 1 and @fed.size == @asked.size
+
+// 100%, in a Percent's units.
+const whole = 1_000_000_000
+
+// Rounding the running total, and not each share, leaves no stray kilogram for the others when the
+// parts come to 100%.
+pub fn Blend.new(parts: [Part], demand: Load) -> Blend {
+  var asked = List<Tonnes>(), percent_units = 0, total: Tonnes = 0
+  for each in parts {
+    percent_units += each.percent.units
+    next_total = Tonnes.units(demand.units * percent_units / whole)
+    asked.push(next_total - total)
+    total = next_total
+  }
+
+  asked.push(demand - total)
+  Blend { listed: parts.map(each => each.species), asked, fed: List.filled(asked.size, 0) }
+}
+
+pub fn Blend.has_recipe(self) -> Bool { not @listed.is_empty() }
+
+// Returns the position of the share that this species counts toward.
+pub fn Blend.share_of(self, species: Size) -> Size { @listed.find(species) else @listed.size }
+
+pub fn Blend.add(edit self, species: Size, mass: Load) { @fed[@share_of(species)] += mass }
+
+// Adds up what was fed beyond each share.
+pub fn Blend.off_recipe(self) -> Tonnes {
+  var total: Tonnes = 0
+  for at, fed in @fed { total += max(fed - @asked[at], 0) }
+  total
+}
