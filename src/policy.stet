@@ -108,54 +108,21 @@ pub fn choose(
     return Choice { face: Face { pile: at, end: piles[at].end_nearest_heat() }, is_for_heat: true }
   }
 
-  hottest = try hottest_pile(piles)
-  face = match policy {
-    :hottest => Face { pile: hottest, end: piles[hottest].end_nearest_heat() }
-    :oldest => best_face(piles, :bottom, layer => layer.delivery)
-    :newest => best_face(piles, :top, layer => -layer.delivery)
-    :fastest => best_face(piles, :bottom, layer => -layer.decay_rate(curves).units)
-  }
-
-  Choice { face, is_for_heat: false }
+  faces = open_faces(piles)
+  if faces.is_empty() { return none }
+  Choice { face: preferred_face(piles, faces, policy, curves), is_for_heat: false }
 }
 
-// Returns the position of the hottest pile, or of the first one in a tie.
-fn hottest_pile(piles: [Pile]) -> Size? {
-  claim (result is none) == piles.all(each => each.layers.is_empty())
-  claim if result is some(at) { is_hottest(piles, at) }
-
-  var hottest: (Size, Celsius)? = none
-  for at, each in piles {
-    invariant if hottest is some((found, peak)) {
-      found < at
-        and piles[found].layers.any(layer => layer.temperature == peak)
-        and every other in piles[..at] { not other.is_over(peak) }
-    }
-
-    temperature = each.temperature() else continue
-    if hottest is some((_, peak)) and peak >= temperature { continue }
-    hottest = (at, temperature)
-  }
-
-  hottest?.0
-}
-
-// Returns the open face whose layer has the lowest rank. A tie goes to the earlier delivery. A
-// pile's last layer is at both of its ends, and `usual_end` saves moving the equipment for it.
-fn best_face(piles: [Pile], usual_end: End, rank: fn(Layer) -> Int) -> Face {
-  claim is_open(piles, result)
-  claim every other: Face {
-    if layer_at(piles, result) is some(chosen) and layer_at(piles, other) is some(rival) {
-      rank(chosen) <= rank(rival)
-    }
-  }
+// Returns the ends that can be dug, in the order of their piles.
+fn open_faces(piles: [Pile]) -> List<Face> {
+  claim every face: Face { result.has(face) == is_open(piles, face) }
 
   var faces = List<Face>()
   for at, each in piles {
     invariant every face in faces { is_open(piles, face) }
 
     for tried, end in End.all {
-      // No open face is passed over, so the best of `faces` is the best in the yard.
+      // No open face is passed over.
       invariant every face: Face {
         is_passed = face.pile < at or (face.pile == at and Int(face.end) < tried)
         if is_passed and is_open(piles, face) { faces.has(face) }
@@ -165,10 +132,51 @@ fn best_face(piles: [Pile], usual_end: End, rank: fn(Layer) -> Int) -> Face {
     }
   }
 
+  faces
+}
+
+fn exposed_layer(piles: [Pile], face: Face) -> read Layer {
+  piles[face.pile].layers[piles[face.pile].exposed_at(face.end)]
+}
+
+// Returns the one of these open faces that the policy would dig.
+fn preferred_face(piles: [Pile], faces: [Face], policy: Policy, curves: [decay.Curve]) -> Face {
+  match policy {
+    :hottest => hottest_face(piles, faces)
+    :oldest => best_face(piles, faces, :bottom, layer => layer.delivery)
+    :newest => best_face(piles, faces, :top, layer => -layer.delivery)
+    :fastest => best_face(piles, faces, :bottom, layer => -layer.decay_rate(curves).units)
+  }
+}
+
+// Of the piles that have one of these faces, takes the hottest, or the first one in a tie. If it
+// has two, returns the one nearest its heat.
+fn hottest_face(piles: [Pile], faces: [Face]) -> Face {
+  // Reading a pile's temperature looks at every layer, so it's done once for both ends.
+  var one_for_each_pile = copy faces
+  one_for_each_pile.dedup_by(face => face.pile)
+  hottest = one_for_each_pile.max_by(
+    face => piles[face.pile].temperature() else panic("an open pile has chips")
+  ) else panic("there's a face")
+
+  nearest = Face { pile: hottest.pile, end: piles[hottest.pile].end_nearest_heat() }
+  if faces.has(nearest) { nearest } else { hottest }
+}
+
+// Returns the face whose layer has the lowest rank. A tie goes to the earlier delivery. A pile's
+// last layer is at both of its ends, and `usual_end` saves moving the equipment for it.
+fn best_face(piles: [Pile], faces: [Face], usual_end: End, rank: fn(Layer) -> Int) -> Face {
+  claim faces.has(result)
+  claim every other in faces {
+    if layer_at(piles, result) is some(chosen) and layer_at(piles, other) is some(rival) {
+      rank(chosen) <= rank(rival)
+    }
+  }
+
   best = faces.min_by(face => {
-    layer = piles[face.pile].layers[piles[face.pile].exposed_at(face.end)]
+    layer = exposed_layer(piles, face)
     (rank(layer), layer.delivery, face.end != usual_end)
   })
 
-  best else panic("a yard that has chips has an open face")
+  best else panic("there's a face")
 }
