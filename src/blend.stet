@@ -34,6 +34,14 @@ pub fn Blend.has_recipe(self) -> Bool { not @listed.is_empty() }
 // Returns the position of the share that this species counts toward.
 pub fn Blend.share_of(self, species: Size) -> Size { @listed.find(species) else @listed.size }
 
+// Returns what this species' share still lacks. It's negative once the share is overfilled.
+pub fn Blend.room_for(self, species: Size) -> Tonnes {
+  share = @share_of(species)
+  @asked[share] - @fed[share]
+}
+
+pub fn Blend.wants(self, species: Size) -> Bool { @room_for(species) > 0 }
+
 pub fn Blend.add(edit self, species: Size, mass: Load) { @fed[@share_of(species)] += mass }
 
 // Adds up what was fed beyond each share.

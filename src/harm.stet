@@ -33,7 +33,7 @@ spec fn keeps_no_pile_waiting(plan: Plan, log: DayLog, warning: Celsius) -> Bool
 spec fn never_sends_back(log: DayLog) -> Bool {
   every later, cut in log.cuts {
     every earlier in 0..later {
-      if cut.choice.is_for_heat and log.cuts[earlier].choice.face.pile == cut.choice.face.pile {
+      if cut.choice.reason is :heat and log.cuts[earlier].choice.face.pile == cut.choice.face.pile {
         log.cuts[earlier + 1].choice.face.pile == cut.choice.face.pile
       }
     }

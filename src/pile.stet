@@ -1,4 +1,5 @@
 // A pile is a stack of layers, one for each delivery, that can only be dug from its ends.
+import ./blend { Blend }
 import ./decay
 import ./heat
 import ./units { Area, Celsius, Load, Percent, Reading, Tonnes }
@@ -174,6 +175,16 @@ pub fn Pile.end_nearest_heat(self) -> End {
   }
 }
 
+// Returns what has to be dug from this end to expose a wanted layer, or none if the pile has none.
+pub fn Pile.depth_of_wanted(self, end: End, blend: Blend) -> Tonnes? {
+  in_way = match end {
+    :top => @layers[(try @layers.find_last_where(layer => blend.wants(layer.species))) + 1..]
+    :bottom => @layers[..try @layers.find_where(layer => blend.wants(layer.species))]
+  }
+
+  in_way.sum(layer => layer.mass)
+}
+
 // These chips are all or part of the layer that's exposed at an end that the equipment can dig.
 pub spec fn Pile.offers(self, end: End, chips: Layer) -> Bool {
   if not @can_dig(end) { return false }
@@ -189,19 +200,19 @@ pub spec fn Pile.after_digging(self, end: End, mass: Load) -> Pile {
   Pile { ..self, layers: @layers.with_item_at(at, Layer { ..exposed, mass: exposed.mass - mass }) }
 }
 
-// Digs up to `wanted` from the one layer that's exposed at this end, and returns what came out.
-pub fn Pile.dig(edit self, end: End, wanted: Load) -> Layer {
-  proved require @can_dig(end), wanted > 0
+// Digs up to `limit` from the one layer that's exposed at this end, and returns what came out.
+pub fn Pile.dig(edit self, end: End, limit: Load) -> Layer {
+  proved require @can_dig(end), limit > 0
 
   // The chips come from the layer at that end, and every other layer stays as it was.
   spec before = old @layers
   spec at = if end is :top { before.size - 1 } else { 0 }
-  claim result == Layer { ..before[at], mass: min(wanted, before[at].mass) }
+  claim result == Layer { ..before[at], mass: min(limit, before[at].mass) }
   claim @layers
-    == if wanted >= before[at].mass {
+    == if limit >= before[at].mass {
       before.without(at)
     } else {
-      before.with_item_at(at, Layer { ..before[at], mass: before[at].mass - wanted })
+      before.with_item_at(at, Layer { ..before[at], mass: before[at].mass - limit })
     }
 
   claim (old self).offers(end, result) and self == (old self).after_digging(end, result.mass)
@@ -213,9 +224,9 @@ pub fn Pile.dig(edit self, end: End, wanted: Load) -> Layer {
   }
 
   index = @exposed_at(end)
-  if wanted >= @layers[index].mass { return @layers.remove(index) }
-  @layers[index].mass -= wanted
-  Layer { ..@layers[index], mass: wanted }
+  if limit >= @layers[index].mass { return @layers.remove(index) }
+  @layers[index].mass -= limit
+  Layer { ..@layers[index], mass: limit }
 }
 
 // Each layer has lost a day's decay and kept its place. One is gone only if all of it decayed.

@@ -1,4 +1,5 @@
-// Decides where to dig next. Heat comes first, and a policy only has a say while no pile is hot.
+// Decides where to dig next. Heat comes first, then the recipe, and the policy settles the rest.
+import ./blend { Blend }
 import ./decay
 import ./pile { End, Layer, Pile }
 import ./units { Celsius }
@@ -12,7 +13,12 @@ pub type Policy =
 // An end of a pile. `pile` is its position in the yard.
 pub data Face { pile: Size, end: End }
 
-pub data Choice { face: Face, is_for_heat: Bool }
+pub type Reason =
+  | heat        // the pile is over the warning
+  | wanted      // the layer's share isn't yet filled
+  | off_recipe  // no wanted layer is exposed
+
+pub data Choice { face: Face, reason: Reason }
 
 pub spec fn is_open(piles: [Pile], face: Face) -> Bool {
   face.pile < piles.size and piles[face.pile].can_dig(face.end)
@@ -58,7 +64,7 @@ pub spec fn is_right_choice(
   curves: [decay.Curve],
 ) -> Bool {
   face = choice.face
-  if choice.is_for_heat {
+  if choice.reason is :heat {
     is_open(piles, face) and piles[face.pile].is_nearest_heat(face.end)
   } else {
     is_preferred(piles, face, policy, curves)
@@ -80,7 +86,7 @@ pub spec fn has_hot_piles(hot_order: [Size], piles: [Pile], warning: Celsius) ->
 
 // A cut for heat is from the first pile in the order that's still hot.
 pub spec fn is_in_turn(piles: [Pile], choice: Choice, hot_order: [Size], warning: Celsius) -> Bool {
-  if choice.is_for_heat {
+  if choice.reason is :heat {
     hot_order.first_where(at => is_hot(piles, at, warning)) == choice.face.pile
   }
 }
@@ -89,6 +95,7 @@ pub spec fn is_in_turn(piles: [Pile], choice: Choice, hot_order: [Size], warning
 pub fn choose(
   piles: [Pile],
   hot_order: [Size],
+  blend: Blend,
   policy: Policy,
   warning: Celsius,
   curves: [decay.Curve],
@@ -97,7 +104,7 @@ pub fn choose(
   claim (result is none) == piles.all(each => each.layers.is_empty())
   claim if result is some(choice) { is_open(piles, choice.face) }
   claim if result is some(choice) {
-    choice.is_for_heat == (any each in piles { each.is_over(warning) })
+    (choice.reason is :heat) == (any each in piles { each.is_over(warning) })
   }
 
   claim if result is some(choice) { is_in_turn(piles, choice, hot_order, warning) }
@@ -105,12 +112,26 @@ pub fn choose(
 
   hot = hot_order.first_where(at => piles[at].layers.any(layer => layer.temperature > warning))
   if hot is some(at) {
-    return Choice { face: Face { pile: at, end: piles[at].end_nearest_heat() }, is_for_heat: true }
+    return Choice { face: Face { pile: at, end: piles[at].end_nearest_heat() }, reason: :heat }
   }
 
   faces = open_faces(piles)
   if faces.is_empty() { return none }
-  Choice { face: preferred_face(piles, faces, policy, curves), is_for_heat: false }
+  wanted = faces.filter(face => blend.wants(exposed_layer(piles, face).species))
+  if not wanted.is_empty() {
+    return Choice { face: preferred_face(piles, wanted, policy, curves), reason: :wanted }
+  }
+
+  nearest = nearest_wanted(piles, faces, blend)
+  Choice { face: preferred_face(piles, nearest, policy, curves), reason: :off_recipe }
+}
+
+// Returns the faces with the least mass in the way of a wanted layer, or all of them if none leads
+// to one.
+fn nearest_wanted(piles: [Pile], faces: [Face], blend: Blend) -> List<Face> {
+  depths = faces.map(face => (face, piles[face.pile].depth_of_wanted(face.end, blend)))
+  least = depths.filter_map(((_, depth)) => depth).min()
+  depths.filter(((_, depth)) => depth == least).map(((face, _)) => face)
 }
 
 // Returns the ends that can be dug, in the order of their piles.
@@ -135,7 +156,7 @@ fn open_faces(piles: [Pile]) -> List<Face> {
   faces
 }
 
-fn exposed_layer(piles: [Pile], face: Face) -> read Layer {
+pub fn exposed_layer(piles: [Pile], face: Face) -> read Layer {
   piles[face.pile].layers[piles[face.pile].exposed_at(face.end)]
 }
 

@@ -1,4 +1,5 @@
 import ./pile { Equipment, Site }
+import ./recipe { Part }
 import ./units { Load }
 
 // Each layer is a delivery, a mass and a temperature, from the ground up.
@@ -23,8 +24,8 @@ fn chosen(piles: [Pile], policy: Policy, hot_order: [Size] = []) -> Text {
     ],
   }
 
-  choice = choose(piles, hot_order, policy, 55, [curve]) else return "nothing"
-  "{choice.face.pile} {choice.face.end}{if choice.is_for_heat { " for heat" } else { "" }}"
+  choice = choose(piles, hot_order, Blend([], 1), policy, 55, [curve]) else return "nothing"
+  "{choice.face.pile} {choice.face.end}{if choice.reason is :heat { " for heat" } else { "" }}"
 }
 
 test "each policy has its own choice, and passes over what's buried or out of reach" {
@@ -93,3 +94,63 @@ test "a hot pile is dug from the end with the least mass in the way" {
 
 expect chosen([], each(Policy.all)) == "nothing"
 expect chosen([pile_of(:both, [])], each(Policy.all)) == "nothing"
+
+// Species 1 is all that's wanted. Each layer is a delivery, a species, a mass and a temperature.
+fn chosen_for_recipe(
+  piles: [(Equipment, List<(Size, Size, Load, Celsius)>)],
+  policy: Policy,
+) -> Text {
+  built = piles.map(((equipment, layers)) => {
+    var stack = pile_of(equipment, [])
+    for (delivery, species, mass, temperature) in layers {
+      if mass > 0 { stack.stack(Layer { delivery, species, mass, temperature }) }
+    }
+
+    stack
+  })
+
+  level = decay.Curve { points: [decay.Point { temperature: 0, rate: 0 }] }
+  blend = Blend([Part { species: 1, percent: 100 }], 50)
+  choice = choose(built, [], blend, policy, 55, [level, level]) else return "nothing"
+  "{choice.face.pile} {choice.face.end} {choice.reason}"
+}
+
+test "`hottest` passes over a hotter pile that exposes nothing wanted" {
+  expect chosen_for_recipe(
+    [
+      (:top, [(0, 1, 10, 50), (1, 0, 10, 50)]),
+      (:top, [(2, 1, 10, 20)]),
+      (:both, [(3, 1, 10, 20), (4, 1, 10, 30)]),
+    ],
+    :hottest,
+  ) == "2 top wanted"
+}
+
+test "the least mass in the way counts before the policy, and only from an end that can be dug" {
+  expect chosen_for_recipe(
+    [
+      (:top, [(0, 0, 1, 50)]),
+      (:both, [(1, 0, 10.001, 50), (2, 1, 10, 20), (9, 0, 10.001, 20)]),
+      (:bottom, [(3, 0, 5, 20), (4, 0, 5, 20), (5, 1, 10, 20), (6, 0, 1, 20)]),
+    ],
+    each(Policy.all),
+  ) == "2 bottom off_recipe"
+}
+
+test "the policy chooses among the ends that are equally near a wanted layer" {
+  (policy, face) = each((Policy.oldest, "1 bottom"), (:newest, "1 top"), (:hottest, "2 top"))
+  expect chosen_for_recipe(
+    [
+      (:bottom, [(0, 0, 11, 50), (1, 1, 10, 20)]),
+      (:both, [(2, 0, 10, 20), (3, 1, 10, 20), (9, 0, 10, 20)]),
+      (:top, [(4, 1, 10, 30), (5, 0, 10, 20)]),
+    ],
+    policy,
+  ) == "{face} off_recipe"
+}
+
+test "the policy chooses among all the ends if the yard has no wanted layer" {
+  (policy, face) = each((Policy.oldest, "0 top"), (:newest, "1 top"))
+  expect chosen_for_recipe([(:top, [(0, 0, 90, 20)]), (:top, [(1, 0, 1, 20)])], policy)
+    == "{face} off_recipe"
+}

@@ -4,6 +4,7 @@ import unicode
 import ./blend { Blend }
 import ./pile { Equipment, Layer }
 import ./plan { Plan }
+import ./policy { Reason }
 import ./rules
 import ./simulation { DayLog, Run }
 import ./summary { Summary }
@@ -161,9 +162,15 @@ fn order(plan: Plan, cuts: [Cut]) -> Text {
 
   choice = cuts[0].choice
   mass = amount(cuts.sum(cut => cut.chips.mass))
-  reason = if choice.is_for_heat { ", which is too hot" } else { "" }
   face = "the {choice.face.end} of {plan.sites[choice.face.pile].name}"
-  "Dig {mass} t from {face}{reason}\n" + layer_table(plan, cuts.map(cut => cut.chips), "     ")
+  "Dig {mass} t from {face}{remark(choice.reason)}\n"
+    + layer_table(plan, cuts.map(cut => cut.chips), "     ")
+}
+
+table remark(reason: Reason) -> Str {
+  :heat       => ", which is too hot"
+  :wanted     => ""
+  :off_recipe => ", off the recipe"
 }
 
 // Gives each layer a line that says which delivery it came from.

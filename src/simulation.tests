@@ -59,7 +59,7 @@ test "a pile comes first from a thousandth of a degree over the run's warning" {
   over: Celsius = each(0, 0.001)
   plan = plan_of(:top, 0, [pine(10, 9, -10), pine(10, 9, warning + over, 1)], [1])
   choice = simulate(plan, :oldest, warning, june(10)).logs[0].cuts[0].choice
-  expect (choice.face.pile, choice.is_for_heat) == if over > 0 { (1, true) } else { (0, false) }
+  expect (choice.face.pile, choice.reason is :heat) == if over > 0 { (1, true) } else { (0, false) }
 }
 
 test "deliveries are stacked in order on their own piles, and an empty truck makes no layer" {
@@ -150,7 +150,7 @@ test "a day's digging for heat visits no pile twice" (
 ) {
   plan = warm_yard(equipment, stock, fresh, 6)
   cuts = simulate(plan, each(Policy.all), 55, june(10)).logs[0].cuts
-  var visits = cuts.filter(cut => cut.choice.is_for_heat).map(cut => cut.choice.face.pile)
+  var visits = cuts.filter(cut => cut.choice.reason is :heat).map(cut => cut.choice.face.pile)
   visits.dedup()
   expect visits.size == Set.of(visits).size
 }

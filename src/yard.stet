@@ -80,8 +80,8 @@ pub spec fn is_allowed(piles: [Pile], cut: Cut, warning: Celsius) -> Bool {
   face = cut.choice.face
   face.pile < piles.size
     and piles[face.pile].offers(face.end, cut.chips)
-    and cut.choice.is_for_heat == (any each in piles { each.is_over(warning) })
-    and if cut.choice.is_for_heat { is_hot(piles, face.pile, warning) }
+    and (cut.choice.reason is :heat) == (any each in piles { each.is_over(warning) })
+    and if cut.choice.reason is :heat { is_hot(piles, face.pile, warning) }
 }
 
 // Each cut is allowed by the time that its turn comes.
@@ -109,8 +109,8 @@ pub spec fn follows_policy(
 }
 
 // Digs for the mill, and returns the cuts in the order that they have to be made. Each pile in
-// `hot_order` is dug until its hot layers are out, and the policy chooses after that. Every cut is
-// counted in `blend`.
+// `hot_order` is dug until its hot layers are out, and the policy fills the shares of `blend` after
+// that. Every cut is counted there.
 pub fn Yard.feed(
   edit self,
   demand: Load,
@@ -143,9 +143,9 @@ pub fn Yard.feed(
     every cut in result { is_hot(old @piles, cut.choice.face.pile, warning) }
   }
 
-  var cuts = List<Cut>(), wanted = demand
-  while wanted > 0 {
-    decreases wanted.units
+  var cuts = List<Cut>(), needed = demand
+  while needed > 0 {
+    decreases needed.units
     invariant can_follow(old @piles, cuts, warning) and @piles == after_cuts(old @piles, cuts)
     invariant every at: Int {
       if is_hot(@piles, at, warning) { is_hot(old @piles, at, warning) }
@@ -156,8 +156,8 @@ pub fn Yard.feed(
       every cut in cuts { is_hot(old @piles, cut.choice.face.pile, warning) }
     }
 
-    cut = @dig_next(wanted, hot_order, rule, warning, curves) else break
-    wanted -= cut.chips.mass
+    cut = @dig_next(needed, blend, hot_order, rule, warning, curves) else break
+    needed -= cut.chips.mass
     blend.add(cut.chips.species, cut.chips.mass)
     cuts.push(cut)
   }
@@ -167,13 +167,14 @@ pub fn Yard.feed(
 
 fn Yard.dig_next(
   edit self,
-  wanted: Load,
+  needed: Load,
+  blend: Blend,
   hot_order: [Size],
   rule: Policy,
   warning: Celsius,
   curves: [decay.Curve],
 ) -> Cut? {
-  proved require wanted > 0, has_hot_piles(hot_order, @piles, warning)
+  proved require needed > 0, has_hot_piles(hot_order, @piles, warning)
 
   claim if result is some(cut) {
     is_allowed(old @piles, cut, warning) and @piles == after_cut(old @piles, cut)
@@ -190,8 +191,13 @@ fn Yard.dig_next(
     if is_hot(@piles, at, warning) { is_hot(old @piles, at, warning) }
   }
 
-  choice = try policy.choose(@piles, hot_order, rule, warning, curves)
-  chips = @piles[choice.face.pile].dig(choice.face.end, wanted)
+  choice = try policy.choose(@piles, hot_order, blend, rule, warning, curves)
+  limit = match choice.reason {
+    :wanted => min(needed, blend.room_for(policy.exposed_layer(@piles, choice.face).species))
+    :heat | :off_recipe => needed
+  }
+
+  chips = @piles[choice.face.pile].dig(choice.face.end, limit)
   @used += chips.mass
   Cut { choice, chips }
 }

@@ -147,7 +147,7 @@ proof fn order_never_sends_back(plan: Plan, log: DayLog, warning: Celsius) {
 
   prove every later, cut in log.cuts {
     every earlier in 0..later {
-      if cut.choice.is_for_heat and log.cuts[earlier].choice.face.pile == cut.choice.face.pile {
+      if cut.choice.reason is :heat and log.cuts[earlier].choice.face.pile == cut.choice.face.pile {
         log.cuts[earlier + 1].choice.face.pile == cut.choice.face.pile
       }
     }
