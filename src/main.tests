@@ -742,3 +742,45 @@ test "a recipe that the yard can't meet doesn't leave the mill short" with scena
 
   expect report_on(sheets, "orders yard --policy oldest") == expected
 }
+
+test "compare adds up what each policy fed off the recipe" with scenarios {
+  sheets = recipe_yard(
+    piles: "East,top,1000,\nWest,top,1000,",
+    demands: [300],
+    deliveries: """
+      A1,2027-05-01,aspen,East,400,20
+      P1,2027-05-02,pine,East,200,20
+      P2,2027-05-03,pine,West,600,30
+      """,
+    recipe: "2027-06-01,aspen,50",
+  )
+
+  expected = """
+    Reclaim policies from 2027-06-01 to 2027-06-01, with a warning over 55.0 °C
+
+    policy   fiber lost, t  of delivered     peak  hot pile-days  degree-days  mill short, t  off recipe, t
+    oldest           0.000         0.00%  30.0 °C              0          0.0          0.000         50.000
+    newest           0.000         0.00%  30.0 °C              0          0.0          0.000        150.000
+    hottest          0.000         0.00%  30.0 °C              0          0.0          0.000        150.000
+    fastest          0.000         0.00%  30.0 °C              0          0.0          0.000         50.000
+
+    policy   delivered, t  = stored   + used  + decayed
+    oldest      1,200.000   900.000  300.000      0.000
+    newest      1,200.000   900.000  300.000      0.000
+    hottest     1,200.000   900.000  300.000      0.000
+    fastest     1,200.000   900.000  300.000      0.000
+
+    Recommended: oldest (fewest degree-days over the warning, then least fiber lost)
+
+    """
+
+  expect report_on(sheets, "compare yard") == expected
+}
+
+test "compare has the column even if no recipe holds during the plan" with scenarios {
+  recipe = "from,species,percent\n{each("", "2027-06-04,pine,5")}"
+  lines =
+    report_on(Sheets { ..small_yard(), recipe }, "compare yard").lines().map(line => copy line)
+  expect lines[2].ends_with("mill short, t  off recipe, t")
+  expect lines[3].ends_with(" 19.994          0.000")
+}

@@ -51,7 +51,12 @@ pub fn comparison(plan: Plan, warning: Celsius, summaries: [Summary]) -> Text {
     ])
   }
 
-  alignments: List<unicode.Align> = [:left, :right, :right, :right, :right, :right, :right]
+  if plan.recipes is not none {
+    risks[0].push("off recipe, t")
+    for at, each in summaries { risks[at + 1].push(amount(each.off_recipe)) }
+  }
+
+  alignments: List<unicode.Align> = [:left, :right, :right, :right, :right, :right, :right, :right]
   best = summary.recommended(summaries).policy
   [
     "Reclaim policies from {period(plan, warning)}\n",

@@ -13,6 +13,7 @@ pub data Summary {
   stored: Tonnes,
   decayed: Tonnes,
   shortfall: Tonnes,
+  off_recipe: Tonnes,
   peak: Celsius?,  // none if the yard never had any chips
   hot_pile_days: Size,
   degree_days: Tenths,  // degrees over the warning, added up for every pile and day
@@ -67,6 +68,7 @@ pub fn summarize(run: Run) -> Summary {
     stored: run.yard.stored(),
     decayed: run.yard.decayed,
     shortfall: run.logs.sum(log => log.shortfall()),
+    off_recipe: run.logs.sum(log => log.blend.off_recipe()),
     peak: temperatures.max(),
     hot_pile_days: hot.size,
     degree_days: units.round_up(hot.sum(temperature => temperature - run.warning)),

@@ -21,6 +21,7 @@ test "heat risk counts each pile on each day that it's over the warning" {
     stored: 0,
     decayed: 0,
     shortfall: 50,
+    off_recipe: 0,
     peak: some(60),
     hot_pile_days: 4,
     degree_days: 11.1,  // 5 + 3 × 2.01, rounded up
