@@ -10,6 +10,7 @@ from fractions import Fraction
 POLICIES = ["oldest", "newest", "hottest", "fastest"]
 START = datetime.date(2027, 12, 20)
 USUAL_WARNING = 55_000
+TOO_HOT, OFF_RECIPE = ", which is too hot", ", off the recipe"
 
 
 def random_yard(rng, scale):
@@ -48,11 +49,39 @@ def crowded_yard(rng, scale):
     return piles, curves, days, deliveries
 
 
+def mixed_yard(rng, scale):
+    """Four species lie in thin layers, whose masses are so alike that ends are often equally near a wanted one."""
+    piles = {f"P{n}": dict(ends=rng.choice(["top", "bottom", "both", "both"]), area=scale * 20, venting=3) for n in range(4)}
+    curves = {name: {20: rng.choice([0, 0, 0, 2])} for name in ["fir", "oak", "ash", "elm"]}
+    days = [dict(air=20, demand=scale * rng.choice([0, 20_000, 50_000, 70_001, 100_000])) for _ in range(8)]
+    deliveries = []
+    for n in range(45):
+        day = rng.randint(0, 7) if n >= 20 else -1
+        deliveries.append(dict(
+            name=f"D{n}", day=day, species=rng.choice(["fir", "fir", "fir", "oak", "oak", "ash"]), pile=rng.choice(list(piles)),
+            kg=scale * rng.choice([10_000, 10_000, 20_000]), celsius=rng.choice([20, 30, 40] * 6 + [60]),
+        ))
+    return piles, curves, days, deliveries
+
+
+def random_recipes(rng, curves, days):
+    """Returns shuffled rows of a day, a species and a percent, which is in hundredths."""
+    rows = []
+    for day in rng.sample(range(-3, len(days) + 2), rng.randint(1, 4)):
+        left = 10_000
+        for species in rng.sample(list(curves), rng.randint(1, len(curves))):
+            percent = rng.choice([0, left, left // 2, left // 2, rng.randint(0, left), rng.randint(0, left)])
+            rows.append((day, species, percent))
+            left -= percent
+    rng.shuffle(rows)
+    return rows
+
+
 def date(day):
     return START + datetime.timedelta(day)
 
 
-def write_sheets(piles, curves, days, deliveries):
+def write_sheets(piles, curves, days, deliveries, recipes):
     def write(name, header, rows):
         with open(name + ".csv", "w") as sheet:
             sheet.writelines(line + "\n" for line in [header, *(",".join(map(str, row)) for row in rows)])
@@ -63,6 +92,10 @@ def write_sheets(piles, curves, days, deliveries):
     write("demand", "date,dry_t", ((date(n), day["demand"] / 1000) for n, day in enumerate(days)))
     write("deliveries", "delivery,date,species,pile,dry_t,temp_c", (
         (d["name"], date(d["day"]), d["species"], d["pile"], d["kg"] / 1000, d["celsius"] or "") for d in deliveries))
+    if recipes:
+        write("recipe", "from,species,percent", ((date(day), name, percent / 100) for day, name, percent in recipes))
+    elif os.path.exists("recipe.csv"):
+        os.remove("recipe.csv")
 
 
 def rate(curve, temperature):
@@ -121,13 +154,50 @@ def hot_order(peaks, piles, todays, day, warning):
     return [name for name in hot if not is_buried(name)] + [name for name in hot if is_buried(name)]
 
 
-def next_face(stacks, piles, curves, policy, hot_pile):
+def shares_on(recipes, day, demand):
+    """Returns the kilograms that are asked of each share, or None on a day before the first recipe."""
+    begun = [start for start, _, _ in recipes if start <= day]
+    if not begun:
+        return None
+    shares, running = {}, 0
+    for start, species, percent in recipes:
+        if start == max(begun):
+            running += Fraction(percent, 10_000) * demand
+            shares[species] = math.floor(running) - sum(shares.values())
+    return shares | {"others": demand - sum(shares.values())}
+
+
+def share_of(layer, shares):
+    return layer["species"] if layer["species"] in shares else "others"
+
+
+def fed_to(share, shares, cuts):
+    return mass(chips for _, chips in cuts if share_of(chips, shares) == share)
+
+
+def off_recipe(log):
+    shares = log["shares"] or {}
+    return sum(max(fed_to(share, shares, log["cuts"]) - asked, 0) for share, asked in shares.items())
+
+
+def next_face(stacks, piles, curves, policy, hot_pile, room):
+    """`room` gives what a layer's share still lacks."""
+    def layers_from(face):
+        return stacks[face[0]][:: 1 if face[1] == "bottom" else -1]
+
+    def in_the_way(face):
+        inward = layers_from(face)
+        return min((mass(inward[:at]) for at, layer in enumerate(inward) if room(layer) > 0), default=math.inf)
+
     faces = [(name, end) for name in stacks if stacks[name] for end in ["bottom", "top"] if piles[name]["ends"] in [end, "both"]]
     is_hot = hot_pile is not None
+    least = min(map(in_the_way, faces))
+    if not is_hot:
+        faces = [face for face in faces if in_the_way(face) == least]
     target = hot_pile or max((name for name, _ in faces), key=lambda name: peak(stacks[name]))
 
     def rank(face):
-        inward = stacks[face[0]][:: 1 if face[1] == "bottom" else -1]
+        inward = layers_from(face)
         if is_hot or policy == "hottest":
             depth = [layer["temperature"] for layer in inward].index(peak(inward))
             return face[0] != target, sum(layer["kg"] for layer in inward[:depth])
@@ -138,10 +208,10 @@ def next_face(stacks, piles, curves, policy, hot_pile):
             return -exposed["arrival"], face[1] != "top"
         return exposed["arrival"]
 
-    return *min(faces, key=rank), is_hot
+    return *min(faces, key=rank), TOO_HOT if is_hot else OFF_RECIPE if least else ""
 
 
-def simulate(piles, curves, days, deliveries, policy, warning):
+def simulate(piles, curves, days, deliveries, recipes, policy, warning):
     """Returns a record of each day. Temperatures are in thousandths of a degree."""
     stacks = {name: [] for name in piles}
     logs, delivered, decayed, used = [], 0, 0, 0
@@ -155,18 +225,25 @@ def simulate(piles, curves, days, deliveries, policy, warning):
         peaks = {name: peak(layers) for name, layers in stacks.items() if layers}
         waiting = hot_order(peaks, piles, [d for d in deliveries if d["day"] == n], day, warning)
         cuts, wanted = [], day["demand"]
+        shares = shares_on(recipes, n, day["demand"])
+
+        def room(layer):
+            if shares is None:
+                return wanted
+            return shares[share_of(layer, shares)] - fed_to(share_of(layer, shares), shares, cuts)
+
         while wanted and any(stacks.values()):
             while waiting and not (stacks[waiting[0]] and peak(stacks[waiting[0]]) > warning):
                 waiting.pop(0)
-            name, end, is_hot = next_face(stacks, piles, curves, policy, waiting[0] if waiting else None)
+            name, end, remark = next_face(stacks, piles, curves, policy, waiting[0] if waiting else None, room)
             layer = stacks[name][0 if end == "bottom" else -1]
-            kg = min(wanted, layer["kg"])
-            cuts.append(((name, end, is_hot), dict(layer, kg=kg)))
+            kg = min(wanted, layer["kg"], wanted if remark else room(layer))
+            cuts.append(((name, end, remark), dict(layer, kg=kg)))
             wanted, used, layer["kg"] = wanted - kg, used + kg, layer["kg"] - kg
             stacks[name] = [layer for layer in stacks[name] if layer["kg"]]
         stored = sum(mass(layers) for layers in stacks.values())
         logs.append(dict(
-            day=n, demand=day["demand"], peaks=peaks, cuts=cuts, short=wanted,
+            day=n, demand=day["demand"], peaks=peaks, cuts=cuts, short=wanted, shares=shares,
             stacks=copy.deepcopy(stacks), books=[delivered, stored, used, decayed],
         ))
     return logs
@@ -205,10 +282,16 @@ def orders_lines(logs, deliveries, policy, warning):
                 fresh = mass(d for d in deliveries if (d["day"], d["pile"]) == (log["day"], name))
                 note = f", and today's deliveries put {tonnes(fresh)} t on it" if fresh else ""
                 yield f"HOT: {name} is at {degrees(temperature)}{note}"
-        for number, ((name, end, is_hot), cuts) in enumerate(itertools.groupby(log["cuts"], lambda cut: cut[0]), 1):
+        for number, ((name, end, remark), cuts) in enumerate(itertools.groupby(log["cuts"], lambda cut: cut[0]), 1):
             chips = [layer for _, layer in cuts]
-            yield f"{number}. Dig {tonnes(mass(chips))} t from the {end} of {name}{', which is too hot' if is_hot else ''}"
+            yield f"{number}. Dig {tonnes(mass(chips))} t from the {end} of {name}{remark}"
             yield from map(layer_line, chips)
+        if log["shares"] and log["demand"]:
+            blend = [(share, fed_to(share, log["shares"], log["cuts"]), asked) for share, asked in log["shares"].items()]
+            shown = [(share, fed, asked) for share, fed, asked in blend if share != "others" or fed or asked]
+            yield "Blend: " + ", ".join(f"{share} {tonnes(fed)} of {tonnes(asked)} t" for share, fed, asked in shown)
+            if off_recipe(log):
+                yield f"OFF RECIPE by {tonnes(off_recipe(log))} t"
         if log["short"]:
             yield f"SHORT by {tonnes(log['short'])} t: the yard is empty"
     yield balance_line(logs[-1])
@@ -239,25 +322,28 @@ def recommended(runs, warning):
     return min(POLICIES, key=lambda policy: (tenths(sum(excesses(runs[policy], warning))), runs[policy][-1]["books"][3]))
 
 
-def comparison_lines(runs, last_day, warning):
+def comparison_lines(runs, last_day, warning, has_recipes):
     yield f"Reclaim policies from {date(0)} to {date(last_day)}, with a warning over {degrees(warning)}"
-    yield "policy fiber lost, t of delivered peak hot pile-days degree-days mill short, t"
+    yield "policy fiber lost, t of delivered peak hot pile-days degree-days mill short, t" + (" off recipe, t" if has_recipes else "")
     for policy, logs in runs.items():
         delivered, _, _, decayed = logs[-1]["books"]
-        share_and_peak = f"{100 * decayed / delivered:.2f}% {degrees(max(readings(logs)))}" if delivered else "- -"
+        # No rule says how an exact half, such as 0.015%, is rounded. It falls as floats of tonnes do.
+        share_and_peak = f"{100 * (decayed / 1000) / (delivered / 1000):.2f}% {degrees(max(readings(logs)))}" if delivered else "- -"
         over = excesses(logs, warning)
         short = sum(log["short"] for log in logs)
-        yield f"{policy} {tonnes(decayed)} {share_and_peak} {len(over)} {tenths(sum(over)) / 10:,.1f} {tonnes(short)}"
+        off = f" {tonnes(sum(map(off_recipe, logs)))}" if has_recipes else ""
+        yield f"{policy} {tonnes(decayed)} {share_and_peak} {len(over)} {tenths(sum(over)) / 10:,.1f} {tonnes(short)}{off}"
     yield "policy delivered, t = stored + used + decayed"
     for policy, logs in runs.items():
         yield " ".join([policy, *map(tonnes, logs[-1]["books"])])
     yield f"Recommended: {recommended(runs, warning)} (fewest degree-days over the warning, then least fiber lost)"
 
 
-def check(seed, draw_yard, scale, warning):
+def check(seed, draw_yard, scale, warning, has_recipes=False):
     rng = random.Random(seed)
-    yard = piles, _, days, deliveries = draw_yard(rng, scale)
-    write_sheets(*yard)
+    yard = piles, curves, days, deliveries = draw_yard(rng, scale)
+    recipes = random_recipes(rng, curves, days) if has_recipes else []
+    write_sheets(*yard, recipes)
 
     def expect(command, lines):
         arguments = [os.environ["PROGRAM"], *command.split(), "."]
@@ -268,8 +354,8 @@ def check(seed, draw_yard, scale, warning):
         for found, wanted in itertools.zip_longest(printed, lines):
             assert found == wanted, f"seed {seed}, {command}:\nprinted: {found}\n  model: {wanted}"
 
-    runs = {policy: simulate(*yard, policy, warning) for policy in POLICIES}
-    expect("compare", comparison_lines(runs, len(days) - 1, warning))
+    runs = {policy: simulate(*yard, recipes, policy, warning) for policy in POLICIES}
+    expect("compare", comparison_lines(runs, len(days) - 1, warning, has_recipes))
     best = recommended(runs, warning)
     for policy, option in [(best, ""), *((policy, f"--policy {policy}") for policy in POLICIES)]:
         logs = runs[policy]
@@ -286,3 +372,7 @@ for seed in range(40, 64):
     check(seed, random_yard, [1, 40, 1000][seed % 3], [-4_500, 20_000, 41_300, 60_000][seed % 4])
 for seed in range(64, 88):
     check(seed, crowded_yard, 1, USUAL_WARNING)
+for seed in range(88, 128):
+    check(seed, mixed_yard, 1, USUAL_WARNING, has_recipes=True)
+for seed in range(128, 148):
+    check(seed, random_yard, [1, 1000][seed % 2], USUAL_WARNING, has_recipes=True)
