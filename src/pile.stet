@@ -175,8 +175,30 @@ pub fn Pile.end_nearest_heat(self) -> End {
   }
 }
 
+// The least mass that's in the way of any wanted layer, from this end.
+pub spec fn Pile.wanted_depth(self, end: End, blend: Blend) -> Tonnes? {
+  claim (result is none) == @layers.all(layer => not blend.lacks(layer.species))
+  claim if result is some(depth) {
+    (any at, layer in @layers {
+      blend.lacks(layer.species) and depth == @mass_in_way(end, at)
+    })
+      and every at, layer in @layers {
+        if blend.lacks(layer.species) { depth <= @mass_in_way(end, at) }
+      }
+  }
+
+  nearest = match end {
+    :top => @layers.find_last_where(layer => blend.lacks(layer.species))
+    :bottom => @layers.find_where(layer => blend.lacks(layer.species))
+  }
+
+  @mass_in_way(end, try nearest)
+}
+
 // Returns what has to be dug from this end to expose a wanted layer, or none if the pile has none.
 pub fn Pile.depth_of_wanted(self, end: End, blend: Blend) -> Tonnes? {
+  claim result == @wanted_depth(end, blend)
+
   in_way = match end {
     :top => @layers[(try @layers.find_last_where(layer => blend.wants(layer.species))) + 1..]
     :bottom => @layers[..try @layers.find_where(layer => blend.wants(layer.species))]

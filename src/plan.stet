@@ -54,9 +54,26 @@ pub fn Plan.deliveries_on(self, date: Date) -> [Delivery] {
   @deliveries[start..end]
 }
 
+// These are the parts of the recipe that began last, of those that have begun by this date.
+pub spec fn Plan.has_recipe_on(self, date: Date, parts: [Part]) -> Bool {
+  recipes = @recipes else return parts.is_empty()
+  if recipes.all(each => each.from > date) { return parts.is_empty() }
+  any latest in recipes {
+    latest.parts == parts
+      and latest.from <= date
+      and every other in recipes { other.from <= latest.from or other.from > date }
+  }
+}
+
 // Returns the parts of the recipe that holds on this date. Before the first recipe there are none.
 pub fn Plan.recipe_on(self, date: Date) -> [Part] {
+  claim @has_recipe_on(date, result)
+
   recipes = @recipes else return []
+  prove every later in 0..recipes.size {
+    every earlier in 0..later { recipes[earlier].from < recipes[later].from }
+  }
+
   latest = recipes.last_where(each => each.from <= date) else return []
   latest.parts
 }

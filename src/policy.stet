@@ -2,7 +2,7 @@
 import ./blend { Blend }
 import ./decay
 import ./pile { End, Layer, Pile }
-import ./units { Celsius }
+import ./units { Celsius, Tonnes }
 
 pub type Policy =
   | oldest   // the exposed layer that arrived first
@@ -24,15 +24,13 @@ pub spec fn is_open(piles: [Pile], face: Face) -> Bool {
   face.pile < piles.size and piles[face.pile].can_dig(face.end)
 }
 
-// No layer in the yard is hotter than this pile's hottest.
-pub spec fn is_hottest(piles: [Pile], at: Int) -> Bool {
-  0 <= at < piles.size and any layer in piles[at].layers {
-    every other in piles { not other.is_over(layer.temperature) }
-  }
+// No layer in the second pile is hotter than the first one's hottest.
+spec fn is_as_hot(first: Pile, second: Pile) -> Bool {
+  any layer in first.layers { not second.is_over(layer.temperature) }
 }
 
 // The layer that's exposed at a face, if the face is open.
-spec fn layer_at(piles: [Pile], face: Face) -> Layer? {
+pub spec fn layer_at(piles: [Pile], face: Face) -> Layer? {
   if is_open(piles, face) {
     piles[face.pile].layers[piles[face.pile].exposed_at(face.end)]
   } else {
@@ -40,35 +38,84 @@ spec fn layer_at(piles: [Pile], face: Face) -> Layer? {
   }
 }
 
-// No open face has a layer that this policy would rather dig.
-pub spec fn is_preferred(piles: [Pile], face: Face, policy: Policy, curves: [decay.Curve]) -> Bool {
-  chosen = layer_at(piles, face) else return false
-  every other: Face {
-    if layer_at(piles, other) is some(rival) {
-      match policy {
-        :oldest => chosen.delivery <= rival.delivery
-        :newest => chosen.delivery >= rival.delivery
-        :hottest => is_hottest(piles, face.pile) and piles[face.pile].is_nearest_heat(face.end)
-        :fastest => chosen.rate(curves) >= rival.rate(curves)
-      }
+spec fn exposes_wanted(piles: [Pile], face: Face, blend: Blend) -> Bool {
+  layer_at(piles, face) is some(layer) and blend.lacks(layer.species)
+}
+
+spec fn is_any_wanted_exposed(piles: [Pile], blend: Blend) -> Bool {
+  any face: Face { exposes_wanted(piles, face, blend) }
+}
+
+spec fn depth_at(piles: [Pile], face: Face, blend: Blend) -> Tonnes? {
+  if is_open(piles, face) { piles[face.pile].wanted_depth(face.end, blend) } else { none }
+}
+
+// No open face has less mass in the way of a wanted layer. That's so of them all if there's none.
+spec fn is_nearest_wanted(piles: [Pile], face: Face, blend: Blend) -> Bool {
+  is_open(piles, face) and every other: Face {
+    if depth_at(piles, other, blend) is some(rival) {
+      depth_at(piles, face, blend) is some(depth) and depth <= rival
     }
   }
 }
 
-// A cut for heat is from the end nearest its pile's heat, and any other is where this policy would
-// make it.
+// The recipe lets the policy choose this face, for a cut that has this reason.
+spec fn qualifies(piles: [Pile], face: Face, reason: Reason, blend: Blend) -> Bool {
+  if reason is :wanted {
+    exposes_wanted(piles, face, blend)
+  } else {
+    is_nearest_wanted(piles, face, blend)
+  }
+}
+
+// Both faces are open, and this policy wouldn't rather dig the other.
+spec fn is_preferred(
+  piles: [Pile],
+  face: Face,
+  other: Face,
+  policy: Policy,
+  curves: [decay.Curve],
+) -> Bool {
+  chosen = layer_at(piles, face) else return false
+  rival = layer_at(piles, other) else return false
+  match policy {
+    :oldest => chosen.delivery <= rival.delivery
+    :newest => chosen.delivery >= rival.delivery
+    :hottest => is_nearer_heat(piles, face, other)
+    :fastest => chosen.rate(curves) >= rival.rate(curves)
+  }
+}
+
+// The face's pile is as hot as the other's. If they're the two ends of one pile, it's the one
+// nearest the heat.
+spec fn is_nearer_heat(piles: [Pile], face: Face, other: Face) -> Bool {
+  is_open(piles, face)
+    and is_open(piles, other)
+    and is_as_hot(piles[face.pile], piles[other.pile])
+    and if other.pile == face.pile and other != face { piles[face.pile].is_nearest_heat(face.end) }
+}
+
+// A cut for heat is from the end nearest its pile's heat. Any other is off the recipe just when no
+// wanted layer is exposed, and is where this policy would make it, of the faces that qualify.
 pub spec fn is_right_choice(
   piles: [Pile],
   choice: Choice,
+  blend: Blend,
   policy: Policy,
   curves: [decay.Curve],
 ) -> Bool {
   face = choice.face
   if choice.reason is :heat {
-    is_open(piles, face) and piles[face.pile].is_nearest_heat(face.end)
-  } else {
-    is_preferred(piles, face, policy, curves)
+    return is_open(piles, face) and piles[face.pile].is_nearest_heat(face.end)
   }
+
+  (choice.reason is :wanted) == is_any_wanted_exposed(piles, blend)
+    and qualifies(piles, face, choice.reason, blend)
+    and every other: Face {
+      if qualifies(piles, other, choice.reason, blend) {
+        is_preferred(piles, face, other, policy, curves)
+      }
+    }
 }
 
 pub spec fn is_hot(piles: [Pile], at: Int, warning: Celsius) -> Bool {
@@ -108,7 +155,7 @@ pub fn choose(
   }
 
   claim if result is some(choice) { is_in_turn(piles, choice, hot_order, warning) }
-  claim if result is some(choice) { is_right_choice(piles, choice, policy, curves) }
+  claim if result is some(choice) { is_right_choice(piles, choice, blend, policy, curves) }
 
   hot = hot_order.first_where(at => piles[at].layers.any(layer => layer.temperature > warning))
   if hot is some(at) {
@@ -129,8 +176,17 @@ pub fn choose(
 // Returns the faces with the least mass in the way of a wanted layer, or all of them if none leads
 // to one.
 fn nearest_wanted(piles: [Pile], faces: [Face], blend: Blend) -> List<Face> {
+  proved require every face: Face { faces.has(face) == is_open(piles, face) }
+  claim every face: Face { result.has(face) == is_nearest_wanted(piles, face, blend) }
+  claim result.is_empty() == faces.is_empty()
+
   depths = faces.map(face => (face, piles[face.pile].depth_of_wanted(face.end, blend)))
   least = depths.filter_map(((_, depth)) => depth).min()
+  prove every face in faces { depths.has((face, depth_at(piles, face, blend))) }
+  prove every face in faces {
+    is_nearest_wanted(piles, face, blend) == (depth_at(piles, face, blend) == least)
+  }
+
   depths.filter(((_, depth)) => depth == least).map(((face, _)) => face)
 }
 
@@ -162,6 +218,10 @@ pub fn exposed_layer(piles: [Pile], face: Face) -> read Layer {
 
 // Returns the one of these open faces that the policy would dig.
 fn preferred_face(piles: [Pile], faces: [Face], policy: Policy, curves: [decay.Curve]) -> Face {
+  proved require faces.all(face => is_open(piles, face))
+  claim faces.has(result)
+  claim every other in faces { is_preferred(piles, result, other, policy, curves) }
+
   match policy {
     :hottest => hottest_face(piles, faces)
     :oldest => best_face(piles, faces, :bottom, layer => layer.delivery)
@@ -173,6 +233,9 @@ fn preferred_face(piles: [Pile], faces: [Face], policy: Policy, curves: [decay.C
 // Of the piles that have one of these faces, takes the hottest, or the first one in a tie. If it
 // has two, returns the one nearest its heat.
 fn hottest_face(piles: [Pile], faces: [Face]) -> Face {
+  proved require faces.all(face => is_open(piles, face))
+  claim faces.has(result) and every other in faces { is_nearer_heat(piles, result, other) }
+
   // Reading a pile's temperature looks at every layer, so it's done once for both ends.
   var one_for_each_pile = copy faces
   one_for_each_pile.dedup_by(face => face.pile)

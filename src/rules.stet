@@ -23,6 +23,7 @@ pub spec fn are_days_kept(plan: Plan, logs: [DayLog], warning: Celsius) -> Bool 
       and is_read(log)
       and is_hot_order(log.hot_order, plan, log.day, log.temperatures, warning)
       and is_dug(log, warning)
+      and is_blended(log, plan)
   }
 }
 
@@ -137,6 +138,13 @@ pub spec fn is_dug(log: DayLog, warning: Celsius) -> Bool {
     and yard.follows_order(log.stacked, log.cuts, log.hot_order, warning)
     and fed <= log.day.demand
     and (fed == log.day.demand or piles_after(log).all(each => each.layers.is_empty()))
+}
+
+// The day's shares are those of its recipe, and its blend counts each cut as it's made.
+pub spec fn is_blended(log: DayLog, plan: Plan) -> Bool {
+  log.blend.is_split(plan.recipe_on(log.day.date), log.day.demand)
+    and yard.follows_shares(log.stacked, log.cuts, log.blend, log.day.demand)
+    and yard.is_blend_of(log.blend, log.blend, log.cuts)
 }
 
 pub spec fn piles_after(log: DayLog) -> [Pile] { yard.after_cuts(log.stacked, log.cuts) }

@@ -26,6 +26,7 @@ spec fn Summary.scores(self, run: Run) -> Bool {
     and @delivered == @stored + @used + @decayed
     and is_peak(@peak, run.logs)
     and @shortfall == run.logs.sum(log => log.day.demand - log.cuts.sum(cut => cut.chips.mass))
+    and @off_recipe == run.logs.sum(log => log.blend.excess())
     and @hot_pile_days == hot_days(run.logs, run.warning)
     and @degree_days.units == total_excess(run.logs, run.warning).ceil_div(100)
 }

@@ -1,12 +1,16 @@
 // The piles, and the books that account for every kilogram that came into them.
-import ./blend { Blend }
+import ./blend { Blend, share_in }
 import ./decay
 import ./pile { Layer, Pile, Site, share }
 import ./policy { Choice, Policy, has_hot_piles, is_hot }
 import ./units { Celsius, Load, Reading, Tonnes }
 
 // Chips that went to the mill from one layer, and where and why they were dug.
-pub data Cut { choice: Choice, chips: Layer }
+pub data Cut {
+  choice: Choice,
+  chips: Layer,
+  blend_before: ProofOnly<Blend>,  // for claims, the day's blend when this cut's turn came
+}
 
 pub type Yard {
   pub readonly piles: List<Pile>,
@@ -96,7 +100,7 @@ pub spec fn follows_order(piles: [Pile], cuts: [Cut], hot_order: [Size], warning
   }
 }
 
-// Each cut is at the face that heat or the policy calls for by the time that its turn comes.
+// Each cut is at the face that heat, the recipe and the policy call for when its turn comes.
 pub spec fn follows_policy(
   piles: [Pile],
   cuts: [Cut],
@@ -104,7 +108,40 @@ pub spec fn follows_policy(
   curves: [decay.Curve],
 ) -> Bool {
   every at, cut in cuts {
-    policy.is_right_choice(after_cuts(piles, cuts[..at]), cut.choice, rule, curves)
+    found = after_cuts(piles, cuts[..at])
+    policy.is_right_choice(found, cut.choice, cut.blend_before, rule, curves)
+  }
+}
+
+// What these cuts gave to the share at this position.
+pub spec fn fed_to(listed: [Size], position: Int, cuts: [Cut]) -> Tonnes {
+  cuts.sum(cut => if share_in(listed, cut.chips.species) == position { cut.chips.mass } else { 0 })
+}
+
+// The blend has the same shares as `shares`, and has been fed just these cuts.
+pub spec fn is_blend_of(blend: Blend, shares: Blend, cuts: [Cut]) -> Bool {
+  blend.listed == shares.listed
+    and blend.asked == shares.asked
+    and blend.fed.sum() == cuts.sum(cut => cut.chips.mass)
+    and every position, fed in blend.fed { fed == fed_to(shares.listed, position, cuts) }
+}
+
+// The cut takes its whole layer, or what the mill still needs if that's less. A wanted layer is cut
+// no further than fills its share.
+pub spec fn is_full_cut(piles: [Pile], cut: Cut, needed: Tonnes) -> Bool {
+  layer = policy.layer_at(piles, cut.choice.face) else return false
+  position = share_in(cut.blend_before.listed, layer.species)
+  room = cut.blend_before.asked[position] - cut.blend_before.fed[position]
+  most = min(layer.mass, needed)
+  cut.chips.mass == if cut.choice.reason is :wanted { min(most, room) } else { most }
+}
+
+// Each cut goes by the blend that the earlier ones made, and is as large as it may be.
+pub spec fn follows_shares(piles: [Pile], cuts: [Cut], shares: Blend, demand: Load) -> Bool {
+  every at, cut in cuts {
+    needed = demand - cuts[..at].sum(earlier => earlier.chips.mass)
+    is_blend_of(cut.blend_before, shares, cuts[..at])
+      and is_full_cut(after_cuts(piles, cuts[..at]), cut, needed)
   }
 }
 
@@ -120,7 +157,7 @@ pub fn Yard.feed(
   warning: Celsius,
   curves: [decay.Curve],
 ) -> List<Cut> {
-  proved require has_hot_piles(hot_order, @piles, warning)
+  proved require has_hot_piles(hot_order, @piles, warning), blend.fed.all(mass => mass == 0)
 
   // The mill gets no more than it asked for, and less only if the yard is left empty.
   spec fed = result.sum(cut => cut.chips.mass)
@@ -131,6 +168,8 @@ pub fn Yard.feed(
   claim can_follow(old @piles, result, warning) and @piles == after_cuts(old @piles, result)
   claim follows_order(old @piles, result, hot_order, warning)
   claim follows_policy(old @piles, result, rule, curves)
+  claim follows_shares(old @piles, result, old blend, demand)
+  claim is_blend_of(blend, old blend, result)
 
   // The cuts list just what each delivery lost to the mill.
   claim every delivery: Int {
@@ -147,6 +186,9 @@ pub fn Yard.feed(
   while needed > 0 {
     decreases needed.units
     invariant can_follow(old @piles, cuts, warning) and @piles == after_cuts(old @piles, cuts)
+    invariant needed == demand - cuts.sum(cut => cut.chips.mass)
+    invariant is_blend_of(blend, old blend, cuts)
+    invariant follows_shares(old @piles, cuts, old blend, demand)
     invariant every at: Int {
       if is_hot(@piles, at, warning) { is_hot(old @piles, at, warning) }
     }
@@ -184,7 +226,13 @@ fn Yard.dig_next(
     policy.is_in_turn(old @piles, cut.choice, hot_order, warning)
   }
 
-  claim if result is some(cut) { policy.is_right_choice(old @piles, cut.choice, rule, curves) }
+  claim if result is some(cut) {
+    policy.is_right_choice(old @piles, cut.choice, blend, rule, curves)
+  }
+
+  claim if result is some(cut) {
+    cut.blend_before == blend and is_full_cut(old @piles, cut, needed)
+  }
 
   // Digging heats no pile.
   claim every at: Int {
@@ -199,5 +247,5 @@ fn Yard.dig_next(
 
   chips = @piles[choice.face.pile].dig(choice.face.end, limit)
   @used += chips.mass
-  Cut { choice, chips }
+  Cut { choice, chips, blend_before: proof_only(blend) }
 }
