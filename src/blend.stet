@@ -29,6 +29,11 @@ pub spec fn Blend.is_split(self, parts: [Part], demand: Load) -> Bool {
 pub fn Blend.new(parts: [Part], demand: Load) -> Blend {
   claim result.is_split(parts, demand) and result.fed.all(mass => mass == 0)
 
+  // Rounding costs no listed species a whole kilogram, and gives it none.
+  claim every at, each in parts {
+    -whole < result.asked[at].units * whole - demand.units * each.percent.units < whole
+  }
+
   var asked = List<Tonnes>(), percent_units = 0, total: Tonnes = 0
   for at, each in parts {
     invariant asked.size == at and total == asked.sum()

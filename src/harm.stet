@@ -2,9 +2,10 @@
 // rules.stet. It's proved from those rules alone, which shows that they leave no way to do it.
 part proofs/harm
 
+import ./blend { share_in }
 import ./pile { Layer, Pile, are_layers_aged, share }
 import ./plan { Plan }
-import ./policy { has_hot_piles, is_hot }
+import ./policy { Face, Policy, has_hot_piles, is_hot, layer_at }
 import ./rules { is_buried, is_due, piles_left }
 import ./simulation { DayLog }
 import ./units { Celsius, Tonnes }
@@ -16,6 +17,40 @@ pub spec fn is_harmless(plan: Plan, logs: [DayLog], warning: Celsius) -> Bool {
     and every log in logs {
       keeps_no_pile_waiting(plan, log, warning) and never_sends_back(log)
     }
+    and every log in logs {
+      overfills_only_if_forced(log) and is_free_without_recipe(plan, log)
+    }
+}
+
+// What the day's first `count` cuts left unfilled of the share that this species counts toward.
+spec fn room_after(log: DayLog, count: Int, species: Size) -> Tonnes {
+  position = share_in(log.blend.listed, species)
+  if not 0 <= count <= log.cuts.size { return 0 }
+  log.blend.asked[position] - yard.fed_to(log.blend.listed, position, log.cuts[..count])
+}
+
+// Except for heat, no share is overfilled while a wanted layer is exposed.
+spec fn overfills_only_if_forced(log: DayLog) -> Bool {
+  every at, cut in log.cuts {
+    if cut.choice.reason is not :heat and room_after(log, at + 1, cut.chips.species) < 0 {
+      every face: Face {
+        if layer_at(after_cuts(log.stacked, log.cuts[..at]), face) is some(layer) {
+          room_after(log, at, layer.species) <= 0
+        }
+      }
+    }
+  }
+}
+
+// On a day with no recipe, every species is wanted at every cut, so the policy has a free choice.
+// Nothing is off the recipe.
+spec fn is_free_without_recipe(plan: Plan, log: DayLog) -> Bool {
+  if plan.recipe_on(log.day.date).is_empty() {
+    log.blend.excess() == 0 and every cut in log.cuts {
+      cut.choice.reason is not :off_recipe
+        and every species: Size { cut.blend_before.lacks(species) }
+    }
+  }
 }
 
 // A buried pile is never dug while a hot pile that isn't buried is waiting.
@@ -83,8 +118,9 @@ spec fn weight_by(plan: Plan, delivery: Int, days: Int) -> Tonnes {
   if is_due(plan, delivery, days) { plan.deliveries[delivery].mass } else { 0 }
 }
 
-pub proof fn rules_prevent_harm(plan: Plan, logs: [DayLog], warning: Celsius) {
+pub proof fn rules_prevent_harm(plan: Plan, logs: [DayLog], warning: Celsius, rule: Policy) {
   require rules.are_days_kept(plan, logs, warning)
+  require logs.all(log => yard.follows_policy(log.stacked, log.cuts, rule, plan.curves))
   claim is_harmless(plan, logs, warning)
 
   days_keep_traces(plan, logs, warning)
@@ -97,5 +133,12 @@ pub proof fn rules_prevent_harm(plan: Plan, logs: [DayLog], warning: Celsius) {
   } by {
     order_keeps_no_pile_waiting(plan, log, warning)
     order_never_sends_back(plan, log, warning)
+  }
+
+  prove every log in logs {
+    overfills_only_if_forced(log) and is_free_without_recipe(plan, log)
+  } by {
+    shares_are_not_overfilled(plan, log, warning, rule)
+    one_share_wants_everything(plan, log, warning, rule)
   }
 }

@@ -77,7 +77,7 @@ pub fn simulate(plan: Plan, policy: Policy, warning: Celsius, last: Date) -> Run
   }
 
   proof rules.mass_due_is_of_the_first(plan, logs.size, arrived)
-  proof harm.rules_prevent_harm(plan, logs, warning)
+  proof harm.rules_prevent_harm(plan, logs, warning, policy)
   Run { policy, warning, logs, yard }
 }
 

@@ -1,7 +1,9 @@
 import ./decay
 import ./pile { Equipment, Site }
 import ./plan { Delivery }
-import ./units { Load, Percent, Reading }
+import ./policy { Choice }
+import ./recipe { Part, Recipe }
+import ./units { AnyPercent, Load, Percent, Reading }
 
 fn june(day: Int) -> Date { Date.of(2027, 6, day) else panic("that's a date") }
 
@@ -153,4 +155,33 @@ test "a day's digging for heat visits no pile twice" (
   var visits = cuts.filter(cut => cut.choice.reason is :heat).map(cut => cut.choice.face.pile)
   visits.dedup()
   expect visits.size == Set.of(visits).size
+}
+
+type Half = Int where 0 <= it <= 50
+
+test "a recipe changes neither the cuts for heat nor how much the mill gets" (
+  equipment: [Equipment; 3],
+  stock: [(Truck, NearWarning); 8],
+  species: [OneOfThree; 8],
+  percents: [Half; 2],
+  demand: FewTonnes,
+) {
+  var free = warm_yard(equipment, stock, [], demand)
+  free.curves = List.filled(3, free.curves[0])
+  for at, each in species { free.deliveries[at].species = each }
+  parts = List.filled_by(2, at => Part {
+    species: at,
+    percent: AnyPercent.units(percents[at] * 10_000_000),
+  })
+
+  bound = Plan { ..free, recipes: some([Recipe { from: june(10), parts }]) }
+  policy = each(Policy.all)
+  warning: Celsius = each(55, 58)
+  without = simulate(free, policy, warning, june(10)).logs[0]
+  log = simulate(bound, policy, warning, june(10)).logs[0]
+  expect heat_cuts(log) == heat_cuts(without) and log.fed() == without.fed()
+}
+
+fn heat_cuts(log: DayLog) -> List<(Choice, Layer)> {
+  log.cuts.filter(cut => cut.choice.reason is :heat).map(cut => (cut.choice, cut.chips))
 }

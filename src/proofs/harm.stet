@@ -1,5 +1,5 @@
 // Two inductions over the days, each with a lemma for aging, for stacking and for digging. Then
-// come the lemmas on the order of one day's hot piles.
+// come the lemmas on the order of one day's hot piles, and on its shares.
 part of harm
 
 proof fn days_keep_traces(plan: Plan, logs: [DayLog], warning: Celsius) {
@@ -184,4 +184,20 @@ proof fn digging_heats_nothing(piles: [Pile], cuts: [Cut], warning: Celsius, fro
   decreases to - from
 
   if from < to { digging_heats_nothing(piles, cuts, warning, from, to - 1) }
+}
+
+spec fn is_dug_to_recipe(plan: Plan, log: DayLog, warning: Celsius, rule: Policy) -> Bool {
+  rules.is_dug(log, warning)
+    and rules.is_blended(log, plan)
+    and yard.follows_policy(log.stacked, log.cuts, rule, plan.curves)
+}
+
+proof fn shares_are_not_overfilled(plan: Plan, log: DayLog, warning: Celsius, rule: Policy) {
+  require is_dug_to_recipe(plan, log, warning, rule)
+  claim overfills_only_if_forced(log)
+}
+
+proof fn one_share_wants_everything(plan: Plan, log: DayLog, warning: Celsius, rule: Policy) {
+  require is_dug_to_recipe(plan, log, warning, rule)
+  claim is_free_without_recipe(plan, log)
 }
