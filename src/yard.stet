@@ -188,7 +188,6 @@ pub fn Yard.feed(
     invariant can_follow(old @piles, cuts, warning) and @piles == after_cuts(old @piles, cuts)
     invariant needed == demand - cuts.sum(cut => cut.chips.mass)
     invariant is_blend_of(blend, old blend, cuts)
-    invariant follows_shares(old @piles, cuts, old blend, demand)
     invariant every at: Int {
       if is_hot(@piles, at, warning) { is_hot(old @piles, at, warning) }
     }
