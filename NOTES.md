@@ -21,11 +21,11 @@
 - A pile that's exactly at the warning temperature isn't over it. Temperatures are printed rounded up
   to a tenth, so a pile reads as over the warning exactly when it is.
 - While no pile is hot, the policy chooses afresh for each cut, so `hottest` can move to another
-  pile after every one. Under a recipe it chooses among the ends that expose a wanted layer, or else
-  among those with the least mass in the way of one.
+  pile after every one.
 - A recipe.csv with only its headings has no recipes, but still gives `compare` its last column.
 - A recipe is checked even if no day of the plan uses it. Being in one doesn't make a species used,
   so it's still noted if no delivery has it.
+- The `of delivered` column may round an exact half, such as 0.015%, either way.
 - A recipe's `percent` has at most seven decimal places, like every other percent.
 - A delivery goes on the pile that it names, even a hot one. The orders point that out.
 - Deliveries with the same date arrive in the order of their rows, and can be dug that day.

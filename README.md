@@ -31,8 +31,8 @@ It exits with 1 for a mistake in a sheet, with 2 for a wrong command line or a f
 read, and with 3 if a report couldn't be written. A closed pipe ends it quietly, with 141.
 
 ## What you enter
-A yard is a folder of five CSV sheets, in UTF-8. Masses are dry tonnes, to the kilogram, and dates are
-written as 2027-06-01. Every column has to be there, and others are ignored.
+A yard is a folder of five CSV sheets, or six with a recipe, in UTF-8. Masses are dry tonnes, to the
+kilogram, and dates are written as 2027-06-01. Every column has to be there, and others are ignored.
 
 | Sheet | Columns | |
 |-|-|-|
@@ -41,6 +41,7 @@ written as 2027-06-01. Every column has to be there, and others are ignored.
 | weather.csv | `date`, `air_c` | The mean air temperature, for at least every day in demand.csv. |
 | demand.csv | `date`, `dry_t` | The days to plan, with no gaps. Write 0 for a day off. |
 | deliveries.csv | `delivery`, `date`, `species`, `pile`, `dry_t`, `temp_c` | A blank `temp_c` is that day's air. A row from before the first day is opening stock, so give the mass and the temperature that it has on that first day. |
+| recipe.csv | `from`, `species`, `percent` | Optional. The blend that the mill is to be fed, as under [Recipes](#recipes). |
 
 A species in decay.csv that no delivery has is accepted, so that one table can serve every season. In
 case it's a misspelling, each command notes it on standard error, by its first row. Opening stock and
@@ -55,7 +56,8 @@ deliveries of 0 t count as uses, whatever `--date` is. The report and the exit c
 3. **Temperatures are read.** A pile's is that of its hottest layer. Heat risk is counted from these,
    in *hot pile-days*, and in *degree-days*, which add up the degrees over the warning.
 4. **The mill is fed,** a layer at a time. The piles that are over the warning come first, in the order
-   given under [Hot piles](#hot-piles). While none is, the policy chooses:
+   given under [Hot piles](#hot-piles). While none is, the policy chooses, among the ends that any
+   [recipe](#recipes) allows:
 
 | Policy | Digs |
 |-|-|
@@ -83,6 +85,48 @@ The order has its limits. A buried pile goes on heating, and one that gets a lit
 day's demand can still hold up the others. So can one that gets a single hot load under its cool ones,
 or that can be dug from either end and has its heat nearer the top. The cure for each is to deliver
 elsewhere.
+
+### Recipes
+This recipe.csv asks for 20% aspen and 80% anything else in June, and from July on for 10% aspen, 40%
+spruce and 50% anything else:
+
+    from,species,percent
+    2027-06-01,aspen,20
+    2027-07-01,aspen,10
+    2027-07-01,spruce,40
+
+Rows with the same date make one recipe, wherever they are, and it holds until the next one's date.
+Dates may be outside the plan, and days before the first have no recipe. A species has to be in
+decay.csv, and can be in a recipe only once. A recipe can't come to more than 100.
+
+Each listed species has its percent of the day's demand as its *share*, and the rest is the share of
+all the *others*. For whole kilograms, the running total is rounded down, in the order of the rows.
+Nothing carries over to the next day. A layer is *wanted* while its share isn't yet filled, and each
+cut is chosen afresh:
+1. Hot piles come first, whatever their species. What they give counts toward the shares.
+2. Otherwise the policy chooses among the ends where a wanted layer is exposed. The cut never
+   overfills that share.
+3. If none is exposed, the policy chooses among the ends with the least mass in the way of one, or
+   among all that can be dug if the yard has none. The cut is *off the recipe*, and takes the whole
+   exposed layer, or what the mill still needs if that's less.
+
+In 2 and 3, `hottest` takes the hottest pile that has such an end, and the end nearest its heat if
+both qualify. With that recipe.csv in example/, `orders --policy oldest` has this day:
+
+    2027-06-01: the mill needs 600.000 t
+      1. Dig 480.000 t from the bottom of North
+         D-102  of 2027-05-06  spruce  480.000 t  38.0 °C
+      2. Dig 120.000 t from the top of South, off the recipe
+         D-106  of 2027-05-27  spruce  120.000 t  22.0 °C
+      Blend: aspen 0.000 of 120.000 t, others 600.000 of 480.000 t
+      OFF RECIPE by 120.000 t
+
+Blend gives what each share was fed, of what was asked. OFF RECIPE adds up what was fed beyond each
+share, by hot cuts too, and `compare` gives its total over the plan as `off recipe, t`. It plays no
+part in the recommendation, and doesn't change the exit code.
+
+A recipe has its limits. **A hot pile can take a whole day off the recipe.** And as above, the mill may
+have all that it needs before a wanted layer is uncovered. A species with its own pile is never covered.
 
 ### The heat model
 The heat model is for planning, and is no substitute for probes. Each layer covers its pile's whole
@@ -118,22 +162,32 @@ Proved, for any yard and on every day:
 - The day's order has just the piles that read over the warning, placed as under
   [Hot piles](#hot-piles), ties included. Which are buried is worked out from the plan's deliveries.
 - While any pile is over the warning, each cut is from the first in that order that's still over it,
-  and is marked as being for heat. Otherwise there's no exposed layer that the policy would rather dig.
+  and is marked as being for heat, whatever the recipe.
+- Any other cut is at an end that the recipe allows, as under [Recipes](#recipes), and the policy
+  wouldn't rather dig another of those. It's marked as off the recipe just when no wanted layer is
+  exposed. With no recipe, every end that can be dug is allowed, and nothing is off the recipe.
+- Each cut takes its whole layer, or else just what the mill still needs or, if it's of a wanted layer
+  and not for heat, just what fills its share. So except for heat, no share is overfilled while a
+  wanted layer is exposed.
+- A day's shares are those of the latest recipe that has begun, rounded as described, and they add up
+  to its demand. Its blend has what the cuts gave each share, and adds up to them.
 - A buried pile is never dug while a hot pile that isn't buried is waiting. Once the crew has left a
   hot pile, it isn't sent back there for heat that day.
 - For heat, or under `hottest`, a pile is dug from the end with the least mass in the way of its
   hottest layer, if there's a choice.
-- The mill gets just the day's demand, or less only if the yard is left empty.
+- The mill gets just the day's demand, or less only if the yard is left empty, whatever the recipe.
 - The mass of the deliveries so far equals the stored, used and decayed mass, to the kilogram.
 
 Proved of the commands:
 - `orders` and `piles` are given a run with the warning, the policy and the last day that you asked
   for. With no `--policy`, it's the recommended one. A date is refused only if it's outside the plan.
-- Each policy's books, peak, hot pile-days, degree-days and shortfall are those of its own run of the
-  whole plan. None does better than the recommended one, by degree-days and then by fiber lost.
+- Each policy's books, peak, hot pile-days, degree-days, shortfall and mass off the recipe are those of
+  its own run of the whole plan. None does better than the recommended one, by degree-days and then by
+  fiber lost.
 
-Checked on every run: the ranges of the numbers that are entered, that the days and the deliveries are
-in date order, and that no delivery comes after the last day.
+Checked on every run: the ranges of the numbers that are entered, that the days, the deliveries and the
+recipes are in date order, that no delivery comes after the last day, and that no recipe has a species
+twice or comes to more than 100.
 
 Only tested:
 - Reading the sheets and the command line, and the notes on unused species.
@@ -142,8 +196,9 @@ Only tested:
 - How ties between layers, ends and policies are broken, and between piles under `hottest`.
 - The `of delivered` column.
 - Wording the results, so that the printed text lists every cut and layer. test/reference.py compares
-  each word of the three reports with a separate model on 88 random yards, and test/large.sh checks
-  that ten years of orders add up.
+  each word of the three reports with a separate model on 148 random yards, 60 of them with recipes.
+  test/large.sh and test/large_recipe.sh check that ten years of orders add up.
 
 Ten years of 100 truckloads a day take about 10 seconds and 160 MB with a month's chips in the yard,
-and about 25 seconds with three months'. A cut may look at every layer in the yard.
+and about 25 seconds with three months'. A cut may look at every layer in the yard. With a recipe of
+twenty species that's half off every day, they take about 14 and 37 seconds.
