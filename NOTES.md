@@ -1,8 +1,11 @@
 # Notes
 
 ## Open questions about the spec
-- **Is a recipe.csv that's a link to nothing "there"?** Taken as yes, so it fails as unreadable.
-  Otherwise a moved file would quietly send the mill any blend.
+- **Does the stay give way to a recipe?** Taken as yes. Staying is the policy's choice, and a policy
+  only chooses among the ends that the recipe allows. While a wanted layer is exposed, rule 7 leaves
+  no other way. While none is, the crew could have stayed, but it's sent to uncover the nearest one,
+  as before. Otherwise a long stay could take a whole day off the recipe. So a recipe can still give
+  a day many orders.
 
 ## Rules that must always hold
 1. I'm only told to dig a layer that's exposed, at an end that the pile's equipment can reach.
@@ -16,12 +19,17 @@
 7. Except for heat, no share is overfilled while a wanted layer is exposed.
 8. A recipe never keeps a hot pile waiting, and never leaves the mill short.
 9. A day's shares add up to its demand, and its blend to its cuts.
+10. No policy chooses to take the crew away from an end that still has chips before it has dug the
+    stay there. Heat and a recipe can, since they come before the policy.
+11. With a stay of 0, nothing changes.
 
 ## Other rules
 - A pile that's exactly at the warning temperature isn't over it. Temperatures are printed rounded up
   to a tenth, so a pile reads as over the warning exactly when it is.
-- While no pile is hot, the policy chooses afresh for each cut, so `hottest` can move to another
-  pile after every one.
+- While no pile is hot and the crew has dug the stay, the policy chooses afresh for each cut, so
+  `hottest` can move to another pile after every one.
+- The stay has no say in a cut for heat, so the crew may change ends at a hot pile at any time.
+- A recipe.csv that's a link to nothing is unreadable, and isn't taken for a missing one.
 - A recipe.csv with only its headings has no recipes, but still gives `compare` its last column.
 - A recipe is checked even if no day of the plan uses it. Being in one doesn't make a species used,
   so it's still noted if no delivery has it.
