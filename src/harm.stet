@@ -120,7 +120,7 @@ spec fn weight_by(plan: Plan, delivery: Int, days: Int) -> Tonnes {
 
 pub proof fn rules_prevent_harm(plan: Plan, logs: [DayLog], warning: Celsius, rule: Policy) {
   require rules.are_days_kept(plan, logs, warning)
-  require logs.all(log => yard.follows_policy(log.stacked, log.cuts, rule, plan.curves))
+  require logs.all(log => yard.follows_policy(log.stacked, log.cuts, rule, 0, plan.curves))
   claim is_harmless(plan, logs, warning)
 
   days_keep_traces(plan, logs, warning)

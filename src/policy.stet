@@ -96,11 +96,13 @@ spec fn is_nearer_heat(piles: [Pile], face: Face, other: Face) -> Bool {
 }
 
 // A cut for heat is from the end nearest its pile's heat. Any other is off the recipe just when no
-// wanted layer is exposed, and is where this policy would make it, of the faces that qualify.
+// wanted layer is exposed. Of the faces that qualify, it's at `stay_at` if that's one, and
+// otherwise where this policy would make it.
 pub spec fn is_right_choice(
   piles: [Pile],
   choice: Choice,
   blend: Blend,
+  stay_at: Face?,
   policy: Policy,
   curves: [decay.Curve],
 ) -> Bool {
@@ -111,9 +113,13 @@ pub spec fn is_right_choice(
 
   (choice.reason is :wanted) == is_any_wanted_exposed(piles, blend)
     and qualifies(piles, face, choice.reason, blend)
-    and every other: Face {
-      if qualifies(piles, other, choice.reason, blend) {
-        is_preferred(piles, face, other, policy, curves)
+    and if stay_at is some(current) and qualifies(piles, current, choice.reason, blend) {
+      face == current
+    } else {
+      every other: Face {
+        if qualifies(piles, other, choice.reason, blend) {
+          is_preferred(piles, face, other, policy, curves)
+        }
       }
     }
 }
@@ -138,11 +144,13 @@ pub spec fn is_in_turn(piles: [Pile], choice: Choice, hot_order: [Size], warning
   }
 }
 
-// `hot_order` has the positions of the day's hot piles, in the order that they're dug.
+// `hot_order` has the positions of the day's hot piles, in the order that they're dug. `stay_at`
+// is where the crew is working, if it hasn't yet dug the stay there.
 pub fn choose(
   piles: [Pile],
   hot_order: [Size],
   blend: Blend,
+  stay_at: Face?,
   policy: Policy,
   warning: Celsius,
   curves: [decay.Curve],
@@ -155,7 +163,9 @@ pub fn choose(
   }
 
   claim if result is some(choice) { is_in_turn(piles, choice, hot_order, warning) }
-  claim if result is some(choice) { is_right_choice(piles, choice, blend, policy, curves) }
+  claim if result is some(choice) {
+    is_right_choice(piles, choice, blend, stay_at, policy, curves)
+  }
 
   hot = hot_order.first_where(at => piles[at].layers.any(layer => layer.temperature > warning))
   if hot is some(at) {
@@ -166,11 +176,11 @@ pub fn choose(
   if faces.is_empty() { return none }
   wanted = faces.filter(face => blend.wants(exposed_layer(piles, face).species))
   if not wanted.is_empty() {
-    return Choice { face: preferred_face(piles, wanted, policy, curves), reason: :wanted }
+    return Choice { face: preferred_face(piles, wanted, stay_at, policy, curves), reason: :wanted }
   }
 
   nearest = nearest_wanted(piles, faces, blend)
-  Choice { face: preferred_face(piles, nearest, policy, curves), reason: :off_recipe }
+  Choice { face: preferred_face(piles, nearest, stay_at, policy, curves), reason: :off_recipe }
 }
 
 // Returns the faces with the least mass in the way of a wanted layer, or all of them if none leads
@@ -216,12 +226,23 @@ pub fn exposed_layer(piles: [Pile], face: Face) -> read Layer {
   piles[face.pile].layers[piles[face.pile].exposed_at(face.end)]
 }
 
-// Returns the one of these open faces that the policy would dig.
-fn preferred_face(piles: [Pile], faces: [Face], policy: Policy, curves: [decay.Curve]) -> Face {
+// Returns the one of these open faces that the policy would dig. Every policy stays if it may.
+fn preferred_face(
+  piles: [Pile],
+  faces: [Face],
+  stay_at: Face?,
+  policy: Policy,
+  curves: [decay.Curve],
+) -> Face {
   proved require faces.all(face => is_open(piles, face))
   claim faces.has(result)
-  claim every other in faces { is_preferred(piles, result, other, policy, curves) }
+  claim if stay_at is some(current) and faces.has(current) {
+    result == current
+  } else {
+    every other in faces { is_preferred(piles, result, other, policy, curves) }
+  }
 
+  if stay_at is some(current) and faces.has(current) { return current }
   match policy {
     :hottest => hottest_face(piles, faces)
     :oldest => best_face(piles, faces, :bottom, layer => layer.delivery)

@@ -24,7 +24,7 @@ fn chosen(piles: [Pile], policy: Policy, hot_order: [Size] = []) -> Text {
     ],
   }
 
-  choice = choose(piles, hot_order, Blend([], 1), policy, 55, [curve]) else return "nothing"
+  choice = choose(piles, hot_order, Blend([], 1), none, policy, 55, [curve]) else return "nothing"
   "{choice.face.pile} {choice.face.end}{if choice.reason is :heat { " for heat" } else { "" }}"
 }
 
@@ -99,6 +99,7 @@ expect chosen([pile_of(:both, [])], each(Policy.all)) == "nothing"
 fn chosen_for_recipe(
   piles: [(Equipment, List<(Size, Size, Load, Celsius)>)],
   policy: Policy,
+  stay_at: Face? = none,
 ) -> Text {
   built = piles.map(((equipment, layers)) => {
     var stack = pile_of(equipment, [])
@@ -111,7 +112,7 @@ fn chosen_for_recipe(
 
   level = decay.Curve { points: [decay.Point { temperature: 0, rate: 0 }] }
   blend = Blend([Part { species: 1, percent: 100 }], 50)
-  choice = choose(built, [], blend, policy, 55, [level, level]) else return "nothing"
+  choice = choose(built, [], blend, stay_at, policy, 55, [level, level]) else return "nothing"
   "{choice.face.pile} {choice.face.end} {choice.reason}"
 }
 
@@ -153,4 +154,34 @@ test "the policy chooses among all the ends if the yard has no wanted layer" {
   (policy, face) = each((Policy.oldest, "0 top"), (:newest, "1 top"))
   expect chosen_for_recipe([(:top, [(0, 0, 90, 20)]), (:top, [(1, 0, 1, 20)])], policy)
     == "{face} off_recipe"
+}
+
+test "every policy stays at an end that the recipe allows" {
+  species: Size = each(0, 1)
+  end = each(End.all)
+  piles: List<(Equipment, List<(Size, Size, Load, Celsius)>)> = [
+    (:top, [(0, species, 10, 50)]),
+    (:both, [(1, species, 10, 20)]),
+    (:top, [(2, species, 10, 20)]),
+  ]
+
+  expect chosen_for_recipe(piles, each(Policy.all), Face { pile: 1, end })
+    == "1 {end} {if species == 1 { "wanted" } else { "off_recipe" }}"
+}
+
+test "the stay gives way to a wanted layer that's exposed elsewhere" {
+  expect chosen_for_recipe(
+    [(:top, [(0, 1, 10, 20), (1, 0, 1, 50)]), (:top, [(2, 1, 10, 20)])],
+    each(Policy.all),
+    Face { pile: 0, end: :top },
+  ) == "1 top wanted"
+}
+
+test "to uncover a wanted layer, the crew stays only if no other end is nearer to one" {
+  in_way: Load = each(10, 10.001)
+  expect chosen_for_recipe(
+    [(:top, [(0, 1, 10, 50), (1, 0, 10, 50)]), (:top, [(2, 1, 10, 20), (3, 0, in_way, 20)])],
+    each(Policy.all),
+    Face { pile: 1, end: :top },
+  ) == "{if in_way == 10 { 1 } else { 0 }} top off_recipe"
 }

@@ -50,7 +50,7 @@ pub fn simulate(plan: Plan, policy: Policy, warning: Celsius, last: Date) -> Run
   for at, day in plan.days {
     invariant logs.size == at and (at == 0 or plan.days[at - 1].date <= last)
     invariant rules.are_days_kept(plan, logs, warning)
-    invariant logs.all(log => follows_policy(log.stacked, log.cuts, policy, plan.curves))
+    invariant logs.all(log => follows_policy(log.stacked, log.cuts, policy, 0, plan.curves))
     invariant yard.piles == rules.piles_left(plan, logs)
     invariant yard.used == logs.sum(log => log.cuts.sum(cut => cut.chips.mass))
     invariant rules.is_count_due(plan, at, arrived)
@@ -64,7 +64,7 @@ pub fn simulate(plan: Plan, policy: Policy, warning: Celsius, last: Date) -> Run
     temperatures = yard.piles.map(each => each.temperature())
     hot_order = priority.hot_order(plan, day, temperatures, warning)
     var blend = Blend(plan.recipe_on(day.date), day.demand)
-    cuts = yard.feed(day.demand, edit blend, hot_order, policy, warning, plan.curves)
+    cuts = yard.feed(day.demand, edit blend, hot_order, policy, 0, warning, plan.curves)
     logs.push(DayLog {
       day,
       temperatures,

@@ -2,7 +2,7 @@
 import ./blend { Blend, share_in }
 import ./decay
 import ./pile { Layer, Pile, Site, share }
-import ./policy { Choice, Policy, has_hot_piles, is_hot }
+import ./policy { Choice, Face, Policy, has_hot_piles, is_hot }
 import ./units { Celsius, Load, Reading, Tonnes }
 
 // Chips that went to the mill from one layer, and where and why they were dug.
@@ -100,16 +100,32 @@ pub spec fn follows_order(piles: [Pile], cuts: [Cut], hot_order: [Size], warning
   }
 }
 
-// Each cut is at the face that heat, the recipe and the policy call for when its turn comes.
+// What the last of these cuts took from this face, since the crew last came to it.
+spec fn dug_since_coming(cuts: [Cut], face: Face) -> Tonnes {
+  last = cuts.last() else return 0
+  if last.choice.face != face { return 0 }
+  dug_since_coming(cuts[..cuts.size - 1], face) + last.chips.mass
+}
+
+// Where these cuts of one day leave the crew, if it hasn't yet dug the stay there.
+spec fn unfinished_stay(cuts: [Cut], stay: Load) -> Face? {
+  face = (try cuts.last()).choice.face
+  if dug_since_coming(cuts, face) < stay { face } else { none }
+}
+
+// Each cut is at the face that heat, the recipe, the stay and the policy call for when its turn
+// comes.
 pub spec fn follows_policy(
   piles: [Pile],
   cuts: [Cut],
   rule: Policy,
+  stay: Load,
   curves: [decay.Curve],
 ) -> Bool {
   every at, cut in cuts {
     found = after_cuts(piles, cuts[..at])
-    policy.is_right_choice(found, cut.choice, cut.blend_before, rule, curves)
+    stay_at = unfinished_stay(cuts[..at], stay)
+    policy.is_right_choice(found, cut.choice, cut.blend_before, stay_at, rule, curves)
   }
 }
 
@@ -147,13 +163,15 @@ pub spec fn follows_shares(piles: [Pile], cuts: [Cut], shares: Blend, demand: Lo
 
 // Digs for the mill, and returns the cuts in the order that they have to be made. Each pile in
 // `hot_order` is dug until its hot layers are out, and the policy fills the shares of `blend` after
-// that. Every cut is counted there.
+// that. Every cut is counted there. The crew starts at no end, and the policy keeps it at each one
+// until it has dug `stay` there.
 pub fn Yard.feed(
   edit self,
   demand: Load,
   edit blend: Blend,
   hot_order: [Size],
   rule: Policy,
+  stay: Load,
   warning: Celsius,
   curves: [decay.Curve],
 ) -> List<Cut> {
@@ -167,7 +185,7 @@ pub fn Yard.feed(
   // The cuts can be made in the order listed, and they're all that happened to the piles.
   claim can_follow(old @piles, result, warning) and @piles == after_cuts(old @piles, result)
   claim follows_order(old @piles, result, hot_order, warning)
-  claim follows_policy(old @piles, result, rule, curves)
+  claim follows_policy(old @piles, result, rule, stay, curves)
   claim follows_shares(old @piles, result, old blend, demand)
   claim is_blend_of(blend, old blend, result)
 
@@ -183,6 +201,7 @@ pub fn Yard.feed(
   }
 
   var cuts = List<Cut>(), needed = demand
+  var crew_at: Face? = none, dug_there: Tonnes = 0
   while needed > 0 {
     decreases needed.units
     invariant can_follow(old @piles, cuts, warning) and @piles == after_cuts(old @piles, cuts)
@@ -197,7 +216,11 @@ pub fn Yard.feed(
       every cut in cuts { is_hot(old @piles, cut.choice.face.pile, warning) }
     }
 
-    cut = @dig_next(needed, blend, hot_order, rule, warning, curves) else break
+    stay_at = if dug_there < stay { crew_at } else { none }
+    cut = @dig_next(needed, blend, hot_order, stay_at, rule, warning, curves) else break
+    if crew_at != cut.choice.face { dug_there = 0 }
+    crew_at = cut.choice.face
+    dug_there += cut.chips.mass
     needed -= cut.chips.mass
     blend.add(cut.chips.species, cut.chips.mass)
     cuts.push(cut)
@@ -211,6 +234,7 @@ fn Yard.dig_next(
   needed: Load,
   blend: Blend,
   hot_order: [Size],
+  stay_at: Face?,
   rule: Policy,
   warning: Celsius,
   curves: [decay.Curve],
@@ -226,7 +250,7 @@ fn Yard.dig_next(
   }
 
   claim if result is some(cut) {
-    policy.is_right_choice(old @piles, cut.choice, blend, rule, curves)
+    policy.is_right_choice(old @piles, cut.choice, blend, stay_at, rule, curves)
   }
 
   claim if result is some(cut) {
@@ -238,7 +262,7 @@ fn Yard.dig_next(
     if is_hot(@piles, at, warning) { is_hot(old @piles, at, warning) }
   }
 
-  choice = try policy.choose(@piles, hot_order, blend, rule, warning, curves)
+  choice = try policy.choose(@piles, hot_order, blend, stay_at, rule, warning, curves)
   limit = match choice.reason {
     :wanted => min(needed, blend.room_for(policy.exposed_layer(@piles, choice.face).species))
     :heat | :off_recipe => needed

@@ -16,9 +16,15 @@ fn yard_of(equipment: [Equipment], deliveries: [(Size, Load, Celsius)]) -> Yard 
 }
 
 // Returns each cut's delivery and mass. The warning is at 55 °C.
-fn Yard.fed(edit self, demand: Load, rule: Policy, hot_order: [Size] = []) -> List<(Size, Tonnes)> {
+fn Yard.fed(
+  edit self,
+  demand: Load,
+  rule: Policy,
+  hot_order: [Size] = [],
+  stay: Load = 0,
+) -> List<(Size, Tonnes)> {
   var blend = Blend([], demand)
-  @feed(demand, edit blend, hot_order, rule, 55, curves())
+  @feed(demand, edit blend, hot_order, rule, stay, 55, curves())
     .map(cut => (cut.chips.delivery, Tonnes(cut.chips.mass)))
 }
 
@@ -50,4 +56,25 @@ test "the books count decay in every pile" {
   yard.age(curves(), 20)
   _ = yard.fed(50, :oldest)
   expect [yard.delivered, yard.stored(), yard.used, yard.decayed] == [300, 247, 50, 3]
+}
+
+test "the layer that reaches the stay is dug whole, and is the last that the stay asks for" {
+  var yard = yard_of([:bottom, :bottom], [(0, 10, 20), (1, 10, 20), (0, 10, 20), (1, 10, 20)])
+  stay: Load = each(0, 10, 10.001, 1_000_000)
+  expect yard.fed(30, :oldest, stay: stay)
+    == if stay <= 10 { [(0, 10), (1, 10), (2, 10)] } else { [(0, 10), (2, 10), (1, 10)] }
+}
+
+test "the stay keeps no hot pile waiting" {
+  var yard = yard_of([:top, :top], [(0, 10, 20), (0, 10, 70), (1, 10, 20), (1, 10, 60)])
+  expect yard.fed(40, each(Policy.all), [0, 1], 100) == [(1, 10), (3, 10), (2, 10), (0, 10)]
+}
+
+// Heat takes the crew to the top, the bottom and the top again. `oldest` would rather dig the
+// bottom.
+test "the count starts again at the other end of a pile, and on coming back" {
+  var yard =
+    yard_of([:both], [(0, 10, 70), (0, 10, 20), (0, 10, 20), (0, 10, 20), (0, 10, 60), (0, 10, 80)])
+
+  expect yard.fed(50, :oldest, [0], 15) == [(5, 10), (0, 10), (4, 10), (3, 10), (1, 10)]
 }

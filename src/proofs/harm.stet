@@ -189,7 +189,7 @@ proof fn digging_heats_nothing(piles: [Pile], cuts: [Cut], warning: Celsius, fro
 spec fn is_dug_to_recipe(plan: Plan, log: DayLog, warning: Celsius, rule: Policy) -> Bool {
   rules.is_dug(log, warning)
     and rules.is_blended(log, plan)
-    and yard.follows_policy(log.stacked, log.cuts, rule, plan.curves)
+    and yard.follows_policy(log.stacked, log.cuts, rule, 0, plan.curves)
 }
 
 proof fn shares_are_not_overfilled(plan: Plan, log: DayLog, warning: Celsius, rule: Policy) {
