@@ -8,7 +8,7 @@ import ./plan { Plan }
 import ./policy { Face, Policy, has_hot_piles, is_hot, layer_at }
 import ./rules { is_buried, is_due, piles_left }
 import ./simulation { DayLog }
-import ./units { Celsius, Tonnes }
+import ./units { Celsius, Load, Tonnes }
 import ./yard { Cut, after_cuts, mass_from }
 
 pub spec fn is_harmless(plan: Plan, logs: [DayLog], warning: Celsius) -> Bool {
@@ -118,9 +118,15 @@ spec fn weight_by(plan: Plan, delivery: Int, days: Int) -> Tonnes {
   if is_due(plan, delivery, days) { plan.deliveries[delivery].mass } else { 0 }
 }
 
-pub proof fn rules_prevent_harm(plan: Plan, logs: [DayLog], warning: Celsius, rule: Policy) {
+pub proof fn rules_prevent_harm(
+  plan: Plan,
+  logs: [DayLog],
+  warning: Celsius,
+  rule: Policy,
+  stay: Load,
+) {
   require rules.are_days_kept(plan, logs, warning)
-  require logs.all(log => yard.follows_policy(log.stacked, log.cuts, rule, 0, plan.curves))
+  require logs.all(log => yard.follows_policy(log.stacked, log.cuts, rule, stay, plan.curves))
   claim is_harmless(plan, logs, warning)
 
   days_keep_traces(plan, logs, warning)
@@ -138,7 +144,7 @@ pub proof fn rules_prevent_harm(plan: Plan, logs: [DayLog], warning: Celsius, ru
   prove every log in logs {
     overfills_only_if_forced(log) and is_free_without_recipe(plan, log)
   } by {
-    shares_are_not_overfilled(plan, log, warning, rule)
-    one_share_wants_everything(plan, log, warning, rule)
+    shares_are_not_overfilled(plan, log, warning, rule, stay)
+    one_share_wants_everything(plan, log, warning, rule, stay)
   }
 }

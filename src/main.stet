@@ -10,13 +10,14 @@ import ./report
 import ./rules
 import ./simulation { Run }
 import ./summary
-import ./units { Celsius, Warning }
+import ./units { Celsius, Load, Warning }
 
 // Ages wood chip piles layer by layer, and plans how to dig them out.
 // YARD is a folder with piles.csv, decay.csv, weather.csv, demand.csv and deliveries.csv.
 // It may have a recipe.csv too.
 data Options {
   warning: Warning = 55,  // dig a pile first when it's over this many °C
+  stay: Load = 0,         // dig at least this much at one end before a policy moves the crew
   command: Command,
 }
 
@@ -30,7 +31,10 @@ data View {
   date: Date?,      // show only this day
 }
 
-Options is cli.Cli { warning as "--warning DEGREES", command as "COMMAND" }
+Options is cli.Cli {
+  warning as "--warning DEGREES", stay as "--stay TONNES", command as "COMMAND"
+}
+
 View is cli.Cli { policy as "--policy", date as "--date DATE" }
 
 fn read_plan(folder: Path) -> Plan {
@@ -54,10 +58,13 @@ fn read_optional_sheet(folder: Path, sheet: Sheet) -> Text? {
   if io.exists("{folder}/{sheet.file_name()}") { read_sheet(folder, sheet) } else { none }
 }
 
-// The run has the warning, the policy and the last day that the command line gave or implied.
-spec fn is_asked_for(run: Run, plan: Plan, warning: Celsius, view: View) -> Bool {
+// The run has the warning, the stay, the policy and the last day that the command line gave or
+// implied.
+spec fn is_asked_for(run: Run, plan: Plan, warning: Celsius, stay: Load, view: View) -> Bool {
   run.warning == warning
-    and run.policy == (view.policy else summary.recommended(summary.compare(plan, warning)).policy)
+    and run.stay == stay
+    and run.policy
+      == (view.policy else summary.recommended(summary.compare(plan, warning, stay)).policy)
     and every at, day in plan.days {
       (at < run.logs.size) == (day.date <= (view.date else day.date))
     }
@@ -65,9 +72,9 @@ spec fn is_asked_for(run: Run, plan: Plan, warning: Celsius, view: View) -> Bool
 
 // The recommendation is for the whole plan, so that a day's orders are the same with or
 // without --date.
-fn simulate_view(plan: Plan, warning: Celsius, view: View) -> Run {
+fn simulate_view(plan: Plan, warning: Celsius, stay: Load, view: View) -> Run {
   claim if succeeds {
-    rules.follows_plan(result, plan) and is_asked_for(result, plan, warning, view)
+    rules.follows_plan(result, plan) and is_asked_for(result, plan, warning, stay, view)
   }
 
   // Only a date outside the plan is refused.
@@ -80,24 +87,25 @@ fn simulate_view(plan: Plan, warning: Celsius, view: View) -> Run {
     fail cli.invalid("chippile", "--date must be from {plan.first_date()} to {plan.last_date()}")
   }
 
-  chosen = view.policy else summary.recommended(summary.compare(plan, warning)).policy
-  simulation.simulate(plan, chosen, warning, last)
+  chosen = view.policy else summary.recommended(summary.compare(plan, warning, stay)).policy
+  simulation.simulate(plan, chosen, warning, stay, last)
 }
 
 fn run(options: Options) -> Text {
   // Each report is of the plan that was read, and of what the command line asked for.
-  claim before report.comparison(shown, limit, summaries) {
+  claim before report.comparison(shown, limit, stay, summaries) {
     last read_plan returned read
       and identical(read, shown)
       and limit == units.in_full(options.warning)
-      and summaries == summary.compare(shown, limit)
+      and stay == options.stay
+      and summaries == summary.compare(shown, limit, stay)
   }
 
   claim before report.orders(shown, simulated, first) {
     last read_plan returned read
       and identical(read, shown)
       and options.command is :orders(_, view)
-      and is_asked_for(simulated, shown, units.in_full(options.warning), view)
+      and is_asked_for(simulated, shown, units.in_full(options.warning), options.stay, view)
       and first == (view.date else shown.days[0].date)
   }
 
@@ -105,22 +113,23 @@ fn run(options: Options) -> Text {
     last read_plan returned read
       and identical(read, shown)
       and options.command is :piles(_, view)
-      and is_asked_for(simulated, shown, units.in_full(options.warning), view)
+      and is_asked_for(simulated, shown, units.in_full(options.warning), options.stay, view)
   }
 
   warning = units.in_full(options.warning)
   match options.command {
     :compare(folder) => {
       plan = read_plan(folder.path())
-      report.comparison(plan, warning, summary.compare(plan, warning))
+      report.comparison(plan, warning, options.stay, summary.compare(plan, warning, options.stay))
     }
     :orders(folder, view) => {
       plan = read_plan(folder.path())
-      report.orders(plan, simulate_view(plan, warning, view), view.date else plan.first_date())
+      simulated = simulate_view(plan, warning, options.stay, view)
+      report.orders(plan, simulated, view.date else plan.first_date())
     }
     :piles(folder, view) => {
       plan = read_plan(folder.path())
-      report.piles(plan, simulate_view(plan, warning, view))
+      report.piles(plan, simulate_view(plan, warning, options.stay, view))
     }
   }
 }

@@ -784,3 +784,26 @@ test "compare has the column even if no recipe holds during the plan" with scena
   expect lines[2].ends_with("mill short, t  off recipe, t")
   expect lines[3].ends_with(" 19.994          0.000")
 }
+
+test "every report's first line ends with the stay" with scenarios {
+  report = report_on(small_yard(), "{each(every_command)} --stay 0.001")
+  expect report.lines()[0].ends_with(", with a warning over 55.0 °C and a stay of 0.001 t")
+}
+
+test "a stay of 0 changes no report" with scenarios {
+  command = each(every_command)
+  with_yard(() => {
+    expect run_command("{command} --stay 0") == run_command(command)
+  })
+}
+
+test "a stay is from 0 to 1,000,000 t, to the kilogram" with scenarios {
+  stay = each("0.0005", "-0.001", "1000000.001", "99999999999999999999", "1,000", "long")
+  outcome = run_on(small_yard(), "{each(every_command)} --stay {stay}")
+  expect outcome.exit_code == 2 and outcome.stdout == "" and outcome.stderr.contains("--stay")
+}
+
+test "the help describes the stay" with scenarios {
+  command = each("", "compare ", "orders ", "piles ")
+  expect report_on(small_yard(), "{command}--help").contains("--stay TONNES")
+}

@@ -8,7 +8,7 @@ import ./policy { Reason }
 import ./rules
 import ./simulation { DayLog, Run }
 import ./summary { Summary }
-import ./units { Celsius, Tonnes }
+import ./units { Celsius, Load, Tonnes }
 import ./yard { Cut }
 
 fn amount(mass: Tonnes) -> Text { mass.text().with_commas() }
@@ -18,11 +18,12 @@ fn percent(part: Tonnes, whole: Tonnes) -> Text {
   if whole == 0 { "-" } else { "{(100.0 * F64(part) / F64(whole)).to_fixed(2)}%" }
 }
 
-fn period(plan: Plan, warning: Celsius) -> Text {
-  "{plan.first_date()} to {plan.last_date()}, with a warning over {degrees(warning)}"
+fn settings(warning: Celsius, stay: Load) -> Text {
+  text = "with a warning over {degrees(warning)}"
+  if stay > 0 { "{text} and a stay of {amount(stay)} t" } else { text }
 }
 
-pub fn comparison(plan: Plan, warning: Celsius, summaries: [Summary]) -> Text {
+pub fn comparison(plan: Plan, warning: Celsius, stay: Load, summaries: [Summary]) -> Text {
   var risks: List<List<Text>> = [
     [
       "policy", "fiber lost, t", "of delivered", "peak", "hot pile-days", "degree-days",
@@ -59,7 +60,7 @@ pub fn comparison(plan: Plan, warning: Celsius, summaries: [Summary]) -> Text {
   alignments: List<unicode.Align> = [:left, :right, :right, :right, :right, :right, :right, :right]
   best = summary.recommended(summaries).policy
   [
-    "Reclaim policies from {period(plan, warning)}\n",
+    "Reclaim policies from {plan.first_date()} to {plan.last_date()}, {settings(warning, stay)}\n",
     unicode.format_table(risks, alignments),
     unicode.format_table(books, alignments),
     "Recommended: {best} (fewest degree-days over the warning, then least fiber lost)\n",
@@ -105,7 +106,7 @@ table reach(equipment: Equipment) -> Str {
 }
 
 fn terms(run: Run) -> Text {
-  "under the {run.policy} policy, with a warning over {degrees(run.warning)}"
+  "under the {run.policy} policy, {settings(run.warning, run.stay)}"
 }
 
 fn balance(run: Run) -> Text {

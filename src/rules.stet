@@ -8,7 +8,9 @@ import ./yard
 
 pub spec fn follows_plan(run: Run, plan: Plan) -> Bool {
   are_days_kept(plan, run.logs, run.warning)
-    and run.logs.all(log => yard.follows_policy(log.stacked, log.cuts, run.policy, 0, plan.curves))
+    and run.logs.all(
+      log => yard.follows_policy(log.stacked, log.cuts, run.policy, run.stay, plan.curves)
+    )
     and run.yard.piles == piles_left(plan, run.logs)
     and run.yard.delivered == mass_due(plan, run.logs.size)
     and run.yard.used == run.logs.sum(log => log.cuts.sum(cut => cut.chips.mass))

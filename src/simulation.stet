@@ -7,7 +7,7 @@ import ./plan { Day, Plan }
 import ./policy { Policy }
 import ./priority
 import ./rules
-import ./units { Celsius, Tonnes }
+import ./units { Celsius, Load, Tonnes }
 import ./yard { Cut, Yard, follows_policy }
 
 pub data DayLog {
@@ -28,15 +28,15 @@ pub fn DayLog.fed(self) -> Tonnes { @cuts.sum(cut => cut.chips.mass) }
 pub fn DayLog.shortfall(self) -> Tonnes { @day.demand - @fed() }
 
 // `yard` is as it was left after the last day's digging.
-pub data Run { policy: Policy, warning: Celsius, logs: List<DayLog>, yard: Yard }
+pub data Run { policy: Policy, warning: Celsius, stay: Load, logs: List<DayLog>, yard: Yard }
 
 // Each day, the stored chips age, the deliveries are stacked, and then the mill is fed. Aging comes
 // first so that the run doesn't end with heat that no day's temperatures would show.
-pub fn simulate(plan: Plan, policy: Policy, warning: Celsius, last: Date) -> Run {
+pub fn simulate(plan: Plan, policy: Policy, warning: Celsius, stay: Load, last: Date) -> Run {
   claim terminates
   claim rules.follows_plan(result, plan)
   claim harm.is_harmless(plan, result.logs, warning)
-  claim result.policy == policy and result.warning == warning
+  claim result.policy == policy and result.warning == warning and result.stay == stay
 
   // It covers each day up to `last`, and no others.
   claim every at, day in plan.days { (at < result.logs.size) == (day.date <= last) }
@@ -50,7 +50,7 @@ pub fn simulate(plan: Plan, policy: Policy, warning: Celsius, last: Date) -> Run
   for at, day in plan.days {
     invariant logs.size == at and (at == 0 or plan.days[at - 1].date <= last)
     invariant rules.are_days_kept(plan, logs, warning)
-    invariant logs.all(log => follows_policy(log.stacked, log.cuts, policy, 0, plan.curves))
+    invariant logs.all(log => follows_policy(log.stacked, log.cuts, policy, stay, plan.curves))
     invariant yard.piles == rules.piles_left(plan, logs)
     invariant yard.used == logs.sum(log => log.cuts.sum(cut => cut.chips.mass))
     invariant rules.is_count_due(plan, at, arrived)
@@ -64,7 +64,7 @@ pub fn simulate(plan: Plan, policy: Policy, warning: Celsius, last: Date) -> Run
     temperatures = yard.piles.map(each => each.temperature())
     hot_order = priority.hot_order(plan, day, temperatures, warning)
     var blend = Blend(plan.recipe_on(day.date), day.demand)
-    cuts = yard.feed(day.demand, edit blend, hot_order, policy, 0, warning, plan.curves)
+    cuts = yard.feed(day.demand, edit blend, hot_order, policy, stay, warning, plan.curves)
     logs.push(DayLog {
       day,
       temperatures,
@@ -77,8 +77,8 @@ pub fn simulate(plan: Plan, policy: Policy, warning: Celsius, last: Date) -> Run
   }
 
   proof rules.mass_due_is_of_the_first(plan, logs.size, arrived)
-  proof harm.rules_prevent_harm(plan, logs, warning, policy)
-  Run { policy, warning, logs, yard }
+  proof harm.rules_prevent_harm(plan, logs, warning, policy, stay)
+  Run { policy, warning, stay, logs, yard }
 }
 
 // Stacks the deliveries of the day at this position, which begin at `first`. Returns where the next

@@ -31,7 +31,7 @@ fn pine(day: Int, mass: Load, temperature: Reading? = none, pile: Size = 0) -> D
 
 test "chips can be dug on the day that they arrive, and age from the next" {
   plan = plan_of(:top, 0.1, [pine(11, 1700)], [5, 100, 0])
-  run = simulate(plan, :oldest, 55, june(12))
+  run = simulate(plan, :oldest, 55, 0, june(12))
   expect run.logs.map(log => log.fed()) == [0, 100, 0]
   expect run.logs.map(log => log.shortfall()) == [5, 0, 0]
   expect run.logs.map(log => log.temperatures[0]) == [none, some(20), some(23.171)]
@@ -39,19 +39,19 @@ test "chips can be dug on the day that they arrive, and age from the next" {
 }
 
 test "opening stock starts with the mass and the temperature that were given" {
-  run = simulate(plan_of(:top, 0.1, [pine(1, 500, 48)], [0]), :oldest, 55, june(10))
+  run = simulate(plan_of(:top, 0.1, [pine(1, 500, 48)], [0]), :oldest, 55, 0, june(10))
   expect run.logs[0].temperatures[0] == 48 and run.yard.stored() == 500
 }
 
 test "a run can stop early" {
   plan = plan_of(:top, 0, [pine(10, 50), pine(12, 70)], [1, 1, 1])
-  run = simulate(plan, :oldest, 55, june(11))
+  run = simulate(plan, :oldest, 55, 0, june(11))
   expect run.logs.size == 2 and run.yard.delivered == 50
 }
 
 test "the largest demand is met from the largest deliveries" {
   plan = plan_of(:bottom, 0, [pine(10, 1_000_000), pine(10, 999_999.999)], [1_000_000, 1_000_000])
-  run = simulate(plan, each(Policy.all), 55, june(11))
+  run = simulate(plan, each(Policy.all), 55, 0, june(11))
   expect run.logs.map(log => log.fed()) == [1_000_000, 999_999.999]
   expect run.logs.map(log => log.shortfall()) == [0, 0.001]
 }
@@ -60,13 +60,13 @@ test "a pile comes first from a thousandth of a degree over the run's warning" {
   warning: Reading = each(-5, 55, 120)
   over: Celsius = each(0, 0.001)
   plan = plan_of(:top, 0, [pine(10, 9, -10), pine(10, 9, warning + over, 1)], [1])
-  choice = simulate(plan, :oldest, warning, june(10)).logs[0].cuts[0].choice
+  choice = simulate(plan, :oldest, warning, 0, june(10)).logs[0].cuts[0].choice
   expect (choice.face.pile, choice.reason is :heat) == if over > 0 { (1, true) } else { (0, false) }
 }
 
 test "deliveries are stacked in order on their own piles, and an empty truck makes no layer" {
   deliveries = [pine(11, 4), pine(10, 1, none, 1), pine(10, 0), pine(2, 2, 30), pine(10, 3)]
-  run = simulate(plan_of(:top, 0, deliveries, [0, 0]), :oldest, 55, june(11))
+  run = simulate(plan_of(:top, 0, deliveries, [0, 0]), :oldest, 55, 0, june(11))
   expect run.yard.piles.map(each => each.layers.map(layer => "{layer.mass}").join(" "))
     == ["2.000 3.000 4.000", "1.000"]
 }
@@ -85,7 +85,7 @@ test "every delivery is booked, and none is fed early or for more than it weighe
   })
 
   plan = plan_of(equipment, rate, deliveries, demands)
-  run = simulate(plan, policy, 55, plan.last_date())
+  run = simulate(plan, policy, 55, 0, plan.last_date())
   expect run.yard.delivered == deliveries.sum(delivery => delivery.mass)
   var left = plan.deliveries.map(delivery => Tonnes(delivery.mass))
   for log in run.logs {
@@ -132,7 +132,7 @@ test "no day goes on lifting fresh chips while a hot pile that they can't cover 
   demand: FewTonnes,
 ) {
   plan = warm_yard(equipment, stock, fresh, demand)
-  run = simulate(plan, each(Policy.all), 55, june(10))
+  run = simulate(plan, each(Policy.all), 55, 0, june(10))
   lifted = run.logs[0].cuts.filter(cut => {
     plan.deliveries[cut.chips.delivery].date == june(10) and equipment[cut.choice.face.pile] == :top
   })
@@ -151,7 +151,7 @@ test "a day's digging for heat visits no pile twice" (
   fresh: [Truck; 3],
 ) {
   plan = warm_yard(equipment, stock, fresh, 6)
-  cuts = simulate(plan, each(Policy.all), 55, june(10)).logs[0].cuts
+  cuts = simulate(plan, each(Policy.all), 55, 0, june(10)).logs[0].cuts
   var visits = cuts.filter(cut => cut.choice.reason is :heat).map(cut => cut.choice.face.pile)
   visits.dedup()
   expect visits.size == Set.of(visits).size
@@ -177,8 +177,8 @@ test "a recipe changes neither the cuts for heat nor how much the mill gets" (
   bound = Plan { ..free, recipes: some([Recipe { from: june(10), parts }]) }
   policy = each(Policy.all)
   warning: Celsius = each(55, 58)
-  without = simulate(free, policy, warning, june(10)).logs[0]
-  log = simulate(bound, policy, warning, june(10)).logs[0]
+  without = simulate(free, policy, warning, 0, june(10)).logs[0]
+  log = simulate(bound, policy, warning, 0, june(10)).logs[0]
   expect heat_cuts(log) == heat_cuts(without) and log.fed() == without.fed()
 }
 

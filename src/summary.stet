@@ -4,7 +4,7 @@ part proofs/summary
 import ./plan { Plan }
 import ./policy { Policy }
 import ./simulation { DayLog, Run }
-import ./units { Celsius, Tenths, Tonnes }
+import ./units { Celsius, Load, Tenths, Tonnes }
 
 pub data Summary {
   policy: Policy,
@@ -77,12 +77,14 @@ pub fn summarize(run: Run) -> Summary {
 }
 
 // Runs the whole plan under each policy.
-pub fn compare(plan: Plan, warning: Celsius) -> List<Summary> {
+pub fn compare(plan: Plan, warning: Celsius, stay: Load) -> List<Summary> {
   claim result.size == Policy.all.size and every at, policy in Policy.all {
-    result[at].scores(simulation.simulate(plan, policy, warning, plan.last_date()))
+    result[at].scores(simulation.simulate(plan, policy, warning, stay, plan.last_date()))
   }
 
-  Policy.all.map(policy => summarize(simulation.simulate(plan, policy, warning, plan.last_date())))
+  Policy.all.map(
+    policy => summarize(simulation.simulate(plan, policy, warning, stay, plan.last_date()))
+  )
 }
 
 // Heat risk counts before fiber, since a fire costs more than decay.

@@ -14,7 +14,7 @@ fn still_yard(deliveries: Str) -> Plan {
 // The mill asks for 150, 0 and 250 t. South is emptied on the first day, and North on the third.
 test "heat risk counts each pile on each day that it's over the warning" {
   plan = still_yard("A,2027-06-01,pine,North,200,57.01\nB,2027-06-01,pine,South,150,60")
-  expect compare(plan, 55)[0] == Summary {
+  expect compare(plan, 55, 0)[0] == Summary {
     policy: :oldest,
     delivered: 350,
     used: 350,
@@ -27,15 +27,15 @@ test "heat risk counts each pile on each day that it's over the warning" {
     degree_days: 11.1,  // 5 + 3 × 2.01, rounded up
   }
 
-  expect compare(plan, 60).all(each => each.hot_pile_days == 0 and each.degree_days == 0)
+  expect compare(plan, 60, 0).all(each => each.hot_pile_days == 0 and each.degree_days == 0)
 }
 
 test "a yard with no chips has no peak, and is short of everything" {
-  expect compare(still_yard(""), 55).all(each => each.peak is none and each.shortfall == 400)
+  expect compare(still_yard(""), 55, 0).all(each => each.peak is none and each.shortfall == 400)
 }
 
 test "the recommendation goes by heat risk, then by fiber, and then by the order of the list" {
-  base = compare(still_yard(""), 55)[0]
+  base = compare(still_yard(""), 55, 0)[0]
   summaries = [
     Summary { ..base, policy: :oldest, degree_days: 9, decayed: 1 },
     Summary { ..base, policy: :newest, degree_days: 2, decayed: 8 },

@@ -186,18 +186,36 @@ proof fn digging_heats_nothing(piles: [Pile], cuts: [Cut], warning: Celsius, fro
   if from < to { digging_heats_nothing(piles, cuts, warning, from, to - 1) }
 }
 
-spec fn is_dug_to_recipe(plan: Plan, log: DayLog, warning: Celsius, rule: Policy) -> Bool {
+spec fn is_dug_to_recipe(
+  plan: Plan,
+  log: DayLog,
+  warning: Celsius,
+  rule: Policy,
+  stay: Load,
+) -> Bool {
   rules.is_dug(log, warning)
     and rules.is_blended(log, plan)
-    and yard.follows_policy(log.stacked, log.cuts, rule, 0, plan.curves)
+    and yard.follows_policy(log.stacked, log.cuts, rule, stay, plan.curves)
 }
 
-proof fn shares_are_not_overfilled(plan: Plan, log: DayLog, warning: Celsius, rule: Policy) {
-  require is_dug_to_recipe(plan, log, warning, rule)
+proof fn shares_are_not_overfilled(
+  plan: Plan,
+  log: DayLog,
+  warning: Celsius,
+  rule: Policy,
+  stay: Load,
+) {
+  require is_dug_to_recipe(plan, log, warning, rule, stay)
   claim overfills_only_if_forced(log)
 }
 
-proof fn one_share_wants_everything(plan: Plan, log: DayLog, warning: Celsius, rule: Policy) {
-  require is_dug_to_recipe(plan, log, warning, rule)
+proof fn one_share_wants_everything(
+  plan: Plan,
+  log: DayLog,
+  warning: Celsius,
+  rule: Policy,
+  stay: Load,
+) {
+  require is_dug_to_recipe(plan, log, warning, rule, stay)
   claim is_free_without_recipe(plan, log)
 }
