@@ -159,12 +159,13 @@ test "a day's digging for heat visits no pile twice" (
 
 type Half = Int where 0 <= it <= 50
 
-test "a recipe changes neither the cuts for heat nor how much the mill gets" (
+test "a recipe and a stay change neither the cuts for heat nor how much the mill gets" (
   equipment: [Equipment; 3],
   stock: [(Truck, NearWarning); 8],
   species: [OneOfThree; 8],
   percents: [Half; 2],
   demand: FewTonnes,
+  stay: FewTonnes,
 ) {
   var free = warm_yard(equipment, stock, [], demand)
   free.curves = List.filled(3, free.curves[0])
@@ -178,7 +179,7 @@ test "a recipe changes neither the cuts for heat nor how much the mill gets" (
   policy = each(Policy.all)
   warning: Celsius = each(55, 58)
   without = simulate(free, policy, warning, 0, june(10)).logs[0]
-  log = simulate(bound, policy, warning, 0, june(10)).logs[0]
+  log = simulate(bound, policy, warning, each(0, tonnes(stay)), june(10)).logs[0]
   expect heat_cuts(log) == heat_cuts(without) and log.fed() == without.fed()
 }
 

@@ -43,6 +43,11 @@ test "$(listed)" -eq "$(booked used)"
 test "$(grep -c ', dug from ' out)" = 6
 test "$(listed)" -eq "$(booked stored)"
 
+# With no hot pile, only the day's last order is short of the stay, so 1,480 t takes at most eight.
+"$PROGRAM" orders . --policy hottest --warning 300 --stay 200 > out
+test "$(listed)" -eq $((3620 * 1480 * 1000))
+test "$(grep -c '^  9\. Dig ' out)" = 0
+
 # A last day that digs out the whole yard lists every one of its thousands of layers.
 sed '$s/,1480$/,1000000/' demand.csv > raised
 mv raised demand.csv

@@ -180,7 +180,13 @@ def off_recipe(log):
     return sum(max(fed_to(share, shares, log["cuts"]) - asked, 0) for share, asked in shares.items())
 
 
-def next_face(stacks, piles, curves, policy, hot_pile, room):
+def unfinished_stay(cuts, stay):
+    """Returns the end where the day's cuts leave the crew, if it has dug less than the stay since it came there."""
+    for face, visit in itertools.groupby(reversed(cuts), lambda cut: cut[0][:2]):
+        return face if mass(chips for _, chips in visit) < stay else None
+
+
+def next_face(stacks, piles, curves, policy, hot_pile, room, stay_at):
     """`room` gives what a layer's share still lacks."""
     def layers_from(face):
         return stacks[face[0]][:: 1 if face[1] == "bottom" else -1]
@@ -194,6 +200,7 @@ def next_face(stacks, piles, curves, policy, hot_pile, room):
     least = min(map(in_the_way, faces))
     if not is_hot:
         faces = [face for face in faces if in_the_way(face) == least]
+        faces = [face for face in faces if face == stay_at] or faces
     target = hot_pile or max((name for name, _ in faces), key=lambda name: peak(stacks[name]))
 
     def rank(face):
@@ -211,7 +218,7 @@ def next_face(stacks, piles, curves, policy, hot_pile, room):
     return *min(faces, key=rank), TOO_HOT if is_hot else OFF_RECIPE if least else ""
 
 
-def simulate(piles, curves, days, deliveries, recipes, policy, warning):
+def simulate(piles, curves, days, deliveries, recipes, policy, warning, stay):
     """Returns a record of each day. Temperatures are in thousandths of a degree."""
     stacks = {name: [] for name in piles}
     logs, delivered, decayed, used = [], 0, 0, 0
@@ -235,7 +242,8 @@ def simulate(piles, curves, days, deliveries, recipes, policy, warning):
         while wanted and any(stacks.values()):
             while waiting and not (stacks[waiting[0]] and peak(stacks[waiting[0]]) > warning):
                 waiting.pop(0)
-            name, end, remark = next_face(stacks, piles, curves, policy, waiting[0] if waiting else None, room)
+            hot_pile = waiting[0] if waiting else None
+            name, end, remark = next_face(stacks, piles, curves, policy, hot_pile, room, unfinished_stay(cuts, stay))
             layer = stacks[name][0 if end == "bottom" else -1]
             kg = min(wanted, layer["kg"], wanted if remark else room(layer))
             cuts.append(((name, end, remark), dict(layer, kg=kg)))
@@ -273,8 +281,12 @@ def balance_line(log):
     return "So far: {} t delivered = {} stored + {} used + {} decayed".format(*map(tonnes, log["books"]))
 
 
-def orders_lines(logs, deliveries, policy, warning):
-    yield f"Digging orders under the {policy} policy, with a warning over {degrees(warning)}"
+def settings(warning, stay):
+    return f"with a warning over {degrees(warning)}" + (f" and a stay of {tonnes(stay)} t" if stay else "")
+
+
+def orders_lines(logs, deliveries, policy, warning, stay):
+    yield f"Digging orders under the {policy} policy, {settings(warning, stay)}"
     for log in logs:
         yield f"{date(log['day'])}: the mill needs {tonnes(log['demand'])} t"
         for name, temperature in log["peaks"].items():
@@ -297,8 +309,8 @@ def orders_lines(logs, deliveries, policy, warning):
     yield balance_line(logs[-1])
 
 
-def piles_lines(log, piles, policy, warning):
-    yield f"Piles after the digging on {date(log['day'])}, under the {policy} policy, with a warning over {degrees(warning)}"
+def piles_lines(log, piles, policy, warning, stay):
+    yield f"Piles after the digging on {date(log['day'])}, under the {policy} policy, {settings(warning, stay)}"
     for name, layers in log["stacks"].items():
         reach = "either end" if piles[name]["ends"] == "both" else "the " + piles[name]["ends"]
         if layers:
@@ -322,8 +334,8 @@ def recommended(runs, warning):
     return min(POLICIES, key=lambda policy: (tenths(sum(excesses(runs[policy], warning))), runs[policy][-1]["books"][3]))
 
 
-def comparison_lines(runs, last_day, warning, has_recipes):
-    yield f"Reclaim policies from {date(0)} to {date(last_day)}, with a warning over {degrees(warning)}"
+def comparison_lines(runs, last_day, warning, stay, has_recipes):
+    yield f"Reclaim policies from {date(0)} to {date(last_day)}, {settings(warning, stay)}"
     yield "policy fiber lost, t of delivered peak hot pile-days degree-days mill short, t" + (" off recipe, t" if has_recipes else "")
     for policy, logs in runs.items():
         delivered, _, _, decayed = logs[-1]["books"]
@@ -339,7 +351,7 @@ def comparison_lines(runs, last_day, warning, has_recipes):
     yield f"Recommended: {recommended(runs, warning)} (fewest degree-days over the warning, then least fiber lost)"
 
 
-def check(seed, draw_yard, scale, warning, has_recipes=False):
+def check(seed, draw_yard, scale, warning, has_recipes=False, stay=0):
     rng = random.Random(seed)
     yard = piles, curves, days, deliveries = draw_yard(rng, scale)
     recipes = random_recipes(rng, curves, days) if has_recipes else []
@@ -349,21 +361,23 @@ def check(seed, draw_yard, scale, warning, has_recipes=False):
         arguments = [os.environ["PROGRAM"], *command.split(), "."]
         if warning != USUAL_WARNING:
             arguments += ["--warning", str(warning / 1000)]
+        if stay:
+            arguments += ["--stay", str(stay / 1000)]
         output = subprocess.run(arguments, check=True, capture_output=True, encoding="utf-8").stdout
         printed = [" ".join(line.split()) for line in output.splitlines() if line]
         for found, wanted in itertools.zip_longest(printed, lines):
             assert found == wanted, f"seed {seed}, {command}:\nprinted: {found}\n  model: {wanted}"
 
-    runs = {policy: simulate(*yard, recipes, policy, warning) for policy in POLICIES}
-    expect("compare", comparison_lines(runs, len(days) - 1, warning, has_recipes))
+    runs = {policy: simulate(*yard, recipes, policy, warning, stay) for policy in POLICIES}
+    expect("compare", comparison_lines(runs, len(days) - 1, warning, stay, has_recipes))
     best = recommended(runs, warning)
     for policy, option in [(best, ""), *((policy, f"--policy {policy}") for policy in POLICIES)]:
         logs = runs[policy]
-        expect(f"orders {option}", orders_lines(logs, deliveries, policy, warning))
-        expect(f"piles {option}", piles_lines(logs[-1], piles, policy, warning))
+        expect(f"orders {option}", orders_lines(logs, deliveries, policy, warning, stay))
+        expect(f"piles {option}", piles_lines(logs[-1], piles, policy, warning, stay))
         log = rng.choice(logs)
-        expect(f"orders {option} --date {date(log['day'])}", orders_lines([log], deliveries, policy, warning))
-        expect(f"piles {option} --date {date(log['day'])}", piles_lines(log, piles, policy, warning))
+        expect(f"orders {option} --date {date(log['day'])}", orders_lines([log], deliveries, policy, warning, stay))
+        expect(f"piles {option} --date {date(log['day'])}", piles_lines(log, piles, policy, warning, stay))
 
 
 for seed in range(40):
@@ -376,3 +390,11 @@ for seed in range(88, 128):
     check(seed, mixed_yard, 1, USUAL_WARNING, has_recipes=True)
 for seed in range(128, 148):
     check(seed, random_yard, [1, 1000][seed % 2], USUAL_WARNING, has_recipes=True)
+
+# The crowded and the mixed yards have layers that often come to just these stays.
+for seed in range(148, 160):
+    check(seed, random_yard, 1, USUAL_WARNING, has_recipes=seed % 2, stay=[30, 200_000, 1_000_000_000][seed % 3])
+for seed in range(160, 172):
+    check(seed, crowded_yard, 1, [USUAL_WARNING, 60_000][seed % 2], stay=[20_000, 20_001, 40_000][seed % 3])
+for seed in range(172, 208):
+    check(seed, mixed_yard, 1, USUAL_WARNING, has_recipes=seed % 3, stay=[20_000, 20_001, 40_000, 100_000][seed % 4])
