@@ -11,7 +11,7 @@ import ./simulation { DayLog }
 import ./units { Celsius, Load, Tonnes }
 import ./yard { Cut, after_cuts, mass_from }
 
-pub spec fn is_harmless(plan: Plan, logs: [DayLog], warning: Celsius) -> Bool {
+pub spec fn is_harmless(plan: Plan, logs: [DayLog], warning: Celsius, stay: Load) -> Bool {
   is_traceable(plan, logs)
     and (every delivery: Int { is_not_overdrawn(plan, logs, delivery) })
     and every log in logs {
@@ -20,6 +20,32 @@ pub spec fn is_harmless(plan: Plan, logs: [DayLog], warning: Celsius) -> Bool {
     and every log in logs {
       overfills_only_if_forced(log) and is_free_without_recipe(plan, log)
     }
+    and every log in logs { leaves_early_only_if_forced(plan, log, warning, stay) }
+}
+
+// The crew came to a face for the cut at `from`, stayed there, and left it for the cut at `to`.
+spec fn is_visit(cuts: [Cut], from: Int, to: Int) -> Bool {
+  0 <= from < to < cuts.size
+    and (from == 0 or cuts[from - 1].choice.face != cuts[from].choice.face)
+    and (every at in from..to { cuts[at].choice.face == cuts[from].choice.face })
+    and cuts[to].choice.face != cuts[from].choice.face
+}
+
+// The crew leaves a face before it has dug the stay there only if the pile is empty, a pile is hot,
+// or the day has a recipe that rules the face out.
+spec fn leaves_early_only_if_forced(plan: Plan, log: DayLog, warning: Celsius, stay: Load) -> Bool {
+  every to, next in log.cuts {
+    every from in 0..to {
+      if is_visit(log.cuts, from, to) and log.cuts[from..to].sum(cut => cut.chips.mass) < stay {
+        piles = after_cuts(log.stacked, log.cuts[..to])
+        left = log.cuts[from].choice.face
+        (piles.get(left.pile) is some(each) and each.layers.is_empty())
+          or (any each in piles { each.is_over(warning) })
+          or (not plan.recipe_on(log.day.date).is_empty()
+            and not policy.qualifies(piles, left, next.choice.reason, next.blend_before))
+      }
+    }
+  }
 }
 
 // What the day's first `count` cuts left unfilled of the share that this species counts toward.
@@ -127,7 +153,7 @@ pub proof fn rules_prevent_harm(
 ) {
   require rules.are_days_kept(plan, logs, warning)
   require logs.all(log => yard.follows_policy(log.stacked, log.cuts, rule, stay, plan.curves))
-  claim is_harmless(plan, logs, warning)
+  claim is_harmless(plan, logs, warning, stay)
 
   days_keep_traces(plan, logs, warning)
   prove every delivery: Int { is_not_overdrawn(plan, logs, delivery) } by {
@@ -146,5 +172,9 @@ pub proof fn rules_prevent_harm(
   } by {
     shares_are_not_overfilled(plan, log, warning, rule, stay)
     one_share_wants_everything(plan, log, warning, rule, stay)
+  }
+
+  prove every log in logs { leaves_early_only_if_forced(plan, log, warning, stay) } by {
+    policy_keeps_the_stay(plan, log, warning, rule, stay)
   }
 }

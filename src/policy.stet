@@ -60,7 +60,7 @@ spec fn is_nearest_wanted(piles: [Pile], face: Face, blend: Blend) -> Bool {
 }
 
 // The recipe lets the policy choose this face, for a cut that has this reason.
-spec fn qualifies(piles: [Pile], face: Face, reason: Reason, blend: Blend) -> Bool {
+pub spec fn qualifies(piles: [Pile], face: Face, reason: Reason, blend: Blend) -> Bool {
   if reason is :wanted {
     exposes_wanted(piles, face, blend)
   } else {

@@ -35,7 +35,7 @@ pub data Run { policy: Policy, warning: Celsius, stay: Load, logs: List<DayLog>,
 pub fn simulate(plan: Plan, policy: Policy, warning: Celsius, stay: Load, last: Date) -> Run {
   claim terminates
   claim rules.follows_plan(result, plan)
-  claim harm.is_harmless(plan, result.logs, warning)
+  claim harm.is_harmless(plan, result.logs, warning, stay)
   claim result.policy == policy and result.warning == warning and result.stay == stay
 
   // It covers each day up to `last`, and no others.

@@ -101,7 +101,9 @@ pub spec fn follows_order(piles: [Pile], cuts: [Cut], hot_order: [Size], warning
 }
 
 // What the last of these cuts took from this face, since the crew last came to it.
-spec fn dug_since_coming(cuts: [Cut], face: Face) -> Tonnes {
+pub spec fn dug_since_coming(cuts: [Cut], face: Face) -> Tonnes {
+  claim result >= 0
+
   last = cuts.last() else return 0
   if last.choice.face != face { return 0 }
   dug_since_coming(cuts[..cuts.size - 1], face) + last.chips.mass
@@ -109,6 +111,9 @@ spec fn dug_since_coming(cuts: [Cut], face: Face) -> Tonnes {
 
 // Where these cuts of one day leave the crew, if it hasn't yet dug the stay there.
 spec fn unfinished_stay(cuts: [Cut], stay: Load) -> Face? {
+  // A stay of 0 never holds the crew, so the policy chooses afresh for every cut.
+  claim if stay == 0 { result is none }
+
   face = (try cuts.last()).choice.face
   if dug_since_coming(cuts, face) < stay { face } else { none }
 }
@@ -207,6 +212,8 @@ pub fn Yard.feed(
     invariant can_follow(old @piles, cuts, warning) and @piles == after_cuts(old @piles, cuts)
     invariant needed == demand - cuts.sum(cut => cut.chips.mass)
     invariant is_blend_of(blend, old blend, cuts)
+    invariant crew_at == cuts.last()?.choice.face
+    invariant if crew_at is some(face) { dug_there == dug_since_coming(cuts, face) }
     invariant every at: Int {
       if is_hot(@piles, at, warning) { is_hot(old @piles, at, warning) }
     }

@@ -1,5 +1,5 @@
 // Two inductions over the days, each with a lemma for aging, for stacking and for digging. Then
-// come the lemmas on the order of one day's hot piles, and on its shares.
+// come the lemmas on the order of one day's hot piles, on its shares, and on the stay.
 part of harm
 
 proof fn days_keep_traces(plan: Plan, logs: [DayLog], warning: Celsius) {
@@ -218,4 +218,37 @@ proof fn one_share_wants_everything(
 ) {
   require is_dug_to_recipe(plan, log, warning, rule, stay)
   claim is_free_without_recipe(plan, log)
+}
+
+proof fn policy_keeps_the_stay(
+  plan: Plan,
+  log: DayLog,
+  warning: Celsius,
+  rule: Policy,
+  stay: Load,
+) {
+  require is_dug_to_recipe(plan, log, warning, rule, stay)
+  claim leaves_early_only_if_forced(plan, log, warning, stay)
+
+  one_share_wants_everything(plan, log, warning, rule, stay)
+  prove every to in 0..log.cuts.size {
+    every from in 0..to {
+      if is_visit(log.cuts, from, to) {
+        yard.dug_since_coming(log.cuts[..to], log.cuts[from].choice.face)
+          == log.cuts[from..to].sum(cut => cut.chips.mass)
+      }
+    }
+  } by {
+    if is_visit(log.cuts, from, to) { visit_is_counted(log.cuts, from, to, to) }
+  }
+}
+
+proof fn visit_is_counted(cuts: [Cut], from: Int, to: Int, end: Int) {
+  require is_visit(cuts, from, to), from <= end <= to
+  claim yard.dug_since_coming(cuts[..end], cuts[from].choice.face)
+    == cuts[from..end].sum(cut => cut.chips.mass)
+
+  decreases end - from
+
+  if end > from { visit_is_counted(cuts, from, to, end - 1) }
 }
