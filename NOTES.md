@@ -26,8 +26,8 @@
 ## Other rules
 - A pile that's exactly at the warning temperature isn't over it. Temperatures are printed rounded up
   to a tenth, so a pile reads as over the warning exactly when it is.
-- While no pile is hot and the crew has dug the stay, the policy chooses afresh for each cut, so
-  `hottest` can move to another pile after every one.
+- While no pile is hot and the crew has dug the stay, the policy chooses afresh for each cut, so with
+  no stay `hottest` can move to another pile after every one.
 - The stay has no say in a cut for heat, so the crew may change ends at a hot pile at any time.
 - A recipe.csv that's a link to nothing is unreadable, and isn't taken for a missing one.
 - A recipe.csv with only its headings has no recipes, but still gives `compare` its last column.

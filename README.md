@@ -9,6 +9,7 @@ Build it with `stet build`, which writes tmp/main, and try it on the yard in exa
     tmp/main orders example                      # each day's orders, under the recommended policy
     tmp/main piles example --date 2027-06-07     # each pile's layers after that day's digging
     tmp/main compare example --warning 50        # the warning is 55 °C unless you set it
+    tmp/main orders example --stay 200           # have the crew dig 200 t at an end before it moves
 
 `orders` and `piles` both take `--policy` and `--date`. Each order lists the deliveries that it feeds
 to the mill, in the order that they're dug:
@@ -25,7 +26,7 @@ to the mill, in the order that they're dug:
 
 **If you follow the orders from day to day, pass `--policy`.** Nothing is saved between runs, and the
 recommendation may change as the plan is extended. The orders would then assume that the earlier days
-were dug under the new policy too.
+were dug under the new policy too. For the same reason, **pass the same `--stay` each time.**
 
 It exits with 1 for a mistake in a sheet, with 2 for a wrong command line or a file that can't be
 read, and with 3 if a report couldn't be written. A closed pipe ends it quietly, with 141.
@@ -57,7 +58,7 @@ deliveries of 0 t count as uses, whatever `--date` is. The report and the exit c
    in *hot pile-days*, and in *degree-days*, which add up the degrees over the warning.
 4. **The mill is fed,** a layer at a time. The piles that are over the warning come first, in the order
    given under [Hot piles](#hot-piles). While none is, the policy chooses, among the ends that any
-   [recipe](#recipes) allows:
+   [recipe](#recipes) allows, and keeps the crew at one for any [stay](#the-stay):
 
 | Policy | Digs |
 |-|-|
@@ -128,6 +129,30 @@ part in the recommendation, and doesn't change the exit code.
 A recipe has its limits. **A hot pile can take a whole day off the recipe.** And as above, the mill may
 have all that it needs before a wanted layer is uncovered. A species with its own pile is never covered.
 
+### The stay
+A policy that chooses afresh for each cut can move the loader after every truckload. So all three
+commands take `--stay TONNES`, from 0 to 1,000,000, to the kilogram. It's 0 unless you set it.
+
+While the crew has dug less than that at the end where it's working, every policy's choice is to stay
+there for the next layer. Once it has dug that much, or the pile is empty, the policy chooses afresh
+for each cut.
+- A pile's top and its bottom are different ends, even for its last layer.
+- Everything dug at an end since the crew came to it counts, for heat and off the recipe too. The count
+  starts again whenever the crew moves, even back to an end that it has left. It goes on if the policy
+  picks the same end.
+- The layer that reaches the stay isn't split there.
+- Each morning the crew is at no end.
+
+`compare` and the recommendation use the stay for all four policies. If it's above 0, each report's
+first line ends with it:
+
+    Digging orders under the hottest policy, with a warning over 55.0 °C and a stay of 200.000 t
+
+The stay has its limits. **Heat and a recipe come before the policy, so either can move the crew
+sooner.** Hot piles are dug just as they are with no stay. Under a recipe, the crew stays only while
+its end is one that the policy may choose: a wanted layer is exposed there, or none is exposed anywhere
+and no end has less in the way of one. So a recipe can still give a day many orders.
+
 ### The heat model
 The heat model is for planning, and is no substitute for probes. Each layer covers its pile's whole
 area and has one temperature, the chips are taken to be half water, and there's no freezing, boiling
@@ -163,9 +188,13 @@ Proved, for any yard and on every day:
   [Hot piles](#hot-piles), ties included. Which are buried is worked out from the plan's deliveries.
 - While any pile is over the warning, each cut is from the first in that order that's still over it,
   and is marked as being for heat, whatever the recipe.
-- Any other cut is at an end that the recipe allows, as under [Recipes](#recipes), and the policy
-  wouldn't rather dig another of those. It's marked as off the recipe just when no wanted layer is
-  exposed. With no recipe, every end that can be dug is allowed, and nothing is off the recipe.
+- Any other cut is at an end that the recipe allows, as under [Recipes](#recipes). It's at the crew's
+  own end if that's allowed and the stay, counted as under [The stay](#the-stay), isn't yet dug there.
+  Otherwise, and always with a stay of 0, the policy wouldn't rather dig another allowed end. It's
+  marked as off the recipe just when no wanted layer is exposed. With no recipe, every end that can be
+  dug is allowed, and nothing is off the recipe.
+- During a day, the crew leaves an end before it has dug the stay there only if the pile is empty, a
+  pile is over the warning, or the day has a recipe that rules that end out.
 - Each cut takes its whole layer, or else just what the mill still needs or, if it's of a wanted layer
   and not for heat, just what fills its share. So except for heat, no share is overfilled while a
   wanted layer is exposed.
@@ -179,11 +208,12 @@ Proved, for any yard and on every day:
 - The mass of the deliveries so far equals the stored, used and decayed mass, to the kilogram.
 
 Proved of the commands:
-- `orders` and `piles` are given a run with the warning, the policy and the last day that you asked
-  for. With no `--policy`, it's the recommended one. A date is refused only if it's outside the plan.
+- `orders` and `piles` are given a run with the warning, the stay, the policy and the last day that you
+  asked for. With no `--policy`, it's the recommended one. A date is refused only if it's outside the
+  plan.
 - Each policy's books, peak, hot pile-days, degree-days, shortfall and mass off the recipe are those of
-  its own run of the whole plan. None does better than the recommended one, by degree-days and then by
-  fiber lost.
+  its own run of the whole plan, with the stay that you asked for. None does better than the
+  recommended one, by degree-days and then by fiber lost.
 
 Checked on every run: the ranges of the numbers that are entered, that the days, the deliveries and the
 recipes are in date order, that no delivery comes after the last day, and that no recipe has a species
@@ -196,8 +226,8 @@ Only tested:
 - How ties between layers, ends and policies are broken, and between piles under `hottest`.
 - The `of delivered` column.
 - Wording the results, so that the printed text lists every cut and layer. test/reference.py compares
-  each word of the three reports with a separate model on 148 random yards, 60 of them with recipes.
-  test/large.sh and test/large_recipe.sh check that ten years of orders add up.
+  each word of the three reports with a separate model on 208 random yards. Of those, 90 have recipes
+  and 60 a stay. test/large.sh and test/large_recipe.sh check that ten years of orders add up.
 
 Ten years of 100 truckloads a day take about 10 seconds and 160 MB with a month's chips in the yard,
 and about 25 seconds with three months'. A cut may look at every layer in the yard. With a recipe of
