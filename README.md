@@ -172,59 +172,68 @@ temperature, and no heat goes into the ground. Its constants are round estimates
 | Time step | 1 day | |
 
 ## What's proved, and what's tested
-The proofs start from the plan that was read from the sheets, and stop at the days, piles and scores
-that are handed over to be printed. A run can't go on forever, but they don't rule out its stopping
-with an internal error. src/rules.stet and src/harm.stet state the main rules.
+The proofs hold for any yard and on every day. They begin after the sheets are read, and end before the
+results are printed. They take each layer's temperature as the heat model gives it, so they don't show
+that a real pile's heat is found. A run can't go on forever, but they don't rule out its stopping with
+an internal error. src/rules.stet and src/harm.stet state the main rules.
 
-Proved, for any yard and on every day:
+A *cut* is what's dug from one layer at one time, and is one line of an order.
+
+Proved of the piles and the books:
 - Each delivery is stacked whole, on its day, on top of its own pile.
-- Layers lie in the order that they arrived. In storage, each loses a day's decay at the rate for its
-  species and temperature, and is gone only when all of it has decayed.
-- A day's cuts can be made in the order listed. Each is from the layer that's exposed by then, at an
-  end that the pile's equipment can dig, and the next day starts from the piles that they leave.
-- A day's cuts account for exactly what each delivery lost to the mill that day. No delivery is fed
-  before it arrives, or for more than it weighed.
-- The day's order has just the piles that read over the warning, placed as under
-  [Hot piles](#hot-piles), ties included. Which are buried is worked out from the plan's deliveries.
-- While any pile is over the warning, each cut is from the first in that order that's still over it,
-  and is marked as being for heat, whatever the recipe.
-- Any other cut is at an end that the recipe allows, as under [Recipes](#recipes). It's at the crew's
-  own end if that's allowed and the stay, counted as under [The stay](#the-stay), isn't yet dug there.
-  Otherwise, and always with a stay of 0, the policy wouldn't rather dig another allowed end. It's
-  marked as off the recipe just when no wanted layer is exposed. With no recipe, every end that can be
-  dug is allowed, and nothing is off the recipe.
-- During a day, the crew leaves an end before it has dug the stay there only if the pile is empty, a
-  pile is over the warning, or the day has a recipe that rules that end out.
-- Each cut takes its whole layer, or else just what the mill still needs or, if it's of a wanted layer
-  and not for heat, just what fills its share. So except for heat, no share is overfilled while a
-  wanted layer is exposed.
-- A day's shares are those of the latest recipe that has begun, rounded as described, and they add up
-  to its demand. Its blend has what the cuts gave each share, and adds up to them.
-- A buried pile is never dug while a hot pile that isn't buried is waiting. Once the crew has left a
-  hot pile, it isn't sent back there for heat that day.
-- For heat, or under `hottest`, a pile is dug from the end with the least mass in the way of its
-  hottest layer, if there's a choice.
+- Layers lie in the order that they arrived. Each day, a stored layer decays at the rate for its
+  species and temperature. Aging removes it only when all of it has decayed.
+- A day's cuts can be made in the order listed. Each is from a layer that's exposed by then, at an end
+  that the pile's equipment can dig. The next day starts from the piles that they leave.
+- A day's cuts list exactly what the mill got from each delivery. No delivery is fed before it arrives,
+  or for more than it weighed.
 - The mill gets just the day's demand, or less only if the yard is left empty, whatever the recipe.
-- The mass of the deliveries so far equals the stored, used and decayed mass, to the kilogram.
+- The mass delivered so far equals the stored, used and decayed mass, to the kilogram.
+
+Proved of hot piles, whatever the policy, the recipe and the stay:
+- Each day, the piles that read over the warning are put in the order given under
+  [Hot piles](#hot-piles), ties included.
+- While any pile is over the warning, each cut is from the first in that order that's still over it,
+  and is marked as too hot.
+- That cut is from the end with the least mass in the way of the pile's hottest layer, if both ends can
+  be dug.
+- A buried pile is never dug while a hot pile that isn't buried is waiting.
+- Once the crew has left a hot pile, it isn't sent back there for heat that day.
+
+Proved of where the crew digs while no pile is hot:
+- The recipe comes first. Each cut is at an end that it allows, as under [Recipes](#recipes). With no
+  recipe, every end that can be dug is allowed.
+- The stay comes next. While its end is allowed, the crew stays until it has dug the stay there,
+  counted as under [The stay](#the-stay). So it leaves sooner only for an empty pile, a hot pile or a
+  recipe. A stay of 0 never holds it.
+- Otherwise the cut is at the policy's choice of the allowed ends. For `hottest`, that's in the hottest
+  pile that has one, and at the end nearest its heat if both are allowed.
+- A cut is marked as off the recipe just when no wanted layer is exposed. With no recipe, none is.
+
+Proved of how much is dug:
+- A day's shares are those of the latest recipe that has begun, rounded as under [Recipes](#recipes).
+  They add up to its demand.
+- A cut takes its whole layer, unless the mill needs less. A cut of a wanted layer also stops when its
+  share is full, unless it's for heat. So except for heat, no share is overfilled while a wanted layer
+  is exposed.
+- A day's blend shows what its cuts gave each share, and adds up to those cuts.
 
 Proved of the commands:
-- `orders` and `piles` are given a run with the warning, the stay, the policy and the last day that you
-  asked for. With no `--policy`, it's the recommended one. A date is refused only if it's outside the
-  plan.
-- Each policy's books, peak, hot pile-days, degree-days, shortfall and mass off the recipe are those of
-  its own run of the whole plan, with the stay that you asked for. None does better than the
-  recommended one, by degree-days and then by fiber lost.
+- `orders` and `piles` use the warning, the stay, the policy and the date that you asked for. With no
+  `--policy`, they use the recommended one. A date is refused only if it's outside the plan.
+- In `compare`, each policy's figures come from its own run of the whole plan, with the warning and the
+  stay that you asked for. No policy does better than the recommended one, by degree-days and then by
+  fiber lost.
 
-Checked on every run: the ranges of the numbers that are entered, that the days, the deliveries and the
-recipes are in date order, that no delivery comes after the last day, and that no recipe has a species
-twice or comes to more than 100.
+Checked on every run, once the sheets are read and sorted: the numbers are in range, the days, the
+deliveries and the recipes are in date order, no delivery comes after the last day, and no recipe has a
+species twice or comes to more than 100.
 
 Only tested:
 - Reading the sheets and the command line, and the notes on unused species.
-- How a layer's temperature changes from day to day. The proofs take it as it's worked out, so they
-  don't show that a real pile's heat is found. The heat flow is compared with an exact solution.
+- How a layer's temperature changes from day to day. The heat flow is compared with an exact solution.
 - How ties between layers, ends and policies are broken, and between piles under `hottest`.
-- The `of delivered` column.
+- The `of delivered` column in `compare`.
 - Wording the results, so that the printed text lists every cut and layer. test/reference.py compares
   each word of the three reports with a separate model on 208 random yards. Of those, 90 have recipes
   and 60 a stay. test/large.sh and test/large_recipe.sh check that ten years of orders add up.
