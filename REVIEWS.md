@@ -47,3 +47,45 @@ Each of these could hurt a user, but breaks no rule. The worst is first.
    dug that day. It was rare in the ten-year yards: at that stay, one day had more than ten orders.
 6. **A recipe under another name is ignored with no warning.** That includes Recipe.csv, on a disk that
    tells capitals apart. The only sign is that the reports have no blend.
+
+## 2027-01-07, a second look after `--stay`
+**No bug found.** This looked where the review above didn't. It didn't check what README.md calls proved.
+
+### What was tried
+- 500 random yards of 30 to 120 days, most with recipes. A day's orders stayed the same with `--date`,
+  with the plan cut off after it, with the demand, weather and decay rows shuffled, with an empty pile
+  and hot 0 t loads added, and with every date moved, as far as 1969 and 9967. A separate script worked
+  out each Blend line from the printed cuts, and `compare`'s hot days, shortfall and off-recipe mass
+  from the orders. All agreed.
+- What spreadsheets and databases export: `NA`, `NULL`, `5E-03`, `3%`, dates with times, a totals row,
+  and names that look like formulas, numbers or headings. Each was read rightly, or refused with its line.
+- A yard reached by a link, by `..` or by a name that isn't UTF-8, and standard streams that are closed.
+- The one-day time step, against steps of half an hour on 40 piles. After 60 days no layer was more than
+  1.7 °C out.
+- Yards with many more layers: a year's stock, all of it dug in one day, ten years with a surplus, and
+  300 trucks a day with a recipe. `compare` took from 5 to 24 seconds.
+
+### For the owner to decide
+Each of these could hurt a user, but breaks no rule. The worst is first.
+1. **Deep heat in one pile keeps another waiting, even with no deliveries at all.** A is dug from the
+   bottom, and has 5,000 t of aspen at 70 °C on 20,000 t of pine at 20 °C. B has 3,000 t of aspen at 60 °C.
+   Each covers 2,000 m², with the example's rates, air at 20 °C and a demand of 600 t. Five days would
+   empty B, but it isn't dug for 41, and reaches 103.7 °C. For over a month of that, the crew only digs A's
+   pine. The same happens if A is dug from the top and has the aspen underneath. That's the order that
+   the ticket asks for, and B is listed as HOT each day. But README.md's limits don't name this case,
+   and their cure, to deliver elsewhere, doesn't help.
+2. **Deleting past days from demand.csv puts the chips that were dug back in the yard.** In example/, fill
+   each blank `temp_c` with 20, and run `orders --policy oldest --date 2027-06-07`. South is HOT at
+   58.3 °C, and 7,329 t is stored. Delete the first six days of demand.csv, and that day has no hot pile
+   and 10,950 t stored, with no note. The earlier deliveries have become opening stock, as README.md
+   says. It's refused only if one of them has a blank `temp_c`.
+3. **Rates that stop short of the warning can hide a hot pile.** Leave 6,000 t of pine on 2,000 m² for
+   120 days, with the air at 20 °C. With the example's rates it peaks at 87.3 °C, and is hot for 74 days.
+   With only their rows for 0 and 20 °C, it peaks at 46.0 °C. README.md says that rates stay level beyond
+   the last row, but no report says when a layer has gone past it.
+4. **A mistyped year makes a delivery opening stock, if it has a temperature.** In example/, enter D-119
+   as of 2026-06-17, at 21 °C. The first day's order under `oldest` is to dig it from the bottom of
+   North, 16 days before it comes. The only sign is its date in the order.
+5. **The recommendation gives up any amount of fiber for a tenth of a degree-day, and ignores the peak.**
+   In one random yard it lost 45.5 t against 31.2 t, for 12.6 degree-days against 12.7. In 23 of the 500,
+   another policy had a lower peak, at worst 64.7 °C against 75.1 °C. `compare`'s table shows both.
