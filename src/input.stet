@@ -24,10 +24,16 @@ pub data Sheets {
 
 pub data Invalid { message: Text }
 
-// `notes` point out what may be a slip, but isn't refused.
-pub data Accepted { plan: Plan, notes: List<Text> }
+// The plan, and what the notes need to know of the rows that it came from.
+pub data Accepted {
+  plan: Plan,
+  species: List<Species>,  // in the order of `plan.species`
+}
 
-fn about_line(sheet: Sheet, line: Int, remark: Str) -> Text {
+// A species as its first row in decay.csv spells it, and that row's line.
+pub data Species { name: Text, line: Int }
+
+pub fn about_line(sheet: Sheet, line: Int, remark: Str) -> Text {
   "{sheet.file_name()}: line {line}: {remark}"
 }
 
@@ -69,9 +75,6 @@ RecipeRow is csv.Csv
 
 const default_venting: Percent = 3
 
-// A species as its first row in decay.csv spells it, and that row's line.
-data Species { name: Text, line: Int }
-
 pub fn parse(sheets: Sheets) -> Accepted {
   sites = parse_sites(sheets.piles)
   (species, curves) = parse_curves(sheets.decay)
@@ -79,21 +82,7 @@ pub fn parse(sheets: Sheets) -> Accepted {
   var plan = Plan { sites, species: species.map(each => each.name), curves, deliveries: [], days }
   plan.deliveries = parse_deliveries(sheets.deliveries, plan)
   plan.recipes = sheets.recipe.map(text => parse_recipes(text, plan.species))
-  notes = unused_species_notes(species, plan.deliveries)
-  Accepted { plan, notes }
-}
-
-// One table serves every season, so an unused species is accepted. But it may be a misspelling,
-// which leaves the species that was meant without those rates.
-fn unused_species_notes(species: [Species], deliveries: [Delivery]) -> List<Text> {
-  used = Set.of(deliveries.map(delivery => delivery.species))
-  var notes = List<Text>()
-  for at, each in species {
-    if used.has(at) { continue }
-    notes.push(about_line(:decay, each.line, "note: no delivery is of the species {each.name}"))
-  }
-
-  notes
+  Accepted { plan, species }
 }
 
 // Returns each row with its line number.

@@ -4,6 +4,7 @@ import io
 import system
 import time { Date }
 import ./input { Sheet, Sheets }
+import ./notes
 import ./plan { Plan }
 import ./policy { Policy }
 import ./report
@@ -47,7 +48,7 @@ fn read_plan(folder: Path) -> Plan {
     recipe: read_optional_sheet(folder, :recipe),
   })
 
-  for note in accepted.notes { io.print_error("chippile: {note}") }
+  for note in notes.on_sheets(accepted) { io.print_error("chippile: {note}") }
   accepted.plan
 }
 
