@@ -382,7 +382,7 @@ test "opening stock buries no pile, and nothing buries one that's dug from the b
 test "a misspelled species is noted once, and the report is as it was" with scenarios {
   sheets = Sheets {
     ..june_yard("North,bottom,2400,", [0, 100], "N-1,2027-05-01,aspen,North,1000,50"),
-    decay: "species,temp_c,loss_percent\naspen,20,0.04\napsen,40,0.08\nApsen,75,0.1\n",
+    decay: "species,temp_c,loss_percent\naspen,60,0.04\napsen,40,0.08\nApsen,75,0.1\n",
   }
 
   expected = """
@@ -427,7 +427,7 @@ test "every row of decay.csv is either used by a delivery or has its species not
   for degrees, row in rates {
     name = if row.is_spelled_otherwise { row.species.other } else { row.species.usual }
     if row.follows_blank_line { decay.add("\n") }
-    decay.add(" {name} ,{degrees},0.1\n")
+    decay.add(" {name} ,{60 + degrees},0.1\n")
     if not seen.add(row.species) { continue }
     if uses[Int(row.species)] is some(use) {
       deliveries.add("D-{degrees},{row.species.other},{use.cells},North,20\n")
@@ -812,7 +812,7 @@ test "the help describes the stay" with scenarios {
 fn still_yard(piles: Str, demands: [Load], deliveries: Str) -> Sheets {
   Sheets {
     ..june_yard(piles, demands, deliveries),
-    decay: "species,temp_c,loss_percent\npine,20,0\n",
+    decay: "species,temp_c,loss_percent\npine,60,0\n",
   }
 }
 
@@ -904,7 +904,7 @@ test "the crew stays at its end for a pile's last layer, and then moves on" with
     W1,2027-05-13,pine,West,100,42
     """)
 
-  sheets.decay = "species,temp_c,loss_percent\npine,20,0.02\npine,50,0.05\n"
+  sheets.decay = "species,temp_c,loss_percent\npine,20,0.02\npine,50,0.05\npine,60,0.05\n"
   expected = """
     Digging orders under the fastest policy, with a warning over 55.0 °C and a stay of 1,000,000.000 t
 
@@ -1001,7 +1001,7 @@ fn two_species_yard() -> Sheets {
       """,
   )
 
-  sheets.decay = "species,temp_c,loss_percent\npine,20,0.02\naspen,20,0.2\n"
+  sheets.decay = "species,temp_c,loss_percent\npine,60,0.02\naspen,60,0.2\n"
   sheets
 }
 

@@ -15,6 +15,8 @@ pub fn small_yard() -> Sheets {
       pine,50,0.1
       aspen,20,0.2
       pine,0,0
+      pine,60,0.1
+      aspen,60,0.2
 
       """,
     weather: """
@@ -79,7 +81,7 @@ pub fn blended_yard() -> Sheets {
 pub fn recipe_yard(piles: Str, demands: [Load], deliveries: Str, recipe: Str) -> Sheets {
   Sheets {
     ..june_yard(piles, demands, deliveries),
-    decay: "species,temp_c,loss_percent\npine,20,0\naspen,20,0\nspruce,20,0\n",
+    decay: "species,temp_c,loss_percent\npine,60,0\naspen,60,0\nspruce,60,0\n",
     recipe: "from,species,percent\n{recipe}\n",
   }
 }
