@@ -1050,3 +1050,58 @@ test "the recommendation that `piles` follows goes by the stay" with scenarios {
   expect report_on(two_species_yard(), "piles yard --stay 250.5") == expected
   expect not report_on(two_species_yard(), "piles yard").contains("under the oldest policy")
 }
+
+// 6,000 t of pine that's left alone for 120 days.
+fn idle_yard() -> Sheets {
+  june_yard("A,top,2000,", List.filled(120, Load(0)), "D0,2027-06-01,pine,A,6000,")
+}
+
+test "rates that stop below the warning are noted, and the report is as it was" with scenarios {
+  decay = "species,temp_c,loss_percent\npine,0,0.005\npine,20,0.025\n"
+  expected = """
+    Reclaim policies from 2027-06-01 to 2027-09-28, with a warning over 55.0 °C
+
+    policy   fiber lost, t  of delivered     peak  hot pile-days  degree-days  mill short, t
+    oldest         175.893         2.93%  46.0 °C              0          0.0          0.000
+    newest         175.893         2.93%  46.0 °C              0          0.0          0.000
+    hottest        175.893         2.93%  46.0 °C              0          0.0          0.000
+    fastest        175.893         2.93%  46.0 °C              0          0.0          0.000
+
+    policy   delivered, t   = stored  + used  + decayed
+    oldest      6,000.000  5,824.107   0.000    175.893
+    newest      6,000.000  5,824.107   0.000    175.893
+    hottest     6,000.000  5,824.107   0.000    175.893
+    fastest     6,000.000  5,824.107   0.000    175.893
+
+    Recommended: oldest (fewest degree-days over the warning, then least fiber lost)
+
+    """
+
+  expect run_on(Sheets { ..idle_yard(), decay }, "compare yard") == CommandResult {
+    stdout: expected,
+    stderr: "chippile: decay.csv: line 3: note: the rates for pine stop below the warning\n",
+  }
+}
+
+test "rates are noted by their warmest row, and reach a warning that they equal" with scenarios {
+  sheets = Sheets {
+    ..june_yard("A,top,2000,", [0], "D0,2027-05-20,pine,A,300,30\nD1,2027-06-01,aspen,A,100,"),
+    decay: "species,temp_c,loss_percent\naspen,60,0.08\npine,55,0.045\npine,20,0.025\naspen,20,0.04\n",
+  }
+
+  expected = """
+    Piles after the digging on 2027-06-01, under the oldest policy, with a warning over 60.0 °C
+
+    A, dug from the top: 400.000 t, at up to 30.0 °C
+      D1  of 2027-06-01  aspen  100.000 t  20.0 °C
+      D0  of 2027-05-20  pine   300.000 t  30.0 °C
+
+    So far: 400.000 t delivered = 400.000 stored + 0.000 used + 0.000 decayed
+
+    """
+
+  expect run_on(sheets, "piles yard --warning 60") == CommandResult {
+    stdout: expected,
+    stderr: "chippile: decay.csv: line 3: note: the rates for pine stop below the warning\n",
+  }
+}

@@ -1,4 +1,5 @@
 // Yards that are small enough to follow by hand.
+import time { Date }
 import ./input { Sheets }
 import ./units { Load }
 
@@ -45,11 +46,15 @@ pub fn small_yard() -> Sheets {
   }
 }
 
+pub fn june_first_plus(days: Int) -> Date {
+  Date.of(2027, 6, 1)?.plus_days(days) else panic("the date is before the year 10,000")
+}
+
 // A yard of pine, from 1 June 2027, with the air at 20 °C. The rows come without their headings.
 pub fn june_yard(piles: Str, demands: [Load], deliveries: Str) -> Sheets {
   var weather = "date,air_c\n", demand = "date,dry_t\n"
   for at, mass in demands {
-    date = "2027-06-{(at + 1).zero_pad(2)}"
+    date = june_first_plus(at)
     weather.add("{date},20\n")
     demand.add("{date},{mass}\n")
   }
