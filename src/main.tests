@@ -1105,3 +1105,35 @@ test "rates are noted by their warmest row, and reach a warning that they equal"
     stderr: "chippile: decay.csv: line 3: note: the rates for pine stop below the warning\n",
   }
 }
+
+// Returns the first day on which the orders call a pile hot.
+fn first_hot_day(orders: Str) -> Text? {
+  (before, some(_)) = orders.cut_text("HOT:") else return none
+  before.lines().last_where(line => line.contains("the mill needs")).map(line => copy line)
+}
+
+type Degrees = Int where 25 <= it <= 70
+
+test "rates that are cut off are noted, or else the pile is hot as soon as with all of them" (
+  last_row: Degrees,
+  warning: Degrees,
+  is_descending: Bool,
+) with scenarios {
+  var rows = [20, 25, 40, 55, 70].map(degrees => (degrees, "pine,{degrees},0.{degrees}\n"))
+  if is_descending { rows.reverse() }
+  var whole = june_yard("A,top,200,", List.filled(12, Load(0)), "D0,2027-06-01,pine,A,600,")
+  whole.decay = "species,temp_c,loss_percent\n"
+  var cut_off = copy whole
+  for (degrees, row) in rows {
+    whole.decay.add(row)
+    if degrees <= last_row { cut_off.decay.add(row) }
+  }
+
+  command = "orders yard --warning {warning}"
+  known = run_on(whole, command)
+  expect known.stderr == "" and first_hot_day(known.stdout) is not none
+
+  outcome = run_on(cut_off, command)
+  expect outcome.stderr.contains("the rates for pine stop below the warning")
+    or first_hot_day(outcome.stdout) == first_hot_day(known.stdout)
+}
