@@ -44,11 +44,23 @@ kilogram, and dates are written as 2027-06-01. Every column has to be there, and
 | deliveries.csv | `delivery`, `date`, `species`, `pile`, `dry_t`, `temp_c` | A blank `temp_c` is that day's air. A row from before the first day is opening stock, so give the mass and the temperature that it has on that first day. |
 | recipe.csv | `from`, `species`, `percent` | Optional. The blend that the mill is to be fed, as under [Recipes](#recipes). |
 
-A species in decay.csv that no delivery has is accepted, so that one table can serve every season. In
-case it's a misspelling, each command notes it on standard error, by its first row. Opening stock and
-deliveries of 0 t count as uses, whatever `--date` is. The report and the exit code don't change.
+### Notes on likely slips
+Some things are accepted, but may be slips. All three commands note them on standard error, once a run,
+whatever `--date` is, and not if a sheet is refused. Opening stock and rows of 0 t count. The notes come
+in the order below, and then by line. They never change a report or an exit code. **These are simple
+rules, and can't catch every slip.**
+
+**A species that no delivery has** is accepted, so that one table can serve every season. In case it's
+a misspelling, it's noted by its first row.
 
     chippile: decay.csv: line 3: note: no delivery is of the species apsen
+
+**Rates that stop below the warning** can hide a hot pile, since they stay level beyond the last row.
+So a species that a delivery has is noted if its highest `temp_c` is below this run's warning, by that
+row. One exactly at the warning is enough. Rates that stop there get no note, though a hot pile's peak
+may then read too low. Nor do wrong rates, or rows that are missing lower down.
+
+    chippile: decay.csv: line 3: note: the rates for pine stop below the warning
 
 ## What it does each day
 1. **Stored chips age.** Each layer decays at the rate for its species and temperature, and each 1%

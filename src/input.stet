@@ -30,8 +30,12 @@ pub data Accepted {
   species: List<Species>,  // in the order of `plan.species`
 }
 
-// A species as its first row in decay.csv spells it, and that row's line.
-pub data Species { name: Text, line: Int }
+pub data Species {
+  name: Text,  // as its first row in decay.csv spells it
+  first_line: Int,
+  warmest: Reading,  // its highest temp_c
+  warmest_line: Int,
+}
 
 pub fn about_line(sheet: Sheet, line: Int, remark: Str) -> Text {
   "{sheet.file_name()}: line {line}: {remark}"
@@ -160,7 +164,7 @@ fn parse_sites(text: Str) -> List<Site> {
 
 // Returns the species in the order of their first rows, and their curves.
 fn parse_curves(text: Str) -> (List<Species>, List<decay.Curve>) {
-  var species = List<Species>(), points = Map<NameKey, List<decay.Point>>()
+  var species = Map<NameKey, Species>(), points = Map<NameKey, List<decay.Point>>()
   var seen = Set<(NameKey, Reading)>()
   for (line, row) in rows<DecayRow>(:decay, text) {
     name = key(row.species)
@@ -168,7 +172,18 @@ fn parse_curves(text: Str) -> (List<Species>, List<decay.Curve>) {
       fail invalid(:decay, line, "{row.species} already has a rate for this temperature")
     }
 
-    if not points.has(name) { species.push(Species { name: row.species, line }) }
+    edit known = species.get_or_insert(name, Species {
+      name: row.species,
+      first_line: line,
+      warmest: row.temp_c,
+      warmest_line: line,
+    })
+
+    if row.temp_c > known.warmest {
+      known.warmest = row.temp_c
+      known.warmest_line = line
+    }
+
     point = decay.Point { temperature: row.temp_c, rate: row.loss_percent }
     points.get_or_insert(name, []).push(point)
   }
@@ -176,7 +191,7 @@ fn parse_curves(text: Str) -> (List<Species>, List<decay.Curve>) {
   curves = points.values()
     .map(unsorted => decay.Curve { points: unsorted.sorted_by(point => point.temperature) })
 
-  (species, curves)
+  (species.values(), curves)
 }
 
 fn parse_weather(text: Str) -> Map<Date, Reading> {

@@ -38,7 +38,7 @@ Options is cli.Cli {
 
 View is cli.Cli { policy as "--policy", date as "--date DATE" }
 
-fn read_plan(folder: Path) -> Plan {
+fn read_plan(folder: Path, warning: Celsius) -> Plan {
   accepted = input.parse(Sheets {
     piles: read_sheet(folder, :piles),
     decay: read_sheet(folder, :decay),
@@ -48,7 +48,7 @@ fn read_plan(folder: Path) -> Plan {
     recipe: read_optional_sheet(folder, :recipe),
   })
 
-  for note in notes.on_sheets(accepted) { io.print_error("chippile: {note}") }
+  for note in notes.on_sheets(accepted, warning) { io.print_error("chippile: {note}") }
   accepted.plan
 }
 
@@ -120,16 +120,16 @@ fn run(options: Options) -> Text {
   warning = units.in_full(options.warning)
   match options.command {
     :compare(folder) => {
-      plan = read_plan(folder.path())
+      plan = read_plan(folder.path(), warning)
       report.comparison(plan, warning, options.stay, summary.compare(plan, warning, options.stay))
     }
     :orders(folder, view) => {
-      plan = read_plan(folder.path())
+      plan = read_plan(folder.path(), warning)
       simulated = simulate_view(plan, warning, options.stay, view)
       report.orders(plan, simulated, view.date else plan.first_date())
     }
     :piles(folder, view) => {
-      plan = read_plan(folder.path())
+      plan = read_plan(folder.path(), warning)
       report.piles(plan, simulate_view(plan, warning, options.stay, view))
     }
   }

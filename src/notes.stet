@@ -1,18 +1,31 @@
 // Points out what may be a slip in the sheets, but isn't refused.
-import ./input { Accepted, about_line }
+import ./input { Accepted, Species, about_line }
+import ./units { Celsius }
 
 // Returns the notes in the order that they're printed.
-pub fn on_sheets(accepted: Accepted) -> List<Text> { unused_species(accepted) }
+pub fn on_sheets(accepted: Accepted, warning: Celsius) -> List<Text> {
+  delivered = Set.of(accepted.plan.deliveries.map(delivery => delivery.species))
+  var used = List<Species>(), unused = List<Species>()
+  for at, species in accepted.species {
+    if delivered.has(at) { used.push(species) } else { unused.push(species) }
+  }
+
+  unused_species(unused) + short_rates(used, warning)
+}
 
 // One table serves every season, so an unused species is accepted. But it may be a misspelling,
 // which leaves the species that was meant without those rates.
-fn unused_species(accepted: Accepted) -> List<Text> {
-  used = Set.of(accepted.plan.deliveries.map(delivery => delivery.species))
-  var notes = List<Text>()
-  for at, each in accepted.species {
-    if used.has(at) { continue }
-    notes.push(about_line(:decay, each.line, "note: no delivery is of the species {each.name}"))
-  }
+fn unused_species(unused: [Species]) -> List<Text> {
+  unused.map(species => {
+    about_line(:decay, species.first_line, "note: no delivery is of the species {species.name}")
+  })
+}
 
-  notes
+// Rates stay level beyond the last row, so a pile that would really run hot may seem to stay cool.
+fn short_rates(used: [Species], warning: Celsius) -> List<Text> {
+  short = used.filter(species => species.warmest < warning)
+  short.sorted_by(species => species.warmest_line).map(species => {
+    remark = "note: the rates for {species.name} stop below the warning"
+    about_line(:decay, species.warmest_line, remark)
+  })
 }
