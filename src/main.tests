@@ -1,6 +1,6 @@
 // These tests run the real main on a simulated machine, which has a yard's sheets in yard/.
 import server/scenarios { CommandResult, run_command, write_file }
-import ./samples { june_yard, recipe_yard, small_yard }
+import ./samples { example_yard, june_yard, recipe_yard, small_yard }
 
 fn with_yard(scene: fn()) { with_sheets(small_yard(), scene) }
 
@@ -1136,4 +1136,48 @@ test "rates that are cut off are noted, or else the pile is hot as soon as with 
   outcome = run_on(cut_off, command)
   expect outcome.stderr.contains("the rates for pine stop below the warning")
     or first_hot_day(outcome.stdout) == first_hot_day(known.stdout)
+}
+
+test "the example as it stands gets no note" with scenarios {
+  outcome = run_on(example_yard(), each(every_command))
+  expect (outcome.exit_code, outcome.stderr) == (0, "")
+}
+
+fn without_first_days(sheets: Sheets, count: Size) -> Sheets {
+  lines = sheets.demand.lines()
+  Sheets { ..sheets, demand: "{lines[0]}\n{lines[1 + count..].join("\n")}\n" }
+}
+
+fn deleted_days_note(line: Int, delivery: Str) -> Text {
+  "chippile: deliveries.csv: line {line}: note: {delivery} is opening stock, "
+    + "but weather.csv has its day: were days deleted from demand.csv?\n"
+}
+
+test "deleting the example's first six days is noted" with scenarios {
+  var sheets = without_first_days(example_yard(), 6)
+  sheets.deliveries = sheets.deliveries.replace(",\n", ",20\n")
+  outcome = run_on(sheets, "orders yard --policy oldest --date 2027-06-07")
+  expect (outcome.exit_code, outcome.stderr) == (0, deleted_days_note(8, "D-107"))
+}
+
+test "only the first row of opening stock that has weather is noted" with scenarios {
+  sheets = june_yard(piles: "A,top,2000,", demands: [0, 0, 100], deliveries: """
+    D0,2027-05-20,pine,A,300,30
+    D1,2027-06-02,pine,A,100,20
+    D2,2027-06-01,pine,A,100,20
+    """)
+
+  expected = """
+    Digging orders under the oldest policy, with a warning over 55.0 °C
+
+    2027-06-03: the mill needs 100.000 t
+      1. Dig 100.000 t from the top of A
+         D1  of 2027-06-02  pine  100.000 t  20.0 °C
+
+    So far: 500.000 t delivered = 400.000 stored + 100.000 used + 0.000 decayed
+
+    """
+
+  expect run_on(without_first_days(sheets, 2), "orders yard --policy oldest")
+    == CommandResult { stdout: expected, stderr: deleted_days_note(3, "D1") }
 }

@@ -90,3 +90,20 @@ pub fn recipe_yard(piles: Str, demands: [Load], deliveries: Str, recipe: Str) ->
     recipe: "from,species,percent\n{recipe}\n",
   }
 }
+
+const example_piles: Str = embed "../example/piles.csv"
+const example_decay: Str = embed "../example/decay.csv"
+const example_weather: Str = embed "../example/weather.csv"
+const example_demand: Str = embed "../example/demand.csv"
+const example_deliveries: Str = embed "../example/deliveries.csv"
+
+// The yard that README.md has the user try.
+pub fn example_yard() -> Sheets {
+  Sheets {
+    piles: example_piles,
+    decay: example_decay,
+    weather: example_weather,
+    demand: example_demand,
+    deliveries: example_deliveries,
+  }
+}
