@@ -1,6 +1,6 @@
 // These tests run the real main on a simulated machine, which has a yard's sheets in yard/.
 import server/scenarios { CommandResult, run_command, write_file }
-import ./samples { example_yard, june_yard, recipe_yard, small_yard }
+import ./samples { example_yard, june_first_plus, june_yard, recipe_yard, small_yard }
 
 fn with_yard(scene: fn()) { with_sheets(small_yard(), scene) }
 
@@ -1180,4 +1180,27 @@ test "only the first row of opening stock that has weather is noted" with scenar
 
   expect run_on(without_first_days(sheets, 2), "orders yard --policy oldest")
     == CommandResult { stdout: expected, stderr: deleted_days_note(3, "D1") }
+}
+
+type DayOfWeek = Int where 0 <= it <= 6
+
+// Opening stock that was dug on a deleted day comes back with no note, as README.md says. So this
+// yard starts empty.
+test "deleting past days is noted, or else changes no later order" (
+  arrivals: [DayOfWeek; 3],
+  deleted: DayOfWeek,
+) with scenarios {
+  var deliveries = ""
+  for at, day in arrivals {
+    deliveries.add("D{at},{june_first_plus(day)},pine,A,150,30\n")
+  }
+
+  whole = june_yard("A,both,200,", List.filled(7, Load(40)), deliveries)
+
+  command = "orders yard --policy oldest --date 2027-06-07"
+  known = run_on(whole, command)
+  expect (known.exit_code, known.stderr) == (0, "")
+
+  outcome = run_on(without_first_days(whole, deleted), command)
+  expect outcome.stderr.contains("were days deleted from demand.csv?") or outcome == known
 }
