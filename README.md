@@ -26,7 +26,9 @@ to the mill, in the order that they're dug:
 
 **If you follow the orders from day to day, pass `--policy`.** Nothing is saved between runs, and the
 recommendation may change as the plan is extended. The orders would then assume that the earlier days
-were dug under the new policy too. For the same reason, **pass the same `--stay` each time.**
+were dug under the new policy too. For the same reason, **pass the same `--stay` each time.** And
+**keep past days in demand.csv,** or the chips that were dug on them are back in the yard. To see just
+today's orders, use `--date`.
 
 It exits with 1 for a mistake in a sheet, with 2 for a wrong command line or a file that can't be
 read, and with 3 if a report couldn't be written. A closed pipe ends it quietly, with 141.
@@ -61,6 +63,13 @@ row. One exactly at the warning is enough. Rates that stop there get no note, th
 may then read too low. Nor do wrong rates, or rows that are missing lower down.
 
     chippile: decay.csv: line 3: note: the rates for pine stop below the warning
+
+**Days that were deleted from demand.csv** put the chips that were dug on them back in the yard. So
+opening stock is noted if its date has a row in weather.csv, though only the first such row in
+deliveries.csv. There's no note if those days are gone from weather.csv too, or had no delivery. And
+real opening stock is noted too, if weather.csv has its day. Delete that day's weather to quiet it.
+
+    chippile: deliveries.csv: line 8: note: D-107 is opening stock, but weather.csv has its day: were days deleted from demand.csv?
 
 ## What it does each day
 1. **Stored chips age.** Each layer decays at the rate for its species and temperature, and each 1%

@@ -27,8 +27,13 @@ pub data Invalid { message: Text }
 // The plan, and what the notes need to know of the rows that it came from.
 pub data Accepted {
   plan: Plan,
-  species: List<Species>,  // in the order of `plan.species`
+  species: List<Species>,      // in the order of `plan.species`
+  opening_stock: List<Stock>,  // in the order of its rows
+  weather: Map<Date, Reading>,
 }
+
+// A row of deliveries.csv from before the first day.
+pub data Stock { name: Text, date: Date, line: Int }
 
 pub data Species {
   name: Text,  // as its first row in decay.csv spells it
@@ -82,11 +87,13 @@ const default_venting: Percent = 3
 pub fn parse(sheets: Sheets) -> Accepted {
   sites = parse_sites(sheets.piles)
   (species, curves) = parse_curves(sheets.decay)
-  days = parse_days(sheets.demand, parse_weather(sheets.weather))
+  weather = parse_weather(sheets.weather)
+  days = parse_days(sheets.demand, weather)
   var plan = Plan { sites, species: species.map(each => each.name), curves, deliveries: [], days }
-  plan.deliveries = parse_deliveries(sheets.deliveries, plan)
+  (deliveries, opening_stock) = parse_deliveries(sheets.deliveries, plan)
+  plan.deliveries = deliveries
   plan.recipes = sheets.recipe.map(text => parse_recipes(text, plan.species))
-  Accepted { plan, species }
+  Accepted { plan, species, opening_stock, weather }
 }
 
 // Returns each row with its line number.
@@ -229,11 +236,11 @@ fn positions(names: [Text]) -> Map<NameKey, Size> {
   found
 }
 
-// `plan` has everything but its deliveries.
-fn parse_deliveries(text: Str, plan: Plan) -> List<Delivery> {
+// `plan` has everything but its deliveries. Returns them all, and then the rows of opening stock.
+fn parse_deliveries(text: Str, plan: Plan) -> (List<Delivery>, List<Stock>) {
   piles = positions(plan.sites.map(site => site.name))
   species = positions(plan.species)
-  var deliveries = List<Delivery>(), seen = Set<NameKey>()
+  var deliveries = List<Delivery>(), opening_stock = List<Stock>(), seen = Set<NameKey>()
   for (line, row) in rows<DeliveryRow>(:deliveries, text) {
     if not seen.add(key(row.delivery)) {
       fail invalid(:deliveries, line, "the delivery {row.delivery} is listed twice")
@@ -243,9 +250,13 @@ fn parse_deliveries(text: Str, plan: Plan) -> List<Delivery> {
       fail invalid(:deliveries, line, "{row.date} is after the last day in demand.csv")
     }
 
-    // Taking old chips to be as cool as the air would hide a pile that's already hot.
-    if row.date < plan.first_date() and row.temp_c is none {
-      fail invalid(:deliveries, line, "stock from before {plan.first_date()} needs a temp_c")
+    if row.date < plan.first_date() {
+      // Taking old chips to be as cool as the air would hide a pile that's already hot.
+      if row.temp_c is none {
+        fail invalid(:deliveries, line, "stock from before {plan.first_date()} needs a temp_c")
+      }
+
+      opening_stock.push(Stock { name: row.delivery, date: row.date, line })
     }
 
     deliveries.push(Delivery {
@@ -261,7 +272,7 @@ fn parse_deliveries(text: Str, plan: Plan) -> List<Delivery> {
   }
 
   deliveries.sort_by(delivery => delivery.date)
-  deliveries
+  (deliveries, opening_stock)
 }
 
 fn parse_recipes(text: Str, species_names: [Text]) -> List<Recipe> {

@@ -10,7 +10,7 @@ pub fn on_sheets(accepted: Accepted, warning: Celsius) -> List<Text> {
     if delivered.has(at) { used.push(species) } else { unused.push(species) }
   }
 
-  unused_species(unused) + short_rates(used, warning)
+  unused_species(unused) + short_rates(used, warning) + deleted_days(accepted)
 }
 
 // One table serves every season, so an unused species is accepted. But it may be a misspelling,
@@ -28,4 +28,13 @@ fn short_rates(used: [Species], warning: Celsius) -> List<Text> {
     remark = "note: the rates for {species.name} stop below the warning"
     about_line(:decay, species.warmest_line, remark)
   })
+}
+
+// Deleting past days turns their deliveries into opening stock, and so puts back the chips that
+// were dug. That's one slip however many rows show it, so only the first is noted.
+fn deleted_days(accepted: Accepted) -> List<Text> {
+  stock = accepted.opening_stock.first_where(each => accepted.weather.has(each.date)) else return []
+  remark = "note: {stock.name} is opening stock, but weather.csv has its day: "
+    + "were days deleted from demand.csv?"
+  [about_line(:deliveries, stock.line, remark)]
 }
