@@ -182,6 +182,71 @@ test "other columns change nothing, wherever they are and whatever they say" (
   expect parse(sheets).plan == parse(blended_yard()).plan
 }
 
+table Padding | text: Str {
+  unpadded    | ""
+  spaces      | "  "
+  tab         | "\t"
+  no_break    | "\u{a0}"
+}
+
+table Ending | text: Str {
+  lf         | "\n"
+  cr_lf      | "\r\n"
+}
+
+test "two ditto marks in any sheet and column are refused, by the first one's row" (
+  sheet: Sheet,
+  column: u8,
+  is_own_column: Bool,
+  marks: [(u8, Padding); 2],
+  ending: Ending,
+) {
+  var sheets = blended_yard()
+  edit text = sheets.text(sheet)
+  var grid = text.lines().map(line => line.split(',').map(cell => copy cell))
+  at = Int(column) % (grid[0].size + Int(is_own_column))
+  if is_own_column {
+    for edit row in grid { row.insert(at, "note") }
+  }
+
+  first = Int(marks[0].0) % (grid.size - 1)
+  second = first + 1 + Int(marks[1].0) % (grid.size - 1 - first)
+  grid[first][at] = "\"{marks[0].1.text}"
+  grid[second][at] = "\"{marks[1].1.text}"
+  text = grid.map(row => row.join(",")).join(ending.text)
+  expect outcome(sheets)
+    == "{sheet.file_name()}: line {first + 1}: a lone quote joins this line to the next"
+}
+
+data Ditto { row: u8, column: u8, before: Padding, after: Padding }
+
+test "however many ditto marks a sheet's own columns have, it's refused or read whole" (
+  sheet: Sheet,
+  others: Extra,
+  marks: List<Ditto>,
+  ending: Ending,
+) {
+  var sheets = blended_yard()
+  edit text = sheets.text(sheet)
+  lines = text.lines().map(line => copy line)
+  var own = List.filled(lines.size, List.filled(3, copy others.cell))
+  for mark in marks {
+    own[Int(mark.row) % own.size][Int(mark.column) % 3] = "{mark.before.text}\"{mark.after.text}"
+  }
+
+  text = ""
+  for at, line in lines {
+    text.add("{own[at][0]},{line},{own[at][1]},{own[at][2]}{ending.text}")
+  }
+
+  accepted = parse(sheets) catch e {
+    expect not marks.is_empty() and e.message.starts_with(sheet.file_name())
+    return
+  }
+
+  expect accepted.plan == parse(blended_yard()).plan
+}
+
 test "a misspelled heading is refused, even if its cells are optional" {
   expect refusal(:deliveries, "temp_c", "temp")
     == "deliveries.csv: line 1: there's no column temp_c"
