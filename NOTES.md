@@ -22,6 +22,7 @@
 10. No policy chooses to take the crew away from an end that still has chips before it has dug the
     stay there. Heat and a recipe can, since they come before the policy.
 11. With a stay of 0, nothing changes.
+12. Two lone ditto marks never drop a row unnoticed.
 
 ## Other rules
 - A pile that's exactly at the warning temperature isn't over it. Temperatures are printed rounded up
@@ -51,6 +52,9 @@
 - Unused species are noted even if `--date` is then refused, but not if a sheet is.
 - A sheet that's a link to a file outside the yard's folder can't be read.
 - Blank rows are skipped wherever they are, so the headings are the first row that isn't blank.
+- A tab or a no-break space after a lone quote counts as a space, and a lone CR in its cell as a line
+  end. It's refused even in the headings or a blank row, and whatever follows the quote that closes it.
+  One that nothing closes is refused as a quote that isn't closed.
 - Two columns with the same heading are refused only if it's one of those that are read.
 - One delivery or one day's demand is at most 1,000,000 t, and an entered temperature is from -100
   to 300 °C.

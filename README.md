@@ -46,6 +46,13 @@ kilogram, and dates are written as 2027-06-01. Every column has to be there, and
 | deliveries.csv | `delivery`, `date`, `species`, `pile`, `dry_t`, `temp_c` | A blank `temp_c` is that day's air. A row from before the first day is opening stock, so give the mass and the temperature that it has on that first day. |
 | recipe.csv | `from`, `species`, `percent` | Optional. The blend that the mill is to be fed, as under [Recipes](#recipes). |
 
+**Don't type `"` as a ditto mark.** In CSV it opens a quoted cell, which takes in every row up to the
+next `"`. So in any sheet and column, a quoted cell that spans lines is refused if only spaces stand
+between its opening quote and the next comma or line end. The message names the line where its row
+begins. Other cells may span lines, so `"wet` on one row and `sandy"` on a later one still join them.
+
+    chippile: deliveries.csv: line 3: a lone quote joins this line to the next
+
 ### Notes on likely slips
 Some things are accepted, but may be slips. All three commands note them on standard error, once a run,
 whatever `--date` is, and not if a sheet is refused. Opening stock and rows of 0 t count. The notes come

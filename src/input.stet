@@ -100,9 +100,9 @@ pub fn parse(sheets: Sheets) -> Accepted {
 fn rows<T: csv.Csv + Owned>(sheet: Sheet, text: Str) -> List<(Int, T)> {
   var reader = csv.reader(text, ','), found = List<(Int, T)>()
   {
-    headings = next_cells(edit reader) else []
+    headings = next_cells(sheet, edit reader) else []
     columns = csv.column_names<T>().map(name => find_column(sheet, reader.line, headings, name))
-    while next_cells(edit reader) is some(cells) {
+    while next_cells(sheet, edit reader) is some(cells) {
       if cells.size != headings.size {
         fail csv.ParseError { line: reader.line, kind: :wrong_cell_count }
       }
@@ -110,6 +110,7 @@ fn rows<T: csv.Csv + Owned>(sheet: Sheet, text: Str) -> List<(Int, T)> {
       found.push((reader.line, decode<T>(sheet, reader.line, columns.map(at => cells[at]))))
     }
   } catch csv.ParseError(error) {
+    refuse_lone_quote_before(sheet, text, error.line)
     fail invalid(sheet, error.line, error.kind.message().text())
   }
 
@@ -117,13 +118,35 @@ fn rows<T: csv.Csv + Owned>(sheet: Sheet, text: Str) -> List<(Int, T)> {
 }
 
 // Reads up to the next row that isn't blank, and returns its cells without the spaces around them.
-fn next_cells(edit reader: csv.Reader) -> List<Text>? {
+fn next_cells(sheet: Sheet, edit reader: csv.Reader) -> List<Text>? {
   while reader.next() {
+    if reader.row.any(cell => opens_with_lone_quote(cell)) {
+      fail invalid(sheet, reader.line, "a lone quote joins this line to the next")
+    }
+
     cells = reader.row.map(cell => copy unicode.trim(cell))
     if cells.any(cell => not cell.is_empty()) { return cells }
   }
 
   none
+}
+
+const line_ends = ascii_set("\r\n")
+const cell_ends = ascii_set(",\r\n")
+
+// To csv, a ditto mark opens a quoted cell, which takes in all the rows up to the next one. Only a
+// quoted cell can span lines, and `cell` is what follows its opening quote.
+fn opens_with_lone_quote(cell: Str) -> Bool {
+  cell.bytes.find_in(line_ends) is not none and unicode.trim(cell.cut_in(cell_ends).0).is_empty()
+}
+
+// If even a space follows the second ditto mark, csv blames that line and gives no cells. So this
+// closes any cell that's still open where the line begins, to see whether the slip was further up.
+fn refuse_lone_quote_before(sheet: Sheet, text: Str, line: Size) {
+  var reader = csv.reader("{text.lines().first_items(line - 1).join("\n")}\n\"", ',')
+  {
+    while next_cells(sheet, edit reader) is not none {}
+  } catch csv.ParseError(_) {}
 }
 
 // An optional cell may be blank, but its column has to be there, or a misspelled heading would

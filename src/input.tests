@@ -247,6 +247,40 @@ test "however many ditto marks a sheet's own columns have, it's refused or read 
   expect accepted.plan == parse(blended_yard()).plan
 }
 
+// The text that's given follows the first day's mass.
+fn outcome_of_notes(rest: Str) -> Text {
+  demand = "date,dry_t,note,more\n2027-06-02,0,,\n2027-06-01,150,{rest}\n"
+  outcome(Sheets { ..small_yard(), demand })
+}
+
+test "a lone quote is refused by the line where its row begins, whatever closes it" {
+  rest = each(
+    "\"two\nlines\",\"\n2027-06-03,5,,\"",
+    ",\"\n2027-06-03,5,,\n2027-06-04,5,,\"wet\"",
+    ",\"\n2027-06-03,5,,\"\n2027-06-04,5,,\"",
+    ",\"\n2027-06-03,5,\",",
+    ",\"\r2027-06-03,5,,\"",
+  )
+
+  expect outcome_of_notes(rest) == "demand.csv: line 3: a lone quote joins this line to the next"
+}
+
+test "a lone quote is refused even in a row that's otherwise blank" {
+  expect outcome_of_notes(",\n\"\n\"")
+    == "demand.csv: line 4: a lone quote joins this line to the next"
+}
+
+test "other stray quotes keep their own messages" {
+  expect outcome_of_notes(",\"\n2027-06-03,5,,") == "demand.csv: line 3: a quote isn't closed"
+  expect outcome_of_notes(",\"wet\n2027-06-03,5,,\" ")
+    == "demand.csv: line 4: there's text after a cell's closing quote"
+}
+
+test "a cell is read if it's on one line, or has more than spaces after its opening quote" {
+  cell = each("\" \"", "\",\"", "\" a\n\"", "\"\"\"\n\"", "\"a\n,\n\"")
+  expect outcome_of_notes(",{cell}") == "accepted"
+}
+
 test "a misspelled heading is refused, even if its cells are optional" {
   expect refusal(:deliveries, "temp_c", "temp")
     == "deliveries.csv: line 1: there's no column temp_c"
