@@ -1252,3 +1252,38 @@ test "other quoted cells are read, whether or not they span lines" with scenario
   expect run_on(Sheets { ..june_yard("A,top,2000,", [100], ""), deliveries }, "orders yard")
     == CommandResult { stdout: expected }
 }
+
+fn old_stock_note(line: Int, delivery: Str) -> Text {
+  "chippile: deliveries.csv: line {line}: note: {delivery} is opening stock "
+    + "from over 180 days before the plan: is its year right?\n"
+}
+
+test "a mistyped year in the example is noted" with scenarios {
+  var sheets = example_yard()
+  sheets.deliveries =
+    sheets.deliveries.replace("2027-06-17,pine,North,770,", "2026-06-17,pine,North,770,21")
+  outcome = run_on(sheets, "orders yard --policy oldest --date 2027-06-01")
+  expect (outcome.exit_code, outcome.stderr) == (0, old_stock_note(20, "D-119"))
+}
+
+test "stock from 181 days before the plan is noted, and from 180 isn't" with scenarios {
+  sheets = june_yard(piles: "A,bottom,2000,", demands: [100], deliveries: """
+    D0,2026-12-03,pine,A,200,25
+    D1,2026-12-02,pine,A,50,21
+    """)
+
+  expected = """
+    Digging orders under the oldest policy, with a warning over 55.0 °C
+
+    2027-06-01: the mill needs 100.000 t
+      1. Dig 100.000 t from the bottom of A
+         D1  of 2026-12-02  pine  50.000 t  21.0 °C
+         D0  of 2026-12-03  pine  50.000 t  25.0 °C
+
+    So far: 250.000 t delivered = 150.000 stored + 100.000 used + 0.000 decayed
+
+    """
+
+  expect run_on(sheets, "orders yard --policy oldest")
+    == CommandResult { stdout: expected, stderr: old_stock_note(3, "D1") }
+}
