@@ -1,4 +1,5 @@
 // These tests run the real main on a simulated machine, which has a yard's sheets in yard/.
+import time { Date }
 import server/scenarios { CommandResult, run_command, write_file }
 import ./samples { example_yard, june_first_plus, june_yard, recipe_yard, small_yard }
 
@@ -1286,4 +1287,24 @@ test "stock from 181 days before the plan is noted, and from 180 isn't" with sce
 
   expect run_on(sheets, "orders yard --policy oldest")
     == CommandResult { stdout: expected, stderr: old_stock_note(3, "D1") }
+}
+
+// A year before any later day is within 180 days of the plan, and gets no note, as README.md says.
+type EarlyDay = Int where 0 <= it <= 184
+
+test "a delivery in the plan's first half year is noted just when its year is wrong" (
+  loads: [(EarlyDay, u8?); 3],
+) with scenarios {
+  var deliveries = "", wanted = ""
+  for at, (day, years_early) in loads {
+    real = june_first_plus(day)
+    year = real.year - Int(years_early else 0)
+    typed = Date.of(year, real.month, real.day) else panic("June to December has no leap day")
+    deliveries.add("D{at},{typed},pine,A,100,21\n")
+    if typed != real { wanted.add(old_stock_note(at + 2, "D{at}")) }
+  }
+
+  sheets = june_yard("A,both,2000,", List.filled(185, Load(100)), deliveries)
+  outcome = run_on(sheets, "orders yard --policy oldest --date 2027-06-01")
+  expect (outcome.exit_code, outcome.stderr) == (0, wanted)
 }
