@@ -78,6 +78,13 @@ real opening stock is noted too, if weather.csv has its day. Delete that day's w
 
     chippile: deliveries.csv: line 8: note: D-107 is opening stock, but weather.csv has its day: were days deleted from demand.csv?
 
+**A mistyped year** makes a delivery opening stock, which may be dug before it comes. So each delivery
+that's dated more than 180 days before the first day is noted, even if it has the note above. So is
+stock that's really that old. A wrong date that's any later isn't, such as last year's for a delivery
+that's due over half a year into the plan.
+
+    chippile: deliveries.csv: line 20: note: D-119 is opening stock from over 180 days before the plan: is its year right?
+
 ## What it does each day
 1. **Stored chips age.** Each layer decays at the rate for its species and temperature, and each 1%
    lost warms it by 33 °C. Heat flows between layers, and out through the top and the sides.

@@ -1,6 +1,10 @@
 // Points out what may be a slip in the sheets, but isn't refused.
+import time
 import ./input { Accepted, Species, about_line }
 import ./units { Celsius }
+
+// Opening stock that's older than this many days may have a mistyped year.
+const max_likely_age = 180
 
 // Returns the notes in the order that they're printed.
 pub fn on_sheets(accepted: Accepted, warning: Celsius) -> List<Text> {
@@ -10,7 +14,7 @@ pub fn on_sheets(accepted: Accepted, warning: Celsius) -> List<Text> {
     if delivered.has(at) { used.push(species) } else { unused.push(species) }
   }
 
-  unused_species(unused) + short_rates(used, warning) + deleted_days(accepted)
+  unused_species(unused) + short_rates(used, warning) + deleted_days(accepted) + old_stock(accepted)
 }
 
 // One table serves every season, so an unused species is accepted. But it may be a misspelling,
@@ -37,4 +41,16 @@ fn deleted_days(accepted: Accepted) -> List<Text> {
   remark = "note: {stock.name} is opening stock, but weather.csv has its day: "
     + "were days deleted from demand.csv?"
   [about_line(:deliveries, stock.line, remark)]
+}
+
+// A mistyped year turns a delivery into opening stock, which may be dug before it has come.
+fn old_stock(accepted: Accepted) -> List<Text> {
+  first = accepted.plan.first_date()
+  too_old =
+    accepted.opening_stock.filter(each => time.days_between(each.date, first) > max_likely_age)
+  too_old.map(stock => {
+    remark = "note: {stock.name} is opening stock from over {max_likely_age} days before the plan: "
+      + "is its year right?"
+    about_line(:deliveries, stock.line, remark)
+  })
 }
