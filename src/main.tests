@@ -1308,3 +1308,26 @@ test "a delivery in the plan's first half year is noted just when its year is wr
   outcome = run_on(sheets, "orders yard --policy oldest --date 2027-06-01")
   expect (outcome.exit_code, outcome.stderr) == (0, wanted)
 }
+
+fn misnamed_recipe_note(name: Str) -> Text {
+  "chippile: {name}: note: this isn't read, since a recipe must be named recipe.csv\n"
+}
+
+test "a Recipe.csv is noted, and the report is as it was" with scenarios {
+  expected = """
+    Digging orders under the oldest policy, with a warning over 55.0 °C
+
+    2027-06-01: the mill needs 100.000 t
+      1. Dig 100.000 t from the top of A
+         D0  of 2027-06-01  pine  100.000 t  20.0 °C
+
+    So far: 300.000 t delivered = 200.000 stored + 100.000 used + 0.000 decayed
+
+    """
+
+  with_sheets(june_yard("A,top,2000,", [100], "D0,2027-06-01,pine,A,300,"), () => {
+    write_file("yard/Recipe.csv", "from,species,percent\n2027-06-01,pine,50\n")
+    expect run_command("orders yard")
+      == CommandResult { stdout: expected, stderr: misnamed_recipe_note("Recipe.csv") }
+  })
+}
