@@ -1,7 +1,7 @@
 // These tests run the real main on a simulated machine, which has a yard's sheets in yard/.
 import time { Date }
 import server/scenarios { CommandResult, run_command, write_file }
-import ./samples { example_yard, june_first_plus, june_yard, recipe_yard, small_yard }
+import ./samples { blended_yard, example_yard, june_first_plus, june_yard, recipe_yard, small_yard }
 
 fn with_yard(scene: fn()) { with_sheets(small_yard(), scene) }
 
@@ -1329,5 +1329,36 @@ test "a Recipe.csv is noted, and the report is as it was" with scenarios {
     write_file("yard/Recipe.csv", "from,species,percent\n2027-06-01,pine,50\n")
     expect run_command("orders yard")
       == CommandResult { stdout: expected, stderr: misnamed_recipe_note("Recipe.csv") }
+  })
+}
+
+// They're in byte order.
+table FileName | path: Str          | noted_as: Str? {
+  indented     | " recipe.csv"      | none
+  capitals     | "RECIPE.CSV"       | "RECIPE.CSV"
+  folder       | "Recipes/june.csv" | "Recipes"
+  prefixed     | "old recipe.csv"   | none
+  mixed        | "reCiPe.xlsx"      | "reCiPe.xlsx"
+  cut_short    | "recip.csv"        | none
+  bare         | "recipe"           | "recipe"
+  two_lines    | "recipe\n2.csv"    | `recipe\n2.csv`
+  doubled      | "recipe.csv.csv"   | "recipe.csv.csv"
+  accented     | "recipeå.csv"      | "recipeå.csv"
+}
+
+test "with no recipe.csv, each name that begins like it is noted, and nothing else changes" (
+  names: List<FileName>,
+  has_recipe: Bool,
+) with scenarios {
+  command = each(every_command)
+  with_sheets(if has_recipe { blended_yard() } else { small_yard() }, () => {
+    usual = run_command(command)
+    expect (usual.exit_code, usual.stderr) == (0, "")
+
+    // A file that was read would be refused, since it isn't UTF-8.
+    for name in names { write_file("yard/{name.path}", [0xf6]) }
+    noted = FileName.all.filter(name => names.has(name) and not has_recipe)
+    stderr = noted.filter_map(name => name.noted_as.map(shown => misnamed_recipe_note(shown)))
+    expect run_command(command) == CommandResult { ..usual, stderr: stderr.join("") }
   })
 }
