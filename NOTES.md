@@ -49,7 +49,9 @@
   after the last day of demand, and opening stock with no temperature.
 - Names and headings match whatever their capitals, the spaces around them (no-break ones too), and
   how an accent was typed. A pile or a species is printed as piles.csv or decay.csv first spells it.
-- Unused species are noted even if `--date` is then refused, but not if a sheet is.
+- The notes are given even if `--date` is then refused.
+- A folder or a link whose name begins with `recipe` is noted like a file. In the note, a name's
+  control characters and any bytes that aren't UTF-8 are escaped.
 - A sheet that's a link to a file outside the yard's folder can't be read.
 - Blank rows are skipped wherever they are, so the headings are the first row that isn't blank.
 - A tab or a no-break space after a lone quote counts as a space, and a lone CR in its cell as a line

@@ -85,6 +85,13 @@ that's due over half a year into the plan.
 
     chippile: deliveries.csv: line 20: note: D-119 is opening stock from over 180 days before the plan: is its year right?
 
+**A recipe under another name** isn't read. So if the yard has no recipe.csv, each name in its folder
+that begins with `recipe` is noted, whatever the capitals, in byte order. None is opened. There's no
+note for a name such as blend.csv, for a second recipe beside recipe.csv, or if the folder can't be
+listed.
+
+    chippile: Recipe.csv: note: this isn't read, since a recipe must be named recipe.csv
+
 ## What it does each day
 1. **Stored chips age.** Each layer decays at the rate for its species and temperature, and each 1%
    lost warms it by 33 °C. Heat flows between layers, and out through the top and the sides.

@@ -39,16 +39,24 @@ Options is cli.Cli {
 View is cli.Cli { policy as "--policy", date as "--date DATE" }
 
 fn read_plan(folder: Path, warning: Celsius) -> Plan {
-  accepted = input.parse(Sheets {
+  sheets = Sheets {
     piles: read_sheet(folder, :piles),
     decay: read_sheet(folder, :decay),
     weather: read_sheet(folder, :weather),
     demand: read_sheet(folder, :demand),
     deliveries: read_sheet(folder, :deliveries),
     recipe: read_optional_sheet(folder, :recipe),
-  })
+  }
 
-  for note in notes.on_sheets(accepted, warning) { io.print_error("chippile: {note}") }
+  accepted = input.parse(sheets)
+  var found = notes.on_sheets(accepted, warning)
+  if sheets.recipe is none {
+    // The names are only wanted for a note, so a folder that can't be listed mustn't stop the run.
+    names = io.list_names(folder) catch _ { [] }
+    found += notes.misnamed_recipes(names)
+  }
+
+  for note in found { io.print_error("chippile: {system.unquoted_line(note)}") }
   accepted.plan
 }
 

@@ -1,4 +1,5 @@
 // These tests run the real main on a simulated machine, which has a yard's sheets in yard/.
+import file_details
 import time { Date }
 import server/scenarios { CommandResult, run_command, write_file }
 import ./samples { blended_yard, example_yard, june_first_plus, june_yard, recipe_yard, small_yard }
@@ -1341,7 +1342,7 @@ table FileName | path: Str          | noted_as: Str? {
   mixed        | "reCiPe.xlsx"      | "reCiPe.xlsx"
   cut_short    | "recip.csv"        | none
   bare         | "recipe"           | "recipe"
-  two_lines    | "recipe\n2.csv"    | `recipe\n2.csv`
+  two_lines    | "recipe\n2.csv"    | `recipe\x0a2.csv`
   doubled      | "recipe.csv.csv"   | "recipe.csv.csv"
   accented     | "recipeå.csv"      | "recipeå.csv"
 }
@@ -1360,5 +1361,19 @@ test "with no recipe.csv, each name that begins like it is noted, and nothing el
     noted = FileName.all.filter(name => names.has(name) and not has_recipe)
     stderr = noted.filter_map(name => name.noted_as.map(shown => misnamed_recipe_note(shown)))
     expect run_command(command) == CommandResult { ..usual, stderr: stderr.join("") }
+  })
+}
+
+test "a folder that can't be listed gets no note, and works as before" with scenarios {
+  with_yard(() => {
+    usual = run_command("orders yard")
+    write_file("yard/Recipe.csv", "")
+    scenarios.main_host().edit_disk(disk => {
+      with Fs, Disk, FileInfo, FileControl = edit disk {
+        file_details.chmod("yard", 0o111) catch e { panic("{e}") }
+      }
+    })
+
+    expect run_command("orders yard") == CommandResult { stdout: usual.stdout }
   })
 }

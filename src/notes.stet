@@ -1,4 +1,5 @@
 // Points out what may be a slip in the sheets, but isn't refused.
+import system
 import time
 import ./input { Accepted, Species, about_line }
 import ./units { Celsius }
@@ -53,4 +54,13 @@ fn old_stock(accepted: Accepted) -> List<Text> {
       + "is its year right?"
     about_line(:deliveries, stock.line, remark)
   })
+}
+
+// `names` are those in the folder of a yard that has no recipe.csv. A name may not be UTF-8, and
+// then its text sorts differently from its bytes.
+pub fn misnamed_recipes(names: [Text]) -> List<Text> {
+  alike = names.filter(name => name.lower_ascii().starts_with("recipe"))
+  alike
+    .sorted_by(name => system.raw_name_bytes(name))
+    .map(name => "{name}: note: this isn't read, since a recipe must be named recipe.csv")
 }
