@@ -1377,3 +1377,37 @@ test "a folder that can't be listed gets no note, and works as before" with scen
     expect run_command("orders yard") == CommandResult { stdout: usual.stdout }
   })
 }
+
+// The last row is of 0 t, and gets two notes.
+fn yard_of_slips() -> Sheets {
+  var sheets = june_yard("A,top,100,", [1], "D1,2026-05-01,ash,A,5,20\nD2,2026-06-01,elm,A,0,20")
+  sheets.decay = "species,temp_c,loss_percent\nash,0,0\nelm,20,0\nash,20,0\noak,20,0\n"
+  sheets.weather.add("2026-06-01,20\n")
+  sheets
+}
+
+test "notes come in order, even if --date is refused, but not if a sheet is" with scenarios {
+  noted = "chippile: decay.csv: line 5: note: no delivery is of the species oak\n"
+    + "chippile: decay.csv: line 3: note: the rates for elm stop below the warning\n"
+    + "chippile: decay.csv: line 4: note: the rates for ash stop below the warning\n"
+    + deleted_days_note(3, "D2")
+    + old_stock_note(2, "D1")
+    + old_stock_note(3, "D2")
+    + misnamed_recipe_note("Recipe.csv")
+
+  with_sheets(yard_of_slips(), () => {
+    write_file("yard/Recipe.csv", "")
+    outcome = run_command(each(every_command))
+    expect (outcome.exit_code, outcome.stderr) == (0, noted)
+    expect run_command("piles yard --date 2027-06-02") == CommandResult {
+      exit_code: 2,
+      stderr: noted + "chippile: --date must be from 2027-06-01 to 2027-06-01 (see --help)\n",
+    }
+
+    write_file("yard/deliveries.csv", yard_of_slips().deliveries + "D3,2027-06-01,ash,B,5,\n")
+    expect run_command("orders yard") == CommandResult {
+      exit_code: 1,
+      stderr: "chippile: deliveries.csv: line 4: the pile B isn't in piles.csv\n",
+    }
+  })
+}

@@ -54,3 +54,12 @@ mv raised demand.csv
 "$PROGRAM" orders . --policy oldest > out
 test "$(booked stored)" -eq 0
 test "$(listed)" -eq "$(booked used)"
+
+# With all but the last day deleted, every truck from over 180 days before it is noted.
+sed '2,3650d' demand.csv > shortened
+mv shortened demand.csv
+sed 's/,$/,20/' deliveries.csv > filled
+mv filled deliveries.csv
+"$PROGRAM" piles . --policy oldest --warning 71 > out 2> notes
+test "$(grep -c 'is its year right?$' notes)" = $(((3649 - 180) * 100))
+test "$(wc -l < notes)" = $(((3649 - 180) * 100 + 2))

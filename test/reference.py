@@ -2,9 +2,9 @@
 """Compares the built program with a slow, plain model of README.md's rules, on random yards.
 
 The model shares nothing with the program. It solves the heat equations by Gaussian elimination.
-Every word of each report is compared. The spacing is left to src/main.tests.
+Every word of each report is compared, and so are the notes. The spacing is left to src/main.tests.
 """
-import copy, datetime, itertools, math, os, random, subprocess
+import copy, csv, datetime, itertools, math, os, random, subprocess
 from fractions import Fraction
 
 POLICIES = ["oldest", "newest", "hottest", "fastest"]
@@ -351,20 +351,85 @@ def comparison_lines(runs, last_day, warning, stay, has_recipes):
     yield f"Recommended: {recommended(runs, warning)} (fewest degree-days over the warning, then least fiber lost)"
 
 
+def note_lines(warning):
+    """Works out the notes from the files in this folder."""
+    def read(name):
+        with open(name + ".csv") as sheet:
+            return [dict(row, at=f"{name}.csv: line {line}") for line, row in enumerate(csv.DictReader(sheet), 2)]
+
+    rates, deliveries = read("decay"), read("deliveries")
+    delivered = {d["species"] for d in deliveries}
+    for row in rates:
+        is_first = row is next(other for other in rates if other["species"] == row["species"])
+        if is_first and row["species"] not in delivered:
+            yield f"{row['at']}: note: no delivery is of the species {row['species']}"
+    for row in rates:
+        highest = max(int(other["temp_c"]) for other in rates if other["species"] == row["species"])
+        if row["species"] in delivered and int(row["temp_c"]) == highest and highest * 1000 < warning:
+            yield f"{row['at']}: note: the rates for {row['species']} stop below the warning"
+    weather = {row["date"] for row in read("weather")}
+    for d in [d for d in deliveries if d["date"] < str(START) and d["date"] in weather][:1]:
+        yield f"{d['at']}: note: {d['delivery']} is opening stock, but weather.csv has its day: were days deleted from demand.csv?"
+    for d in deliveries:
+        if d["date"] < str(date(-180)):
+            yield f"{d['at']}: note: {d['delivery']} is opening stock from over 180 days before the plan: is its year right?"
+    if not os.path.exists("recipe.csv"):
+        for name in sorted(os.listdir(b".")):
+            if name.lower().startswith(b"recipe"):
+                yield f"{name.decode()}: note: this isn't read, since a recipe must be named recipe.csv"
+
+
+def check_notes(seed):
+    """Draws a yard that has several slips at once, with its rows in any order."""
+    rng = random.Random(seed)
+    piles = {"P": dict(ends="both", area=100, venting=3)}
+    curves = {name: {t: 1 for t in rng.sample([-5, 20, 54, 55, 56, 60], rng.randint(1, 3))} for name in ["fir", "oak", "ash", "elm"]}
+    days = [dict(air=20, demand=1000)] * 3
+    dated = [-400, -181, -180, -2, -1, 0, 2]
+    deliveries = [
+        dict(name=f"D{n}", day=rng.choice(dated), species=rng.choice(list(curves)), pile="P", kg=rng.choice([0, 5000]), celsius=20)
+        for n in range(rng.randint(0, 8))
+    ]
+    write_sheets(piles, curves, days, deliveries, rng.choice([[], [], [(0, "fir", 5000)]]))
+    with open("decay.csv") as sheet:
+        header, *rows = sheet
+    with open("decay.csv", "w") as sheet:
+        sheet.writelines([header, *rng.sample(rows, len(rows))])
+    with open("weather.csv", "a") as sheet:
+        sheet.writelines(f"{date(day)},20\n" for day in dated if day < 0 and rng.random() < 0.4)
+    others = rng.sample(["RECIPES.txt", "Recipe 2.csv", "recipe.csv.bak", "recipe_old", "my recipe.csv"], rng.randint(0, 3))
+    for name in others:
+        os.symlink("nowhere", name)
+
+    warning = rng.choice([-5_000, 55_000, 55_100, 60_000])
+    notes = [f"chippile: {note}" for note in note_lines(warning)]
+    for command in ["compare", "orders", f"orders --date {date(0)}", f"piles --date {date(1)}"]:
+        printed = run(command, warning).stderr.splitlines()
+        assert printed == notes, f"seed {seed}, {command}:\nprinted: {printed}\n  model: {notes}"
+    for name in others:
+        os.remove(name)
+
+
+def run(command, warning, stay=0):
+    arguments = [os.environ["PROGRAM"], *command.split(), "."]
+    if warning != USUAL_WARNING:
+        arguments += ["--warning", str(warning / 1000)]
+    if stay:
+        arguments += ["--stay", str(stay / 1000)]
+    return subprocess.run(arguments, check=True, capture_output=True, encoding="utf-8")
+
+
 def check(seed, draw_yard, scale, warning, has_recipes=False, stay=0):
     rng = random.Random(seed)
     yard = piles, curves, days, deliveries = draw_yard(rng, scale)
     recipes = random_recipes(rng, curves, days) if has_recipes else []
     write_sheets(*yard, recipes)
+    notes = [f"chippile: {note}" for note in note_lines(warning)]
 
     def expect(command, lines):
-        arguments = [os.environ["PROGRAM"], *command.split(), "."]
-        if warning != USUAL_WARNING:
-            arguments += ["--warning", str(warning / 1000)]
-        if stay:
-            arguments += ["--stay", str(stay / 1000)]
-        output = subprocess.run(arguments, check=True, capture_output=True, encoding="utf-8").stdout
-        printed = [" ".join(line.split()) for line in output.splitlines() if line]
+        outcome = run(command, warning, stay)
+        assert outcome.stderr.splitlines() == notes, f"seed {seed}, {command}:\nprinted: {outcome.stderr}\n  model: {notes}"
+        printed = [" ".join(line.split()) for line in outcome.stdout.splitlines() if line]
         for found, wanted in itertools.zip_longest(printed, lines):
             assert found == wanted, f"seed {seed}, {command}:\nprinted: {found}\n  model: {wanted}"
 
@@ -398,3 +463,6 @@ for seed in range(160, 172):
     check(seed, crowded_yard, 1, [USUAL_WARNING, 60_000][seed % 2], stay=[20_000, 20_001, 40_000][seed % 3])
 for seed in range(172, 208):
     check(seed, mixed_yard, 1, USUAL_WARNING, has_recipes=seed % 3, stay=[20_000, 20_001, 40_000, 100_000][seed % 4])
+
+for seed in range(200):
+    check_notes(seed)
