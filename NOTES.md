@@ -23,6 +23,7 @@
     stay there. Heat and a recipe can, since they come before the policy.
 11. With a stay of 0, nothing changes.
 12. Two lone ditto marks never drop a row unnoticed.
+13. A note never changes a report or an exit code.
 
 ## Other rules
 - A pile that's exactly at the warning temperature isn't over it. Temperatures are printed rounded up

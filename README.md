@@ -266,13 +266,17 @@ Proved of the commands:
 - In `compare`, each policy's figures come from its own run of the whole plan, with the warning and the
   stay that you asked for. No policy does better than the recommended one, by degree-days and then by
   fiber lost.
+- Whatever is noted, sheets that are accepted give the same plan. No note refuses a yard, or is printed
+  in a report.
 
 Checked on every run, once the sheets are read and sorted: the numbers are in range, the days, the
 deliveries and the recipes are in date order, no delivery comes after the last day, and no recipe has a
 species twice or comes to more than 100.
 
 Only tested:
-- Reading the sheets and the command line, and the notes on unused species.
+- Reading the sheets and the command line, and so the refusal of ditto marks.
+- Which notes are given, and in what order. test/reference.py compares them with a separate model on
+  408 random yards, of which 200 are drawn to have several slips at once.
 - How a layer's temperature changes from day to day. The heat flow is compared with an exact solution.
 - How ties between layers, ends and policies are broken, and between piles under `hottest`.
 - The `of delivered` column in `compare`.

@@ -39,6 +39,12 @@ Options is cli.Cli {
 View is cli.Cli { policy as "--policy", date as "--date DATE" }
 
 fn read_plan(folder: Path, warning: Celsius) -> Plan {
+  // Whatever is noted, sheets that are accepted give just their plan, and no note is in a report.
+  claim every input.parse returned checked { succeeds and identical(result, checked.plan) }
+  claim if succeeds { input.parse returned _ }
+  claim never uses Stdout
+  claim never uses Console
+
   sheets = Sheets {
     piles: read_sheet(folder, :piles),
     decay: read_sheet(folder, :decay),
