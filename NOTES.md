@@ -1,11 +1,7 @@
 # Notes
 
 ## Open questions about the spec
-- **Does the stay give way to a recipe?** Taken as yes. Staying is the policy's choice, and a policy
-  only chooses among the ends that the recipe allows. While a wanted layer is exposed, rule 7 leaves
-  no other way. While none is, the crew could have stayed, but it's sent to uncover the nearest one,
-  as before. Otherwise a long stay could take a whole day off the recipe. So a recipe can still give
-  a day many orders.
+None.
 
 ## Rules that must always hold
 1. I'm only told to dig a layer that's exposed, at an end that the pile's equipment can reach.
@@ -30,6 +26,7 @@
   to a tenth, so a pile reads as over the warning exactly when it is.
 - While no pile is hot and the crew has dug the stay, the policy chooses afresh for each cut, so with
   no stay `hottest` can move to another pile after every one.
+- The stay gives way to a recipe, also when no wanted layer is exposed.
 - The stay has no say in a cut for heat, so the crew may change ends at a hot pile at any time.
 - A recipe.csv that's a link to nothing is unreadable, and isn't taken for a missing one.
 - A recipe.csv with only its headings has no recipes, but still gives `compare` its last column.
