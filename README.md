@@ -80,8 +80,8 @@ real opening stock is noted too, if weather.csv has its day. Delete that day's w
 
 **A mistyped year** makes a delivery opening stock, which may be dug before it comes. So each delivery
 that's dated more than 180 days before the first day is noted, even if it has the note above. So is
-stock that's really that old. A wrong date that's any later isn't, such as last year's for a delivery
-that's due over half a year into the plan.
+stock that's really that old. A wrong date within the 180 days is missed, such as last year's for a
+delivery that's due over half a year into the plan.
 
     chippile: deliveries.csv: line 20: note: D-119 is opening stock from over 180 days before the plan: is its year right?
 
@@ -266,8 +266,8 @@ Proved of the commands:
 - In `compare`, each policy's figures come from its own run of the whole plan, with the warning and the
   stay that you asked for. No policy does better than the recommended one, by degree-days and then by
   fiber lost.
-- Whatever is noted, sheets that are accepted give the same plan. No note refuses a yard, or is printed
-  in a report.
+- Once the sheets are accepted, giving the notes never changes the plan, refuses the yard or writes to
+  standard output, even if the folder can't be listed.
 
 Checked on every run, once the sheets are read and sorted: the numbers are in range, the days, the
 deliveries and the recipes are in date order, no delivery comes after the last day, and no recipe has a
