@@ -7,33 +7,23 @@ None.
 1. I'm only told to dig a layer that's exposed, at an end that the pile's equipment can reach.
    That holds for each cut when its turn comes, and layers keep their order in storage.
 2. Every mill feed lists the deliveries that it came from, with the mass taken from each.
-3. While any pile is over the warning temperature, only such a pile is dug, whatever the policy, and
-   it's the first in that day's order that is still over it. README.md gives the order.
+3. While any pile is over the warning temperature, only such a pile is dug, whatever the policy, the
+   recipe and the stay. It's the first in that day's order that is still over it, so a buried pile is
+   never dug while a hot pile that isn't buried is waiting. README.md gives the order.
 4. Delivered dry mass equals stored, used and decayed mass.
-5. The mill gets what it asked for and no more, and goes short only when the yard is empty.
-6. A buried pile is never dug while a hot pile that isn't buried is waiting.
-7. Except for heat, no share is overfilled while a wanted layer is exposed.
-8. A recipe never keeps a hot pile waiting, and never leaves the mill short.
-9. A day's shares add up to its demand, and its blend to its cuts.
-10. No policy chooses to take the crew away from an end that still has chips before it has dug the
-    stay there. Heat and a recipe can, since they come before the policy.
-11. With a stay of 0, nothing changes.
-12. Two lone ditto marks never drop a row unnoticed.
-13. A note never changes a report or an exit code.
+5. The mill gets what it asked for and no more, and goes short only when the yard is empty, whatever
+   the recipe.
+6. Except for heat, no share is overfilled while a wanted layer is exposed.
+7. A day's shares add up to its demand, and its blend to its cuts.
+8. No policy chooses to take the crew away from an end that still has chips before it has dug the
+   stay there. Heat and a recipe can, since they come before the policy.
+9. Two lone ditto marks never drop a row unnoticed.
+10. A note never changes a report or an exit code.
 
 ## Other rules
+Digging and the reports:
 - A pile that's exactly at the warning temperature isn't over it. Temperatures are printed rounded up
   to a tenth, so a pile reads as over the warning exactly when it is.
-- While no pile is hot and the crew has dug the stay, the policy chooses afresh for each cut, so with
-  no stay `hottest` can move to another pile after every one.
-- The stay gives way to a recipe, also when no wanted layer is exposed.
-- The stay has no say in a cut for heat, so the crew may change ends at a hot pile at any time.
-- A recipe.csv that's a link to nothing is unreadable, and isn't taken for a missing one.
-- A recipe.csv with only its headings has no recipes, but still gives `compare` its last column.
-- A recipe is checked even if no day of the plan uses it. Being in one doesn't make a species used,
-  so it's still noted if no delivery has it.
-- The `of delivered` column may round an exact half, such as 0.015%, either way.
-- A recipe's `percent` has at most seven decimal places, like every other percent.
 - A delivery goes on the pile that it names, even a hot one. The orders point that out.
 - Deliveries with the same date arrive in the order of their rows, and can be dug that day.
 - Ties: between piles under `hottest`, the first in piles.csv; between layers that decay equally
@@ -43,18 +33,27 @@ None.
 - Demand that can't be met is reported as short, and isn't carried over to the next day. A shortfall
   or a hot pile doesn't change the exit code.
 - Decay is booked in whole kilograms, and each layer carries its fraction over to the next day.
-- These are refused: a name or a date that's listed twice, an unknown pile or species, a delivery
-  after the last day of demand, and opening stock with no temperature.
+- The `of delivered` column may round an exact half, such as 0.015%, either way.
+
+The sheets:
+- A sheet that's a link to nothing, or to a file outside the yard's folder, can't be read. Such a
+  recipe.csv isn't taken for a missing one.
+- Blank rows are skipped wherever they are, so the headings are the first row that isn't blank.
+- Two columns with the same heading are refused only if it's one of those that are read.
 - Names and headings match whatever their capitals, the spaces around them (no-break ones too), and
   how an accent was typed. A pile or a species is printed as piles.csv or decay.csv first spells it.
-- The notes are given even if `--date` is then refused.
-- A folder or a link whose name begins with `recipe` is noted like a file. In the note, a name's
-  control characters and any bytes that aren't UTF-8 are escaped.
-- A sheet that's a link to a file outside the yard's folder can't be read.
-- Blank rows are skipped wherever they are, so the headings are the first row that isn't blank.
+- These are refused: a name or a date that's listed twice, an unknown pile or species, a delivery
+  after the last day of demand, and opening stock with no temperature.
+- One delivery or one day's demand is at most 1,000,000 t, an entered temperature is from -100 to
+  300 °C, and a percent has at most seven decimal places.
 - A tab or a no-break space after a lone quote counts as a space, and a lone CR in its cell as a line
   end. It's refused even in the headings or a blank row, and whatever follows the quote that closes it.
   One that nothing closes is refused as a quote that isn't closed.
-- Two columns with the same heading are refused only if it's one of those that are read.
-- One delivery or one day's demand is at most 1,000,000 t, and an entered temperature is from -100
-  to 300 °C.
+- A recipe.csv with only its headings has no recipes, but still gives `compare` its last column.
+- A recipe is checked even if no day of the plan uses it.
+
+The notes on likely slips:
+- They're given even if `--date` is then refused.
+- Being in a recipe doesn't make a species used, so it's still noted if no delivery has it.
+- A folder or a link whose name begins with `recipe` is noted like a file. In the note, a name's
+  control characters and any bytes that aren't UTF-8 are escaped.
