@@ -2,11 +2,10 @@
 import file_details
 import time { Date }
 import server/scenarios { CommandResult, run_command, write_file }
-import ./samples { blended_yard, example_yard, june_first_plus, june_yard, recipe_yard, small_yard }
+import ./samples { blended_yard, example_yard, june_first_plus, june_yard, small_yard, still_yard }
 
-fn with_yard(scene: fn()) { with_sheets(small_yard(), scene) }
-
-fn with_sheets(sheets: Sheets, scene: fn()) {
+// Sets up the machine for a test that changes its files or runs several commands there.
+fn with_yard(sheets: Sheets, scene: fn()) {
   scenarios.run(
     main,
     autostart: false,
@@ -22,6 +21,13 @@ fn with_sheets(sheets: Sheets, scene: fn()) {
       scene()
     },
   )
+}
+
+// Runs one command on these sheets.
+fn run_on(sheets: Sheets, command: Str) -> CommandResult {
+  var outcome = CommandResult {}
+  with_yard(sheets, () => { outcome = run_command(command) })
+  outcome
 }
 
 // After the first day, only North has chips, and the third day empties it whatever the policy.
@@ -45,14 +51,14 @@ test "compare scores each policy, and shows that its books balance" with scenari
 
     """
 
-  with_yard(() => {
+  with_yard(small_yard(), () => {
     expect run_command("compare yard --warning 50.5") == CommandResult { stdout: expected }
     expect run_command("compare yard").stdout.contains("with a warning over 55.0 °C")
   })
 }
 
 test "a yard with no deliveries can be compared" with scenarios {
-  with_yard(() => {
+  with_yard(small_yard(), () => {
     write_file("yard/deliveries.csv", "delivery,date,species,pile,dry_t,temp_c\n")
     expect run_command("compare yard").stdout.lines()[3].words().list()
       == ["oldest", "0.000", "-", "-", "0", "0.0", "400.000"]
@@ -60,7 +66,7 @@ test "a yard with no deliveries can be compared" with scenarios {
 }
 
 test "a mistake in a sheet exits with 1, and a wrong command line with 2" with scenarios {
-  with_yard(() => {
+  with_yard(small_yard(), () => {
     expect run_command("compare nowhere") == CommandResult {
       exit_code: 2,
       stderr: "chippile: \"nowhere/piles.csv\": no such file or folder\n",
@@ -76,7 +82,7 @@ test "a mistake in a sheet exits with 1, and a wrong command line with 2" with s
 }
 
 test "a sheet that isn't UTF-8 can't be read" with scenarios {
-  with_yard(() => {
+  with_yard(small_yard(), () => {
     write_file("yard/piles.csv", concat(["pile\nN", [0xf6], "rth\n"]))
     expect run_command("orders yard") == CommandResult {
       exit_code: 2,
@@ -109,9 +115,7 @@ test "orders say where to dig and why, and list the deliveries in each feed" wit
 
     """
 
-  with_yard(() => {
-    expect run_command("orders yard") == CommandResult { stdout: expected }
-  })
+  expect run_on(small_yard(), "orders yard") == CommandResult { stdout: expected }
 }
 
 test "orders can be for one day, and for another policy" with scenarios {
@@ -124,7 +128,7 @@ test "orders can be for one day, and for another policy" with scenarios {
 
     """
 
-  with_yard(() => {
+  with_yard(small_yard(), () => {
     expect run_command("orders yard --date 2027-06-02 --policy newest")
       == CommandResult { stdout: expected }
     expect run_command("orders yard --date {each("2027-05-31", "2027-06-04")}") == CommandResult {
@@ -148,7 +152,7 @@ test "piles shows the layers that are left, from the top down" with scenarios {
 
     """
 
-  with_yard(() => {
+  with_yard(small_yard(), () => {
     expect run_command("piles yard --date 2027-06-02 --warning 41")
       == CommandResult { stdout: expected }
     expect run_command("piles yard").stdout.starts_with("Piles after the digging on 2027-06-03")
@@ -156,21 +160,13 @@ test "piles shows the layers that are left, from the top down" with scenarios {
 }
 
 test "orders point out deliveries that go onto a hot pile" with scenarios {
-  with_yard(() => {
-    orders = run_command("orders yard --warning 30").stdout
-    expect orders.lines().filter(line => line.contains("HOT")) == [
-      "  HOT: North is at 40.0 °C",
-      "  HOT: South is at 58.0 °C",
-      "  HOT: North is at 41.3 °C, and today's deliveries put 80.250 t on it",
-      "  HOT: North is at 43.1 °C",
-    ]
-  })
-}
-
-fn run_on(sheets: Sheets, command: Str) -> CommandResult {
-  var outcome = CommandResult {}
-  with_sheets(sheets, () => { outcome = run_command(command) })
-  outcome
+  orders = run_on(small_yard(), "orders yard --warning 30").stdout
+  expect orders.lines().filter(line => line.contains("HOT")) == [
+    "  HOT: North is at 40.0 °C",
+    "  HOT: South is at 58.0 °C",
+    "  HOT: North is at 41.3 °C, and today's deliveries put 80.250 t on it",
+    "  HOT: North is at 43.1 °C",
+  ]
 }
 
 // South is the hotter pile, and gets just what the mill needs each day.
@@ -482,21 +478,13 @@ test "every command refuses the row that takes a recipe over 100" with scenarios
 }
 
 test "a recipe that can't be read isn't taken for a missing one" with scenarios {
-  with_yard(() => {
+  with_yard(small_yard(), () => {
     write_file("yard/recipe.csv", concat(["from\n", [0xf6]]))
     expect run_command(each(every_command)) == CommandResult {
       exit_code: 2,
       stderr: "chippile: \"yard/recipe.csv\": it isn't UTF-8 text\n",
     }
   })
-}
-
-// Returns what a command that succeeded printed. Unused species may have been noted.
-fn report_on(sheets: Sheets, command: Str) -> Text {
-  outcome = run_on(sheets, command)
-  expect outcome.exit_code == 0
-  expect outcome.stderr.lines().all(line => line.contains(": note: no delivery"))
-  outcome.stdout
 }
 
 test "the blend shows the others only if they were asked for or fed" with scenarios {
@@ -512,12 +500,16 @@ test "the blend shows the others only if they were asked for or fed" with scenar
     ),
   )
 
-  sheets = recipe_yard("North,top,100,", [5], "P1,2027-05-01,pine,North,9,20", recipe)
-  expect report_on(sheets, "orders yard").contains("°C\n{expected}So far")
+  sheets =
+    still_yard("North,top,100,", [5], "P1,2027-05-01,pine,North,9,20", ["pine", "aspen"], recipe)
+  outcome = run_on(sheets, "orders yard")
+  expect outcome.exit_code == 0 and outcome.stdout.contains("°C\n{expected}So far")
+  expect outcome.stderr
+    == "chippile: decay.csv: line 3: note: no delivery is of the species aspen\n"
 }
 
 test "what a hot pile gives counts toward the shares, and may overfill them" with scenarios {
-  sheets = recipe_yard(
+  sheets = still_yard(
     piles: "Soft,bottom,1000,\nHard,top,1000,",
     demands: [600],
     deliveries: """
@@ -525,6 +517,7 @@ test "what a hot pile gives counts toward the shares, and may overfill them" wit
       A1,2027-05-02,aspen,Hard,400,30
       A2,2027-05-03,aspen,Hard,200,61
       """,
+    species: ["pine", "aspen"],
     recipe: "2027-05-15,aspen,20",
   )
 
@@ -544,11 +537,11 @@ test "what a hot pile gives counts toward the shares, and may overfill them" wit
 
     """
 
-  expect report_on(sheets, "orders yard --policy oldest") == expected
+  expect run_on(sheets, "orders yard --policy oldest") == CommandResult { stdout: expected }
 }
 
 test "the policy chooses among the wanted layers, and no cut overfills a share" with scenarios {
-  sheets = recipe_yard(
+  sheets = still_yard(
     piles: "Soft,bottom,1000,\nHard,top,1000,",
     demands: [600, 600],
     deliveries: """
@@ -556,6 +549,7 @@ test "the policy chooses among the wanted layers, and no cut overfills a share" 
       A1,2027-05-02,aspen,Hard,500,20
       S1,2027-05-03,spruce,Soft,900,20
       """,
+    species: ["pine", "aspen", "spruce"],
     recipe: "2027-06-01,aspen,20",
   )
 
@@ -582,11 +576,11 @@ test "the policy chooses among the wanted layers, and no cut overfills a share" 
 
     """
 
-  expect report_on(sheets, "orders yard --policy oldest") == expected
+  expect run_on(sheets, "orders yard --policy oldest") == CommandResult { stdout: expected }
 }
 
 test "a wanted layer is uncovered from the end with the least in its way" with scenarios {
-  sheets = recipe_yard(
+  sheets = still_yard(
     piles: "East,top,1000,\nWest,both,1000,",
     demands: [300],
     deliveries: """
@@ -597,6 +591,7 @@ test "a wanted layer is uncovered from the end with the least in its way" with s
       P3,2027-05-05,pine,West,30,20
       P4,2027-05-06,pine,West,20,20
       """,
+    species: ["pine", "aspen"],
     recipe: "2027-06-01,aspen,50",
   )
 
@@ -618,11 +613,11 @@ test "a wanted layer is uncovered from the end with the least in its way" with s
 
     """
 
-  expect report_on(sheets, "orders yard --policy oldest") == expected
+  expect run_on(sheets, "orders yard --policy oldest") == CommandResult { stdout: expected }
 }
 
 test "each day follows the recipe that holds on it, if any does" with scenarios {
-  sheets = recipe_yard(
+  sheets = still_yard(
     piles: "North,top,1000,\nSouth,top,1000,\nRail,top,1000,",
     demands: [50, 100.001, 0, 80],
     deliveries: """
@@ -630,6 +625,7 @@ test "each day follows the recipe that holds on it, if any does" with scenarios 
       S1,2027-05-02,spruce,South,500,20
       A1,2027-05-03,aspen,Rail,500,20
       """,
+    species: ["pine", "aspen", "spruce"],
     recipe: """
       2027-06-04,aspen,0
       2027-06-02,spruce,33.33
@@ -669,12 +665,12 @@ test "each day follows the recipe that holds on it, if any does" with scenarios 
 
     """
 
-  expect report_on(sheets, "orders yard --policy newest") == expected
+  expect run_on(sheets, "orders yard --policy newest") == CommandResult { stdout: expected }
 }
 
 test "`hottest` digs the other end of its pile once the share nearest the heat is filled"
     with scenarios {
-  sheets = recipe_yard(
+  sheets = still_yard(
     piles: "North,top,1000,\nRail,both,1000,",
     demands: [400],
     deliveries: """
@@ -682,6 +678,7 @@ test "`hottest` digs the other end of its pile once the share nearest the heat i
       A1,2027-05-02,aspen,Rail,300,50
       P2,2027-05-03,pine,Rail,300,25
       """,
+    species: ["pine", "aspen"],
     recipe: "2027-06-01,pine,75",
   )
 
@@ -699,17 +696,18 @@ test "`hottest` digs the other end of its pile once the share nearest the heat i
 
     """
 
-  expect report_on(sheets, "orders yard --policy hottest") == expected
+  expect run_on(sheets, "orders yard --policy hottest") == CommandResult { stdout: expected }
 }
 
 test "a recipe that the yard can't meet doesn't leave the mill short" with scenarios {
-  sheets = recipe_yard(
+  sheets = still_yard(
     piles: "Soft,bottom,1000,\nHard,top,1000,",
     demands: [400, 400],
     deliveries: """
       P1,2027-05-01,pine,Soft,250,20
       A1,2027-05-02,aspen,Hard,300,20
       """,
+    species: ["pine", "aspen"],
     recipe: """
       2027-06-01,pine,80
       2027-06-01,aspen,20
@@ -742,11 +740,11 @@ test "a recipe that the yard can't meet doesn't leave the mill short" with scena
 
     """
 
-  expect report_on(sheets, "orders yard --policy oldest") == expected
+  expect run_on(sheets, "orders yard --policy oldest") == CommandResult { stdout: expected }
 }
 
 test "compare adds up what each policy fed off the recipe" with scenarios {
-  sheets = recipe_yard(
+  sheets = still_yard(
     piles: "East,top,1000,\nWest,top,1000,",
     demands: [300],
     deliveries: """
@@ -754,6 +752,7 @@ test "compare adds up what each policy fed off the recipe" with scenarios {
       P1,2027-05-02,pine,East,200,20
       P2,2027-05-03,pine,West,600,30
       """,
+    species: ["pine", "aspen"],
     recipe: "2027-06-01,aspen,50",
   )
 
@@ -776,25 +775,28 @@ test "compare adds up what each policy fed off the recipe" with scenarios {
 
     """
 
-  expect report_on(sheets, "compare yard") == expected
+  expect run_on(sheets, "compare yard") == CommandResult { stdout: expected }
 }
 
 test "compare has the column even if no recipe holds during the plan" with scenarios {
   recipe = "from,species,percent\n{each("", "2027-06-04,pine,5")}"
-  lines =
-    report_on(Sheets { ..small_yard(), recipe }, "compare yard").lines().map(line => copy line)
+  outcome = run_on(Sheets { ..small_yard(), recipe }, "compare yard")
+  expect (outcome.exit_code, outcome.stderr) == (0, "")
+
+  lines = outcome.stdout.lines()
   expect lines[2].ends_with("mill short, t  off recipe, t")
   expect lines[3].ends_with(" 19.994          0.000")
 }
 
 test "every report's first line ends with the stay" with scenarios {
-  report = report_on(small_yard(), "{each(every_command)} --stay 0.001")
-  expect report.lines()[0].ends_with(", with a warning over 55.0 °C and a stay of 0.001 t")
+  outcome = run_on(small_yard(), "{each(every_command)} --stay 0.001")
+  expect (outcome.exit_code, outcome.stderr) == (0, "")
+  expect outcome.stdout.lines()[0].ends_with(", with a warning over 55.0 °C and a stay of 0.001 t")
 }
 
 test "a stay of 0 changes no report" with scenarios {
   command = each(every_command)
-  with_yard(() => {
+  with_yard(small_yard(), () => {
     expect run_command("{command} --stay 0") == run_command(command)
   })
 }
@@ -807,15 +809,9 @@ test "a stay is from 0 to 1,000,000 t, to the kilogram" with scenarios {
 
 test "the help describes the stay" with scenarios {
   command = each("", "compare ", "orders ", "piles ")
-  expect report_on(small_yard(), "{command}--help").contains("--stay TONNES")
-}
-
-// A June yard of pine, in which nothing decays.
-fn still_yard(piles: Str, demands: [Load], deliveries: Str) -> Sheets {
-  Sheets {
-    ..june_yard(piles, demands, deliveries),
-    decay: "species,temp_c,loss_percent\npine,60,0\n",
-  }
+  outcome = run_on(small_yard(), "{command}--help")
+  expect (outcome.exit_code, outcome.stderr) == (0, "")
+  expect outcome.stdout.contains("--stay TONNES")
 }
 
 test "`hottest` keeps the crew at a pile that's no longer the hottest" with scenarios {
@@ -852,7 +848,8 @@ test "`hottest` keeps the crew at a pile that's no longer the hottest" with scen
 
     """
 
-  expect report_on(sheets, "orders yard --policy hottest --stay 50") == expected
+  expect run_on(sheets, "orders yard --policy hottest --stay 50")
+    == CommandResult { stdout: expected }
 }
 
 test "the count goes on at the same end, and starts again on coming back" with scenarios {
@@ -895,7 +892,8 @@ test "the count goes on at the same end, and starts again on coming back" with s
 
     """
 
-  expect report_on(sheets, "orders yard --policy oldest --stay 40") == expected
+  expect run_on(sheets, "orders yard --policy oldest --stay 40")
+    == CommandResult { stdout: expected }
 }
 
 test "the crew stays at its end for a pile's last layer, and then moves on" with scenarios {
@@ -922,7 +920,8 @@ test "the crew stays at its end for a pile's last layer, and then moves on" with
 
     """
 
-  expect report_on(sheets, "orders yard --policy fastest --stay 1000000") == expected
+  expect run_on(sheets, "orders yard --policy fastest --stay 1000000")
+    == CommandResult { stdout: expected }
 }
 
 test "each morning the crew is at no end" with scenarios {
@@ -958,7 +957,8 @@ test "each morning the crew is at no end" with scenarios {
 
     """
 
-  expect report_on(sheets, "orders yard --policy oldest --stay 100") == expected
+  expect run_on(sheets, "orders yard --policy oldest --stay 100")
+    == CommandResult { stdout: expected }
 }
 
 test "what's dug for heat counts toward the stay" with scenarios {
@@ -985,7 +985,8 @@ test "what's dug for heat counts toward the stay" with scenarios {
 
     """
 
-  expect report_on(sheets, "orders yard --policy oldest --stay 50") == expected
+  expect run_on(sheets, "orders yard --policy oldest --stay 50")
+    == CommandResult { stdout: expected }
 }
 
 // A stay of 250.5 t changes which policy is recommended here.
@@ -1027,7 +1028,8 @@ test "compare uses the stay for all four policies" with scenarios {
 
     """
 
-  expect report_on(two_species_yard(), "compare yard --stay 250.5") == expected
+  expect run_on(two_species_yard(), "compare yard --stay 250.5")
+    == CommandResult { stdout: expected }
 }
 
 test "the recommendation that `piles` follows goes by the stay" with scenarios {
@@ -1049,8 +1051,11 @@ test "the recommendation that `piles` follows goes by the stay" with scenarios {
 
     """
 
-  expect report_on(two_species_yard(), "piles yard --stay 250.5") == expected
-  expect not report_on(two_species_yard(), "piles yard").contains("under the oldest policy")
+  expect run_on(two_species_yard(), "piles yard --stay 250.5") == CommandResult { stdout: expected }
+
+  with_no_stay = run_on(two_species_yard(), "piles yard")
+  expect (with_no_stay.exit_code, with_no_stay.stderr) == (0, "")
+  expect not with_no_stay.stdout.contains("under the oldest policy")
 }
 
 // 6,000 t of pine that's left alone for 120 days.
@@ -1326,7 +1331,7 @@ test "a Recipe.csv is noted, and the report is as it was" with scenarios {
 
     """
 
-  with_sheets(june_yard("A,top,2000,", [100], "D0,2027-06-01,pine,A,300,"), () => {
+  with_yard(june_yard("A,top,2000,", [100], "D0,2027-06-01,pine,A,300,"), () => {
     write_file("yard/Recipe.csv", "from,species,percent\n2027-06-01,pine,50\n")
     expect run_command("orders yard")
       == CommandResult { stdout: expected, stderr: misnamed_recipe_note("Recipe.csv") }
@@ -1352,7 +1357,7 @@ test "with no recipe.csv, each name that begins like it is noted, and nothing el
   has_recipe: Bool,
 ) with scenarios {
   command = each(every_command)
-  with_sheets(if has_recipe { blended_yard() } else { small_yard() }, () => {
+  with_yard(if has_recipe { blended_yard() } else { small_yard() }, () => {
     usual = run_command(command)
     expect (usual.exit_code, usual.stderr) == (0, "")
 
@@ -1365,7 +1370,7 @@ test "with no recipe.csv, each name that begins like it is noted, and nothing el
 }
 
 test "a folder that can't be listed gets no note, and works as before" with scenarios {
-  with_yard(() => {
+  with_yard(small_yard(), () => {
     usual = run_command("orders yard")
     write_file("yard/Recipe.csv", "")
     scenarios.main_host().edit_disk(disk => {
@@ -1395,7 +1400,7 @@ test "notes come in order, even if --date is refused, but not if a sheet is" wit
     + old_stock_note(3, "D2")
     + misnamed_recipe_note("Recipe.csv")
 
-  with_sheets(yard_of_slips(), () => {
+  with_yard(yard_of_slips(), () => {
     write_file("yard/Recipe.csv", "")
     outcome = run_command(each(every_command))
     expect (outcome.exit_code, outcome.stderr) == (0, noted)

@@ -82,12 +82,18 @@ pub fn blended_yard() -> Sheets {
   }
 }
 
-// A June yard of pine, aspen and spruce, in which nothing decays.
-pub fn recipe_yard(piles: Str, demands: [Load], deliveries: Str, recipe: Str) -> Sheets {
+// A June yard of these species, in which nothing decays.
+pub fn still_yard(
+  piles: Str,
+  demands: [Load],
+  deliveries: Str,
+  species: [Str] = ["pine"],
+  recipe: Str? = none,
+) -> Sheets {
   Sheets {
     ..june_yard(piles, demands, deliveries),
-    decay: "species,temp_c,loss_percent\npine,60,0\naspen,60,0\nspruce,60,0\n",
-    recipe: "from,species,percent\n{recipe}\n",
+    decay: "species,temp_c,loss_percent\n" + species.map(name => "{name},60,0\n").join(""),
+    recipe: recipe.map(rows => "from,species,percent\n{rows}\n"),
   }
 }
 

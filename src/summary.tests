@@ -1,19 +1,14 @@
-import ./input { Sheets }
-import ./samples { small_yard }
+import ./input
+import ./samples { still_yard }
 
 // With no decay, no venting and such tall piles, temperatures stay where they start.
-fn still_yard(deliveries: Str) -> Plan {
-  input.parse(Sheets {
-    ..small_yard(),
-    piles: "pile,dig_from,area_m2,venting_percent\nNorth,top,0.01,0\nSouth,top,0.01,0",
-    decay: "species,temp_c,loss_percent\npine,0,0",
-    deliveries: "delivery,date,species,pile,dry_t,temp_c\n{deliveries}",
-  }).plan
+fn insulated_plan(deliveries: Str) -> Plan {
+  input.parse(still_yard("North,top,0.01,0\nSouth,top,0.01,0", [150, 0, 250], deliveries)).plan
 }
 
 // The mill asks for 150, 0 and 250 t. South is emptied on the first day, and North on the third.
 test "heat risk counts each pile on each day that it's over the warning" {
-  plan = still_yard("A,2027-06-01,pine,North,200,57.01\nB,2027-06-01,pine,South,150,60")
+  plan = insulated_plan("A,2027-06-01,pine,North,200,57.01\nB,2027-06-01,pine,South,150,60")
   expect compare(plan, 55, 0)[0] == Summary {
     policy: :oldest,
     delivered: 350,
@@ -31,11 +26,11 @@ test "heat risk counts each pile on each day that it's over the warning" {
 }
 
 test "a yard with no chips has no peak, and is short of everything" {
-  expect compare(still_yard(""), 55, 0).all(each => each.peak is none and each.shortfall == 400)
+  expect compare(insulated_plan(""), 55, 0).all(each => each.peak is none and each.shortfall == 400)
 }
 
 test "the recommendation goes by heat risk, then by fiber, and then by the order of the list" {
-  base = compare(still_yard(""), 55, 0)[0]
+  base = compare(insulated_plan(""), 55, 0)[0]
   summaries = [
     Summary { ..base, policy: :oldest, degree_days: 9, decayed: 1 },
     Summary { ..base, policy: :newest, degree_days: 2, decayed: 8 },
