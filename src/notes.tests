@@ -4,7 +4,7 @@ import time { Date }
 import server/scenarios { CommandResult, run_command, write_file }
 import ./input { Sheets }
 import ./main { every_command, run_on, with_yard }
-import ./samples { blended_yard, example_yard, june_first_plus, june_yard, small_yard }
+import ./samples { blended_yard, example_yard, june, june_yard, small_yard }
 import ./units { Load }
 
 // A species that no delivery has
@@ -212,9 +212,7 @@ test "deleting past days is noted, or else changes no later order" (
   deleted: DayOfWeek,
 ) with scenarios {
   var deliveries = ""
-  for at, day in arrivals {
-    deliveries.add("D{at},{june_first_plus(day)},pine,A,150,30\n")
-  }
+  for at, day in arrivals { deliveries.add("D{at},{june(1 + day)},pine,A,150,30\n") }
 
   whole = june_yard("A,both,200,", List.filled(7, Load(40)), deliveries)
 
@@ -271,7 +269,7 @@ test "a delivery in the plan's first half year is noted just when its year is wr
 ) with scenarios {
   var deliveries = "", wanted = ""
   for at, (day, years_early) in loads {
-    real = june_first_plus(day)
+    real = june(1 + day)
     year = real.year - Int(years_early else 0)
     typed = Date.of(year, real.month, real.day) else panic("June to December has no leap day")
     deliveries.add("D{at},{typed},pine,A,100,21\n")

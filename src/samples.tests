@@ -1,7 +1,41 @@
-// Yards that are small enough to follow by hand.
+// What the tests share: dates, layers, piles, and yards that are small enough to follow by hand.
 import time { Date }
+import ./decay
 import ./input { Sheets }
-import ./units { Load }
+import ./pile { Equipment, Layer, Pile, Site }
+import ./units { Celsius, Load, Percent }
+
+// A day of June 2027. The count runs on past the month's end, so 31 is 1 July.
+pub fn june(day: Int) -> Date {
+  Date.of(2027, 6, 1)?.plus_days(day - 1) else panic("the date is before the year 10,000")
+}
+
+// The same rate at every temperature.
+pub fn level_curve(rate: Percent) -> decay.Curve {
+  decay.Curve { points: [decay.Point { temperature: 0, rate }] }
+}
+
+pub fn pine(delivery: Size, mass: Load, temperature: Celsius) -> Layer {
+  Layer { delivery, species: 0, mass, temperature }
+}
+
+pub fn aspen(delivery: Size, mass: Load, temperature: Celsius) -> Layer {
+  Layer { delivery, species: 1, mass, temperature }
+}
+
+pub fn north(equipment: Equipment) -> Site {
+  Site { name: "North", equipment, area: 1000, venting: 3 }
+}
+
+// The layers are from the ground up.
+pub fn pile_of(equipment: Equipment, layers: [Layer]) -> Pile {
+  var built = Pile(north(equipment))
+  for layer in layers {
+    if layer.mass > 0 { built.stack(layer) }
+  }
+
+  built
+}
 
 pub fn small_yard() -> Sheets {
   Sheets {
@@ -46,15 +80,11 @@ pub fn small_yard() -> Sheets {
   }
 }
 
-pub fn june_first_plus(days: Int) -> Date {
-  Date.of(2027, 6, 1)?.plus_days(days) else panic("the date is before the year 10,000")
-}
-
 // A yard of pine, from 1 June 2027, with the air at 20 °C. The rows come without their headings.
 pub fn june_yard(piles: Str, demands: [Load], deliveries: Str) -> Sheets {
   var weather = "date,air_c\n", demand = "date,dry_t\n"
   for at, mass in demands {
-    date = june_first_plus(at)
+    date = june(1 + at)
     weather.add("{date},20\n")
     demand.add("{date},{mass}\n")
   }

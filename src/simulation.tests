@@ -1,21 +1,16 @@
-import ./decay
 import ./pile { Equipment, Site }
 import ./plan { Delivery }
 import ./policy { Choice }
 import ./recipe { Part, Recipe }
+import ./samples { june, level_curve, north }
 import ./units { AnyPercent, Load, Percent, Reading }
-
-fn june(day: Int) -> Date { Date.of(2027, 6, day) else panic("that's a date") }
 
 // Two piles, and one species. The days begin on 10 June, and the air is at 20 °C.
 fn plan_of(equipment: Equipment, rate: Percent, deliveries: [Delivery], demands: [Load]) -> Plan {
   Plan {
-    sites: [
-      Site { name: "North", equipment, area: 1000, venting: 3 },
-      Site { name: "South", equipment: :top, area: 50, venting: 0 },
-    ],
+    sites: [north(equipment), Site { name: "South", equipment: :top, area: 50, venting: 0 }],
     species: ["pine"],
-    curves: [decay.Curve { points: [decay.Point { temperature: 0, rate }] }],
+    curves: [level_curve(rate)],
     deliveries: deliveries.sorted_by(delivery => delivery.date),
     days: List.filled_by(demands.size, at => Day {
       date: june(10 + at),
@@ -25,12 +20,13 @@ fn plan_of(equipment: Equipment, rate: Percent, deliveries: [Delivery], demands:
   }
 }
 
-fn pine(day: Int, mass: Load, temperature: Reading? = none, pile: Size = 0) -> Delivery {
+// A delivery of pine, on a day of June.
+fn arrival(day: Int, mass: Load, temperature: Reading? = none, pile: Size = 0) -> Delivery {
   Delivery { name: "", date: june(day), species: 0, pile, mass, temperature }
 }
 
 test "chips can be dug on the day that they arrive, and age from the next" {
-  plan = plan_of(:top, 0.1, [pine(11, 1700)], [5, 100, 0])
+  plan = plan_of(:top, 0.1, [arrival(11, 1700)], [5, 100, 0])
   run = simulate(plan, :oldest, 55, 0, june(12))
   expect run.logs.map(log => log.fed()) == [0, 100, 0]
   expect run.logs.map(log => log.shortfall()) == [5, 0, 0]
@@ -39,18 +35,19 @@ test "chips can be dug on the day that they arrive, and age from the next" {
 }
 
 test "opening stock starts with the mass and the temperature that were given" {
-  run = simulate(plan_of(:top, 0.1, [pine(1, 500, 48)], [0]), :oldest, 55, 0, june(10))
+  run = simulate(plan_of(:top, 0.1, [arrival(1, 500, 48)], [0]), :oldest, 55, 0, june(10))
   expect run.logs[0].temperatures[0] == 48 and run.yard.stored() == 500
 }
 
 test "a run can stop early" {
-  plan = plan_of(:top, 0, [pine(10, 50), pine(12, 70)], [1, 1, 1])
+  plan = plan_of(:top, 0, [arrival(10, 50), arrival(12, 70)], [1, 1, 1])
   run = simulate(plan, :oldest, 55, 0, june(11))
   expect run.logs.size == 2 and run.yard.delivered == 50
 }
 
 test "the largest demand is met from the largest deliveries" {
-  plan = plan_of(:bottom, 0, [pine(10, 1_000_000), pine(10, 999_999.999)], [1_000_000, 1_000_000])
+  plan =
+    plan_of(:bottom, 0, [arrival(10, 1_000_000), arrival(10, 999_999.999)], [1_000_000, 1_000_000])
   run = simulate(plan, each(Policy.all), 55, 0, june(11))
   expect run.logs.map(log => log.fed()) == [1_000_000, 999_999.999]
   expect run.logs.map(log => log.shortfall()) == [0, 0.001]
@@ -59,29 +56,35 @@ test "the largest demand is met from the largest deliveries" {
 test "a pile comes first from a thousandth of a degree over the run's warning" {
   warning: Reading = each(-5, 55, 120)
   over: Celsius = each(0, 0.001)
-  plan = plan_of(:top, 0, [pine(10, 9, -10), pine(10, 9, warning + over, 1)], [1])
+  plan = plan_of(:top, 0, [arrival(10, 9, -10), arrival(10, 9, warning + over, 1)], [1])
   choice = simulate(plan, :oldest, warning, 0, june(10)).logs[0].cuts[0].choice
   expect (choice.face.pile, choice.reason is :heat) == if over > 0 { (1, true) } else { (0, false) }
 }
 
 test "deliveries are stacked in order on their own piles, and an empty truck makes no layer" {
-  deliveries = [pine(11, 4), pine(10, 1, none, 1), pine(10, 0), pine(2, 2, 30), pine(10, 3)]
+  deliveries = [
+    arrival(11, 4),
+    arrival(10, 1, none, 1),
+    arrival(10, 0),
+    arrival(2, 2, 30),
+    arrival(10, 3),
+  ]
   run = simulate(plan_of(:top, 0, deliveries, [0, 0]), :oldest, 55, 0, june(11))
   expect run.yard.piles.map(each => each.layers.map(layer => "{layer.mass}").join(" "))
     == ["2.000 3.000 4.000", "1.000"]
 }
 
-type Arrival = Int where 8 <= it <= 15
+type ArrivalDay = Int where 8 <= it <= 15
 
 test "every delivery is booked, and none is fed early or for more than it weighed" (
   equipment: Equipment,
   policy: Policy,
   rate: Percent,
-  arrivals: List<(Arrival, Load, Reading?, Bool)>,
+  arrivals: List<(ArrivalDay, Load, Reading?, Bool)>,
   demands: [Load; 6],
 ) {
   deliveries = arrivals.map(((day, mass, temperature, is_south)) => {
-    pine(day, mass, temperature, if is_south { 1 } else { 0 })
+    arrival(day, mass, temperature, if is_south { 1 } else { 0 })
   })
 
   plan = plan_of(equipment, rate, deliveries, demands)
@@ -118,8 +121,8 @@ fn warm_yard(
   demand: FewTonnes,
 ) -> Plan {
   deliveries = stock.map(((truck, degrees)) => {
-    pine(1, tonnes(truck.mass), Celsius.units(degrees * 1000), truck.pile)
-  }) + fresh.map(truck => pine(10, tonnes(truck.mass), none, truck.pile))
+    arrival(1, tonnes(truck.mass), Celsius.units(degrees * 1000), truck.pile)
+  }) + fresh.map(truck => arrival(10, tonnes(truck.mass), none, truck.pile))
 
   sites = equipment.map(each => Site { name: "", equipment: each, area: 100, venting: 3 })
   Plan { ..plan_of(:top, 0, deliveries, [tonnes(demand)]), sites }

@@ -1,15 +1,11 @@
 import ./pile { Equipment }
-
-// Every layer loses 1% a day.
-fn curves() -> List<decay.Curve> {
-  [decay.Curve { points: [decay.Point { temperature: 0, rate: 1 }] }]
-}
+import ./samples { level_curve, pine }
 
 // Each delivery is a pile's position, a mass and a temperature.
 fn yard_of(equipment: [Equipment], deliveries: [(Size, Load, Celsius)]) -> Yard {
   var yard = Yard(equipment.map(each => Site { name: "", equipment: each, area: 100, venting: 3 }))
   for delivery, (at, mass, temperature) in deliveries {
-    yard.receive(at, Layer { delivery, species: 0, mass, temperature })
+    yard.receive(at, pine(delivery, mass, temperature))
   }
 
   yard
@@ -24,7 +20,7 @@ fn Yard.fed(
   stay: Load = 0,
 ) -> List<(Size, Tonnes)> {
   var blend = Blend([], demand)
-  @feed(demand, edit blend, hot_order, rule, stay, 55, curves())
+  @feed(demand, edit blend, hot_order, rule, stay, 55, [level_curve(1)])
     .map(cut => (cut.chips.delivery, Tonnes(cut.chips.mass)))
 }
 
@@ -53,7 +49,7 @@ test "an emptied yard gives what it has" {
 
 test "the books count decay in every pile" {
   var yard = yard_of([:top, :top], [(0, 100, 20), (1, 200, 20)])
-  yard.age(curves(), 20)
+  yard.age([level_curve(1)], 20)
   _ = yard.fed(50, :oldest)
   expect [yard.delivered, yard.stored(), yard.used, yard.decayed] == [300, 247, 50, 3]
 }
