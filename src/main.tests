@@ -169,214 +169,6 @@ test "orders point out deliveries that go onto a hot pile" with scenarios {
   ]
 }
 
-// South is the hotter pile, and gets just what the mill needs each day.
-fn buried_yard() -> Sheets {
-  june_yard(
-    piles: "South,top,2000,1\nNorth,bottom,300,1",
-    demands: [600, 600, 600, 600],
-    deliveries: """
-      S-1,2027-05-01,pine,South,6000,64
-      N-1,2027-05-02,pine,North,1700,58
-      D-1,2027-06-01,pine,South,600,
-      D-2,2027-06-02,pine,South,600,
-      D-3,2027-06-03,pine,South,600,
-      D-4,2027-06-04,pine,South,600,
-      """,
-  )
-}
-
-test "a hot pile doesn't wait while fresh chips are lifted off a hotter one" with scenarios {
-  expected = """
-    Digging orders under the oldest policy, with a warning over 55.0 °C
-
-    2027-06-01: the mill needs 600.000 t
-      HOT: South is at 64.0 °C, and today's deliveries put 600.000 t on it
-      HOT: North is at 58.0 °C
-      1. Dig 600.000 t from the bottom of North, which is too hot
-         N-1  of 2027-05-02  pine  600.000 t  58.0 °C
-
-    2027-06-02: the mill needs 600.000 t
-      HOT: South is at 65.4 °C, and today's deliveries put 600.000 t on it
-      HOT: North is at 59.2 °C
-      1. Dig 600.000 t from the bottom of North, which is too hot
-         N-1  of 2027-05-02  pine  600.000 t  59.2 °C
-
-    2027-06-03: the mill needs 600.000 t
-      HOT: South is at 66.8 °C, and today's deliveries put 600.000 t on it
-      HOT: North is at 60.4 °C
-      1. Dig 499.213 t from the bottom of North, which is too hot
-         N-1  of 2027-05-02  pine  499.213 t  60.4 °C
-      2. Dig 100.787 t from the top of South, which is too hot
-         D-3  of 2027-06-03  pine  100.787 t  20.0 °C
-
-    2027-06-04: the mill needs 600.000 t
-      HOT: South is at 68.3 °C, and today's deliveries put 600.000 t on it
-      1. Dig 600.000 t from the top of South, which is too hot
-         D-4  of 2027-06-04  pine  600.000 t  20.0 °C
-
-    So far: 10,100.000 t delivered = 7,687.881 stored + 2,400.000 used + 12.119 decayed
-
-    """
-
-  expect run_on(buried_yard(), "orders yard --policy oldest") == CommandResult { stdout: expected }
-}
-
-test "compare scores the days with a buried pile dug last" with scenarios {
-  expected = """
-    Reclaim policies from 2027-06-01 to 2027-06-04, with a warning over 55.0 °C
-
-    policy   fiber lost, t  of delivered     peak  hot pile-days  degree-days  mill short, t
-    oldest          12.119         0.12%  68.3 °C              7         56.9          0.000
-    newest          12.119         0.12%  68.3 °C              7         56.9          0.000
-    hottest         12.119         0.12%  68.3 °C              7         56.9          0.000
-    fastest         12.119         0.12%  68.3 °C              7         56.9          0.000
-
-    policy   delivered, t   = stored     + used  + decayed
-    oldest     10,100.000  7,687.881  2,400.000     12.119
-    newest     10,100.000  7,687.881  2,400.000     12.119
-    hottest    10,100.000  7,687.881  2,400.000     12.119
-    fastest    10,100.000  7,687.881  2,400.000     12.119
-
-    Recommended: oldest (fewest degree-days over the warning, then least fiber lost)
-
-    """
-
-  expect run_on(buried_yard(), "compare yard") == CommandResult { stdout: expected }
-}
-
-test "a pile that gets a kilogram less than the demand isn't buried" with scenarios {
-  sheets = june_yard(piles: "South,top,2000,\nNorth,bottom,300,", demands: [600], deliveries: """
-    S-1,2027-05-01,pine,South,6000,64
-    N-1,2027-05-02,pine,North,1700,58
-    D-1,2027-06-01,pine,South,300,
-    D-2,2027-06-01,pine,South,299.999,
-    """)
-
-  expected = """
-    Digging orders under the oldest policy, with a warning over 55.0 °C
-
-    2027-06-01: the mill needs 600.000 t
-      HOT: South is at 64.0 °C, and today's deliveries put 599.999 t on it
-      HOT: North is at 58.0 °C
-      1. Dig 600.000 t from the top of South, which is too hot
-         D-2  of 2027-06-01  pine  299.999 t  20.0 °C
-         D-1  of 2027-06-01  pine  300.000 t  20.0 °C
-         S-1  of 2027-05-01  pine    0.001 t  64.0 °C
-
-    So far: 8,299.999 t delivered = 7,699.999 stored + 600.000 used + 0.000 decayed
-
-    """
-
-  expect run_on(sheets, "orders yard --policy oldest") == CommandResult { stdout: expected }
-}
-
-test "two hot piles of thin layers don't take turns" with scenarios {
-  sheets = june_yard(
-    piles: "A,top,500,\nB,bottom,500,\nC,bottom,500,",
-    demands: [130],
-    deliveries: """
-      C-1,2027-04-01,pine,C,500,30
-      A-0,2027-05-01,pine,A,100,55
-      A-1,2027-05-02,pine,A,20,56
-      A-2,2027-05-03,pine,A,20,58
-      A-3,2027-05-04,pine,A,20,60
-      B-1,2027-05-05,pine,B,20,59
-      B-2,2027-05-06,pine,B,20,57
-      B-3,2027-05-07,pine,B,100,40
-      """,
-  )
-
-  expected = """
-    Digging orders under the oldest policy, with a warning over 55.0 °C
-
-    2027-06-01: the mill needs 130.000 t
-      HOT: A is at 60.0 °C
-      HOT: B is at 59.0 °C
-      1. Dig 60.000 t from the top of A, which is too hot
-         A-3  of 2027-05-04  pine  20.000 t  60.0 °C
-         A-2  of 2027-05-03  pine  20.000 t  58.0 °C
-         A-1  of 2027-05-02  pine  20.000 t  56.0 °C
-      2. Dig 40.000 t from the bottom of B, which is too hot
-         B-1  of 2027-05-05  pine  20.000 t  59.0 °C
-         B-2  of 2027-05-06  pine  20.000 t  57.0 °C
-      3. Dig 30.000 t from the bottom of C
-         C-1  of 2027-04-01  pine  30.000 t  30.0 °C
-
-    So far: 800.000 t delivered = 670.000 stored + 130.000 used + 0.000 decayed
-
-    """
-
-  expect run_on(sheets, "orders yard --policy oldest") == CommandResult { stdout: expected }
-}
-
-test "piles that aren't buried come first, and each group goes by its readings" with scenarios {
-  sheets = june_yard(
-    piles: "A,top,500,\nB,top,500,\nC,both,500,\nD,top,500,\nE,bottom,500,",
-    demands: [200],
-    deliveries: """
-      A-1,2027-05-01,pine,A,50,80
-      B-1,2027-05-02,pine,B,50,85
-      C-1,2027-05-03,pine,C,30,60
-      E-1,2027-05-04,pine,E,30,60
-      A-2,2027-06-01,pine,A,300,
-      B-2,2027-06-01,pine,B,100,55
-      B-3,2027-06-01,pine,B,100,
-      C-2,2027-06-01,pine,C,200,
-      D-1,2027-06-01,pine,D,160,
-      D-2,2027-06-01,pine,D,40,57
-      """,
-  )
-
-  expected = """
-    Digging orders under the oldest policy, with a warning over 55.0 °C
-
-    2027-06-01: the mill needs 200.000 t
-      HOT: A is at 80.0 °C, and today's deliveries put 300.000 t on it
-      HOT: B is at 85.0 °C, and today's deliveries put 200.000 t on it
-      HOT: C is at 60.0 °C, and today's deliveries put 200.000 t on it
-      HOT: D is at 57.0 °C, and today's deliveries put 200.000 t on it
-      HOT: E is at 60.0 °C
-      1. Dig 30.000 t from the bottom of C, which is too hot
-         C-1  of 2027-05-03  pine  30.000 t  60.0 °C
-      2. Dig 30.000 t from the bottom of E, which is too hot
-         E-1  of 2027-05-04  pine  30.000 t  60.0 °C
-      3. Dig 40.000 t from the top of D, which is too hot
-         D-2  of 2027-06-01  pine  40.000 t  57.0 °C
-      4. Dig 100.000 t from the top of B, which is too hot
-         B-3  of 2027-06-01  pine  100.000 t  20.0 °C
-
-    So far: 1,060.000 t delivered = 860.000 stored + 200.000 used + 0.000 decayed
-
-    """
-
-  expect run_on(sheets, "orders yard --policy oldest") == CommandResult { stdout: expected }
-}
-
-test "opening stock buries no pile, and nothing buries one that's dug from the bottom"
-    with scenarios {
-  sheets = june_yard(piles: "South,top,2000,\nNorth,bottom,300,", demands: [400], deliveries: """
-    S-1,2027-05-01,pine,South,1000,64
-    N-1,2027-05-02,pine,North,500,58
-    S-2,2027-05-31,pine,South,400,20
-    N-2,2027-06-01,pine,North,400,
-    """)
-
-  expected = """
-    Digging orders under the newest policy, with a warning over 55.0 °C
-
-    2027-06-01: the mill needs 400.000 t
-      HOT: South is at 64.0 °C
-      HOT: North is at 58.0 °C, and today's deliveries put 400.000 t on it
-      1. Dig 400.000 t from the top of South, which is too hot
-         S-2  of 2027-05-31  pine  400.000 t  20.0 °C
-
-    So far: 2,300.000 t delivered = 1,900.000 stored + 400.000 used + 0.000 decayed
-
-    """
-
-  expect run_on(sheets, "orders yard --policy newest") == CommandResult { stdout: expected }
-}
-
 test "every command refuses the row that takes a recipe over 100" with scenarios {
   sheets = Sheets {
     ..small_yard(),

@@ -3,7 +3,7 @@ import ./samples { aspen, level_curve, pile_of, pine }
 import ./units { Load }
 
 // Returns the pile, the end and the reason, with the warning at 55 °C. Both species have the curve.
-fn chosen(
+pub fn chosen(
   piles: [Pile],
   policy: Policy,
   hot_order: [Size] = [],
@@ -53,31 +53,6 @@ test "a pile's last layer is dug from the policy's usual end" {
   expect chosen(piles, :newest) == "0 top wanted"
 }
 
-test "a pile with a covered layer over the warning comes first, whatever the policy" {
-  piles = [
-    pile_of(:both, [pine(0, 10, 30), pine(9, 10, 30)]),
-    pile_of(:top, [pine(1, 10, 55.001), pine(2, 10, 0)]),
-  ]
-
-  expect chosen(piles, each(Policy.all), [1]) == "1 top heat"
-}
-
-test "a pile that's exactly at the warning isn't over it" {
-  piles = [pile_of(:top, [pine(0, 10, 30)]), pile_of(:top, [pine(1, 10, 55)])]
-  expect chosen(piles, :oldest, [1]) == "0 top wanted"
-}
-
-test "the first pile in the order that's still hot comes first, even if another is hotter" {
-  piles = [
-    pile_of(:top, [pine(0, 10, 70)]),
-    pile_of(:bottom, [pine(1, 10, 60)]),
-    pile_of(:top, [pine(2, 10, 50)]),
-    pile_of(:top, []),
-  ]
-
-  expect chosen(piles, each(Policy.all), [3, 2, 1, 0]) == "1 bottom heat"
-}
-
 test "while no pile is hot, `hottest` takes the earlier pile in a tie" {
   piles = [
     pile_of(:top, [pine(0, 10, 40)]),
@@ -86,15 +61,6 @@ test "while no pile is hot, `hottest` takes the earlier pile in a tie" {
   ]
 
   expect chosen(piles, :hottest) == "1 bottom wanted"
-}
-
-test "a hot pile is dug from the end with the least mass in the way" {
-  near_top = pile_of(:both, [pine(0, 50, 20), pine(1, 10, 70), pine(2, 20, 20), pine(3, 20, 20)])
-  near_bottom = pile_of(:both, [pine(0, 20, 20), pine(1, 20, 20), pine(2, 10, 70), pine(3, 50, 20)])
-  halfway = pile_of(:both, [pine(0, 20, 20), pine(1, 10, 70), pine(2, 20, 20)])
-  expect chosen([near_top], :oldest, [0]) == "0 top heat"
-  expect chosen([near_bottom], :newest, [0]) == "0 bottom heat"
-  expect chosen([halfway], :newest, [0]) == "0 bottom heat"
 }
 
 expect chosen([], each(Policy.all)) == "nothing"

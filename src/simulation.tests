@@ -1,12 +1,15 @@
 import ./pile { Equipment, Site }
 import ./plan { Delivery }
-import ./policy { Choice }
-import ./recipe { Part, Recipe }
 import ./samples { june, level_curve, north }
-import ./units { AnyPercent, Load, Percent, Reading }
+import ./units { Load, Percent, Reading }
 
 // Two piles, and one species. The days begin on 10 June, and the air is at 20 °C.
-fn plan_of(equipment: Equipment, rate: Percent, deliveries: [Delivery], demands: [Load]) -> Plan {
+pub fn plan_of(
+  equipment: Equipment,
+  rate: Percent,
+  deliveries: [Delivery],
+  demands: [Load],
+) -> Plan {
   Plan {
     sites: [north(equipment), Site { name: "South", equipment: :top, area: 50, venting: 0 }],
     species: ["pine"],
@@ -21,7 +24,7 @@ fn plan_of(equipment: Equipment, rate: Percent, deliveries: [Delivery], demands:
 }
 
 // A delivery of pine, on a day of June.
-fn arrival(day: Int, mass: Load, temperature: Reading? = none, pile: Size = 0) -> Delivery {
+pub fn arrival(day: Int, mass: Load, temperature: Reading? = none, pile: Size = 0) -> Delivery {
   Delivery { name: "", date: june(day), species: 0, pile, mass, temperature }
 }
 
@@ -51,14 +54,6 @@ test "the largest demand is met from the largest deliveries" {
   run = simulate(plan, each(Policy.all), 55, 0, june(11))
   expect run.logs.map(log => log.fed()) == [1_000_000, 999_999.999]
   expect run.logs.map(log => log.shortfall()) == [0, 0.001]
-}
-
-test "a pile comes first from a thousandth of a degree over the run's warning" {
-  warning: Reading = each(-5, 55, 120)
-  over: Celsius = each(0, 0.001)
-  plan = plan_of(:top, 0, [arrival(10, 9, -10), arrival(10, 9, warning + over, 1)], [1])
-  choice = simulate(plan, :oldest, warning, 0, june(10)).logs[0].cuts[0].choice
-  expect (choice.face.pile, choice.reason is :heat) == if over > 0 { (1, true) } else { (0, false) }
 }
 
 test "deliveries are stacked in order on their own piles, and an empty truck makes no layer" {
@@ -101,91 +96,4 @@ test "every delivery is booked, and none is fed early or for more than it weighe
 
   expect left.all(mass => mass >= 0)
   expect left.sum() == run.yard.stored() + run.yard.decayed
-}
-
-// Masses and temperatures are drawn from so few that they often tie, or just meet a limit.
-type FewTonnes = Int where 0 <= it <= 6
-type NearWarning = Int where 53 <= it <= 59
-type OneOfThree = Int where 0 <= it <= 2
-
-data Truck { pile: OneOfThree, mass: FewTonnes }
-
-fn tonnes(whole: FewTonnes) -> Load { Tonnes.units(whole * 1000) }
-
-// One day in a yard of three piles. The opening stock is near the warning, and the day's own
-// deliveries are as cool as the air.
-fn warm_yard(
-  equipment: [Equipment; 3],
-  stock: [(Truck, NearWarning)],
-  fresh: [Truck],
-  demand: FewTonnes,
-) -> Plan {
-  deliveries = stock.map(((truck, degrees)) => {
-    arrival(1, tonnes(truck.mass), Celsius.units(degrees * 1000), truck.pile)
-  }) + fresh.map(truck => arrival(10, tonnes(truck.mass), none, truck.pile))
-
-  sites = equipment.map(each => Site { name: "", equipment: each, area: 100, venting: 3 })
-  Plan { ..plan_of(:top, 0, deliveries, [tonnes(demand)]), sites }
-}
-
-test "no day goes on lifting fresh chips while a hot pile that they can't cover is left" (
-  equipment: [Equipment; 3],
-  stock: [(Truck, NearWarning); 8],
-  fresh: [Truck; 3],
-  demand: FewTonnes,
-) {
-  plan = warm_yard(equipment, stock, fresh, demand)
-  run = simulate(plan, each(Policy.all), 55, 0, june(10))
-  lifted = run.logs[0].cuts.filter(cut => {
-    plan.deliveries[cut.chips.delivery].date == june(10) and equipment[cut.choice.face.pile] == :top
-  })
-
-  for at, left in run.yard.piles {
-    is_in_reach = equipment[at] != :top or fresh.all(truck => truck.pile != at)
-    if demand > 0 and is_in_reach and left.layers.any(layer => layer.temperature > 55) {
-      expect lifted.sum(cut => cut.chips.mass) < tonnes(demand)
-    }
-  }
-}
-
-test "a day's digging for heat visits no pile twice" (
-  equipment: [Equipment; 3],
-  stock: [(Truck, NearWarning); 12],
-  fresh: [Truck; 3],
-) {
-  plan = warm_yard(equipment, stock, fresh, 6)
-  cuts = simulate(plan, each(Policy.all), 55, 0, june(10)).logs[0].cuts
-  var visits = cuts.filter(cut => cut.choice.reason is :heat).map(cut => cut.choice.face.pile)
-  visits.dedup()
-  expect visits.size == Set.of(visits).size
-}
-
-type Half = Int where 0 <= it <= 50
-
-test "a recipe and a stay change neither the cuts for heat nor how much the mill gets" (
-  equipment: [Equipment; 3],
-  stock: [(Truck, NearWarning); 8],
-  species: [OneOfThree; 8],
-  percents: [Half; 2],
-  demand: FewTonnes,
-  stay: FewTonnes,
-) {
-  var free = warm_yard(equipment, stock, [], demand)
-  free.curves = List.filled(3, free.curves[0])
-  for at, each in species { free.deliveries[at].species = each }
-  parts = List.filled_by(2, at => Part {
-    species: at,
-    percent: AnyPercent.units(percents[at] * 10_000_000),
-  })
-
-  bound = Plan { ..free, recipes: some([Recipe { from: june(10), parts }]) }
-  policy = each(Policy.all)
-  warning: Celsius = each(55, 58)
-  without = simulate(free, policy, warning, 0, june(10)).logs[0]
-  log = simulate(bound, policy, warning, each(0, tonnes(stay)), june(10)).logs[0]
-  expect heat_cuts(log) == heat_cuts(without) and log.fed() == without.fed()
-}
-
-fn heat_cuts(log: DayLog) -> List<(Choice, Layer)> {
-  log.cuts.filter(cut => cut.choice.reason is :heat).map(cut => (cut.choice, cut.chips))
 }

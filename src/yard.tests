@@ -2,7 +2,7 @@ import ./pile { Equipment }
 import ./samples { level_curve, pine }
 
 // Each delivery is a pile's position, a mass and a temperature.
-fn yard_of(equipment: [Equipment], deliveries: [(Size, Load, Celsius)]) -> Yard {
+pub fn yard_of(equipment: [Equipment], deliveries: [(Size, Load, Celsius)]) -> Yard {
   var yard = Yard(equipment.map(each => Site { name: "", equipment: each, area: 100, venting: 3 }))
   for delivery, (at, mass, temperature) in deliveries {
     yard.receive(at, pine(delivery, mass, temperature))
@@ -12,58 +12,48 @@ fn yard_of(equipment: [Equipment], deliveries: [(Size, Load, Celsius)]) -> Yard 
 }
 
 // Returns each cut's delivery and mass. The warning is at 55 °C.
-fn Yard.fed(
-  edit self,
+pub fn fed(
+  edit yard: Yard,
   demand: Load,
   rule: Policy,
   hot_order: [Size] = [],
   stay: Load = 0,
 ) -> List<(Size, Tonnes)> {
   var blend = Blend([], demand)
-  @feed(demand, edit blend, hot_order, rule, stay, 55, [level_curve(1)])
+  yard.feed(demand, edit blend, hot_order, rule, stay, 55, [level_curve(1)])
     .map(cut => (cut.chips.delivery, Tonnes(cut.chips.mass)))
 }
 
 test "a feed lists each delivery that it took from, across piles" {
   var yard = yard_of([:bottom, :top], [(0, 10, 20), (1, 10, 20), (0, 10, 20), (1, 10, 20)])
-  expect yard.fed(35, :oldest) == [(0, 10), (2, 10), (3, 10), (1, 5)]
+  expect fed(edit yard, 35, :oldest) == [(0, 10), (2, 10), (3, 10), (1, 5)]
   expect yard.used == 35 and yard.stored() == 5
-}
-
-test "the policy takes over once the hot layer is out" {
-  var yard = yard_of([:bottom, :top], [(0, 10, 20), (1, 10, 20), (1, 10, 60), (1, 10, 20)])
-  expect yard.fed(25, :oldest, [1]) == [(3, 10), (2, 10), (0, 5)]
-}
-
-test "a second hot pile doesn't wait for the first to be emptied" {
-  var yard = yard_of([:top, :top], [(0, 10, 20), (0, 10, 70), (1, 10, 60)])
-  expect yard.fed(25, each(Policy.all), [0, 1]) == [(1, 10), (2, 10), (0, 5)]
 }
 
 test "an emptied yard gives what it has" {
   var yard = yard_of([:both], [(0, 10, 20), (0, 0, 20)])
-  expect yard.fed(0, :newest).is_empty()
-  expect yard.fed(25, :newest) == [(0, 10)]
-  expect yard.fed(25, :newest).is_empty()
+  expect fed(edit yard, 0, :newest).is_empty()
+  expect fed(edit yard, 25, :newest) == [(0, 10)]
+  expect fed(edit yard, 25, :newest).is_empty()
 }
 
 test "the books count decay in every pile" {
   var yard = yard_of([:top, :top], [(0, 100, 20), (1, 200, 20)])
   yard.age([level_curve(1)], 20)
-  _ = yard.fed(50, :oldest)
+  _ = fed(edit yard, 50, :oldest)
   expect [yard.delivered, yard.stored(), yard.used, yard.decayed] == [300, 247, 50, 3]
 }
 
 test "the layer that reaches the stay is dug whole, and is the last that the stay asks for" {
   var yard = yard_of([:bottom, :bottom], [(0, 10, 20), (1, 10, 20), (0, 10, 20), (1, 10, 20)])
   stay: Load = each(0, 10, 10.001, 1_000_000)
-  expect yard.fed(30, :oldest, stay: stay)
+  expect fed(edit yard, 30, :oldest, stay: stay)
     == if stay <= 10 { [(0, 10), (1, 10), (2, 10)] } else { [(0, 10), (2, 10), (1, 10)] }
 }
 
 test "the stay keeps no hot pile waiting" {
   var yard = yard_of([:top, :top], [(0, 10, 20), (0, 10, 70), (1, 10, 20), (1, 10, 60)])
-  expect yard.fed(40, each(Policy.all), [0, 1], 100) == [(1, 10), (3, 10), (2, 10), (0, 10)]
+  expect fed(edit yard, 40, each(Policy.all), [0, 1], 100) == [(1, 10), (3, 10), (2, 10), (0, 10)]
 }
 
 // Heat takes the crew to the top, the bottom and the top again. `oldest` would rather dig the
@@ -72,5 +62,5 @@ test "the count starts again at the other end of a pile, and on coming back" {
   var yard =
     yard_of([:both], [(0, 10, 70), (0, 10, 20), (0, 10, 20), (0, 10, 20), (0, 10, 60), (0, 10, 80)])
 
-  expect yard.fed(50, :oldest, [0], 15) == [(5, 10), (0, 10), (4, 10), (3, 10), (1, 10)]
+  expect fed(edit yard, 50, :oldest, [0], 15) == [(5, 10), (0, 10), (4, 10), (3, 10), (1, 10)]
 }
