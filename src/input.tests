@@ -13,14 +13,15 @@ fn Sheets.text(self, sheet: Sheet) -> edit Text {
 }
 
 // Returns the message that the blended yard gets once some of a sheet's text is replaced.
-fn refusal(sheet: Sheet, from: Str, to: Str) -> Text {
+pub fn refusal(sheet: Sheet, from: Str, to: Str) -> Text {
   var sheets = blended_yard()
   edit text = sheets.text(sheet)
   text = text.replace(from, to)
-  outcome(sheets)
+  verdict(sheets)
 }
 
-fn outcome(sheets: Sheets) -> Text {
+// Returns the message that these sheets are refused with, or "accepted".
+pub fn verdict(sheets: Sheets) -> Text {
   _ = parse(sheets) catch e { return e.message }
   "accepted"
 }
@@ -78,16 +79,16 @@ test "blank rows change nothing but the line that a mistake is reported on" (
   at = lines.find(row) else panic("the row is still there")
   lines[at] = row[row.find_or_end(',')..]
   sheets.text(sheet) = lines.join("\n")
-  expect outcome(sheets).starts_with("{sheet.file_name()}: line {at + 1}: ")
+  expect verdict(sheets).starts_with("{sheet.file_name()}: line {at + 1}: ")
 }
 
 test "an empty sheet is refused" {
-  expect outcome(Sheets { ..small_yard(), deliveries: each("", ",\n") })
+  expect verdict(Sheets { ..small_yard(), deliveries: each("", ",\n") })
     == "deliveries.csv: line 1: there's no column delivery"
 }
 
 test "a row that has only a note is refused" {
-  expect outcome(Sheets { ..small_yard(), demand: "date,dry_t,note\n,,closed\n" })
+  expect verdict(Sheets { ..small_yard(), demand: "date,dry_t,note\n,,closed\n" })
     == "demand.csv: line 2: date: must be a date, such as 2026-01-02"
 }
 
@@ -152,7 +153,7 @@ test "a heading that's repeated is refused if its column is used" {
 
 test "two columns that aren't used may have the same heading" {
   demand = "date,note,dry_t,note\n2027-06-01,a,150,b\n2027-06-02,,0,\n"
-  expect outcome(Sheets { ..small_yard(), demand }) == "accepted"
+  expect verdict(Sheets { ..small_yard(), demand }) == "accepted"
 }
 
 table Extra | cell: Str {
@@ -214,7 +215,7 @@ test "two ditto marks in any sheet and column are refused, by the first one's ro
   grid[first][at] = "\"{marks[0].1.text}"
   grid[second][at] = "\"{marks[1].1.text}"
   text = grid.map(row => row.join(",")).join(ending.text)
-  expect outcome(sheets)
+  expect verdict(sheets)
     == "{sheet.file_name()}: line {first + 1}: a lone quote joins this line to the next"
 }
 
@@ -248,9 +249,9 @@ test "however many ditto marks a sheet's own columns have, it's refused or read 
 }
 
 // The text that's given follows the first day's mass.
-fn outcome_of_notes(rest: Str) -> Text {
+fn verdict_on_remarks(rest: Str) -> Text {
   demand = "date,dry_t,note,more\n2027-06-02,0,,\n2027-06-01,150,{rest}\n"
-  outcome(Sheets { ..small_yard(), demand })
+  verdict(Sheets { ..small_yard(), demand })
 }
 
 test "a lone quote is refused by the line where its row begins, whatever closes it" {
@@ -262,23 +263,23 @@ test "a lone quote is refused by the line where its row begins, whatever closes 
     ",\"\r2027-06-03,5,,\"",
   )
 
-  expect outcome_of_notes(rest) == "demand.csv: line 3: a lone quote joins this line to the next"
+  expect verdict_on_remarks(rest) == "demand.csv: line 3: a lone quote joins this line to the next"
 }
 
 test "a lone quote is refused even in a row that's otherwise blank" {
-  expect outcome_of_notes(",\n\"\n\"")
+  expect verdict_on_remarks(",\n\"\n\"")
     == "demand.csv: line 4: a lone quote joins this line to the next"
 }
 
 test "other stray quotes keep their own messages" {
-  expect outcome_of_notes(",\"\n2027-06-03,5,,") == "demand.csv: line 3: a quote isn't closed"
-  expect outcome_of_notes(",\"wet\n2027-06-03,5,,\" ")
+  expect verdict_on_remarks(",\"\n2027-06-03,5,,") == "demand.csv: line 3: a quote isn't closed"
+  expect verdict_on_remarks(",\"wet\n2027-06-03,5,,\" ")
     == "demand.csv: line 4: there's text after a cell's closing quote"
 }
 
 test "a cell is read if it's on one line, or has more than spaces after its opening quote" {
   cell = each("\" \"", "\",\"", "\" a\n\"", "\"\"\"\n\"", "\"a\n,\n\"")
-  expect outcome_of_notes(",{cell}") == "accepted"
+  expect verdict_on_remarks(",{cell}") == "accepted"
 }
 
 test "a misspelled heading is refused, even if its cells are optional" {
@@ -345,7 +346,7 @@ test "a name means the same pile, species or delivery however it's typed" (ways:
     ),
   )
 
-  expect outcome(repeated).starts_with(place)
+  expect verdict(repeated).starts_with(place)
 }
 
 test "every day needs its demand and its weather" {
@@ -368,31 +369,6 @@ test "a delivery has to fit the other sheets" {
   expect refusal(:deliveries, "2027-06-02", "2027-05-31")
     == "deliveries.csv: line 2: stock from before 2027-06-01 needs a temp_c"
   expect refusal(:deliveries, "2027-06-02", each("2027-06-01", "2027-06-03")) == "accepted"
-}
-
-test "rows with the same date make one recipe, wherever they are, and keep their order" {
-  recipes = parse(blended_yard()).plan.recipes else []
-  expect recipes.map(each => "{each.from}") == ["2027-05-01", "2027-06-03"]
-  expect recipes.map(each => each.parts) == [
-    [Part { species: 0, percent: 90 }],
-    [Part { species: 1, percent: 25 }, Part { species: 0, percent: 70.5 }],
-  ]
-}
-
-test "a recipe sheet with no rows isn't the same as no sheet" {
-  expect parse(small_yard()).plan.recipes is none
-  expect parse(Sheets { ..small_yard(), recipe: "from,species,percent" }).plan.recipes?.size == 0
-  expect outcome(Sheets { ..small_yard(), recipe: "" })
-    == "recipe.csv: line 1: there's no column from"
-}
-
-test "a recipe lists known species, once each, and up to 100 percent" {
-  expect refusal(:recipe, "aspen", "oak")
-    == "recipe.csv: line 2: the species oak isn't in decay.csv"
-  expect refusal(:recipe, "aspen", " PINE ")
-    == "recipe.csv: line 4: pine is listed twice in the recipe from 2027-06-03"
-  expect refusal(:recipe, "05-01", "06-03")
-    == "recipe.csv: line 3: this takes the recipe from 2027-06-03 over 100 percent"
 }
 
 test "a damaged sheet is read or refused, and never panics" (sheet: Sheet, at: u8, byte: u8?) {

@@ -169,336 +169,6 @@ test "orders point out deliveries that go onto a hot pile" with scenarios {
   ]
 }
 
-test "every command refuses the row that takes a recipe over 100" with scenarios {
-  sheets = Sheets {
-    ..small_yard(),
-    decay: "species,temp_c,loss_percent\npine,20,0\naspen,20,0\nspruce,20,0\n",
-    recipe: """
-      from,species,percent
-      2027-06-01,pine,50
-      2027-07-01,pine,90
-      2027-06-01,spruce,30
-      2027-06-01,aspen,20.01
-      """,
-  }
-
-  expect run_on(sheets, each(every_command)) == CommandResult {
-    exit_code: 1,
-    stderr: "chippile: recipe.csv: line 5: this takes the recipe from 2027-06-01 over 100 percent\n",
-  }
-}
-
-test "a recipe that can't be read isn't taken for a missing one" with scenarios {
-  with_yard(small_yard(), () => {
-    write_file("yard/recipe.csv", concat(["from\n", [0xf6]]))
-    expect run_command(each(every_command)) == CommandResult {
-      exit_code: 2,
-      stderr: "chippile: \"yard/recipe.csv\": it isn't UTF-8 text\n",
-    }
-  })
-}
-
-test "the blend shows the others only if they were asked for or fed" with scenarios {
-  (recipe, expected) = each(
-    ("2027-06-01,pine,100", "  Blend: pine 5.000 of 5.000 t\n\n"),
-    (
-      "2027-06-01,pine,60",
-      "  Blend: pine 5.000 of 3.000 t, others 0.000 of 2.000 t\n  OFF RECIPE by 2.000 t\n\n",
-    ),
-    (
-      "2027-06-01,Aspen,100",
-      "  Blend: aspen 0.000 of 5.000 t, others 5.000 of 0.000 t\n  OFF RECIPE by 5.000 t\n\n",
-    ),
-  )
-
-  sheets =
-    still_yard("North,top,100,", [5], "P1,2027-05-01,pine,North,9,20", ["pine", "aspen"], recipe)
-  outcome = run_on(sheets, "orders yard")
-  expect outcome.exit_code == 0 and outcome.stdout.contains("°C\n{expected}So far")
-  expect outcome.stderr
-    == "chippile: decay.csv: line 3: note: no delivery is of the species aspen\n"
-}
-
-test "what a hot pile gives counts toward the shares, and may overfill them" with scenarios {
-  sheets = still_yard(
-    piles: "Soft,bottom,1000,\nHard,top,1000,",
-    demands: [600],
-    deliveries: """
-      P1,2027-05-01,pine,Soft,900,20
-      A1,2027-05-02,aspen,Hard,400,30
-      A2,2027-05-03,aspen,Hard,200,61
-      """,
-    species: ["pine", "aspen"],
-    recipe: "2027-05-15,aspen,20",
-  )
-
-  expected = """
-    Digging orders under the oldest policy, with a warning over 55.0 °C
-
-    2027-06-01: the mill needs 600.000 t
-      HOT: Hard is at 61.0 °C
-      1. Dig 200.000 t from the top of Hard, which is too hot
-         A2  of 2027-05-03  aspen  200.000 t  61.0 °C
-      2. Dig 400.000 t from the bottom of Soft
-         P1  of 2027-05-01  pine  400.000 t  20.0 °C
-      Blend: aspen 200.000 of 120.000 t, others 400.000 of 480.000 t
-      OFF RECIPE by 80.000 t
-
-    So far: 1,500.000 t delivered = 900.000 stored + 600.000 used + 0.000 decayed
-
-    """
-
-  expect run_on(sheets, "orders yard --policy oldest") == CommandResult { stdout: expected }
-}
-
-test "the policy chooses among the wanted layers, and no cut overfills a share" with scenarios {
-  sheets = still_yard(
-    piles: "Soft,bottom,1000,\nHard,top,1000,",
-    demands: [600, 600],
-    deliveries: """
-      P1,2027-05-01,pine,Soft,300,20
-      A1,2027-05-02,aspen,Hard,500,20
-      S1,2027-05-03,spruce,Soft,900,20
-      """,
-    species: ["pine", "aspen", "spruce"],
-    recipe: "2027-06-01,aspen,20",
-  )
-
-  expected = """
-    Digging orders under the oldest policy, with a warning over 55.0 °C
-
-    2027-06-01: the mill needs 600.000 t
-      1. Dig 300.000 t from the bottom of Soft
-         P1  of 2027-05-01  pine  300.000 t  20.0 °C
-      2. Dig 120.000 t from the top of Hard
-         A1  of 2027-05-02  aspen  120.000 t  20.0 °C
-      3. Dig 180.000 t from the bottom of Soft
-         S1  of 2027-05-03  spruce  180.000 t  20.0 °C
-      Blend: aspen 120.000 of 120.000 t, others 480.000 of 480.000 t
-
-    2027-06-02: the mill needs 600.000 t
-      1. Dig 120.000 t from the top of Hard
-         A1  of 2027-05-02  aspen  120.000 t  20.0 °C
-      2. Dig 480.000 t from the bottom of Soft
-         S1  of 2027-05-03  spruce  480.000 t  20.0 °C
-      Blend: aspen 120.000 of 120.000 t, others 480.000 of 480.000 t
-
-    So far: 1,700.000 t delivered = 500.000 stored + 1,200.000 used + 0.000 decayed
-
-    """
-
-  expect run_on(sheets, "orders yard --policy oldest") == CommandResult { stdout: expected }
-}
-
-test "a wanted layer is uncovered from the end with the least in its way" with scenarios {
-  sheets = still_yard(
-    piles: "East,top,1000,\nWest,both,1000,",
-    demands: [300],
-    deliveries: """
-      A1,2027-05-01,aspen,East,400,20
-      P1,2027-05-02,pine,East,350,20
-      P2,2027-05-03,pine,West,90,20
-      A2,2027-05-04,aspen,West,400,20
-      P3,2027-05-05,pine,West,30,20
-      P4,2027-05-06,pine,West,20,20
-      """,
-    species: ["pine", "aspen"],
-    recipe: "2027-06-01,aspen,50",
-  )
-
-  expected = """
-    Digging orders under the oldest policy, with a warning over 55.0 °C
-
-    2027-06-01: the mill needs 300.000 t
-      1. Dig 150.000 t from the top of East
-         P1  of 2027-05-02  pine  150.000 t  20.0 °C
-      2. Dig 50.000 t from the top of West, off the recipe
-         P4  of 2027-05-06  pine  20.000 t  20.0 °C
-         P3  of 2027-05-05  pine  30.000 t  20.0 °C
-      3. Dig 100.000 t from the top of West
-         A2  of 2027-05-04  aspen  100.000 t  20.0 °C
-      Blend: aspen 100.000 of 150.000 t, others 200.000 of 150.000 t
-      OFF RECIPE by 50.000 t
-
-    So far: 1,290.000 t delivered = 990.000 stored + 300.000 used + 0.000 decayed
-
-    """
-
-  expect run_on(sheets, "orders yard --policy oldest") == CommandResult { stdout: expected }
-}
-
-test "each day follows the recipe that holds on it, if any does" with scenarios {
-  sheets = still_yard(
-    piles: "North,top,1000,\nSouth,top,1000,\nRail,top,1000,",
-    demands: [50, 100.001, 0, 80],
-    deliveries: """
-      P1,2027-05-01,pine,North,500,20
-      S1,2027-05-02,spruce,South,500,20
-      A1,2027-05-03,aspen,Rail,500,20
-      """,
-    species: ["pine", "aspen", "spruce"],
-    recipe: """
-      2027-06-04,aspen,0
-      2027-06-02,spruce,33.33
-      2027-06-02, ASPEN ,33.33
-      2027-06-04,pine,25
-      2027-06-02,pine,33.34
-      2027-07-01,aspen,100
-      """,
-  )
-
-  expected = """
-    Digging orders under the newest policy, with a warning over 55.0 °C
-
-    2027-06-01: the mill needs 50.000 t
-      1. Dig 50.000 t from the top of Rail
-         A1  of 2027-05-03  aspen  50.000 t  20.0 °C
-
-    2027-06-02: the mill needs 100.001 t
-      1. Dig 33.330 t from the top of Rail
-         A1  of 2027-05-03  aspen  33.330 t  20.0 °C
-      2. Dig 33.330 t from the top of South
-         S1  of 2027-05-02  spruce  33.330 t  20.0 °C
-      3. Dig 33.341 t from the top of North
-         P1  of 2027-05-01  pine  33.341 t  20.0 °C
-      Blend: spruce 33.330 of 33.330 t, aspen 33.330 of 33.330 t, pine 33.341 of 33.341 t
-
-    2027-06-03: the mill needs 0.000 t
-
-    2027-06-04: the mill needs 80.000 t
-      1. Dig 60.000 t from the top of South
-         S1  of 2027-05-02  spruce  60.000 t  20.0 °C
-      2. Dig 20.000 t from the top of North
-         P1  of 2027-05-01  pine  20.000 t  20.0 °C
-      Blend: aspen 0.000 of 0.000 t, pine 20.000 of 20.000 t, others 60.000 of 60.000 t
-
-    So far: 1,500.000 t delivered = 1,269.999 stored + 230.001 used + 0.000 decayed
-
-    """
-
-  expect run_on(sheets, "orders yard --policy newest") == CommandResult { stdout: expected }
-}
-
-test "`hottest` digs the other end of its pile once the share nearest the heat is filled"
-    with scenarios {
-  sheets = still_yard(
-    piles: "North,top,1000,\nRail,both,1000,",
-    demands: [400],
-    deliveries: """
-      P1,2027-05-01,pine,North,500,40
-      A1,2027-05-02,aspen,Rail,300,50
-      P2,2027-05-03,pine,Rail,300,25
-      """,
-    species: ["pine", "aspen"],
-    recipe: "2027-06-01,pine,75",
-  )
-
-  expected = """
-    Digging orders under the hottest policy, with a warning over 55.0 °C
-
-    2027-06-01: the mill needs 400.000 t
-      1. Dig 100.000 t from the bottom of Rail
-         A1  of 2027-05-02  aspen  100.000 t  50.0 °C
-      2. Dig 300.000 t from the top of Rail
-         P2  of 2027-05-03  pine  300.000 t  25.0 °C
-      Blend: pine 300.000 of 300.000 t, others 100.000 of 100.000 t
-
-    So far: 1,100.000 t delivered = 700.000 stored + 400.000 used + 0.000 decayed
-
-    """
-
-  expect run_on(sheets, "orders yard --policy hottest") == CommandResult { stdout: expected }
-}
-
-test "a recipe that the yard can't meet doesn't leave the mill short" with scenarios {
-  sheets = still_yard(
-    piles: "Soft,bottom,1000,\nHard,top,1000,",
-    demands: [400, 400],
-    deliveries: """
-      P1,2027-05-01,pine,Soft,250,20
-      A1,2027-05-02,aspen,Hard,300,20
-      """,
-    species: ["pine", "aspen"],
-    recipe: """
-      2027-06-01,pine,80
-      2027-06-01,aspen,20
-      """,
-  )
-
-  expected = """
-    Digging orders under the oldest policy, with a warning over 55.0 °C
-
-    2027-06-01: the mill needs 400.000 t
-      1. Dig 250.000 t from the bottom of Soft
-         P1  of 2027-05-01  pine  250.000 t  20.0 °C
-      2. Dig 80.000 t from the top of Hard
-         A1  of 2027-05-02  aspen  80.000 t  20.0 °C
-      3. Dig 70.000 t from the top of Hard, off the recipe
-         A1  of 2027-05-02  aspen  70.000 t  20.0 °C
-      Blend: pine 250.000 of 320.000 t, aspen 150.000 of 80.000 t
-      OFF RECIPE by 70.000 t
-
-    2027-06-02: the mill needs 400.000 t
-      1. Dig 80.000 t from the top of Hard
-         A1  of 2027-05-02  aspen  80.000 t  20.0 °C
-      2. Dig 70.000 t from the top of Hard, off the recipe
-         A1  of 2027-05-02  aspen  70.000 t  20.0 °C
-      Blend: pine 0.000 of 320.000 t, aspen 150.000 of 80.000 t
-      OFF RECIPE by 70.000 t
-      SHORT by 250.000 t: the yard is empty
-
-    So far: 550.000 t delivered = 0.000 stored + 550.000 used + 0.000 decayed
-
-    """
-
-  expect run_on(sheets, "orders yard --policy oldest") == CommandResult { stdout: expected }
-}
-
-test "compare adds up what each policy fed off the recipe" with scenarios {
-  sheets = still_yard(
-    piles: "East,top,1000,\nWest,top,1000,",
-    demands: [300],
-    deliveries: """
-      A1,2027-05-01,aspen,East,400,20
-      P1,2027-05-02,pine,East,200,20
-      P2,2027-05-03,pine,West,600,30
-      """,
-    species: ["pine", "aspen"],
-    recipe: "2027-06-01,aspen,50",
-  )
-
-  expected = """
-    Reclaim policies from 2027-06-01 to 2027-06-01, with a warning over 55.0 °C
-
-    policy   fiber lost, t  of delivered     peak  hot pile-days  degree-days  mill short, t  off recipe, t
-    oldest           0.000         0.00%  30.0 °C              0          0.0          0.000         50.000
-    newest           0.000         0.00%  30.0 °C              0          0.0          0.000        150.000
-    hottest          0.000         0.00%  30.0 °C              0          0.0          0.000        150.000
-    fastest          0.000         0.00%  30.0 °C              0          0.0          0.000         50.000
-
-    policy   delivered, t  = stored   + used  + decayed
-    oldest      1,200.000   900.000  300.000      0.000
-    newest      1,200.000   900.000  300.000      0.000
-    hottest     1,200.000   900.000  300.000      0.000
-    fastest     1,200.000   900.000  300.000      0.000
-
-    Recommended: oldest (fewest degree-days over the warning, then least fiber lost)
-
-    """
-
-  expect run_on(sheets, "compare yard") == CommandResult { stdout: expected }
-}
-
-test "compare has the column even if no recipe holds during the plan" with scenarios {
-  recipe = "from,species,percent\n{each("", "2027-06-04,pine,5")}"
-  outcome = run_on(Sheets { ..small_yard(), recipe }, "compare yard")
-  expect (outcome.exit_code, outcome.stderr) == (0, "")
-
-  lines = outcome.stdout.lines()
-  expect lines[2].ends_with("mill short, t  off recipe, t")
-  expect lines[3].ends_with(" 19.994          0.000")
-}
-
 test "every report's first line ends with the stay" with scenarios {
   outcome = run_on(small_yard(), "{each(every_command)} --stay 0.001")
   expect (outcome.exit_code, outcome.stderr) == (0, "")

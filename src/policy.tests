@@ -16,7 +16,7 @@ pub fn chosen(
   "{choice.face.pile} {choice.face.end} {choice.reason}"
 }
 
-const all_aspen: List<Part> = [Part { species: 1, percent: 100 }]
+pub const all_aspen: List<Part> = [Part { species: 1, percent: 100 }]
 
 // Decay is fastest at 30 °C.
 fn peaked_curve() -> decay.Curve {
@@ -65,43 +65,6 @@ test "while no pile is hot, `hottest` takes the earlier pile in a tie" {
 
 expect chosen([], each(Policy.all)) == "nothing"
 expect chosen([pile_of(:both, [])], each(Policy.all)) == "nothing"
-
-test "`hottest` passes over a hotter pile that exposes nothing wanted" {
-  piles = [
-    pile_of(:top, [aspen(0, 10, 50), pine(1, 10, 50)]),
-    pile_of(:top, [aspen(2, 10, 20)]),
-    pile_of(:both, [aspen(3, 10, 20), aspen(4, 10, 30)]),
-  ]
-
-  expect chosen(piles, :hottest, recipe: all_aspen) == "2 top wanted"
-}
-
-test "the least mass in the way counts before the policy, and only from an end that can be dug" {
-  piles = [
-    pile_of(:top, [pine(0, 1, 50)]),
-    pile_of(:both, [pine(1, 10.001, 50), aspen(2, 10, 20), pine(9, 10.001, 20)]),
-    pile_of(:bottom, [pine(3, 5, 20), pine(4, 5, 20), aspen(5, 10, 20), pine(6, 1, 20)]),
-  ]
-
-  expect chosen(piles, each(Policy.all), recipe: all_aspen) == "2 bottom off_recipe"
-}
-
-test "the policy chooses among the ends that are equally near a wanted layer" {
-  (policy, face) = each((Policy.oldest, "1 bottom"), (:newest, "1 top"), (:hottest, "2 top"))
-  piles = [
-    pile_of(:bottom, [pine(0, 11, 50), aspen(1, 10, 20)]),
-    pile_of(:both, [pine(2, 10, 20), aspen(3, 10, 20), pine(9, 10, 20)]),
-    pile_of(:top, [aspen(4, 10, 30), pine(5, 10, 20)]),
-  ]
-
-  expect chosen(piles, policy, recipe: all_aspen) == "{face} off_recipe"
-}
-
-test "the policy chooses among all the ends if the yard has no wanted layer" {
-  (policy, face) = each((Policy.oldest, "0 top"), (:newest, "1 top"))
-  piles = [pile_of(:top, [pine(0, 90, 20)]), pile_of(:top, [pine(1, 1, 20)])]
-  expect chosen(piles, policy, recipe: all_aspen) == "{face} off_recipe"
-}
 
 test "every policy stays at an end that the recipe allows" {
   species: Size = each(0, 1)
