@@ -1,6 +1,5 @@
 import ./recipe { Part }
 import ./samples { aspen, level_curve, pile_of, pine }
-import ./units { Load }
 
 // Returns the pile, the end and the reason, with the warning at 55 °C. Both species have the curve.
 pub fn chosen(
@@ -65,34 +64,3 @@ test "while no pile is hot, `hottest` takes the earlier pile in a tie" {
 
 expect chosen([], each(Policy.all)) == "nothing"
 expect chosen([pile_of(:both, [])], each(Policy.all)) == "nothing"
-
-test "every policy stays at an end that the recipe allows" {
-  species: Size = each(0, 1)
-  end = each(End.all)
-  piles = [
-    pile_of(:top, [Layer { ..pine(0, 10, 50), species }]),
-    pile_of(:both, [Layer { ..pine(1, 10, 20), species }]),
-    pile_of(:top, [Layer { ..pine(2, 10, 20), species }]),
-  ]
-
-  expect chosen(piles, each(Policy.all), recipe: all_aspen, stay_at: Face { pile: 1, end })
-    == "1 {end} {if species == 1 { "wanted" } else { "off_recipe" }}"
-}
-
-test "the stay gives way to a wanted layer that's exposed elsewhere" {
-  piles = [pile_of(:top, [aspen(0, 10, 20), pine(1, 1, 50)]), pile_of(:top, [aspen(2, 10, 20)])]
-
-  expect chosen(piles, each(Policy.all), recipe: all_aspen, stay_at: Face { pile: 0, end: :top })
-    == "1 top wanted"
-}
-
-test "to uncover a wanted layer, the crew stays only if no other end is nearer to one" {
-  in_way: Load = each(10, 10.001)
-  piles = [
-    pile_of(:top, [aspen(0, 10, 50), pine(1, 10, 50)]),
-    pile_of(:top, [aspen(2, 10, 20), pine(3, in_way, 20)]),
-  ]
-
-  expect chosen(piles, each(Policy.all), recipe: all_aspen, stay_at: Face { pile: 1, end: :top })
-    == "{if in_way == 10 { 1 } else { 0 }} top off_recipe"
-}

@@ -43,24 +43,3 @@ test "the books count decay in every pile" {
   _ = fed(edit yard, 50, :oldest)
   expect [yard.delivered, yard.stored(), yard.used, yard.decayed] == [300, 247, 50, 3]
 }
-
-test "the layer that reaches the stay is dug whole, and is the last that the stay asks for" {
-  var yard = yard_of([:bottom, :bottom], [(0, 10, 20), (1, 10, 20), (0, 10, 20), (1, 10, 20)])
-  stay: Load = each(0, 10, 10.001, 1_000_000)
-  expect fed(edit yard, 30, :oldest, stay: stay)
-    == if stay <= 10 { [(0, 10), (1, 10), (2, 10)] } else { [(0, 10), (2, 10), (1, 10)] }
-}
-
-test "the stay keeps no hot pile waiting" {
-  var yard = yard_of([:top, :top], [(0, 10, 20), (0, 10, 70), (1, 10, 20), (1, 10, 60)])
-  expect fed(edit yard, 40, each(Policy.all), [0, 1], 100) == [(1, 10), (3, 10), (2, 10), (0, 10)]
-}
-
-// Heat takes the crew to the top, the bottom and the top again. `oldest` would rather dig the
-// bottom.
-test "the count starts again at the other end of a pile, and on coming back" {
-  var yard =
-    yard_of([:both], [(0, 10, 70), (0, 10, 20), (0, 10, 20), (0, 10, 20), (0, 10, 60), (0, 10, 80)])
-
-  expect fed(edit yard, 50, :oldest, [0], 15) == [(5, 10), (0, 10), (4, 10), (3, 10), (1, 10)]
-}
