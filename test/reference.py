@@ -2,7 +2,7 @@
 """Compares the built program with a slow, plain model of README.md's rules, on random yards.
 
 The model shares nothing with the program. It solves the heat equations by Gaussian elimination.
-Every word of each report is compared, and so are the notes. The spacing is left to src/main.tests.
+Every word of each report is compared, and so are the notes. The spacing is left to the tests in src/.
 """
 import copy, csv, datetime, itertools, math, os, random, subprocess
 from fractions import Fraction
