@@ -416,3 +416,29 @@ test "opening stock buries no pile, and nothing buries one that's dug from the b
 
   expect run_on(sheets, "orders yard --policy newest") == CommandResult { stdout: expected }
 }
+
+test "a pile reads as over the warning just when it's dug for heat" with scenarios {
+  sheets = june_yard(piles: "A,top,500,\nB,both,500,", demands: [70], deliveries: """
+    A1,2027-05-01,pine,A,100,55
+    B1,2027-05-02,pine,B,30.001,20
+    B2,2027-05-03,pine,B,10,55.001
+    B3,2027-05-04,pine,B,30,20
+    """)
+
+  expected = """
+    Digging orders under the oldest policy, with a warning over 55.0 °C
+
+    2027-06-01: the mill needs 70.000 t
+      HOT: B is at 55.1 °C
+      1. Dig 40.000 t from the top of B, which is too hot
+         B3  of 2027-05-04  pine  30.000 t  20.0 °C
+         B2  of 2027-05-03  pine  10.000 t  55.1 °C
+      2. Dig 30.000 t from the top of A
+         A1  of 2027-05-01  pine  30.000 t  55.0 °C
+
+    So far: 170.001 t delivered = 100.001 stored + 70.000 used + 0.000 decayed
+
+    """
+
+  expect run_on(sheets, "orders yard --policy oldest") == CommandResult { stdout: expected }
+}

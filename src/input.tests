@@ -1,5 +1,7 @@
 import unicode
-import ./samples { blended_yard, small_yard }
+import server/scenarios { CommandResult }
+import ./main { run_on }
+import ./samples { blended_yard, june_yard, small_yard }
 
 fn Sheets.text(self, sheet: Sheet) -> edit Text {
   match sheet {
@@ -349,6 +351,33 @@ test "a name means the same pile, species or delivery however it's typed" (ways:
   expect verdict(repeated).starts_with(place)
 }
 
+test "sheets that are untidy in several ways give orders in the first spellings" with scenarios {
+  sheets = Sheets {
+    ..june_yard("North,bottom,500,", [80, 40], ""),
+    demand: "\u{feff}Note, Dry_T ,Date\r\n\"wet, slow\", 40 ,2027-06-02\r\n,,\r\n,80,2027-06-01\r\n",
+    deliveries: "\ndelivery,date,species,pile,dry_t,temp_c\n"
+      + "D2,2027-06-01,PINE, north ,50,\nD1,2027-05-01,Pine,NORTH,100,30\n",
+  }
+
+  expected = """
+    Digging orders under the oldest policy, with a warning over 55.0 °C
+
+    2027-06-01: the mill needs 80.000 t
+      1. Dig 80.000 t from the bottom of North
+         D1  of 2027-05-01  pine  80.000 t  30.0 °C
+
+    2027-06-02: the mill needs 40.000 t
+      1. Dig 40.000 t from the bottom of North
+         D1  of 2027-05-01  pine  19.992 t  26.6 °C
+         D2  of 2027-06-01  pine  20.008 t  21.7 °C
+
+    So far: 150.000 t delivered = 29.979 stored + 120.000 used + 0.021 decayed
+
+    """
+
+  expect run_on(sheets, "orders yard --policy oldest") == CommandResult { stdout: expected }
+}
+
 test "every day needs its demand and its weather" {
   expect refusal(:demand, "2027-06-02,0\n", "")
     == "demand.csv: line 3: days are missing between 2027-06-01 and 2027-06-03 (write 0 for a day off)"
@@ -356,6 +385,16 @@ test "every day needs its demand and its weather" {
     == "demand.csv: line 2: 2027-06-02 isn't in weather.csv"
   expect parse(Sheets { ..small_yard(), demand: "date,dry_t\n" }) fails Invalid {
     message: "demand.csv: line 1: there are no days to plan",
+  }
+}
+
+test "a gap in the days stops the command" with scenarios {
+  var sheets = june_yard("A,top,500,", [10, 10, 10], "D1,2027-06-01,pine,A,60,")
+  sheets.demand = "date,dry_t\n2027-06-01,10\n2027-06-03,10\n"
+  expect run_on(sheets, "compare yard") == CommandResult {
+    exit_code: 1,
+    stderr: "chippile: demand.csv: line 3: days are missing between 2027-06-01 and 2027-06-03 "
+      + "(write 0 for a day off)\n",
   }
 }
 

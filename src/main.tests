@@ -1,6 +1,6 @@
 // These tests run the real main on a simulated machine, which has a yard's sheets in yard/.
 import server/scenarios { CommandResult, run_command, write_file }
-import ./samples { june_yard, small_yard, still_yard }
+import ./samples { june_yard, small_yard }
 
 pub const every_command: List<Text> = ["compare yard", "orders yard", "piles yard"]
 

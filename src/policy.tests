@@ -1,5 +1,5 @@
 import ./recipe { Part }
-import ./samples { aspen, level_curve, pile_of, pine }
+import ./samples { level_curve, pile_of, pine }
 
 // Returns the pile, the end and the reason, with the warning at 55 °C. Both species have the curve.
 pub fn chosen(

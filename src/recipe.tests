@@ -4,7 +4,7 @@ import ./blend { Blend }
 import ./input { Sheets, parse, refusal, verdict }
 import ./main { every_command, run_on, with_yard }
 import ./policy { Policy, all_aspen, chosen }
-import ./samples { aspen, blended_yard, june, pile_of, pine, small_yard, still_yard }
+import ./samples { aspen, blended_yard, june, june_yard, pile_of, pine, small_yard, still_yard }
 import ./units { Load }
 
 // Reading recipe.csv
@@ -441,4 +441,31 @@ test "compare has the column even if no recipe holds during the plan" with scena
   lines = outcome.stdout.lines()
   expect lines[2].ends_with("mill short, t  off recipe, t")
   expect lines[3].ends_with(" 19.994          0.000")
+}
+
+test "compare has the column even for a yard with no chips and no recipe rows" with scenarios {
+  sheets = Sheets { ..june_yard("A,top,500,", [100, 25.5], ""), recipe: "from,species,percent\n" }
+  expected = """
+    Reclaim policies from 2027-06-01 to 2027-06-02, with a warning over 55.0 °C
+
+    policy   fiber lost, t  of delivered  peak  hot pile-days  degree-days  mill short, t  off recipe, t
+    oldest           0.000             -     -              0          0.0        125.500          0.000
+    newest           0.000             -     -              0          0.0        125.500          0.000
+    hottest          0.000             -     -              0          0.0        125.500          0.000
+    fastest          0.000             -     -              0          0.0        125.500          0.000
+
+    policy   delivered, t  = stored  + used  + decayed
+    oldest          0.000     0.000   0.000      0.000
+    newest          0.000     0.000   0.000      0.000
+    hottest         0.000     0.000   0.000      0.000
+    fastest         0.000     0.000   0.000      0.000
+
+    Recommended: oldest (fewest degree-days over the warning, then least fiber lost)
+
+    """
+
+  expect run_on(sheets, "compare yard") == CommandResult {
+    stdout: expected,
+    stderr: "chippile: decay.csv: line 2: note: no delivery is of the species pine\n",
+  }
 }

@@ -266,6 +266,40 @@ test "what's dug for heat counts toward the stay" with scenarios {
     == CommandResult { stdout: expected }
 }
 
+test "a recipe moves the crew before the stay, to uncover a wanted layer" with scenarios {
+  sheets = still_yard(
+    piles: "A,top,500,\nB,top,500,",
+    demands: [100],
+    deliveries: """
+      P1,2027-05-01,pine,A,300,20
+      A1,2027-05-02,aspen,B,100,20
+      P2,2027-05-03,pine,B,20,20
+      """,
+    species: ["pine", "aspen"],
+    recipe: "2027-06-01,aspen,50",
+  )
+
+  expected = """
+    Digging orders under the oldest policy, with a warning over 55.0 °C and a stay of 200.000 t
+
+    2027-06-01: the mill needs 100.000 t
+      1. Dig 50.000 t from the top of A
+         P1  of 2027-05-01  pine  50.000 t  20.0 °C
+      2. Dig 20.000 t from the top of B, off the recipe
+         P2  of 2027-05-03  pine  20.000 t  20.0 °C
+      3. Dig 30.000 t from the top of B
+         A1  of 2027-05-02  aspen  30.000 t  20.0 °C
+      Blend: aspen 30.000 of 50.000 t, others 70.000 of 50.000 t
+      OFF RECIPE by 20.000 t
+
+    So far: 420.000 t delivered = 320.000 stored + 100.000 used + 0.000 decayed
+
+    """
+
+  expect run_on(sheets, "orders yard --policy oldest --stay 200")
+    == CommandResult { stdout: expected }
+}
+
 // A stay of 250.5 t changes which policy is recommended here.
 fn two_species_yard() -> Sheets {
   var sheets = june_yard(
