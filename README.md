@@ -276,12 +276,12 @@ species twice or comes to more than 100.
 Only tested:
 - Reading the sheets and the command line, and so the refusal of ditto marks.
 - Which notes are given, and in what order. test/reference.py compares them with a separate model on
-  408 random yards, of which 200 are drawn to have several slips at once.
+  412 random yards, of which 200 are drawn to have several slips at once.
 - How a layer's temperature changes from day to day. The heat flow is compared with an exact solution.
 - How ties between layers, ends and policies are broken, and between piles under `hottest`.
 - The `of delivered` column in `compare`.
 - Wording the results, so that the printed text lists every cut and layer. test/reference.py compares
-  each word of the three reports with a separate model on 208 random yards. Of those, 90 have recipes
+  each word of the three reports with a separate model on 212 random yards. Of those, 90 have recipes
   and 60 a stay. test/large.sh and test/large_recipe.sh check that ten years of orders add up.
 
 Ten years of 100 truckloads a day take about 10 seconds and 160 MB with a month's chips in the yard,

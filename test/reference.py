@@ -33,6 +33,12 @@ def random_yard(rng, scale):
     return piles, curves, days, deliveries
 
 
+def frozen_yard(rng, scale):
+    """Some deliveries are entered at 0 °C, which isn't the same as a blank."""
+    piles, curves, days, deliveries = random_yard(rng, scale)
+    return piles, curves, days, [dict(d, celsius=rng.choice([0, d["celsius"]])) for d in deliveries]
+
+
 def crowded_yard(rng, scale):
     """Several piles are hot at once, and a day's deliveries often come to just about its demand."""
     piles = {f"P{n}": dict(ends=rng.choice(["top", "top", "bottom", "both"]), area=scale * 20, venting=1) for n in range(4)}
@@ -91,7 +97,8 @@ def write_sheets(piles, curves, days, deliveries, recipes):
     write("weather", "date,air_c", ((date(n), day["air"]) for n, day in enumerate(days)))
     write("demand", "date,dry_t", ((date(n), day["demand"] / 1000) for n, day in enumerate(days)))
     write("deliveries", "delivery,date,species,pile,dry_t,temp_c", (
-        (d["name"], date(d["day"]), d["species"], d["pile"], d["kg"] / 1000, d["celsius"] or "") for d in deliveries))
+        (d["name"], date(d["day"]), d["species"], d["pile"], d["kg"] / 1000, "" if d["celsius"] is None else d["celsius"])
+        for d in deliveries))
     if recipes:
         write("recipe", "from,species,percent", ((date(day), name, percent / 100) for day, name, percent in recipes))
     elif os.path.exists("recipe.csv"):
@@ -132,8 +139,8 @@ def age(layers, pile, curves, air):
                 row[i] -= row[j]
         rows.append(row)
     decayed = 0
-    for layer, share, temperature in zip(layers, rates, solve(rows)):
-        lost, layer["owed"] = divmod(layer["owed"] + layer["kg"] * share, 1)
+    for layer, fraction, temperature in zip(layers, rates, solve(rows)):
+        lost, layer["owed"] = divmod(layer["owed"] + layer["kg"] * fraction, 1)
         layer.update(kg=layer["kg"] - lost, temperature=round(temperature))
         decayed += lost
     layers[:] = [layer for layer in layers if layer["kg"]]
@@ -144,10 +151,14 @@ def peak(layers):
     return max(layer["temperature"] for layer in layers)
 
 
+def arrival_temperature(delivery, day):
+    return 1000 * (day["air"] if delivery["celsius"] is None else delivery["celsius"])
+
+
 def hot_order(peaks, piles, todays, day, warning):
     def is_buried(name):
         fresh = [d for d in todays if d["pile"] == name and d["kg"]]
-        is_cool = all((d["celsius"] or day["air"]) * 1000 <= warning for d in fresh)
+        is_cool = all(arrival_temperature(d, day) <= warning for d in fresh)
         return piles[name]["ends"] == "top" and mass(fresh) >= day["demand"] and is_cool
 
     hot = sorted((name for name in peaks if peaks[name] > warning), key=lambda name: -peaks[name])
@@ -226,32 +237,32 @@ def simulate(piles, curves, days, deliveries, recipes, policy, warning, stay):
         decayed += sum(age(stacks[name], piles[name], curves, day["air"]) for name in piles)
         for arrival, d in enumerate(sorted(deliveries, key=lambda d: d["day"])):
             if max(d["day"], 0) == n:
-                temperature = (d["celsius"] or day["air"]) * 1000
+                temperature = arrival_temperature(d, day)
                 stacks[d["pile"]].append(dict(d, arrival=arrival, temperature=temperature, owed=Fraction(1, 2)))
                 delivered += d["kg"]
         peaks = {name: peak(layers) for name, layers in stacks.items() if layers}
         waiting = hot_order(peaks, piles, [d for d in deliveries if d["day"] == n], day, warning)
-        cuts, wanted = [], day["demand"]
+        cuts, needed = [], day["demand"]
         shares = shares_on(recipes, n, day["demand"])
 
         def room(layer):
             if shares is None:
-                return wanted
+                return needed
             return shares[share_of(layer, shares)] - fed_to(share_of(layer, shares), shares, cuts)
 
-        while wanted and any(stacks.values()):
+        while needed and any(stacks.values()):
             while waiting and not (stacks[waiting[0]] and peak(stacks[waiting[0]]) > warning):
                 waiting.pop(0)
             hot_pile = waiting[0] if waiting else None
             name, end, remark = next_face(stacks, piles, curves, policy, hot_pile, room, unfinished_stay(cuts, stay))
             layer = stacks[name][0 if end == "bottom" else -1]
-            kg = min(wanted, layer["kg"], wanted if remark else room(layer))
+            kg = min(needed, layer["kg"], needed if remark else room(layer))
             cuts.append(((name, end, remark), dict(layer, kg=kg)))
-            wanted, used, layer["kg"] = wanted - kg, used + kg, layer["kg"] - kg
+            needed, used, layer["kg"] = needed - kg, used + kg, layer["kg"] - kg
             stacks[name] = [layer for layer in stacks[name] if layer["kg"]]
         stored = sum(mass(layers) for layers in stacks.values())
         logs.append(dict(
-            day=n, demand=day["demand"], peaks=peaks, cuts=cuts, short=wanted, shares=shares,
+            day=n, demand=day["demand"], peaks=peaks, cuts=cuts, short=needed, shares=shares,
             stacks=copy.deepcopy(stacks), books=[delivered, stored, used, decayed],
         ))
     return logs
@@ -292,8 +303,8 @@ def orders_lines(logs, deliveries, policy, warning, stay):
         for name, temperature in log["peaks"].items():
             if temperature > warning:
                 fresh = mass(d for d in deliveries if (d["day"], d["pile"]) == (log["day"], name))
-                note = f", and today's deliveries put {tonnes(fresh)} t on it" if fresh else ""
-                yield f"HOT: {name} is at {degrees(temperature)}{note}"
+                stacked = f", and today's deliveries put {tonnes(fresh)} t on it" if fresh else ""
+                yield f"HOT: {name} is at {degrees(temperature)}{stacked}"
         for number, ((name, end, remark), cuts) in enumerate(itertools.groupby(log["cuts"], lambda cut: cut[0]), 1):
             chips = [layer for _, layer in cuts]
             yield f"{number}. Dig {tonnes(mass(chips))} t from the {end} of {name}{remark}"
@@ -430,8 +441,8 @@ def check(seed, draw_yard, scale, warning, has_recipes=False, stay=0):
         outcome = run(command, warning, stay)
         assert outcome.stderr.splitlines() == notes, f"seed {seed}, {command}:\nprinted: {outcome.stderr}\n  model: {notes}"
         printed = [" ".join(line.split()) for line in outcome.stdout.splitlines() if line]
-        for found, wanted in itertools.zip_longest(printed, lines):
-            assert found == wanted, f"seed {seed}, {command}:\nprinted: {found}\n  model: {wanted}"
+        for found, expected in itertools.zip_longest(printed, lines):
+            assert found == expected, f"seed {seed}, {command}:\nprinted: {found}\n  model: {expected}"
 
     runs = {policy: simulate(*yard, recipes, policy, warning, stay) for policy in POLICIES}
     expect("compare", comparison_lines(runs, len(days) - 1, warning, stay, has_recipes))
@@ -463,6 +474,9 @@ for seed in range(160, 172):
     check(seed, crowded_yard, 1, [USUAL_WARNING, 60_000][seed % 2], stay=[20_000, 20_001, 40_000][seed % 3])
 for seed in range(172, 208):
     check(seed, mixed_yard, 1, USUAL_WARNING, has_recipes=seed % 3, stay=[20_000, 20_001, 40_000, 100_000][seed % 4])
+
+for seed in range(208, 212):
+    check(seed, frozen_yard, 1, USUAL_WARNING)
 
 for seed in range(200):
     check_notes(seed)
