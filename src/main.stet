@@ -3,12 +3,13 @@ import cli
 import io
 import system
 import time { Date }
-import ./input { Sheet, Sheets }
+import ./input { Sheets }
 import ./notes
 import ./plan { Plan }
 import ./policy { Policy }
 import ./report
 import ./rules
+import ./sheet { Invalid, Sheet }
 import ./simulation { Run }
 import ./summary
 import ./units { Celsius, Load, Warning }
@@ -153,7 +154,7 @@ fn main() -> u8 {
   options = cli.read<Options>("chippile") catch e { return cli.report(e) }
   output = run(options) catch e {
     return match e {
-      input.Invalid(invalid) => io.report(1, "chippile: {system.unquoted_line(invalid.message)}")
+      Invalid(invalid) => io.report(1, "chippile: {system.unquoted_line(invalid.message)}")
       cli.Error(error) => cli.report(error)
       io.Error(error) => io.report(2, "chippile: {error}")
     }

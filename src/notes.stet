@@ -1,7 +1,8 @@
 // Points out what may be a slip in the sheets, but isn't refused.
 import system
 import time
-import ./input { Accepted, Species, about_line }
+import ./input { Accepted, Species }
+import ./sheet { about_line }
 import ./units { Celsius }
 
 // Opening stock that's older than this many days may have a mistyped year.
