@@ -18,31 +18,21 @@ pub data Sheets {
   recipe: Text? = none,
 }
 
-// The plan, and what the notes need to know of the rows that it came from.
+// The plan, and the rows that the notes look into. Each row has its line number.
 pub data Accepted {
   plan: Plan,
-  species: List<Species>,      // in the order of `plan.species`
-  opening_stock: List<Stock>,  // in the order of its rows
+  decay_rows: List<(Int, DecayRow)>,
+  delivery_rows: List<(Int, DeliveryRow)>,
   weather: Map<Date, Reading>,
 }
 
-// A row of deliveries.csv from before the first day.
-pub data Stock { name: Text, date: Date, line: Int }
-
-pub data Species {
-  name: Text,  // as its first row in decay.csv spells it
-  first_line: Int,
-  warmest: Reading,  // its highest temp_c
-  warmest_line: Int,
-}
-
 data PileRow { pile: Name, dig_from: Equipment, area_m2: Area, venting_percent: Percent? }
-data DecayRow { species: Name, temp_c: Reading, loss_percent: Percent }
+pub data DecayRow { species: Name, temp_c: Reading, loss_percent: Percent }
 data WeatherRow { date: Date, air_c: Reading }
 data DemandRow { date: Date, dry_t: Load }
 data RecipeRow { from: Date, species: Name, percent: Percent }
 
-data DeliveryRow {
+pub data DeliveryRow {
   delivery: Name,
   date: Date,
   species: Name,
@@ -62,14 +52,15 @@ const default_venting: Percent = 3
 
 pub fn parse(sheets: Sheets) -> Accepted {
   sites = parse_sites(sheets.piles)
-  (species, curves) = parse_curves(sheets.decay)
+  decay_rows = rows<DecayRow>(:decay, sheets.decay)
+  (species, curves) = parse_curves(decay_rows)
   weather = parse_weather(sheets.weather)
   days = parse_days(sheets.demand, weather)
-  var plan = Plan { sites, species: species.map(each => each.name), curves, deliveries: [], days }
-  (deliveries, opening_stock) = parse_deliveries(sheets.deliveries, plan)
-  plan.deliveries = deliveries
+  var plan = Plan { sites, species, curves, deliveries: [], days }
+  delivery_rows = rows<DeliveryRow>(:deliveries, sheets.deliveries)
+  plan.deliveries = parse_deliveries(delivery_rows, plan)
   plan.recipes = sheets.recipe.map(text => parse_recipes(text, plan.species))
-  Accepted { plan, species, opening_stock, weather }
+  Accepted { plan, decay_rows, delivery_rows, weather }
 }
 
 fn parse_sites(text: Str) -> List<Site> {
@@ -91,27 +82,16 @@ fn parse_sites(text: Str) -> List<Site> {
 }
 
 // Returns the species in the order of their first rows, and their curves.
-fn parse_curves(text: Str) -> (List<Species>, List<decay.Curve>) {
-  var species = Map<NameKey, Species>(), points = Map<NameKey, List<decay.Point>>()
+fn parse_curves(decay_rows: [(Int, DecayRow)]) -> (List<Text>, List<decay.Curve>) {
+  var species = Map<NameKey, Text>(), points = Map<NameKey, List<decay.Point>>()
   var seen = Set<(NameKey, Reading)>()
-  for (line, row) in rows<DecayRow>(:decay, text) {
+  for (line, row) in decay_rows {
     name = key(row.species)
     if not seen.add((name, row.temp_c)) {
       fail invalid(:decay, line, "{row.species} already has a rate for this temperature")
     }
 
-    edit known = species.get_or_insert(name, Species {
-      name: row.species,
-      first_line: line,
-      warmest: row.temp_c,
-      warmest_line: line,
-    })
-
-    if row.temp_c > known.warmest {
-      known.warmest = row.temp_c
-      known.warmest_line = line
-    }
-
+    if not species.has(name) { species[name] = row.species }
     point = decay.Point { temperature: row.temp_c, rate: row.loss_percent }
     points.get_or_insert(name, []).push(point)
   }
@@ -157,12 +137,12 @@ fn positions(names: [Text]) -> Map<NameKey, Size> {
   found
 }
 
-// `plan` has everything but its deliveries. Returns them all, and then the rows of opening stock.
-fn parse_deliveries(text: Str, plan: Plan) -> (List<Delivery>, List<Stock>) {
+// `plan` has everything but its deliveries.
+fn parse_deliveries(delivery_rows: [(Int, DeliveryRow)], plan: Plan) -> List<Delivery> {
   piles = positions(plan.sites.map(site => site.name))
   species = positions(plan.species)
-  var deliveries = List<Delivery>(), opening_stock = List<Stock>(), seen = Set<NameKey>()
-  for (line, row) in rows<DeliveryRow>(:deliveries, text) {
+  var deliveries = List<Delivery>(), seen = Set<NameKey>()
+  for (line, row) in delivery_rows {
     if not seen.add(key(row.delivery)) {
       fail invalid(:deliveries, line, "the delivery {row.delivery} is listed twice")
     }
@@ -171,13 +151,9 @@ fn parse_deliveries(text: Str, plan: Plan) -> (List<Delivery>, List<Stock>) {
       fail invalid(:deliveries, line, "{row.date} is after the last day in demand.csv")
     }
 
-    if row.date < plan.first_date() {
-      // Taking old chips to be as cool as the air would hide a pile that's already hot.
-      if row.temp_c is none {
-        fail invalid(:deliveries, line, "stock from before {plan.first_date()} needs a temp_c")
-      }
-
-      opening_stock.push(Stock { name: row.delivery, date: row.date, line })
+    // Taking old chips to be as cool as the air would hide a pile that's already hot.
+    if row.date < plan.first_date() and row.temp_c is none {
+      fail invalid(:deliveries, line, "stock from before {plan.first_date()} needs a temp_c")
     }
 
     deliveries.push(Delivery {
@@ -193,7 +169,7 @@ fn parse_deliveries(text: Str, plan: Plan) -> (List<Delivery>, List<Stock>) {
   }
 
   deliveries.sort_by(delivery => delivery.date)
-  (deliveries, opening_stock)
+  deliveries
 }
 
 fn parse_recipes(text: Str, species_names: [Text]) -> List<Recipe> {

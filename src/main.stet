@@ -39,14 +39,29 @@ Options is cli.Cli {
 
 View is cli.Cli { policy as "--policy", date as "--date DATE" }
 
-fn read_plan(folder: Path, warning: Celsius) -> Plan {
+fn Command.folder(self) -> Path {
+  match self {
+    :compare(yard) | :orders(yard, _) | :piles(yard, _) => yard.path()
+  }
+}
+
+fn read_plan_and_print_notes(folder: Path, warning: Celsius) -> Plan {
   // Whatever is noted, sheets that are accepted give just their plan, and no note is in a report.
   claim every input.parse returned checked { succeeds and identical(result, checked.plan) }
   claim if succeeds { input.parse returned _ }
   claim never uses Stdout
   claim never uses Console
 
-  sheets = Sheets {
+  accepted = input.parse(read_sheets(folder))
+
+  // The names are only wanted for a note, so a folder that can't be listed mustn't stop the run.
+  found = notes.find(accepted, warning, () => io.list_names(folder) catch _ { [] })
+  for note in found { io.print_error("chippile: {system.unquoted_line(note)}") }
+  accepted.plan
+}
+
+fn read_sheets(folder: Path) -> Sheets {
+  Sheets {
     piles: read_sheet(folder, :piles),
     decay: read_sheet(folder, :decay),
     weather: read_sheet(folder, :weather),
@@ -54,17 +69,6 @@ fn read_plan(folder: Path, warning: Celsius) -> Plan {
     deliveries: read_sheet(folder, :deliveries),
     recipe: read_optional_sheet(folder, :recipe),
   }
-
-  accepted = input.parse(sheets)
-  var found = notes.on_sheets(accepted, warning)
-  if sheets.recipe is none {
-    // The names are only wanted for a note, so a folder that can't be listed mustn't stop the run.
-    names = io.list_names(folder) catch _ { [] }
-    found += notes.misnamed_recipes(names)
-  }
-
-  for note in found { io.print_error("chippile: {system.unquoted_line(note)}") }
-  accepted.plan
 }
 
 fn read_sheet(folder: Path, sheet: Sheet) -> Text { io.read_text("{folder}/{sheet.file_name()}") }
@@ -110,7 +114,7 @@ fn simulate_view(plan: Plan, warning: Celsius, stay: Load, view: View) -> Run {
 fn run(options: Options) -> Text {
   // Each report is of the plan that was read, and of what the command line asked for.
   claim before report.comparison(shown, limit, stay, summaries) {
-    last read_plan returned read
+    last read_plan_and_print_notes returned read
       and identical(read, shown)
       and limit == units.in_full(options.warning)
       and stay == options.stay
@@ -118,7 +122,7 @@ fn run(options: Options) -> Text {
   }
 
   claim before report.orders(shown, simulated, first) {
-    last read_plan returned read
+    last read_plan_and_print_notes returned read
       and identical(read, shown)
       and options.command is :orders(_, view)
       and is_asked_for(simulated, shown, units.in_full(options.warning), options.stay, view)
@@ -126,27 +130,22 @@ fn run(options: Options) -> Text {
   }
 
   claim before report.piles(shown, simulated) {
-    last read_plan returned read
+    last read_plan_and_print_notes returned read
       and identical(read, shown)
       and options.command is :piles(_, view)
       and is_asked_for(simulated, shown, units.in_full(options.warning), options.stay, view)
   }
 
   warning = units.in_full(options.warning)
+  plan = read_plan_and_print_notes(options.command.folder(), warning)
   match options.command {
-    :compare(folder) => {
-      plan = read_plan(folder.path(), warning)
+    :compare(_) =>
       report.comparison(plan, warning, options.stay, summary.compare(plan, warning, options.stay))
-    }
-    :orders(folder, view) => {
-      plan = read_plan(folder.path(), warning)
+    :orders(_, view) => {
       simulated = simulate_view(plan, warning, options.stay, view)
       report.orders(plan, simulated, view.date else plan.first_date())
     }
-    :piles(folder, view) => {
-      plan = read_plan(folder.path(), warning)
-      report.piles(plan, simulate_view(plan, warning, options.stay, view))
-    }
+    :piles(_, view) => report.piles(plan, simulate_view(plan, warning, options.stay, view))
   }
 }
 
