@@ -8,6 +8,8 @@ pub data Curve { points: List<Point> }
   where not points.is_empty(),
     every i in 1..points.size { points[i - 1].temperature < points[i].temperature }
 
+pub data Species { name: Text, curve: Curve }
+
 // Follows a straight line between the two nearest points. Beyond the first or the last point, the
 // rate stays at that point's, since a line that went on could fall below zero.
 pub fn Curve.rate_at(self, temperature: Celsius) -> Percent {

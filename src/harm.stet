@@ -152,7 +152,7 @@ pub proof fn rules_prevent_harm(
   stay: Load,
 ) {
   require rules.are_days_kept(plan, logs, warning)
-  require logs.all(log => yard.follows_policy(log.stacked, log.cuts, rule, stay, plan.curves))
+  require logs.all(log => yard.follows_policy(log.stacked, log.cuts, rule, stay, plan.species))
   claim is_harmless(plan, logs, warning, stay)
 
   days_keep_traces(plan, logs, warning)

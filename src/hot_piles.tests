@@ -188,7 +188,7 @@ test "a recipe and a stay change neither the cuts for heat nor how much the mill
   stay: FewTonnes,
 ) {
   var free = warm_yard(equipment, stock, [], demand)
-  free.curves = List.filled(3, free.curves[0])
+  free.species = List.filled(3, free.species[0])
   for at, each in species { free.deliveries[at].species = each }
   parts = List.filled_by(2, at => Part {
     species: at,

@@ -1,7 +1,7 @@
 // Turns the yard manager's sheets into a plan, and refuses those that break the yard's rules.
 import csv
 import time { Date }
-import ./decay
+import ./decay { Curve, Point, Species }
 import ./pile { Equipment, Site }
 import ./plan { Day, Delivery, Plan }
 import ./recipe { Part, Recipe }
@@ -53,13 +53,13 @@ const default_venting: Percent = 3
 pub fn parse(sheets: Sheets) -> Accepted {
   sites = parse_sites(sheets.piles)
   decay_rows = rows<DecayRow>(:decay, sheets.decay)
-  (species, curves) = parse_curves(decay_rows)
+  species = parse_species(decay_rows)
   weather = parse_weather(sheets.weather)
   days = parse_days(sheets.demand, weather)
-  var plan = Plan { sites, species, curves, deliveries: [], days }
+  var plan = Plan { sites, species, deliveries: [], days }
   delivery_rows = rows<DeliveryRow>(:deliveries, sheets.deliveries)
   plan.deliveries = parse_deliveries(delivery_rows, plan)
-  plan.recipes = sheets.recipe.map(text => parse_recipes(text, plan.species))
+  plan.recipes = sheets.recipe.map(text => parse_recipes(text, plan.species.map(each => each.name)))
   Accepted { plan, decay_rows, delivery_rows, weather }
 }
 
@@ -81,25 +81,20 @@ fn parse_sites(text: Str) -> List<Site> {
   sites.values()
 }
 
-// Returns the species in the order of their first rows, and their curves.
-fn parse_curves(decay_rows: [(Int, DecayRow)]) -> (List<Text>, List<decay.Curve>) {
-  var species = Map<NameKey, Text>(), points = Map<NameKey, List<decay.Point>>()
+// Returns the species in the order of their first rows, and as those spell them.
+fn parse_species(decay_rows: [(Int, DecayRow)]) -> List<Species> {
   var seen = Set<(NameKey, Reading)>()
   for (line, row) in decay_rows {
-    name = key(row.species)
-    if not seen.add((name, row.temp_c)) {
+    if not seen.add((key(row.species), row.temp_c)) {
       fail invalid(:decay, line, "{row.species} already has a rate for this temperature")
     }
-
-    if not species.has(name) { species[name] = row.species }
-    point = decay.Point { temperature: row.temp_c, rate: row.loss_percent }
-    points.get_or_insert(name, []).push(point)
   }
 
-  curves = points.values()
-    .map(unsorted => decay.Curve { points: unsorted.sorted_by(point => point.temperature) })
-
-  (species.values(), curves)
+  decay_rows.map(((_, row)) => row).group_by(row => key(row.species)).map((_, rates) => {
+    points = rates.map(row => Point { temperature: row.temp_c, rate: row.loss_percent })
+    curve = Curve { points: points.sorted_by(point => point.temperature) }
+    Species { name: rates[0].species, curve }
+  })
 }
 
 fn parse_weather(text: Str) -> Map<Date, Reading> {
@@ -140,7 +135,7 @@ fn positions(names: [Text]) -> Map<NameKey, Size> {
 // `plan` has everything but its deliveries.
 fn parse_deliveries(delivery_rows: [(Int, DeliveryRow)], plan: Plan) -> List<Delivery> {
   piles = positions(plan.sites.map(site => site.name))
-  species = positions(plan.species)
+  species = positions(plan.species.map(each => each.name))
   var deliveries = List<Delivery>(), seen = Set<NameKey>()
   for (line, row) in delivery_rows {
     if not seen.add(key(row.delivery)) {

@@ -36,7 +36,8 @@ test "rows may be in any order, and a day's deliveries keep theirs" {
     Site { name: "South", equipment: :top, area: 50.5, venting: 2 },
   ]
 
-  expect plan.species == ["pine", "aspen"] and plan.curves[0].rate_at(25) == 0.05
+  expect plan.species.map(each => each.name) == ["pine", "aspen"]
+  expect plan.species[0].curve.rate_at(25) == 0.05
   expect plan.days.map(day => "{day.date} {day.air} {day.demand}")
     == ["2027-06-01 15.000 150.000", "2027-06-02 -2.500 0.000", "2027-06-03 18.000 250.000"]
   expect plan.deliveries.map(each => "{each.name} {each.species} {each.pile} {each.mass}")
@@ -112,7 +113,8 @@ test "a rate isn't lost to a capital or a no-break space in its species' name" {
   var sheets = small_yard()
   sheets.decay = sheets.decay.replace("pine,0", "{each("Pine", "pine\u{a0}")},0")
   plan = parse(sheets).plan
-  expect plan.species == ["pine", "aspen"] and plan.curves[0].rate_at(25) == 0.05
+  expect plan.species.map(each => each.name) == ["pine", "aspen"]
+  expect plan.species[0].curve.rate_at(25) == 0.05
 }
 
 test "a no-break space doesn't pass for a name, or for another name" {
@@ -144,7 +146,7 @@ test "a name means the same pile, species or delivery however it's typed" (ways:
   sheets = Sheets { ..small_yard(), piles, decay, deliveries }
   plan = parse(sheets).plan
   expect plan.deliveries.map(each => (each.species, each.pile)) == [(1, 1)]
-  expect plan.curves.map(curve => curve.points.map(point => point.rate)) == [[9], [1, 2]]
+  expect plan.species.map(each => each.curve.points.map(point => point.rate)) == [[9], [1, 2]]
 
   // Typing it another way doesn't let it be listed twice.
   again = ways[6]

@@ -1,6 +1,6 @@
 // A pile is a stack of layers, one for each delivery, that can only be dug from its ends.
 import ./blend { Blend }
-import ./decay
+import ./decay { Species }
 import ./heat
 import ./units { Area, Celsius, Load, Percent, Reading, Tonnes }
 
@@ -19,21 +19,21 @@ pub table can_reach(equipment: Equipment, end: End) -> Bool {
 // What remains of one delivery, or a part that was dug from it.
 pub data Layer {
   delivery: Size,  // the delivery's position in the order of arrival
-  species: Size,   // the position of its decay curve
+  species: Size,   // a position in `Plan.species`
   mass: Load,
   temperature: Celsius,
   carry: decay.Carry = decay.first_carry,
 }
 
-pub fn Layer.decay_rate(self, curves: [decay.Curve]) -> Percent {
-  claim result == @rate(curves)
+pub fn Layer.decay_rate(self, species: [Species]) -> Percent {
+  claim result == @rate(species)
 
-  curves[@species].rate_at(@temperature)
+  species[@species].curve.rate_at(@temperature)
 }
 
-// The same rate, as claims name it. The code never goes on with a species that has no curve.
-pub spec fn Layer.rate(self, curves: [decay.Curve]) -> Percent {
-  if curves.get(@species) is some(curve) { curve.rate_at(@temperature) } else { 0 }
+// The same rate, as claims name it. The code never goes on with a species that isn't listed.
+pub spec fn Layer.rate(self, species: [Species]) -> Percent {
+  if species.get(@species) is some(its) { its.curve.rate_at(@temperature) } else { 0 }
 }
 
 // All of a layer but its temperature, which no claim predicts.
@@ -43,8 +43,8 @@ pub spec fn Layer.contents(self) -> Contents {
   Contents { delivery: @delivery, species: @species, kilograms: @mass.units, carry: @carry }
 }
 
-pub spec fn Layer.contents_tomorrow(self, curves: [decay.Curve]) -> Contents {
-  billionths = @mass.units * @rate(curves).units + @carry
+pub spec fn Layer.contents_tomorrow(self, species: [Species]) -> Contents {
+  billionths = @mass.units * @rate(species).units + @carry
   Contents {
     ..@contents(),
     kilograms: @mass.units - billionths / 1_000_000_000,
@@ -252,20 +252,20 @@ pub fn Pile.dig(edit self, end: End, limit: Load) -> Layer {
 }
 
 // Each layer has lost a day's decay and kept its place. One is gone only if all of it decayed.
-pub spec fn are_layers_aged(before: [Layer], after: [Layer], curves: [decay.Curve]) -> Bool {
+pub spec fn are_layers_aged(before: [Layer], after: [Layer], species: [Species]) -> Bool {
   after.map(layer => layer.contents())
-    == before.map(layer => layer.contents_tomorrow(curves)).filter(left => left.kilograms > 0)
+    == before.map(layer => layer.contents_tomorrow(species)).filter(left => left.kilograms > 0)
 }
 
 // Runs one day of decay and heat flow, and returns the mass that decayed.
-pub fn Pile.age(edit self, curves: [decay.Curve], air: Reading) -> Tonnes {
-  claim are_layers_aged(old @layers, @layers, curves)
+pub fn Pile.age(edit self, species: [Species], air: Reading) -> Tonnes {
+  claim are_layers_aged(old @layers, @layers, species)
   claim @total() + result == (old self).total() and result >= 0
 
   // No delivery gains mass in storage.
   claim every delivery: Int { @mass_from(delivery) <= (old self).mass_from(delivery) }
 
-  rates = @layers.map(layer => layer.decay_rate(curves))
+  rates = @layers.map(layer => layer.decay_rate(species))
   temperatures = @next_temperatures(rates, air)
   var aged = List<Layer>(), decayed: Tonnes = 0
   for at, layer in @layers {
@@ -274,7 +274,7 @@ pub fn Pile.age(edit self, curves: [decay.Curve], air: Reading) -> Tonnes {
     }
 
     // Layers are put back from the ground up, in the order that they had.
-    invariant are_layers_aged(@layers[..at], aged, curves)
+    invariant are_layers_aged(@layers[..at], aged, species)
 
     loss = decay.daily_loss(layer.mass, rates[at], layer.carry)
     decayed += loss.mass

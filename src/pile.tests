@@ -1,4 +1,4 @@
-import ./samples { aspen, level_curve, north, pile_of, pine }
+import ./samples { aspen, level_species, north, pile_of, pine, species_of }
 
 // Three deliveries of 10 t each.
 fn three_layers(equipment: Equipment) -> Pile {
@@ -35,7 +35,7 @@ test "an empty pile can't be dug" { expect not Pile(north(:both)).can_dig(each(E
 // the sides and 0.1 / 5 / 10 = 0.2% through the top, which leaves 3.273 / 1.032 = 3.171 °C.
 test "decay takes mass and warms the layer" {
   var pile = pile_of(:both, [pine(0, 1600, 20)])
-  expect pile.age([level_curve(0.1)], 20) == 1.6
+  expect pile.age([level_species(0.1)], 20) == 1.6
   expect contents(pile) == "0:1598.400" and pile.layers[0].temperature == 23.171
 }
 
@@ -44,31 +44,28 @@ test "of 100 degrees over the air, venting of 3 takes 2.9 in a day, and venting 
   (venting, left): (Percent, Celsius) = each((0, 100), (3, 97.087), (100, 50))
   var pile = Pile(Site { ..north(:top), area: 1, venting })
   pile.stack(pine(0, 100_000, 100))
-  _ = pile.age([level_curve(0)], 0)
+  _ = pile.age([level_species(0)], 0)
   expect pile.layers[0].temperature == left
 }
 
 test "each layer decays at its own species' rate, for its own temperature" {
-  rising = decay.Curve {
-    points: [decay.Point { temperature: 0, rate: 0 }, decay.Point { temperature: 50, rate: 5 }],
-  }
-
+  rising = species_of([(0, 0), (50, 5)])
   var pile = pile_of(:both, [aspen(0, 100, 40), aspen(1, 100, 10), pine(2, 100, 10)])
 
-  expect pile.age([level_curve(2), rising], 0) == 7
+  expect pile.age([level_species(2), rising], 0) == 7
   expect contents(pile) == "0:96.000 1:99.000 2:98.000"
 }
 
 test "buried chips get hotter than those at the surface" {
   var pile = pile_of(:both, List.filled_by(20, delivery => pine(delivery, 80, 10)))
-  for _ in 0..30 { _ = pile.age([level_curve(0.05)], 10) }
+  for _ in 0..30 { _ = pile.age([level_species(0.05)], 10) }
   expect pile.layers[0].temperature > 40 and pile.layers[19].temperature < 20
 }
 
 test "a layer that decays away exposes the next" {
   var pile = pile_of(:both, [pine(0, 5, 10), aspen(1, 5, 10)])
 
-  expect pile.age([level_curve(0), level_curve(100)], 10) == 5
+  expect pile.age([level_species(0), level_species(100)], 10) == 5
   expect pile.dig(:top, 1).delivery == 0
 }
 
@@ -80,7 +77,7 @@ test "aging keeps the layers in their order" (loads: List<(Load, Reading, Percen
     temperature: loads[at].1,
   }))
 
-  _ = pile.age(loads.map(((_, _, rate)) => level_curve(rate)), air)
+  _ = pile.age(loads.map(((_, _, rate)) => level_species(rate)), air)
   expect pile.layers.map(layer => layer.delivery).is_sorted()
 }
 
@@ -92,7 +89,7 @@ test "a layer that decays away from the middle leaves the others in their order"
     temperature: 10,
   }))
 
-  expect pile.age([level_curve(1), level_curve(100)], 10) == 5.15
+  expect pile.age([level_species(1), level_species(100)], 10) == 5.15
   expect contents(pile) == "0:4.950 2:4.950 3:4.950"
 }
 
@@ -111,6 +108,6 @@ test "at the limits of what can be entered, temperatures stay between the extrem
     })
   }
 
-  expect pile.age([level_curve(0)], each(-100, 300)) == 0
+  expect pile.age([level_species(0)], each(-100, 300)) == 0
   expect pile.layers.size == 3 and pile.layers.all(layer => -100 <= layer.temperature <= 300)
 }

@@ -1,6 +1,6 @@
 // All that the yard manager entered, after it has been checked and its names looked up.
 import time { Date }
-import ./decay
+import ./decay { Species }
 import ./pile { Site }
 import ./recipe { Part, Recipe }
 import ./units { Load, Reading }
@@ -18,8 +18,7 @@ pub data Day { date: Date, air: Reading, demand: Load }
 
 pub data Plan {
   sites: List<Site>,
-  species: List<Text>,
-  curves: List<decay.Curve>,   // one for each species
+  species: List<Species>,
   deliveries: List<Delivery>,  // in the order of arrival
   days: List<Day>,             // one after another, with no gaps
 

@@ -1,6 +1,6 @@
 // Decides where to dig next. Heat comes first, then the recipe, and the policy settles the rest.
 import ./blend { Blend }
-import ./decay
+import ./decay { Species }
 import ./pile { End, Layer, Pile }
 import ./units { Celsius, Tonnes }
 
@@ -74,7 +74,7 @@ spec fn is_preferred(
   face: Face,
   other: Face,
   policy: Policy,
-  curves: [decay.Curve],
+  species: [Species],
 ) -> Bool {
   chosen = layer_at(piles, face) else return false
   rival = layer_at(piles, other) else return false
@@ -82,7 +82,7 @@ spec fn is_preferred(
     :oldest => chosen.delivery <= rival.delivery
     :newest => chosen.delivery >= rival.delivery
     :hottest => is_nearer_heat(piles, face, other)
-    :fastest => chosen.rate(curves) >= rival.rate(curves)
+    :fastest => chosen.rate(species) >= rival.rate(species)
   }
 }
 
@@ -104,7 +104,7 @@ pub spec fn is_right_choice(
   blend: Blend,
   stay_at: Face?,
   policy: Policy,
-  curves: [decay.Curve],
+  species: [Species],
 ) -> Bool {
   face = choice.face
   if choice.reason is :heat {
@@ -118,7 +118,7 @@ pub spec fn is_right_choice(
     } else {
       every other: Face {
         if qualifies(piles, other, choice.reason, blend) {
-          is_preferred(piles, face, other, policy, curves)
+          is_preferred(piles, face, other, policy, species)
         }
       }
     }
@@ -153,7 +153,7 @@ pub fn choose(
   stay_at: Face?,
   policy: Policy,
   warning: Celsius,
-  curves: [decay.Curve],
+  species: [Species],
 ) -> Choice? {
   proved require has_hot_piles(hot_order, piles, warning)
   claim (result is none) == piles.all(each => each.layers.is_empty())
@@ -164,7 +164,7 @@ pub fn choose(
 
   claim if result is some(choice) { is_in_turn(piles, choice, hot_order, warning) }
   claim if result is some(choice) {
-    is_right_choice(piles, choice, blend, stay_at, policy, curves)
+    is_right_choice(piles, choice, blend, stay_at, policy, species)
   }
 
   hot = hot_order.first_where(at => piles[at].layers.any(layer => layer.temperature > warning))
@@ -176,11 +176,11 @@ pub fn choose(
   if faces.is_empty() { return none }
   wanted = faces.filter(face => blend.wants(exposed_layer(piles, face).species))
   if not wanted.is_empty() {
-    return Choice { face: preferred_face(piles, wanted, stay_at, policy, curves), reason: :wanted }
+    return Choice { face: preferred_face(piles, wanted, stay_at, policy, species), reason: :wanted }
   }
 
   nearest = nearest_wanted(piles, faces, blend)
-  Choice { face: preferred_face(piles, nearest, stay_at, policy, curves), reason: :off_recipe }
+  Choice { face: preferred_face(piles, nearest, stay_at, policy, species), reason: :off_recipe }
 }
 
 // Returns the faces with the least mass in the way of a wanted layer, or all of them if none leads
@@ -232,14 +232,14 @@ fn preferred_face(
   faces: [Face],
   stay_at: Face?,
   policy: Policy,
-  curves: [decay.Curve],
+  species: [Species],
 ) -> Face {
   proved require faces.all(face => is_open(piles, face))
   claim faces.has(result)
   claim if stay_at is some(current) and faces.has(current) {
     result == current
   } else {
-    every other in faces { is_preferred(piles, result, other, policy, curves) }
+    every other in faces { is_preferred(piles, result, other, policy, species) }
   }
 
   if stay_at is some(current) and faces.has(current) { return current }
@@ -247,7 +247,7 @@ fn preferred_face(
     :hottest => hottest_face(piles, faces)
     :oldest => best_face(piles, faces, :bottom, layer => layer.delivery)
     :newest => best_face(piles, faces, :top, layer => -layer.delivery)
-    :fastest => best_face(piles, faces, :bottom, layer => -layer.decay_rate(curves).units)
+    :fastest => best_face(piles, faces, :bottom, layer => -layer.decay_rate(species).units)
   }
 }
 

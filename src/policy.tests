@@ -1,16 +1,17 @@
 import ./recipe { Part }
-import ./samples { level_curve, pile_of, pine }
+import ./samples { level_species, pile_of, pine, species_of }
 
-// Returns the pile, the end and the reason, with the warning at 55 °C. Both species have the curve.
+// Returns the pile, the end and the reason, with the warning at 55 °C. Pine and aspen both decay
+// as `species` does.
 pub fn chosen(
   piles: [Pile],
   policy: Policy,
   hot_order: [Size] = [],
   recipe: [Part] = [],
   stay_at: Face? = none,
-  curve: decay.Curve = level_curve(0),
+  species: Species = level_species(0),
 ) -> Text {
-  choice = choose(piles, hot_order, Blend(recipe, 50), stay_at, policy, 55, [curve, curve])
+  choice = choose(piles, hot_order, Blend(recipe, 50), stay_at, policy, 55, [species, species])
     else return "nothing"
   "{choice.face.pile} {choice.face.end} {choice.reason}"
 }
@@ -18,15 +19,7 @@ pub fn chosen(
 pub const all_aspen: List<Part> = [Part { species: 1, percent: 100 }]
 
 // Decay is fastest at 30 °C.
-fn peaked_curve() -> decay.Curve {
-  decay.Curve {
-    points: [
-      decay.Point { temperature: 0, rate: 0 },
-      decay.Point { temperature: 30, rate: 1 },
-      decay.Point { temperature: 60, rate: 0 },
-    ],
-  }
-}
+fn peaked() -> Species { species_of([(0, 0), (30, 1), (60, 0)]) }
 
 test "each policy has its own choice, and passes over what's buried or out of reach" {
   piles = [
@@ -38,12 +31,12 @@ test "each policy has its own choice, and passes over what's buried or out of re
   expect chosen(piles, :oldest) == "1 bottom wanted"
   expect chosen(piles, :newest) == "2 top wanted"
   expect chosen(piles, :hottest) == "0 top wanted"
-  expect chosen(piles, :fastest, curve: peaked_curve()) == "2 bottom wanted"
+  expect chosen(piles, :fastest, species: peaked()) == "2 bottom wanted"
 }
 
 test "a tie in decay goes to the earlier delivery" {
   piles = [pile_of(:top, [pine(1, 10, 20)]), pile_of(:top, [pine(0, 10, 40)])]
-  expect chosen(piles, :fastest, curve: peaked_curve()) == "1 top wanted"
+  expect chosen(piles, :fastest, species: peaked()) == "1 top wanted"
 }
 
 test "a pile's last layer is dug from the policy's usual end" {

@@ -144,7 +144,7 @@ fn blend_lines(plan: Plan, blend: Blend) -> Text {
   for at, asked in blend.asked {
     masses = "{amount(blend.fed[at])} of {amount(asked)} t"
     if blend.listed.get(at) is some(species) {
-      shares.push("{plan.species[species]} {masses}")
+      shares.push("{plan.species[species].name} {masses}")
     } else if asked > 0 or blend.fed[at] > 0 {
       shares.push("others {masses}")
     }
@@ -191,7 +191,7 @@ fn layer_row(plan: Plan, layer: Layer) -> List<Text> {
   [
     delivery.name,
     "of {delivery.date}",
-    plan.species[delivery.species],
+    plan.species[delivery.species].name,
     "{amount(layer.mass)} t",
     degrees(layer.temperature),
   ]

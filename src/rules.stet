@@ -9,7 +9,7 @@ import ./yard
 pub spec fn follows_plan(run: Run, plan: Plan) -> Bool {
   are_days_kept(plan, run.logs, run.warning)
     and run.logs.all(
-      log => yard.follows_policy(log.stacked, log.cuts, run.policy, run.stay, plan.curves)
+      log => yard.follows_policy(log.stacked, log.cuts, run.policy, run.stay, plan.species)
     )
     and run.yard.piles == piles_left(plan, run.logs)
     and run.yard.delivered == mass_due(plan, run.logs.size)
@@ -20,7 +20,7 @@ pub spec fn follows_plan(run: Run, plan: Plan) -> Bool {
 pub spec fn are_days_kept(plan: Plan, logs: [DayLog], warning: Celsius) -> Bool {
   logs.size <= plan.days.size and every day, log in logs {
     log.day == plan.days[day]
-      and yard.are_aged(piles_left(plan, logs[..day]), log.aged, plan.curves)
+      and yard.are_aged(piles_left(plan, logs[..day]), log.aged, plan.species)
       and is_stacked(log.aged, log.stacked, plan, day, plan.deliveries.size)
       and is_read(log)
       and is_hot_order(log.hot_order, plan, log.day, log.temperatures, warning)

@@ -1,19 +1,24 @@
-// What the tests share: dates, layers, piles, and yards that are small enough to follow by hand.
+// What the tests share: dates, species, layers, piles, and yards that are small enough to follow by
+// hand.
 import time { Date }
-import ./decay
+import ./decay { Curve, Point, Species }
 import ./input { Sheets }
 import ./pile { Equipment, Layer, Pile, Site }
-import ./units { Celsius, Load, Percent }
+import ./units { Celsius, Load, Percent, Reading }
 
 // A day of June 2027. The count runs on past the month's end, so 31 is 1 July.
 pub fn june(day: Int) -> Date {
   Date.of(2027, 6, 1)?.plus_days(day - 1) else panic("the date is before the year 10,000")
 }
 
-// The same rate at every temperature.
-pub fn level_curve(rate: Percent) -> decay.Curve {
-  decay.Curve { points: [decay.Point { temperature: 0, rate }] }
+// Each point is a temperature and the rate there.
+pub fn species_of(points: [(Reading, Percent)]) -> Species {
+  curve = Curve { points: points.map(((temperature, rate)) => Point { temperature, rate }) }
+  Species { name: "", curve }
 }
+
+// It decays at the same rate at every temperature.
+pub fn level_species(rate: Percent) -> Species { species_of([(0, rate)]) }
 
 pub fn pine(delivery: Size, mass: Load, temperature: Celsius) -> Layer {
   Layer { delivery, species: 0, mass, temperature }

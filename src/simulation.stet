@@ -50,21 +50,21 @@ pub fn simulate(plan: Plan, policy: Policy, warning: Celsius, stay: Load, last: 
   for at, day in plan.days {
     invariant logs.size == at and (at == 0 or plan.days[at - 1].date <= last)
     invariant rules.are_days_kept(plan, logs, warning)
-    invariant logs.all(log => follows_policy(log.stacked, log.cuts, policy, stay, plan.curves))
+    invariant logs.all(log => follows_policy(log.stacked, log.cuts, policy, stay, plan.species))
     invariant yard.piles == rules.piles_left(plan, logs)
     invariant yard.used == logs.sum(log => log.cuts.sum(cut => cut.chips.mass))
     invariant rules.is_count_due(plan, at, arrived)
     invariant yard.delivered == plan.deliveries[..arrived].sum(each => each.mass)
 
     if day.date > last { break }
-    yard.age(plan.curves, day.air)
+    yard.age(plan.species, day.air)
     spec aged = yard.piles
     arrived = stack_deliveries(edit yard, plan, at, arrived)
     spec stacked = yard.piles
     temperatures = yard.piles.map(each => each.temperature())
     hot_order = priority.hot_order(plan, day, temperatures, warning)
     var blend = Blend(plan.recipe_on(day.date), day.demand)
-    cuts = yard.feed(day.demand, edit blend, hot_order, policy, stay, warning, plan.curves)
+    cuts = yard.feed(day.demand, edit blend, hot_order, policy, stay, warning, plan.species)
     logs.push(DayLog {
       day,
       temperatures,

@@ -1,6 +1,6 @@
 import ./pile { Equipment, Site }
 import ./plan { Delivery }
-import ./samples { june, level_curve, north }
+import ./samples { june, level_species, north }
 import ./units { Load, Percent, Reading }
 
 // Two piles, and one species. The days begin on 10 June, and the air is at 20 °C.
@@ -12,8 +12,7 @@ pub fn plan_of(
 ) -> Plan {
   Plan {
     sites: [north(equipment), Site { name: "South", equipment: :top, area: 50, venting: 0 }],
-    species: ["pine"],
-    curves: [level_curve(rate)],
+    species: [level_species(rate)],
     deliveries: deliveries.sorted_by(delivery => delivery.date),
     days: List.filled_by(demands.size, at => Day {
       date: june(10 + at),

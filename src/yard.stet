@@ -1,6 +1,6 @@
 // The piles, and the books that account for every kilogram that came into them.
 import ./blend { Blend, share_in }
-import ./decay
+import ./decay { Species }
 import ./pile { Layer, Pile, Site, share }
 import ./policy { Choice, Face, Policy, has_hot_piles, is_hot }
 import ./units { Celsius, Load, Reading, Tonnes }
@@ -52,17 +52,17 @@ pub fn Yard.receive(edit self, at: Size, layer: Layer) {
   @delivered += layer.mass
 }
 
-pub spec fn are_aged(before: [Pile], after: [Pile], curves: [decay.Curve]) -> Bool {
+pub spec fn are_aged(before: [Pile], after: [Pile], species: [Species]) -> Bool {
   after.size == before.size and every at, each in after {
-    each.site == before[at].site and pile.are_layers_aged(before[at].layers, each.layers, curves)
+    each.site == before[at].site and pile.are_layers_aged(before[at].layers, each.layers, species)
   }
 }
 
-pub fn Yard.age(edit self, curves: [decay.Curve], air: Reading) {
-  claim are_aged(old @piles, @piles, curves)
+pub fn Yard.age(edit self, species: [Species], air: Reading) {
+  claim are_aged(old @piles, @piles, species)
   claim @delivered == old @delivered and @used == old @used
 
-  for at in 0..@piles.size { @decayed += @piles[at].age(curves, air) }
+  for at in 0..@piles.size { @decayed += @piles[at].age(species, air) }
 }
 
 // The piles that a crew leaves by making this cut.
@@ -125,12 +125,12 @@ pub spec fn follows_policy(
   cuts: [Cut],
   rule: Policy,
   stay: Load,
-  curves: [decay.Curve],
+  species: [Species],
 ) -> Bool {
   every at, cut in cuts {
     found = after_cuts(piles, cuts[..at])
     stay_at = unfinished_stay(cuts[..at], stay)
-    policy.is_right_choice(found, cut.choice, cut.blend_before, stay_at, rule, curves)
+    policy.is_right_choice(found, cut.choice, cut.blend_before, stay_at, rule, species)
   }
 }
 
@@ -178,7 +178,7 @@ pub fn Yard.feed(
   rule: Policy,
   stay: Load,
   warning: Celsius,
-  curves: [decay.Curve],
+  species: [Species],
 ) -> List<Cut> {
   proved require has_hot_piles(hot_order, @piles, warning), blend.fed.all(mass => mass == 0)
 
@@ -190,7 +190,7 @@ pub fn Yard.feed(
   // The cuts can be made in the order listed, and they're all that happened to the piles.
   claim can_follow(old @piles, result, warning) and @piles == after_cuts(old @piles, result)
   claim follows_order(old @piles, result, hot_order, warning)
-  claim follows_policy(old @piles, result, rule, stay, curves)
+  claim follows_policy(old @piles, result, rule, stay, species)
   claim follows_shares(old @piles, result, old blend, demand)
   claim is_blend_of(blend, old blend, result)
 
@@ -224,7 +224,7 @@ pub fn Yard.feed(
     }
 
     stay_at = if dug_there < stay { crew_at } else { none }
-    cut = @dig_next(needed, blend, hot_order, stay_at, rule, warning, curves) else break
+    cut = @dig_next(needed, blend, hot_order, stay_at, rule, warning, species) else break
     if crew_at != cut.choice.face { dug_there = 0 }
     crew_at = cut.choice.face
     dug_there += cut.chips.mass
@@ -244,7 +244,7 @@ fn Yard.dig_next(
   stay_at: Face?,
   rule: Policy,
   warning: Celsius,
-  curves: [decay.Curve],
+  species: [Species],
 ) -> Cut? {
   proved require needed > 0, has_hot_piles(hot_order, @piles, warning)
 
@@ -257,7 +257,7 @@ fn Yard.dig_next(
   }
 
   claim if result is some(cut) {
-    policy.is_right_choice(old @piles, cut.choice, blend, stay_at, rule, curves)
+    policy.is_right_choice(old @piles, cut.choice, blend, stay_at, rule, species)
   }
 
   claim if result is some(cut) {
@@ -269,7 +269,7 @@ fn Yard.dig_next(
     if is_hot(@piles, at, warning) { is_hot(old @piles, at, warning) }
   }
 
-  choice = try policy.choose(@piles, hot_order, blend, stay_at, rule, warning, curves)
+  choice = try policy.choose(@piles, hot_order, blend, stay_at, rule, warning, species)
   limit = match choice.reason {
     :wanted => min(needed, blend.room_for(policy.exposed_layer(@piles, choice.face).species))
     :heat | :off_recipe => needed

@@ -1,5 +1,5 @@
 import ./pile { Equipment }
-import ./samples { level_curve, pine }
+import ./samples { level_species, pine }
 
 // Each delivery is a pile's position, a mass and a temperature.
 pub fn yard_of(equipment: [Equipment], deliveries: [(Size, Load, Celsius)]) -> Yard {
@@ -20,7 +20,7 @@ pub fn fed(
   stay: Load = 0,
 ) -> List<(Size, Tonnes)> {
   var blend = Blend([], demand)
-  yard.feed(demand, edit blend, hot_order, rule, stay, 55, [level_curve(1)])
+  yard.feed(demand, edit blend, hot_order, rule, stay, 55, [level_species(1)])
     .map(cut => (cut.chips.delivery, Tonnes(cut.chips.mass)))
 }
 
@@ -39,7 +39,7 @@ test "an emptied yard gives what it has" {
 
 test "the books count decay in every pile" {
   var yard = yard_of([:top, :top], [(0, 100, 20), (1, 200, 20)])
-  yard.age([level_curve(1)], 20)
+  yard.age([level_species(1)], 20)
   _ = fed(edit yard, 50, :oldest)
   expect [yard.delivered, yard.stored(), yard.used, yard.decayed] == [300, 247, 50, 3]
 }

@@ -23,7 +23,7 @@ proof fn days_keep_traces(plan: Plan, logs: [DayLog], warning: Celsius) {
 }
 
 proof fn aging_keeps_traces(before: [Layer], after: [Layer], plan: Plan, pile: Int, days: Int) {
-  require are_layers_traced(before, plan, pile, days), are_layers_aged(before, after, plan.curves)
+  require are_layers_traced(before, plan, pile, days), are_layers_aged(before, after, plan.species)
   claim are_layers_traced(after, plan, pile, days)
 }
 
@@ -68,7 +68,7 @@ proof fn days_overdraw_nothing(plan: Plan, logs: [DayLog], warning: Celsius, del
 }
 
 proof fn aging_adds_nothing(before: [Layer], after: [Layer], plan: Plan, delivery: Int) {
-  require are_layers_aged(before, after, plan.curves)
+  require are_layers_aged(before, after, plan.species)
   claim after.sum(layer => share(layer, delivery)) <= before.sum(layer => share(layer, delivery))
 }
 
@@ -195,7 +195,7 @@ spec fn is_dug_to_recipe(
 ) -> Bool {
   rules.is_dug(log, warning)
     and rules.is_blended(log, plan)
-    and yard.follows_policy(log.stacked, log.cuts, rule, stay, plan.curves)
+    and yard.follows_policy(log.stacked, log.cuts, rule, stay, plan.species)
 }
 
 proof fn shares_are_not_overfilled(
