@@ -50,22 +50,27 @@ RecipeRow is csv.Csv
 
 const default_venting: Percent = 3
 
+// Each sheet is read and checked before the next, so the first mistake is the one that's reported.
 pub fn parse(sheets: Sheets) -> Accepted {
-  sites = parse_sites(sheets.piles)
+  sites = parse_sites(rows<PileRow>(:piles, sheets.piles))
   decay_rows = rows<DecayRow>(:decay, sheets.decay)
   species = parse_species(decay_rows)
-  weather = parse_weather(sheets.weather)
-  days = parse_days(sheets.demand, weather)
-  var plan = Plan { sites, species, deliveries: [], days }
+  weather = parse_weather(rows<WeatherRow>(:weather, sheets.weather))
+  days = parse_days(rows<DemandRow>(:demand, sheets.demand), weather)
+
+  known_piles = Names("pile", :piles, sites.map(site => site.name))
+  known_species = Names("species", :decay, species.map(each => each.name))
   delivery_rows = rows<DeliveryRow>(:deliveries, sheets.deliveries)
-  plan.deliveries = parse_deliveries(delivery_rows, plan)
-  plan.recipes = sheets.recipe.map(text => parse_recipes(text, plan.species.map(each => each.name)))
+  deliveries = parse_deliveries(delivery_rows, days, known_piles, known_species)
+  recipes = sheets.recipe.map(text => parse_recipes(rows<RecipeRow>(:recipe, text), known_species))
+
+  plan = Plan { sites, species, deliveries, days, recipes }
   Accepted { plan, decay_rows, delivery_rows, weather }
 }
 
-fn parse_sites(text: Str) -> List<Site> {
+fn parse_sites(pile_rows: [(Int, PileRow)]) -> List<Site> {
   var sites = Map<NameKey, Site>()
-  for (line, row) in rows<PileRow>(:piles, text) {
+  for (line, row) in pile_rows {
     if sites.has(key(row.pile)) {
       fail invalid(:piles, line, "the pile {row.pile} is listed twice")
     }
@@ -97,9 +102,9 @@ fn parse_species(decay_rows: [(Int, DecayRow)]) -> List<Species> {
   })
 }
 
-fn parse_weather(text: Str) -> Map<Date, Reading> {
+fn parse_weather(weather_rows: [(Int, WeatherRow)]) -> Map<Date, Reading> {
   var weather = Map<Date, Reading>()
-  for (line, row) in rows<WeatherRow>(:weather, text) {
+  for (line, row) in weather_rows {
     if weather.has(row.date) { fail invalid(:weather, line, "{row.date} is listed twice") }
     weather[row.date] = row.air_c
   }
@@ -107,9 +112,9 @@ fn parse_weather(text: Str) -> Map<Date, Reading> {
   weather
 }
 
-fn parse_days(text: Str, weather: Map<Date, Reading>) -> List<Day> {
+fn parse_days(demand_rows: [(Int, DemandRow)], weather: Map<Date, Reading>) -> List<Day> {
   var days = List<Day>()
-  for (line, row) in rows<DemandRow>(:demand, text).sorted_by(((_, each)) => each.date) {
+  for (line, row) in demand_rows.sorted_by(((_, each)) => each.date) {
     if days.last() is some(before) {
       if before.date == row.date { fail invalid(:demand, line, "{row.date} is listed twice") }
       if time.days_between(before.date, row.date) > 1 {
@@ -126,38 +131,50 @@ fn parse_days(text: Str, weather: Map<Date, Reading>) -> List<Day> {
   days
 }
 
-fn positions(names: [Text]) -> Map<NameKey, Size> {
-  var found = Map<NameKey, Size>()
-  for at, name in names { found[key(name)] = at }
-  found
+// The piles or the species that one sheet lists, for the other sheets to refer to.
+data Names { noun: Text, listed_in: Sheet, positions: Map<NameKey, Size> }
+
+fn Names.new(noun: Str, listed_in: Sheet, names: [Text]) -> Names {
+  var positions = Map<NameKey, Size>()
+  for at, name in names { positions[key(name)] = at }
+  Names { noun, listed_in, positions }
 }
 
-// `plan` has everything but its deliveries.
-fn parse_deliveries(delivery_rows: [(Int, DeliveryRow)], plan: Plan) -> List<Delivery> {
-  piles = positions(plan.sites.map(site => site.name))
-  species = positions(plan.species.map(each => each.name))
+// Returns the position of the name that this line gives, and refuses the line if it isn't listed.
+fn Names.look_up(self, name: Str, sheet: Sheet, line: Int) -> Size {
+  @positions.get(key(name))
+    else fail invalid(sheet, line, "the {@noun} {name} isn't in {@listed_in.file_name()}")
+}
+
+// Returns the deliveries in the order of arrival.
+fn parse_deliveries(
+  delivery_rows: [(Int, DeliveryRow)],
+  days: [Day],
+  piles: Names,
+  species: Names,
+) -> List<Delivery> {
+  first_date = days[0].date
+  last_date = days[days.size - 1].date
   var deliveries = List<Delivery>(), seen = Set<NameKey>()
   for (line, row) in delivery_rows {
     if not seen.add(key(row.delivery)) {
       fail invalid(:deliveries, line, "the delivery {row.delivery} is listed twice")
     }
 
-    if row.date > plan.last_date() {
+    if row.date > last_date {
       fail invalid(:deliveries, line, "{row.date} is after the last day in demand.csv")
     }
 
     // Taking old chips to be as cool as the air would hide a pile that's already hot.
-    if row.date < plan.first_date() and row.temp_c is none {
-      fail invalid(:deliveries, line, "stock from before {plan.first_date()} needs a temp_c")
+    if row.date < first_date and row.temp_c is none {
+      fail invalid(:deliveries, line, "stock from before {first_date} needs a temp_c")
     }
 
     deliveries.push(Delivery {
       name: row.delivery,
       date: row.date,
-      species: species.get(key(row.species))
-        else fail invalid(:deliveries, line, "the species {row.species} isn't in decay.csv"),
-      pile: piles.get(key(row.pile))
-        else fail invalid(:deliveries, line, "the pile {row.pile} isn't in piles.csv"),
+      species: species.look_up(row.species, :deliveries, line),
+      pile: piles.look_up(row.pile, :deliveries, line),
       mass: row.dry_t,
       temperature: row.temp_c,
     })
@@ -167,12 +184,10 @@ fn parse_deliveries(delivery_rows: [(Int, DeliveryRow)], plan: Plan) -> List<Del
   deliveries
 }
 
-fn parse_recipes(text: Str, species_names: [Text]) -> List<Recipe> {
-  known = positions(species_names)
+fn parse_recipes(recipe_rows: [(Int, RecipeRow)], known_species: Names) -> List<Recipe> {
   var by_date = Map<Date, List<Part>>()
-  for (line, row) in rows<RecipeRow>(:recipe, text) {
-    species = known.get(key(row.species))
-      else fail invalid(:recipe, line, "the species {row.species} isn't in decay.csv")
+  for (line, row) in recipe_rows {
+    species = known_species.look_up(row.species, :recipe, line)
     edit parts = by_date.get_or_insert(row.from, [])
     if parts.any(each => each.species == species) {
       fail invalid(:recipe, line, "{row.species} is listed twice in the recipe from {row.from}")
