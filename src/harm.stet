@@ -5,11 +5,11 @@ part proofs/harm
 import ./blend { share_in }
 import ./pile { Layer, Pile, are_layers_aged, share }
 import ./plan { Plan }
-import ./policy { Face, Policy, has_hot_piles, is_hot, layer_at }
-import ./rules { is_buried, is_due, piles_left }
+import ./policy { Face, Policy }
+import ./rules { after_cuts, has_hot_piles, is_buried, is_due, is_hot, layer_at, piles_left }
 import ./simulation { DayLog }
 import ./units { Celsius, Load, Tonnes }
-import ./yard { Cut, after_cuts, mass_from }
+import ./yard { Cut, mass_from }
 
 pub spec fn is_harmless(plan: Plan, logs: [DayLog], warning: Celsius, stay: Load) -> Bool {
   is_traceable(plan, logs)
@@ -42,7 +42,7 @@ spec fn leaves_early_only_if_forced(plan: Plan, log: DayLog, warning: Celsius, s
         (piles.get(left.pile) is some(each) and each.layers.is_empty())
           or (any each in piles { each.is_over(warning) })
           or (not plan.recipe_on(log.day.date).is_empty()
-            and not policy.qualifies(piles, left, next.choice.reason, next.blend_before))
+            and not rules.qualifies(piles, left, next.choice.reason, next.blend_before))
       }
     }
   }
@@ -52,7 +52,7 @@ spec fn leaves_early_only_if_forced(plan: Plan, log: DayLog, warning: Celsius, s
 spec fn room_after(log: DayLog, count: Int, species: Size) -> Tonnes {
   position = share_in(log.blend.listed, species)
   if not 0 <= count <= log.cuts.size { return 0 }
-  log.blend.asked[position] - yard.fed_to(log.blend.listed, position, log.cuts[..count])
+  log.blend.asked[position] - rules.fed_to(log.blend.listed, position, log.cuts[..count])
 }
 
 // Except for heat, no share is overfilled while a wanted layer is exposed.
@@ -142,39 +142,4 @@ spec fn is_not_overdrawn(plan: Plan, logs: [DayLog], delivery: Int) -> Bool {
 
 spec fn weight_by(plan: Plan, delivery: Int, days: Int) -> Tonnes {
   if is_due(plan, delivery, days) { plan.deliveries[delivery].mass } else { 0 }
-}
-
-pub proof fn rules_prevent_harm(
-  plan: Plan,
-  logs: [DayLog],
-  warning: Celsius,
-  rule: Policy,
-  stay: Load,
-) {
-  require rules.are_days_kept(plan, logs, warning)
-  require logs.all(log => yard.follows_policy(log.stacked, log.cuts, rule, stay, plan.species))
-  claim is_harmless(plan, logs, warning, stay)
-
-  days_keep_traces(plan, logs, warning)
-  prove every delivery: Int { is_not_overdrawn(plan, logs, delivery) } by {
-    days_overdraw_nothing(plan, logs, warning, delivery)
-  }
-
-  prove every log in logs {
-    keeps_no_pile_waiting(plan, log, warning) and never_sends_back(log)
-  } by {
-    order_keeps_no_pile_waiting(plan, log, warning)
-    order_never_sends_back(plan, log, warning)
-  }
-
-  prove every log in logs {
-    overfills_only_if_forced(log) and is_free_without_recipe(plan, log)
-  } by {
-    shares_are_not_overfilled(plan, log, warning, rule, stay)
-    one_share_wants_everything(plan, log, warning, rule, stay)
-  }
-
-  prove every log in logs { leaves_early_only_if_forced(plan, log, warning, stay) } by {
-    policy_keeps_the_stay(plan, log, warning, rule, stay)
-  }
 }

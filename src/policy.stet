@@ -2,7 +2,8 @@
 import ./blend { Blend }
 import ./decay { Species }
 import ./pile { End, Layer, Pile }
-import ./units { Celsius, Tonnes }
+import ./rules { is_nearest_wanted, is_open, layer_at }
+import ./units { Celsius }
 
 pub type Policy =
   | oldest   // the exposed layer that arrived first
@@ -20,130 +21,6 @@ pub type Reason =
 
 pub data Choice { face: Face, reason: Reason }
 
-pub spec fn is_open(piles: [Pile], face: Face) -> Bool {
-  face.pile < piles.size and piles[face.pile].can_dig(face.end)
-}
-
-// No layer in the second pile is hotter than the first one's hottest.
-spec fn is_as_hot(first: Pile, second: Pile) -> Bool {
-  any layer in first.layers { not second.is_over(layer.temperature) }
-}
-
-// The layer that's exposed at a face, if the face is open.
-pub spec fn layer_at(piles: [Pile], face: Face) -> Layer? {
-  if is_open(piles, face) {
-    piles[face.pile].layers[piles[face.pile].exposed_at(face.end)]
-  } else {
-    none
-  }
-}
-
-spec fn exposes_wanted(piles: [Pile], face: Face, blend: Blend) -> Bool {
-  layer_at(piles, face) is some(layer) and blend.lacks(layer.species)
-}
-
-spec fn is_any_wanted_exposed(piles: [Pile], blend: Blend) -> Bool {
-  any face: Face { exposes_wanted(piles, face, blend) }
-}
-
-spec fn depth_at(piles: [Pile], face: Face, blend: Blend) -> Tonnes? {
-  if is_open(piles, face) { piles[face.pile].wanted_depth(face.end, blend) } else { none }
-}
-
-// No open face has less mass in the way of a wanted layer. That's so of them all if there's none.
-spec fn is_nearest_wanted(piles: [Pile], face: Face, blend: Blend) -> Bool {
-  is_open(piles, face) and every other: Face {
-    if depth_at(piles, other, blend) is some(rival) {
-      depth_at(piles, face, blend) is some(depth) and depth <= rival
-    }
-  }
-}
-
-// The recipe lets the policy choose this face, for a cut that has this reason.
-pub spec fn qualifies(piles: [Pile], face: Face, reason: Reason, blend: Blend) -> Bool {
-  if reason is :wanted {
-    exposes_wanted(piles, face, blend)
-  } else {
-    is_nearest_wanted(piles, face, blend)
-  }
-}
-
-// Both faces are open, and this policy wouldn't rather dig the other.
-spec fn is_preferred(
-  piles: [Pile],
-  face: Face,
-  other: Face,
-  policy: Policy,
-  species: [Species],
-) -> Bool {
-  chosen = layer_at(piles, face) else return false
-  rival = layer_at(piles, other) else return false
-  match policy {
-    :oldest => chosen.delivery <= rival.delivery
-    :newest => chosen.delivery >= rival.delivery
-    :hottest => is_nearer_heat(piles, face, other)
-    :fastest => chosen.rate(species) >= rival.rate(species)
-  }
-}
-
-// The face's pile is as hot as the other's. If they're the two ends of one pile, it's the one
-// nearest the heat.
-spec fn is_nearer_heat(piles: [Pile], face: Face, other: Face) -> Bool {
-  is_open(piles, face)
-    and is_open(piles, other)
-    and is_as_hot(piles[face.pile], piles[other.pile])
-    and if other.pile == face.pile and other != face { piles[face.pile].is_nearest_heat(face.end) }
-}
-
-// A cut for heat is from the end nearest its pile's heat. Any other is off the recipe just when no
-// wanted layer is exposed. Of the faces that qualify, it's at `stay_at` if that's one, and
-// otherwise where this policy would make it.
-pub spec fn is_right_choice(
-  piles: [Pile],
-  choice: Choice,
-  blend: Blend,
-  stay_at: Face?,
-  policy: Policy,
-  species: [Species],
-) -> Bool {
-  face = choice.face
-  if choice.reason is :heat {
-    return is_open(piles, face) and piles[face.pile].is_nearest_heat(face.end)
-  }
-
-  (choice.reason is :wanted) == is_any_wanted_exposed(piles, blend)
-    and qualifies(piles, face, choice.reason, blend)
-    and if stay_at is some(current) and qualifies(piles, current, choice.reason, blend) {
-      face == current
-    } else {
-      every other: Face {
-        if qualifies(piles, other, choice.reason, blend) {
-          is_preferred(piles, face, other, policy, species)
-        }
-      }
-    }
-}
-
-pub spec fn is_hot(piles: [Pile], at: Int, warning: Celsius) -> Bool {
-  0 <= at < piles.size and piles[at].is_over(warning)
-}
-
-// The order has every pile that's hot. It may have some that no longer are.
-pub spec fn has_hot_piles(hot_order: [Size], piles: [Pile], warning: Celsius) -> Bool {
-  every at: Int {
-    if is_hot(piles, at, warning) {
-      any listed in hot_order { listed == at }
-    }
-  }
-}
-
-// A cut for heat is from the first pile in the order that's still hot.
-pub spec fn is_in_turn(piles: [Pile], choice: Choice, hot_order: [Size], warning: Celsius) -> Bool {
-  if choice.reason is :heat {
-    hot_order.first_where(at => is_hot(piles, at, warning)) == choice.face.pile
-  }
-}
-
 // `hot_order` has the positions of the day's hot piles, in the order that they're dug. `stay_at`
 // is where the crew is working, if it hasn't yet dug the stay there.
 pub fn choose(
@@ -155,16 +32,16 @@ pub fn choose(
   warning: Celsius,
   species: [Species],
 ) -> Choice? {
-  proved require has_hot_piles(hot_order, piles, warning)
+  proved require rules.has_hot_piles(hot_order, piles, warning)
   claim (result is none) == piles.all(each => each.layers.is_empty())
   claim if result is some(choice) { is_open(piles, choice.face) }
   claim if result is some(choice) {
     (choice.reason is :heat) == (any each in piles { each.is_over(warning) })
   }
 
-  claim if result is some(choice) { is_in_turn(piles, choice, hot_order, warning) }
+  claim if result is some(choice) { rules.is_in_turn(piles, choice, hot_order, warning) }
   claim if result is some(choice) {
-    is_right_choice(piles, choice, blend, stay_at, policy, species)
+    rules.is_right_choice(piles, choice, blend, stay_at, policy, species)
   }
 
   hot = hot_order.first_where(at => piles[at].layers.any(layer => layer.temperature > warning))
@@ -192,9 +69,9 @@ fn nearest_wanted(piles: [Pile], faces: [Face], blend: Blend) -> List<Face> {
 
   depths = faces.map(face => (face, piles[face.pile].depth_of_wanted(face.end, blend)))
   least = depths.filter_map(((_, depth)) => depth).min()
-  prove every face in faces { depths.has((face, depth_at(piles, face, blend))) }
+  prove every face in faces { depths.has((face, rules.depth_at(piles, face, blend))) }
   prove every face in faces {
-    is_nearest_wanted(piles, face, blend) == (depth_at(piles, face, blend) == least)
+    is_nearest_wanted(piles, face, blend) == (rules.depth_at(piles, face, blend) == least)
   }
 
   depths.filter(((_, depth)) => depth == least).map(((face, _)) => face)
@@ -239,7 +116,7 @@ fn preferred_face(
   claim if stay_at is some(current) and faces.has(current) {
     result == current
   } else {
-    every other in faces { is_preferred(piles, result, other, policy, species) }
+    every other in faces { rules.is_preferred(piles, result, other, policy, species) }
   }
 
   if stay_at is some(current) and faces.has(current) { return current }
@@ -255,7 +132,7 @@ fn preferred_face(
 // has two, returns the one nearest its heat.
 fn hottest_face(piles: [Pile], faces: [Face]) -> Face {
   proved require faces.all(face => is_open(piles, face))
-  claim faces.has(result) and every other in faces { is_nearer_heat(piles, result, other) }
+  claim faces.has(result) and every other in faces { rules.is_nearer_heat(piles, result, other) }
 
   // Reading a pile's temperature looks at every layer, so it's done once for both ends.
   var one_for_each_pile = copy faces

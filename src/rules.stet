@@ -1,15 +1,23 @@
 // What has to be true of a run, in terms of the plan that the yard manager entered. None of this is
-// built into the program. `simulate` is proved to keep it.
+// built into the program. `simulate` is proved to keep it. The rules go from a whole run down to
+// the choice of one cut.
+part proofs/rules
+
+import ./blend { Blend, share_in }
+import ./decay { Species }
 import ./pile { Layer, Pile }
 import ./plan { Day, Plan }
+import ./policy { Choice, Face, Policy, Reason }
 import ./simulation { DayLog, Run }
-import ./units { Celsius, Tonnes }
-import ./yard
+import ./units { Celsius, Load, Tonnes }
+import ./yard { Cut }
+
+// A run, and each of its days
 
 pub spec fn follows_plan(run: Run, plan: Plan) -> Bool {
   are_days_kept(plan, run.logs, run.warning)
     and run.logs.all(
-      log => yard.follows_policy(log.stacked, log.cuts, run.policy, run.stay, plan.species)
+      log => follows_policy(log.stacked, log.cuts, run.policy, run.stay, plan.species)
     )
     and run.yard.piles == piles_left(plan, run.logs)
     and run.yard.delivered == mass_due(plan, run.logs.size)
@@ -136,8 +144,8 @@ pub spec fn goes_before(
 // mill what it asked for and no more, or else all that the yard had.
 pub spec fn is_dug(log: DayLog, warning: Celsius) -> Bool {
   fed = log.cuts.sum(cut => cut.chips.mass)
-  yard.can_follow(log.stacked, log.cuts, warning)
-    and yard.follows_order(log.stacked, log.cuts, log.hot_order, warning)
+  can_follow(log.stacked, log.cuts, warning)
+    and follows_order(log.stacked, log.cuts, log.hot_order, warning)
     and fed <= log.day.demand
     and (fed == log.day.demand or piles_after(log).all(each => each.layers.is_empty()))
 }
@@ -145,31 +153,237 @@ pub spec fn is_dug(log: DayLog, warning: Celsius) -> Bool {
 // The day's shares are those of its recipe, and its blend counts each cut as it's made.
 pub spec fn is_blended(log: DayLog, plan: Plan) -> Bool {
   log.blend.is_split(plan.recipe_on(log.day.date), log.day.demand)
-    and yard.follows_shares(log.stacked, log.cuts, log.blend, log.day.demand)
-    and yard.is_blend_of(log.blend, log.blend, log.cuts)
+    and follows_shares(log.stacked, log.cuts, log.blend, log.day.demand)
+    and is_blend_of(log.blend, log.blend, log.cuts)
 }
 
-pub spec fn piles_after(log: DayLog) -> [Pile] { yard.after_cuts(log.stacked, log.cuts) }
+pub spec fn piles_after(log: DayLog) -> [Pile] { after_cuts(log.stacked, log.cuts) }
 
-pub proof fn mass_due_is_of_the_first(plan: Plan, days: Int, count: Int) {
-  require 0 <= days <= plan.days.size, is_count_due(plan, days, count)
-  claim mass_due(plan, days) == plan.deliveries[..count].sum(each => each.mass)
+// One day's cuts
 
-  if plan.days.get(days - 1) is some(last) {
-    prove every end in 0..=plan.deliveries.size {
-      plan.deliveries[..end].sum(each => if each.date <= last.date { each.mass } else { 0 })
-        == plan.deliveries[..min(end, count)].sum(each => each.mass)
+// The piles that a crew leaves by making this cut.
+pub spec fn after_cut(piles: [Pile], cut: Cut) -> [Pile] {
+  face = cut.choice.face
+  dug = piles.get(face.pile) else return piles
+  piles.with_item_at(face.pile, dug.after_digging(face.end, cut.chips.mass))
+}
+
+// The piles that a crew leaves by making these cuts, from the first to the last.
+pub spec fn after_cuts(piles: [Pile], cuts: [Cut]) -> [Pile] {
+  last = cuts.last() else return piles
+  after_cut(after_cuts(piles, cuts[..cuts.size - 1]), last)
+}
+
+// A crew that finds the piles like this can make the cut, and gets the chips that it lists. If any
+// pile is over the warning, the cut is from such a pile, and it says so then and only then.
+pub spec fn is_allowed(piles: [Pile], cut: Cut, warning: Celsius) -> Bool {
+  face = cut.choice.face
+  face.pile < piles.size
+    and piles[face.pile].offers(face.end, cut.chips)
+    and (cut.choice.reason is :heat) == (any each in piles { each.is_over(warning) })
+    and if cut.choice.reason is :heat { is_hot(piles, face.pile, warning) }
+}
+
+// Each cut is allowed by the time that its turn comes.
+pub spec fn can_follow(piles: [Pile], cuts: [Cut], warning: Celsius) -> Bool {
+  every at, cut in cuts { is_allowed(after_cuts(piles, cuts[..at]), cut, warning) }
+}
+
+// Each cut for heat is from the first pile in the order that's still hot when its turn comes.
+pub spec fn follows_order(piles: [Pile], cuts: [Cut], hot_order: [Size], warning: Celsius) -> Bool {
+  every at, cut in cuts {
+    is_in_turn(after_cuts(piles, cuts[..at]), cut.choice, hot_order, warning)
+  }
+}
+
+// What the last of these cuts took from this face, since the crew last came to it.
+pub spec fn dug_since_coming(cuts: [Cut], face: Face) -> Tonnes {
+  claim result >= 0
+
+  last = cuts.last() else return 0
+  if last.choice.face != face { return 0 }
+  dug_since_coming(cuts[..cuts.size - 1], face) + last.chips.mass
+}
+
+// Where these cuts of one day leave the crew, if it hasn't yet dug the stay there.
+spec fn unfinished_stay(cuts: [Cut], stay: Load) -> Face? {
+  // A stay of 0 never holds the crew, so the policy chooses afresh for every cut.
+  claim if stay == 0 { result is none }
+
+  face = (try cuts.last()).choice.face
+  if dug_since_coming(cuts, face) < stay { face } else { none }
+}
+
+// Each cut is at the face that heat, the recipe, the stay and the policy call for when its turn
+// comes.
+pub spec fn follows_policy(
+  piles: [Pile],
+  cuts: [Cut],
+  rule: Policy,
+  stay: Load,
+  species: [Species],
+) -> Bool {
+  every at, cut in cuts {
+    found = after_cuts(piles, cuts[..at])
+    stay_at = unfinished_stay(cuts[..at], stay)
+    is_right_choice(found, cut.choice, cut.blend_before, stay_at, rule, species)
+  }
+}
+
+// What these cuts gave to the share at this position.
+pub spec fn fed_to(listed: [Size], position: Int, cuts: [Cut]) -> Tonnes {
+  cuts.sum(cut => if share_in(listed, cut.chips.species) == position { cut.chips.mass } else { 0 })
+}
+
+// The blend has the same shares as `shares`, and has been fed just these cuts.
+pub spec fn is_blend_of(blend: Blend, shares: Blend, cuts: [Cut]) -> Bool {
+  blend.listed == shares.listed
+    and blend.asked == shares.asked
+    and blend.fed.sum() == cuts.sum(cut => cut.chips.mass)
+    and every position, fed in blend.fed { fed == fed_to(shares.listed, position, cuts) }
+}
+
+// The cut takes its whole layer, or what the mill still needs if that's less. A wanted layer is cut
+// no further than fills its share.
+pub spec fn is_full_cut(piles: [Pile], cut: Cut, needed: Tonnes) -> Bool {
+  layer = layer_at(piles, cut.choice.face) else return false
+  position = share_in(cut.blend_before.listed, layer.species)
+  room = cut.blend_before.asked[position] - cut.blend_before.fed[position]
+  most = min(layer.mass, needed)
+  cut.chips.mass == if cut.choice.reason is :wanted { min(most, room) } else { most }
+}
+
+// Each cut goes by the blend that the earlier ones made, and is as large as it may be.
+pub spec fn follows_shares(piles: [Pile], cuts: [Cut], shares: Blend, demand: Load) -> Bool {
+  every at, cut in cuts {
+    needed = demand - cuts[..at].sum(earlier => earlier.chips.mass)
+    is_blend_of(cut.blend_before, shares, cuts[..at])
+      and is_full_cut(after_cuts(piles, cuts[..at]), cut, needed)
+  }
+}
+
+// Where each cut is made
+
+pub spec fn is_hot(piles: [Pile], at: Int, warning: Celsius) -> Bool {
+  0 <= at < piles.size and piles[at].is_over(warning)
+}
+
+// The order has every pile that's hot. It may have some that no longer are.
+pub spec fn has_hot_piles(hot_order: [Size], piles: [Pile], warning: Celsius) -> Bool {
+  every at: Int {
+    if is_hot(piles, at, warning) {
+      any listed in hot_order { listed == at }
     }
   }
 }
 
-pub proof fn later_deliveries_add_nothing(plan: Plan, day: Int, count: Int, end: Int) {
-  require is_count_due(plan, day + 1, count), count <= end
-  claim every pile: Int {
-    all_new_layers(plan, end, pile, day) == all_new_layers(plan, count, pile, day)
+// A cut for heat is from the first pile in the order that's still hot.
+pub spec fn is_in_turn(piles: [Pile], choice: Choice, hot_order: [Size], warning: Celsius) -> Bool {
+  if choice.reason is :heat {
+    hot_order.first_where(at => is_hot(piles, at, warning)) == choice.face.pile
+  }
+}
+
+// A cut for heat is from the end nearest its pile's heat. Any other is off the recipe just when no
+// wanted layer is exposed. Of the faces that qualify, it's at `stay_at` if that's one, and
+// otherwise where this policy would make it.
+pub spec fn is_right_choice(
+  piles: [Pile],
+  choice: Choice,
+  blend: Blend,
+  stay_at: Face?,
+  policy: Policy,
+  species: [Species],
+) -> Bool {
+  face = choice.face
+  if choice.reason is :heat {
+    return is_open(piles, face) and piles[face.pile].is_nearest_heat(face.end)
   }
 
-  decreases end - count
+  (choice.reason is :wanted) == is_any_wanted_exposed(piles, blend)
+    and qualifies(piles, face, choice.reason, blend)
+    and if stay_at is some(current) and qualifies(piles, current, choice.reason, blend) {
+      face == current
+    } else {
+      every other: Face {
+        if qualifies(piles, other, choice.reason, blend) {
+          is_preferred(piles, face, other, policy, species)
+        }
+      }
+    }
+}
 
-  if end > count { later_deliveries_add_nothing(plan, day, count, end - 1) }
+// The recipe lets the policy choose this face, for a cut that has this reason.
+pub spec fn qualifies(piles: [Pile], face: Face, reason: Reason, blend: Blend) -> Bool {
+  if reason is :wanted {
+    exposes_wanted(piles, face, blend)
+  } else {
+    is_nearest_wanted(piles, face, blend)
+  }
+}
+
+spec fn exposes_wanted(piles: [Pile], face: Face, blend: Blend) -> Bool {
+  layer_at(piles, face) is some(layer) and blend.lacks(layer.species)
+}
+
+spec fn is_any_wanted_exposed(piles: [Pile], blend: Blend) -> Bool {
+  any face: Face { exposes_wanted(piles, face, blend) }
+}
+
+// No open face has less mass in the way of a wanted layer. That's so of them all if there's none.
+pub spec fn is_nearest_wanted(piles: [Pile], face: Face, blend: Blend) -> Bool {
+  is_open(piles, face) and every other: Face {
+    if depth_at(piles, other, blend) is some(rival) {
+      depth_at(piles, face, blend) is some(depth) and depth <= rival
+    }
+  }
+}
+
+pub spec fn depth_at(piles: [Pile], face: Face, blend: Blend) -> Tonnes? {
+  if is_open(piles, face) { piles[face.pile].wanted_depth(face.end, blend) } else { none }
+}
+
+// Both faces are open, and this policy wouldn't rather dig the other.
+pub spec fn is_preferred(
+  piles: [Pile],
+  face: Face,
+  other: Face,
+  policy: Policy,
+  species: [Species],
+) -> Bool {
+  chosen = layer_at(piles, face) else return false
+  rival = layer_at(piles, other) else return false
+  match policy {
+    :oldest => chosen.delivery <= rival.delivery
+    :newest => chosen.delivery >= rival.delivery
+    :hottest => is_nearer_heat(piles, face, other)
+    :fastest => chosen.rate(species) >= rival.rate(species)
+  }
+}
+
+// The face's pile is as hot as the other's. If they're the two ends of one pile, it's the one
+// nearest the heat.
+pub spec fn is_nearer_heat(piles: [Pile], face: Face, other: Face) -> Bool {
+  is_open(piles, face)
+    and is_open(piles, other)
+    and is_as_hot(piles[face.pile], piles[other.pile])
+    and if other.pile == face.pile and other != face { piles[face.pile].is_nearest_heat(face.end) }
+}
+
+// No layer in the second pile is hotter than the first one's hottest.
+spec fn is_as_hot(first: Pile, second: Pile) -> Bool {
+  any layer in first.layers { not second.is_over(layer.temperature) }
+}
+
+pub spec fn is_open(piles: [Pile], face: Face) -> Bool {
+  face.pile < piles.size and piles[face.pile].can_dig(face.end)
+}
+
+// The layer that's exposed at a face, if the face is open.
+pub spec fn layer_at(piles: [Pile], face: Face) -> Layer? {
+  if is_open(piles, face) {
+    piles[face.pile].layers[piles[face.pile].exposed_at(face.end)]
+  } else {
+    none
+  }
 }

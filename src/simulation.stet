@@ -8,7 +8,7 @@ import ./policy { Policy }
 import ./priority
 import ./rules
 import ./units { Celsius, Load, Tonnes }
-import ./yard { Cut, Yard, follows_policy }
+import ./yard { Cut, Yard }
 
 pub data DayLog {
   day: Day,
@@ -50,7 +50,9 @@ pub fn simulate(plan: Plan, policy: Policy, warning: Celsius, stay: Load, last: 
   for at, day in plan.days {
     invariant logs.size == at and (at == 0 or plan.days[at - 1].date <= last)
     invariant rules.are_days_kept(plan, logs, warning)
-    invariant logs.all(log => follows_policy(log.stacked, log.cuts, policy, stay, plan.species))
+    invariant logs.all(
+      log => rules.follows_policy(log.stacked, log.cuts, policy, stay, plan.species)
+    )
     invariant yard.piles == rules.piles_left(plan, logs)
     invariant yard.used == logs.sum(log => log.cuts.sum(cut => cut.chips.mass))
     invariant rules.is_count_due(plan, at, arrived)

@@ -1,8 +1,9 @@
 // The piles, and the books that account for every kilogram that came into them.
-import ./blend { Blend, share_in }
+import ./blend { Blend }
 import ./decay { Species }
 import ./pile { Layer, Pile, Site, share }
-import ./policy { Choice, Face, Policy, has_hot_piles, is_hot }
+import ./policy { Choice, Face, Policy }
+import ./rules { after_cuts, has_hot_piles, is_hot }
 import ./units { Celsius, Load, Reading, Tonnes }
 
 // Chips that went to the mill from one layer, and where and why they were dug.
@@ -65,107 +66,6 @@ pub fn Yard.age(edit self, species: [Species], air: Reading) {
   for at in 0..@piles.size { @decayed += @piles[at].age(species, air) }
 }
 
-// The piles that a crew leaves by making this cut.
-pub spec fn after_cut(piles: [Pile], cut: Cut) -> [Pile] {
-  face = cut.choice.face
-  dug = piles.get(face.pile) else return piles
-  piles.with_item_at(face.pile, dug.after_digging(face.end, cut.chips.mass))
-}
-
-// The piles that a crew leaves by making these cuts, from the first to the last.
-pub spec fn after_cuts(piles: [Pile], cuts: [Cut]) -> [Pile] {
-  last = cuts.last() else return piles
-  after_cut(after_cuts(piles, cuts[..cuts.size - 1]), last)
-}
-
-// A crew that finds the piles like this can make the cut, and gets the chips that it lists. If any
-// pile is over the warning, the cut is from such a pile, and it says so then and only then.
-pub spec fn is_allowed(piles: [Pile], cut: Cut, warning: Celsius) -> Bool {
-  face = cut.choice.face
-  face.pile < piles.size
-    and piles[face.pile].offers(face.end, cut.chips)
-    and (cut.choice.reason is :heat) == (any each in piles { each.is_over(warning) })
-    and if cut.choice.reason is :heat { is_hot(piles, face.pile, warning) }
-}
-
-// Each cut is allowed by the time that its turn comes.
-pub spec fn can_follow(piles: [Pile], cuts: [Cut], warning: Celsius) -> Bool {
-  every at, cut in cuts { is_allowed(after_cuts(piles, cuts[..at]), cut, warning) }
-}
-
-// Each cut for heat is from the first pile in the order that's still hot when its turn comes.
-pub spec fn follows_order(piles: [Pile], cuts: [Cut], hot_order: [Size], warning: Celsius) -> Bool {
-  every at, cut in cuts {
-    policy.is_in_turn(after_cuts(piles, cuts[..at]), cut.choice, hot_order, warning)
-  }
-}
-
-// What the last of these cuts took from this face, since the crew last came to it.
-pub spec fn dug_since_coming(cuts: [Cut], face: Face) -> Tonnes {
-  claim result >= 0
-
-  last = cuts.last() else return 0
-  if last.choice.face != face { return 0 }
-  dug_since_coming(cuts[..cuts.size - 1], face) + last.chips.mass
-}
-
-// Where these cuts of one day leave the crew, if it hasn't yet dug the stay there.
-spec fn unfinished_stay(cuts: [Cut], stay: Load) -> Face? {
-  // A stay of 0 never holds the crew, so the policy chooses afresh for every cut.
-  claim if stay == 0 { result is none }
-
-  face = (try cuts.last()).choice.face
-  if dug_since_coming(cuts, face) < stay { face } else { none }
-}
-
-// Each cut is at the face that heat, the recipe, the stay and the policy call for when its turn
-// comes.
-pub spec fn follows_policy(
-  piles: [Pile],
-  cuts: [Cut],
-  rule: Policy,
-  stay: Load,
-  species: [Species],
-) -> Bool {
-  every at, cut in cuts {
-    found = after_cuts(piles, cuts[..at])
-    stay_at = unfinished_stay(cuts[..at], stay)
-    policy.is_right_choice(found, cut.choice, cut.blend_before, stay_at, rule, species)
-  }
-}
-
-// What these cuts gave to the share at this position.
-pub spec fn fed_to(listed: [Size], position: Int, cuts: [Cut]) -> Tonnes {
-  cuts.sum(cut => if share_in(listed, cut.chips.species) == position { cut.chips.mass } else { 0 })
-}
-
-// The blend has the same shares as `shares`, and has been fed just these cuts.
-pub spec fn is_blend_of(blend: Blend, shares: Blend, cuts: [Cut]) -> Bool {
-  blend.listed == shares.listed
-    and blend.asked == shares.asked
-    and blend.fed.sum() == cuts.sum(cut => cut.chips.mass)
-    and every position, fed in blend.fed { fed == fed_to(shares.listed, position, cuts) }
-}
-
-// The cut takes its whole layer, or what the mill still needs if that's less. A wanted layer is cut
-// no further than fills its share.
-pub spec fn is_full_cut(piles: [Pile], cut: Cut, needed: Tonnes) -> Bool {
-  layer = policy.layer_at(piles, cut.choice.face) else return false
-  position = share_in(cut.blend_before.listed, layer.species)
-  room = cut.blend_before.asked[position] - cut.blend_before.fed[position]
-  most = min(layer.mass, needed)
-  cut.chips.mass == if cut.choice.reason is :wanted { min(most, room) } else { most }
-}
-
-// Each cut goes by the blend that the earlier ones made, and is as large as it may be.
-pub spec fn follows_shares(piles: [Pile], cuts: [Cut], shares: Blend, demand: Load) -> Bool {
-  every at, cut in cuts {
-    needed = demand - cuts[..at].sum(earlier => earlier.chips.mass)
-    is_blend_of(cut.blend_before, shares, cuts[..at])
-      and is_full_cut(after_cuts(piles, cuts[..at]), cut, needed)
-  }
-}
-
 // Digs for the mill, and returns the cuts in the order that they have to be made. Each pile in
 // `hot_order` is dug until its hot layers are out, and the policy fills the shares of `blend` after
 // that. Every cut is counted there. The crew starts at no end, and the policy keeps it at each one
@@ -188,11 +88,11 @@ pub fn Yard.feed(
   claim @used == old @used + fed and @delivered == old @delivered
 
   // The cuts can be made in the order listed, and they're all that happened to the piles.
-  claim can_follow(old @piles, result, warning) and @piles == after_cuts(old @piles, result)
-  claim follows_order(old @piles, result, hot_order, warning)
-  claim follows_policy(old @piles, result, rule, stay, species)
-  claim follows_shares(old @piles, result, old blend, demand)
-  claim is_blend_of(blend, old blend, result)
+  claim rules.can_follow(old @piles, result, warning) and @piles == after_cuts(old @piles, result)
+  claim rules.follows_order(old @piles, result, hot_order, warning)
+  claim rules.follows_policy(old @piles, result, rule, stay, species)
+  claim rules.follows_shares(old @piles, result, old blend, demand)
+  claim rules.is_blend_of(blend, old blend, result)
 
   // The cuts list just what each delivery lost to the mill.
   claim every delivery: Int {
@@ -209,11 +109,11 @@ pub fn Yard.feed(
   var crew_at: Face? = none, dug_there: Tonnes = 0
   while needed > 0 {
     decreases needed.units
-    invariant can_follow(old @piles, cuts, warning) and @piles == after_cuts(old @piles, cuts)
+    invariant rules.can_follow(old @piles, cuts, warning) and @piles == after_cuts(old @piles, cuts)
     invariant needed == demand - cuts.sum(cut => cut.chips.mass)
-    invariant is_blend_of(blend, old blend, cuts)
+    invariant rules.is_blend_of(blend, old blend, cuts)
     invariant crew_at == cuts.last()?.choice.face
-    invariant if crew_at is some(face) { dug_there == dug_since_coming(cuts, face) }
+    invariant if crew_at is some(face) { dug_there == rules.dug_since_coming(cuts, face) }
     invariant every at: Int {
       if is_hot(@piles, at, warning) { is_hot(old @piles, at, warning) }
     }
@@ -249,19 +149,17 @@ fn Yard.dig_next(
   proved require needed > 0, has_hot_piles(hot_order, @piles, warning)
 
   claim if result is some(cut) {
-    is_allowed(old @piles, cut, warning) and @piles == after_cut(old @piles, cut)
+    rules.is_allowed(old @piles, cut, warning) and @piles == rules.after_cut(old @piles, cut)
+  }
+
+  claim if result is some(cut) { rules.is_in_turn(old @piles, cut.choice, hot_order, warning) }
+
+  claim if result is some(cut) {
+    rules.is_right_choice(old @piles, cut.choice, blend, stay_at, rule, species)
   }
 
   claim if result is some(cut) {
-    policy.is_in_turn(old @piles, cut.choice, hot_order, warning)
-  }
-
-  claim if result is some(cut) {
-    policy.is_right_choice(old @piles, cut.choice, blend, stay_at, rule, species)
-  }
-
-  claim if result is some(cut) {
-    cut.blend_before == blend and is_full_cut(old @piles, cut, needed)
+    cut.blend_before == blend and rules.is_full_cut(old @piles, cut, needed)
   }
 
   // Digging heats no pile.

@@ -1,6 +1,42 @@
-// Two inductions over the days, each with a lemma for aging, for stacking and for digging. Then
-// come the lemmas on the order of one day's hot piles, on its shares, and on the stay.
+// The proof that the rules prevent each harm. It rests on two inductions over the days, each with a
+// lemma for aging, for stacking and for digging. Then come the lemmas on the order of one day's hot
+// piles, on its shares, and on the stay.
 part of harm
+
+pub proof fn rules_prevent_harm(
+  plan: Plan,
+  logs: [DayLog],
+  warning: Celsius,
+  rule: Policy,
+  stay: Load,
+) {
+  require rules.are_days_kept(plan, logs, warning)
+  require logs.all(log => rules.follows_policy(log.stacked, log.cuts, rule, stay, plan.species))
+  claim is_harmless(plan, logs, warning, stay)
+
+  days_keep_traces(plan, logs, warning)
+  prove every delivery: Int { is_not_overdrawn(plan, logs, delivery) } by {
+    days_overdraw_nothing(plan, logs, warning, delivery)
+  }
+
+  prove every log in logs {
+    keeps_no_pile_waiting(plan, log, warning) and never_sends_back(log)
+  } by {
+    order_keeps_no_pile_waiting(plan, log, warning)
+    order_never_sends_back(plan, log, warning)
+  }
+
+  prove every log in logs {
+    overfills_only_if_forced(log) and is_free_without_recipe(plan, log)
+  } by {
+    shares_are_not_overfilled(plan, log, warning, rule, stay)
+    one_share_wants_everything(plan, log, warning, rule, stay)
+  }
+
+  prove every log in logs { leaves_early_only_if_forced(plan, log, warning, stay) } by {
+    policy_keeps_the_stay(plan, log, warning, rule, stay)
+  }
+}
 
 proof fn days_keep_traces(plan: Plan, logs: [DayLog], warning: Celsius) {
   require rules.are_days_kept(plan, logs, warning)
@@ -38,7 +74,7 @@ proof fn stacking_keeps_traces(layers: [Layer], plan: Plan, pile: Int, day: Int,
 }
 
 proof fn digging_keeps_traces(piles: [Pile], cuts: [Cut], warning: Celsius, plan: Plan, days: Int) {
-  require are_piles_traced(piles, plan, days), yard.can_follow(piles, cuts, warning)
+  require are_piles_traced(piles, plan, days), rules.can_follow(piles, cuts, warning)
   claim are_piles_traced(after_cuts(piles, cuts), plan, days)
   claim every cut in cuts { is_traced(cut.chips, plan, cut.choice.face.pile, days) }
 
@@ -109,7 +145,7 @@ proof fn pile_gains_once(plan: Plan, count: Int, pile: Int, day: Int, delivery: 
 }
 
 proof fn digging_moves_mass(piles: [Pile], cuts: [Cut], warning: Celsius, delivery: Int) {
-  require yard.can_follow(piles, cuts, warning)
+  require rules.can_follow(piles, cuts, warning)
 
   spec fed = cuts.sum(cut => share(cut.chips, delivery))
   claim mass_from(after_cuts(piles, cuts), delivery) + fed == mass_from(piles, delivery)
@@ -122,8 +158,8 @@ proof fn digging_moves_mass(piles: [Pile], cuts: [Cut], warning: Celsius, delive
 spec fn is_dug_in_order(plan: Plan, log: DayLog, warning: Celsius) -> Bool {
   rules.is_read(log)
     and rules.is_hot_order(log.hot_order, plan, log.day, log.temperatures, warning)
-    and yard.can_follow(log.stacked, log.cuts, warning)
-    and yard.follows_order(log.stacked, log.cuts, log.hot_order, warning)
+    and rules.can_follow(log.stacked, log.cuts, warning)
+    and rules.follows_order(log.stacked, log.cuts, log.hot_order, warning)
 }
 
 proof fn order_keeps_no_pile_waiting(plan: Plan, log: DayLog, warning: Celsius) {
@@ -195,7 +231,7 @@ spec fn is_dug_to_recipe(
 ) -> Bool {
   rules.is_dug(log, warning)
     and rules.is_blended(log, plan)
-    and yard.follows_policy(log.stacked, log.cuts, rule, stay, plan.species)
+    and rules.follows_policy(log.stacked, log.cuts, rule, stay, plan.species)
 }
 
 proof fn shares_are_not_overfilled(
@@ -234,7 +270,7 @@ proof fn policy_keeps_the_stay(
   prove every to in 0..log.cuts.size {
     every from in 0..to {
       if is_visit(log.cuts, from, to) {
-        yard.dug_since_coming(log.cuts[..to], log.cuts[from].choice.face)
+        rules.dug_since_coming(log.cuts[..to], log.cuts[from].choice.face)
           == log.cuts[from..to].sum(cut => cut.chips.mass)
       }
     }
@@ -245,7 +281,7 @@ proof fn policy_keeps_the_stay(
 
 proof fn visit_is_counted(cuts: [Cut], from: Int, to: Int, end: Int) {
   require is_visit(cuts, from, to), from <= end <= to
-  claim yard.dug_since_coming(cuts[..end], cuts[from].choice.face)
+  claim rules.dug_since_coming(cuts[..end], cuts[from].choice.face)
     == cuts[from..end].sum(cut => cut.chips.mass)
 
   decreases end - from
