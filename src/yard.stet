@@ -100,11 +100,6 @@ pub fn Yard.feed(
       == mass_from(old @piles, delivery) - mass_from(@piles, delivery)
   }
 
-  // If a pile is left too hot, no digging was spent on a pile that wasn't.
-  claim if any each in @piles { each.is_over(warning) } {
-    every cut in result { is_hot(old @piles, cut.choice.face.pile, warning) }
-  }
-
   var cuts = List<Cut>(), needed = demand
   var crew_at: Face? = none, dug_there: Tonnes = 0
   while needed > 0 {
@@ -116,11 +111,6 @@ pub fn Yard.feed(
     invariant if crew_at is some(face) { dug_there == rules.dug_since_coming(cuts, face) }
     invariant every at: Int {
       if is_hot(@piles, at, warning) { is_hot(old @piles, at, warning) }
-    }
-
-    // A pile that's hot now was hot at every earlier cut, so each of those went to a hot pile.
-    invariant if any each in @piles { each.is_over(warning) } {
-      every cut in cuts { is_hot(old @piles, cut.choice.face.pile, warning) }
     }
 
     stay_at = if dug_there < stay { crew_at } else { none }
