@@ -5,22 +5,23 @@ part proofs/harm
 import ./blend { share_in }
 import ./pile { Layer, Pile, are_layers_aged, share }
 import ./plan { Plan }
-import ./policy { Face, Policy }
+import ./policy { Face }
 import ./rules { after_cuts, has_hot_piles, is_buried, is_due, is_hot, layer_at, piles_left }
+import ./settings { Settings }
 import ./simulation { DayLog }
-import ./units { Celsius, Load, Tonnes }
+import ./units { Celsius, Tonnes }
 import ./yard { Cut, mass_from }
 
-pub spec fn is_harmless(plan: Plan, logs: [DayLog], warning: Celsius, stay: Load) -> Bool {
+pub spec fn is_harmless(plan: Plan, logs: [DayLog], settings: Settings) -> Bool {
   is_traceable(plan, logs)
     and (every delivery: Int { is_not_overdrawn(plan, logs, delivery) })
     and every log in logs {
-      keeps_no_pile_waiting(plan, log, warning) and never_sends_back(log)
+      keeps_no_pile_waiting(plan, log, settings.warning) and never_sends_back(log)
     }
     and every log in logs {
       overfills_only_if_forced(log) and is_free_without_recipe(plan, log)
     }
-    and every log in logs { leaves_early_only_if_forced(plan, log, warning, stay) }
+    and every log in logs { leaves_early_only_if_forced(plan, log, settings) }
 }
 
 // The crew came to a face for the cut at `from`, stayed there, and left it for the cut at `to`.
@@ -33,14 +34,15 @@ spec fn is_visit(cuts: [Cut], from: Int, to: Int) -> Bool {
 
 // The crew leaves a face before it has dug the stay there only if the pile is empty, a pile is hot,
 // or the day has a recipe that rules the face out.
-spec fn leaves_early_only_if_forced(plan: Plan, log: DayLog, warning: Celsius, stay: Load) -> Bool {
+spec fn leaves_early_only_if_forced(plan: Plan, log: DayLog, settings: Settings) -> Bool {
   every to, next in log.cuts {
     every from in 0..to {
-      if is_visit(log.cuts, from, to) and log.cuts[from..to].sum(cut => cut.chips.mass) < stay {
+      if is_visit(log.cuts, from, to)
+          and log.cuts[from..to].sum(cut => cut.chips.mass) < settings.stay {
         piles = after_cuts(log.stacked, log.cuts[..to])
         left = log.cuts[from].choice.face
         (piles.get(left.pile) is some(each) and each.layers.is_empty())
-          or (any each in piles { each.is_over(warning) })
+          or (any each in piles { each.is_over(settings.warning) })
           or (not plan.recipe_on(log.day.date).is_empty()
             and not rules.qualifies(piles, left, next.choice.reason, next.blend_before))
       }

@@ -7,7 +7,7 @@ import ./plan { Plan }
 import ./policy { Choice, Policy, chosen }
 import ./priority
 import ./recipe { Part, Recipe }
-import ./samples { june, june_yard, pile_of, pine }
+import ./samples { june, june_yard, pile_of, pine, under }
 import ./simulation { DayLog, arrival, plan_of, simulate }
 import ./units { AnyPercent, Celsius, Load, Reading, Tonnes }
 import ./yard { fed, yard_of }
@@ -116,7 +116,7 @@ test "a pile comes first from a thousandth of a degree over the run's warning" {
   warning: Reading = each(-5, 55, 120)
   over: Celsius = each(0, 0.001)
   plan = plan_of(:top, 0, [arrival(10, 9, -10), arrival(10, 9, warning + over, 1)], [1])
-  choice = simulate(plan, :oldest, warning, 0, june(10)).logs[0].cuts[0].choice
+  choice = simulate(plan, under(:oldest, warning), june(10)).logs[0].cuts[0].choice
   expect (choice.face.pile, choice.reason is :heat) == if over > 0 { (1, true) } else { (0, false) }
 }
 
@@ -152,7 +152,7 @@ test "no day goes on lifting fresh chips while a hot pile that they can't cover 
   demand: FewTonnes,
 ) {
   plan = warm_yard(equipment, stock, fresh, demand)
-  run = simulate(plan, each(Policy.all), 55, 0, june(10))
+  run = simulate(plan, under(each(Policy.all)), june(10))
   lifted = run.logs[0].cuts.filter(cut => {
     plan.deliveries[cut.chips.delivery].date == june(10) and equipment[cut.choice.face.pile] == :top
   })
@@ -171,7 +171,7 @@ test "a day's digging for heat visits no pile twice" (
   fresh: [Truck; 3],
 ) {
   plan = warm_yard(equipment, stock, fresh, 6)
-  cuts = simulate(plan, each(Policy.all), 55, 0, june(10)).logs[0].cuts
+  cuts = simulate(plan, under(each(Policy.all)), june(10)).logs[0].cuts
   var visits = cuts.filter(cut => cut.choice.reason is :heat).map(cut => cut.choice.face.pile)
   visits.dedup()
   expect visits.size == Set.of(visits).size
@@ -198,8 +198,8 @@ test "a recipe and a stay change neither the cuts for heat nor how much the mill
   bound = Plan { ..free, recipes: some([Recipe { from: june(10), parts }]) }
   policy = each(Policy.all)
   warning: Celsius = each(55, 58)
-  without = simulate(free, policy, warning, 0, june(10)).logs[0]
-  log = simulate(bound, policy, warning, each(0, tonnes(stay)), june(10)).logs[0]
+  without = simulate(free, under(policy, warning), june(10)).logs[0]
+  log = simulate(bound, under(policy, warning, each(0, tonnes(stay))), june(10)).logs[0]
   expect heat_cuts(log) == heat_cuts(without) and log.fed() == without.fed()
 }
 

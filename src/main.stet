@@ -9,6 +9,7 @@ import ./plan { Plan }
 import ./policy { Policy }
 import ./report
 import ./rules
+import ./settings { Settings }
 import ./sheet { Invalid, Sheet }
 import ./simulation { Run }
 import ./summary
@@ -81,9 +82,9 @@ fn read_optional_sheet(folder: Path, sheet: Sheet) -> Text? {
 // The run has the warning, the stay, the policy and the last day that the command line gave or
 // implied.
 spec fn is_asked_for(run: Run, plan: Plan, warning: Celsius, stay: Load, view: View) -> Bool {
-  run.warning == warning
-    and run.stay == stay
-    and run.policy
+  run.settings.warning == warning
+    and run.settings.stay == stay
+    and run.settings.policy
       == (view.policy else summary.recommended(summary.compare(plan, warning, stay)).policy)
     and every at, day in plan.days {
       (at < run.logs.size) == (day.date <= (view.date else day.date))
@@ -108,7 +109,7 @@ fn simulate_view(plan: Plan, warning: Celsius, stay: Load, view: View) -> Run {
   }
 
   chosen = view.policy else summary.recommended(summary.compare(plan, warning, stay)).policy
-  simulation.simulate(plan, chosen, warning, stay, last)
+  simulation.simulate(plan, Settings { policy: chosen, warning, stay }, last)
 }
 
 fn run(options: Options) -> Text {

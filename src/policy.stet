@@ -3,7 +3,7 @@ import ./blend { Blend }
 import ./decay { Species }
 import ./pile { End, Layer, Pile }
 import ./rules { is_nearest_wanted, is_open, layer_at }
-import ./units { Celsius }
+import ./settings { Settings }
 
 pub type Policy =
   | oldest   // the exposed layer that arrived first
@@ -21,43 +21,47 @@ pub type Reason =
 
 pub data Choice { face: Face, reason: Reason }
 
-// `hot_order` has the positions of the day's hot piles, in the order that they're dug. `stay_at`
-// is where the crew is working, if it hasn't yet dug the stay there.
-pub fn choose(
-  piles: [Pile],
-  hot_order: [Size],
-  blend: Blend,
-  stay_at: Face?,
-  policy: Policy,
-  warning: Celsius,
-  species: [Species],
-) -> Choice? {
-  proved require rules.has_hot_piles(hot_order, piles, warning)
+// How the day's digging stands when a cut's turn comes.
+pub data Turn {
+  hot_order: [Size],  // the positions of the day's hot piles, in the order that they're dug
+  blend: read Blend,
+  stay_at: Face?,  // where the crew is working, if it hasn't yet dug the stay there
+}
+
+pub fn choose(piles: [Pile], turn: Turn, settings: Settings, species: [Species]) -> Choice? {
+  proved require rules.has_hot_piles(turn.hot_order, piles, settings.warning)
   claim (result is none) == piles.all(each => each.layers.is_empty())
   claim if result is some(choice) { is_open(piles, choice.face) }
   claim if result is some(choice) {
-    (choice.reason is :heat) == (any each in piles { each.is_over(warning) })
+    (choice.reason is :heat) == (any each in piles { each.is_over(settings.warning) })
   }
 
-  claim if result is some(choice) { rules.is_in_turn(piles, choice, hot_order, warning) }
   claim if result is some(choice) {
-    rules.is_right_choice(piles, choice, blend, stay_at, policy, species)
+    rules.is_in_turn(piles, choice, turn.hot_order, settings.warning)
   }
 
-  hot = hot_order.first_where(at => piles[at].layers.any(layer => layer.temperature > warning))
+  claim if result is some(choice) {
+    rules.is_right_choice(piles, choice, turn.blend, turn.stay_at, settings.policy, species)
+  }
+
+  hot = turn.hot_order.first_where(
+    at => piles[at].layers.any(layer => layer.temperature > settings.warning)
+  )
   if hot is some(at) {
     return Choice { face: Face { pile: at, end: piles[at].end_nearest_heat() }, reason: :heat }
   }
 
   faces = open_faces(piles)
   if faces.is_empty() { return none }
-  wanted = faces.filter(face => blend.wants(exposed_layer(piles, face).species))
+  wanted = faces.filter(face => turn.blend.wants(exposed_layer(piles, face).species))
   if not wanted.is_empty() {
-    return Choice { face: preferred_face(piles, wanted, stay_at, policy, species), reason: :wanted }
+    face = preferred_face(piles, wanted, turn.stay_at, settings.policy, species)
+    return Choice { face, reason: :wanted }
   }
 
-  nearest = nearest_wanted(piles, faces, blend)
-  Choice { face: preferred_face(piles, nearest, stay_at, policy, species), reason: :off_recipe }
+  nearest = nearest_wanted(piles, faces, turn.blend)
+  face = preferred_face(piles, nearest, turn.stay_at, settings.policy, species)
+  Choice { face, reason: :off_recipe }
 }
 
 // Returns the faces with the least mass in the way of a wanted layer, or all of them if none leads

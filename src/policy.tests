@@ -1,5 +1,5 @@
 import ./recipe { Part }
-import ./samples { level_species, pile_of, pine, species_of }
+import ./samples { level_species, pile_of, pine, species_of, under }
 
 // Returns the pile, the end and the reason, with the warning at 55 °C. Pine and aspen both decay
 // as `species` does.
@@ -11,8 +11,9 @@ pub fn chosen(
   stay_at: Face? = none,
   species: Species = level_species(0),
 ) -> Text {
-  choice = choose(piles, hot_order, Blend(recipe, 50), stay_at, policy, 55, [species, species])
-    else return "nothing"
+  blend = Blend(recipe, 50)
+  turn = Turn { hot_order, blend, stay_at }
+  choice = choose(piles, turn, under(policy), [species, species]) else return "nothing"
   "{choice.face.pile} {choice.face.end} {choice.reason}"
 }
 

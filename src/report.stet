@@ -6,6 +6,7 @@ import ./pile { Equipment, Layer }
 import ./plan { Plan }
 import ./policy { Reason }
 import ./rules
+import ./settings { Settings }
 import ./simulation { DayLog, Run }
 import ./summary { Summary }
 import ./units { Celsius, Load, Tonnes }
@@ -18,7 +19,7 @@ fn percent(part: Tonnes, whole: Tonnes) -> Text {
   if whole == 0 { "-" } else { "{(100.0 * F64(part) / F64(whole)).to_fixed(2)}%" }
 }
 
-fn settings(warning: Celsius, stay: Load) -> Text {
+fn warning_and_stay(warning: Celsius, stay: Load) -> Text {
   text = "with a warning over {degrees(warning)}"
   if stay > 0 { "{text} and a stay of {amount(stay)} t" } else { text }
 }
@@ -60,7 +61,7 @@ pub fn comparison(plan: Plan, warning: Celsius, stay: Load, summaries: [Summary]
   alignments: List<unicode.Align> = [:left, :right, :right, :right, :right, :right, :right, :right]
   best = summary.recommended(summaries).policy
   [
-    "Reclaim policies from {plan.first_date()} to {plan.last_date()}, {settings(warning, stay)}\n",
+    "Reclaim policies from {plan.first_date()} to {plan.last_date()}, {warning_and_stay(warning, stay)}\n",
     unicode.format_table(risks, alignments),
     unicode.format_table(books, alignments),
     "Recommended: {best} (fewest degree-days over the warning, then least fiber lost)\n",
@@ -71,9 +72,9 @@ pub fn comparison(plan: Plan, warning: Celsius, stay: Load, summaries: [Summary]
 pub fn orders(plan: Plan, run: Run, first: Date) -> Text {
   proved require rules.follows_plan(run, plan)
 
-  var text = "Digging orders {terms(run)}\n"
+  var text = "Digging orders {terms(run.settings)}\n"
   for log in run.logs {
-    if log.day.date >= first { text.add("\n{day_orders(plan, log, run.warning)}") }
+    if log.day.date >= first { text.add("\n{day_orders(plan, log, run.settings.warning)}") }
   }
 
   text + "\n{balance(run)}\n"
@@ -84,11 +85,11 @@ pub fn piles(plan: Plan, run: Run) -> Text {
   proved require rules.follows_plan(run, plan), not run.logs.is_empty()
 
   date = run.logs[run.logs.size - 1].day.date
-  var text = "Piles after the digging on {date}, {terms(run)}\n"
+  var text = "Piles after the digging on {date}, {terms(run.settings)}\n"
   for each in run.yard.piles {
     text.add("\n{each.site.name}, dug from {reach(each.site.equipment)}: ")
     if each.temperature() is some(peak) {
-      flag = if peak > run.warning { " (HOT)" } else { "" }
+      flag = if peak > run.settings.warning { " (HOT)" } else { "" }
       text.add("{amount(each.mass())} t, at up to {degrees(peak)}{flag}\n")
       text.add(layer_table(plan, each.layers.reversed(), "  "))
     } else {
@@ -105,8 +106,8 @@ table reach(equipment: Equipment) -> Str {
   :both   => "either end"
 }
 
-fn terms(run: Run) -> Text {
-  "under the {run.policy} policy, {settings(run.warning, run.stay)}"
+fn terms(settings: Settings) -> Text {
+  "under the {settings.policy} policy, {warning_and_stay(settings.warning, settings.stay)}"
 }
 
 fn balance(run: Run) -> Text {

@@ -8,6 +8,7 @@ import ./decay { Species }
 import ./pile { Layer, Pile }
 import ./plan { Day, Plan }
 import ./policy { Choice, Face, Policy, Reason }
+import ./settings { Settings }
 import ./simulation { DayLog, Run }
 import ./units { Celsius, Load, Tonnes }
 import ./yard { Cut }
@@ -15,10 +16,8 @@ import ./yard { Cut }
 // A run, and each of its days
 
 pub spec fn follows_plan(run: Run, plan: Plan) -> Bool {
-  are_days_kept(plan, run.logs, run.warning)
-    and run.logs.all(
-      log => follows_policy(log.stacked, log.cuts, run.policy, run.stay, plan.species)
-    )
+  are_days_kept(plan, run.logs, run.settings.warning)
+    and run.logs.all(log => follows_policy(log.stacked, log.cuts, run.settings, plan.species))
     and run.yard.piles == piles_left(plan, run.logs)
     and run.yard.delivered == mass_due(plan, run.logs.size)
     and run.yard.used == run.logs.sum(log => log.cuts.sum(cut => cut.chips.mass))
@@ -219,14 +218,13 @@ spec fn unfinished_stay(cuts: [Cut], stay: Load) -> Face? {
 pub spec fn follows_policy(
   piles: [Pile],
   cuts: [Cut],
-  rule: Policy,
-  stay: Load,
+  settings: Settings,
   species: [Species],
 ) -> Bool {
   every at, cut in cuts {
     found = after_cuts(piles, cuts[..at])
-    stay_at = unfinished_stay(cuts[..at], stay)
-    is_right_choice(found, cut.choice, cut.blend_before, stay_at, rule, species)
+    stay_at = unfinished_stay(cuts[..at], settings.stay)
+    is_right_choice(found, cut.choice, cut.blend_before, stay_at, settings.policy, species)
   }
 }
 

@@ -4,6 +4,8 @@ import time { Date }
 import ./decay { Curve, Point, Species }
 import ./input { Sheets }
 import ./pile { Equipment, Layer, Pile, Site }
+import ./policy { Policy }
+import ./settings { Settings }
 import ./units { Celsius, Load, Percent, Reading }
 
 // A day of June 2027. The count runs on past the month's end, so 31 is 1 July.
@@ -19,6 +21,11 @@ pub fn species_of(points: [(Reading, Percent)]) -> Species {
 
 // It decays at the same rate at every temperature.
 pub fn level_species(rate: Percent) -> Species { species_of([(0, rate)]) }
+
+// The warning and the stay are the command line's usual ones, unless they're given.
+pub fn under(policy: Policy, warning: Celsius = 55, stay: Load = 0) -> Settings {
+  Settings { policy, warning, stay }
+}
 
 pub fn pine(delivery: Size, mass: Load, temperature: Celsius) -> Layer {
   Layer { delivery, species: 0, mass, temperature }

@@ -4,10 +4,10 @@ import ./blend { Blend }
 import ./harm
 import ./pile { Layer, Pile }
 import ./plan { Day, Plan }
-import ./policy { Policy }
 import ./priority
 import ./rules
-import ./units { Celsius, Load, Tonnes }
+import ./settings { Settings }
+import ./units { Celsius, Tonnes }
 import ./yard { Cut, Yard }
 
 pub data DayLog {
@@ -28,15 +28,15 @@ pub fn DayLog.fed(self) -> Tonnes { @cuts.sum(cut => cut.chips.mass) }
 pub fn DayLog.shortfall(self) -> Tonnes { @day.demand - @fed() }
 
 // `yard` is as it was left after the last day's digging.
-pub data Run { policy: Policy, warning: Celsius, stay: Load, logs: List<DayLog>, yard: Yard }
+pub data Run { settings: Settings, logs: List<DayLog>, yard: Yard }
 
 // Each day, the stored chips age, the deliveries are stacked, and then the mill is fed. Aging comes
 // first so that the run doesn't end with heat that no day's temperatures would show.
-pub fn simulate(plan: Plan, policy: Policy, warning: Celsius, stay: Load, last: Date) -> Run {
+pub fn simulate(plan: Plan, settings: Settings, last: Date) -> Run {
   claim terminates
   claim rules.follows_plan(result, plan)
-  claim harm.is_harmless(plan, result.logs, warning, stay)
-  claim result.policy == policy and result.warning == warning and result.stay == stay
+  claim harm.is_harmless(plan, result.logs, settings)
+  claim result.settings == settings
 
   // It covers each day up to `last`, and no others.
   claim every at, day in plan.days { (at < result.logs.size) == (day.date <= last) }
@@ -49,10 +49,8 @@ pub fn simulate(plan: Plan, policy: Policy, warning: Celsius, stay: Load, last: 
   var yard = Yard(plan.sites), logs = List<DayLog>(), arrived = 0
   for at, day in plan.days {
     invariant logs.size == at and (at == 0 or plan.days[at - 1].date <= last)
-    invariant rules.are_days_kept(plan, logs, warning)
-    invariant logs.all(
-      log => rules.follows_policy(log.stacked, log.cuts, policy, stay, plan.species)
-    )
+    invariant rules.are_days_kept(plan, logs, settings.warning)
+    invariant logs.all(log => rules.follows_policy(log.stacked, log.cuts, settings, plan.species))
     invariant yard.piles == rules.piles_left(plan, logs)
     invariant yard.used == logs.sum(log => log.cuts.sum(cut => cut.chips.mass))
     invariant rules.is_count_due(plan, at, arrived)
@@ -64,9 +62,9 @@ pub fn simulate(plan: Plan, policy: Policy, warning: Celsius, stay: Load, last: 
     arrived = stack_deliveries(edit yard, plan, at, arrived)
     spec stacked = yard.piles
     temperatures = yard.piles.map(each => each.temperature())
-    hot_order = priority.hot_order(plan, day, temperatures, warning)
+    hot_order = priority.hot_order(plan, day, temperatures, settings.warning)
     var blend = Blend(plan.recipe_on(day.date), day.demand)
-    cuts = yard.feed(day.demand, edit blend, hot_order, policy, stay, warning, plan.species)
+    cuts = yard.feed(day.demand, edit blend, hot_order, settings, plan.species)
     logs.push(DayLog {
       day,
       temperatures,
@@ -79,8 +77,8 @@ pub fn simulate(plan: Plan, policy: Policy, warning: Celsius, stay: Load, last: 
   }
 
   proof rules.mass_due_is_of_the_first(plan, logs.size, arrived)
-  proof harm.rules_prevent_harm(plan, logs, warning, policy, stay)
-  Run { policy, warning, stay, logs, yard }
+  proof harm.rules_prevent_harm(plan, logs, settings)
+  Run { settings, logs, yard }
 }
 
 // Stacks the deliveries of the day at this position, which begin at `first`. Returns where the next

@@ -3,6 +3,7 @@ part proofs/summary
 
 import ./plan { Plan }
 import ./policy { Policy }
+import ./settings { Settings }
 import ./simulation { DayLog, Run }
 import ./units { Celsius, Load, Tenths, Tonnes }
 
@@ -21,14 +22,14 @@ pub data Summary {
 
 // The summary has the run's books, and counts each pile on each day that it was over the warning.
 spec fn Summary.scores(self, run: Run) -> Bool {
-  @policy == run.policy
+  @policy == run.settings.policy
     and (@delivered, @used, @decayed) == (run.yard.delivered, run.yard.used, run.yard.decayed)
     and @delivered == @stored + @used + @decayed
     and is_peak(@peak, run.logs)
     and @shortfall == run.logs.sum(log => log.day.demand - log.cuts.sum(cut => cut.chips.mass))
     and @off_recipe == run.logs.sum(log => log.blend.excess())
-    and @hot_pile_days == hot_days(run.logs, run.warning)
-    and @degree_days.units == total_excess(run.logs, run.warning).ceil_div(100)
+    and @hot_pile_days == hot_days(run.logs, run.settings.warning)
+    and @degree_days.units == total_excess(run.logs, run.settings.warning).ceil_div(100)
 }
 
 spec fn hot_days(logs: [DayLog], warning: Celsius) -> Int {
@@ -55,15 +56,16 @@ pub fn summarize(run: Run) -> Summary {
   claim result.scores(run)
 
   temperatures = run.logs.flat_map(log => log.temperatures.filter_map(each => each))
-  hot = temperatures.filter(temperature => temperature > run.warning)
+  hot = temperatures.filter(temperature => temperature > run.settings.warning)
   prove is_peak(temperatures.max(), run.logs) by { readings_by_day(run.logs) }
-  prove hot.size == hot_days(run.logs, run.warning)
-      and hot.sum(each => each - run.warning).units == total_excess(run.logs, run.warning) by {
-    hot_readings_by_day(run.logs, run.warning)
+  prove hot.size == hot_days(run.logs, run.settings.warning)
+      and hot.sum(each => each - run.settings.warning).units
+        == total_excess(run.logs, run.settings.warning) by {
+    hot_readings_by_day(run.logs, run.settings.warning)
   }
 
   Summary {
-    policy: run.policy,
+    policy: run.settings.policy,
     delivered: run.yard.delivered,
     used: run.yard.used,
     stored: run.yard.stored(),
@@ -72,18 +74,22 @@ pub fn summarize(run: Run) -> Summary {
     off_recipe: run.logs.sum(log => log.blend.off_recipe()),
     peak: temperatures.max(),
     hot_pile_days: hot.size,
-    degree_days: units.round_up(hot.sum(temperature => temperature - run.warning)),
+    degree_days: units.round_up(hot.sum(temperature => temperature - run.settings.warning)),
   }
 }
 
 // Runs the whole plan under each policy.
 pub fn compare(plan: Plan, warning: Celsius, stay: Load) -> List<Summary> {
   claim result.size == Policy.all.size and every at, policy in Policy.all {
-    result[at].scores(simulation.simulate(plan, policy, warning, stay, plan.last_date()))
+    result[at].scores(
+      simulation.simulate(plan, Settings { policy, warning, stay }, plan.last_date())
+    )
   }
 
   Policy.all.map(
-    policy => summarize(simulation.simulate(plan, policy, warning, stay, plan.last_date()))
+    policy => summarize(
+      simulation.simulate(plan, Settings { policy, warning, stay }, plan.last_date())
+    )
   )
 }
 

@@ -2,9 +2,10 @@
 import ./blend { Blend }
 import ./decay { Species }
 import ./pile { Layer, Pile, Site, share }
-import ./policy { Choice, Face, Policy }
+import ./policy { Choice, Face, Turn }
 import ./rules { after_cuts, has_hot_piles, is_hot }
-import ./units { Celsius, Load, Reading, Tonnes }
+import ./settings { Settings }
+import ./units { Load, Reading, Tonnes }
 
 // Chips that went to the mill from one layer, and where and why they were dug.
 pub data Cut {
@@ -69,18 +70,17 @@ pub fn Yard.age(edit self, species: [Species], air: Reading) {
 // Digs for the mill, and returns the cuts in the order that they have to be made. Each pile in
 // `hot_order` is dug until its hot layers are out, and the policy fills the shares of `blend` after
 // that. Every cut is counted there. The crew starts at no end, and the policy keeps it at each one
-// until it has dug `stay` there.
+// until it has dug the stay there.
 pub fn Yard.feed(
   edit self,
   demand: Load,
   edit blend: Blend,
   hot_order: [Size],
-  rule: Policy,
-  stay: Load,
-  warning: Celsius,
+  settings: Settings,
   species: [Species],
 ) -> List<Cut> {
-  proved require has_hot_piles(hot_order, @piles, warning), blend.fed.all(mass => mass == 0)
+  proved require has_hot_piles(hot_order, @piles, settings.warning),
+    blend.fed.all(mass => mass == 0)
 
   // The mill gets no more than it asked for, and less only if the yard is left empty.
   spec fed = result.sum(cut => cut.chips.mass)
@@ -88,9 +88,10 @@ pub fn Yard.feed(
   claim @used == old @used + fed and @delivered == old @delivered
 
   // The cuts can be made in the order listed, and they're all that happened to the piles.
-  claim rules.can_follow(old @piles, result, warning) and @piles == after_cuts(old @piles, result)
-  claim rules.follows_order(old @piles, result, hot_order, warning)
-  claim rules.follows_policy(old @piles, result, rule, stay, species)
+  claim rules.can_follow(old @piles, result, settings.warning)
+    and @piles == after_cuts(old @piles, result)
+  claim rules.follows_order(old @piles, result, hot_order, settings.warning)
+  claim rules.follows_policy(old @piles, result, settings, species)
   claim rules.follows_shares(old @piles, result, old blend, demand)
   claim rules.is_blend_of(blend, old blend, result)
 
@@ -104,17 +105,18 @@ pub fn Yard.feed(
   var crew_at: Face? = none, dug_there: Tonnes = 0
   while needed > 0 {
     decreases needed.units
-    invariant rules.can_follow(old @piles, cuts, warning) and @piles == after_cuts(old @piles, cuts)
+    invariant rules.can_follow(old @piles, cuts, settings.warning)
+      and @piles == after_cuts(old @piles, cuts)
     invariant needed == demand - cuts.sum(cut => cut.chips.mass)
     invariant rules.is_blend_of(blend, old blend, cuts)
     invariant crew_at == cuts.last()?.choice.face
     invariant if crew_at is some(face) { dug_there == rules.dug_since_coming(cuts, face) }
     invariant every at: Int {
-      if is_hot(@piles, at, warning) { is_hot(old @piles, at, warning) }
+      if is_hot(@piles, at, settings.warning) { is_hot(old @piles, at, settings.warning) }
     }
 
-    stay_at = if dug_there < stay { crew_at } else { none }
-    cut = @dig_next(needed, blend, hot_order, stay_at, rule, warning, species) else break
+    stay_at = if dug_there < settings.stay { crew_at } else { none }
+    cut = @dig_next(needed, Turn { hot_order, blend, stay_at }, settings, species) else break
     if crew_at != cut.choice.face { dug_there = 0 }
     crew_at = cut.choice.face
     dug_there += cut.chips.mass
@@ -129,41 +131,48 @@ pub fn Yard.feed(
 fn Yard.dig_next(
   edit self,
   needed: Load,
-  blend: Blend,
-  hot_order: [Size],
-  stay_at: Face?,
-  rule: Policy,
-  warning: Celsius,
+  turn: Turn,
+  settings: Settings,
   species: [Species],
 ) -> Cut? {
-  proved require needed > 0, has_hot_piles(hot_order, @piles, warning)
+  proved require needed > 0, has_hot_piles(turn.hot_order, @piles, settings.warning)
 
   claim if result is some(cut) {
-    rules.is_allowed(old @piles, cut, warning) and @piles == rules.after_cut(old @piles, cut)
-  }
-
-  claim if result is some(cut) { rules.is_in_turn(old @piles, cut.choice, hot_order, warning) }
-
-  claim if result is some(cut) {
-    rules.is_right_choice(old @piles, cut.choice, blend, stay_at, rule, species)
+    rules.is_allowed(old @piles, cut, settings.warning)
+      and @piles == rules.after_cut(old @piles, cut)
   }
 
   claim if result is some(cut) {
-    cut.blend_before == blend and rules.is_full_cut(old @piles, cut, needed)
+    rules.is_in_turn(old @piles, cut.choice, turn.hot_order, settings.warning)
+  }
+
+  claim if result is some(cut) {
+    rules.is_right_choice(
+      old @piles,
+      cut.choice,
+      turn.blend,
+      turn.stay_at,
+      settings.policy,
+      species,
+    )
+  }
+
+  claim if result is some(cut) {
+    cut.blend_before == turn.blend and rules.is_full_cut(old @piles, cut, needed)
   }
 
   // Digging heats no pile.
   claim every at: Int {
-    if is_hot(@piles, at, warning) { is_hot(old @piles, at, warning) }
+    if is_hot(@piles, at, settings.warning) { is_hot(old @piles, at, settings.warning) }
   }
 
-  choice = try policy.choose(@piles, hot_order, blend, stay_at, rule, warning, species)
+  choice = try policy.choose(@piles, turn, settings, species)
   limit = match choice.reason {
-    :wanted => min(needed, blend.room_for(policy.exposed_layer(@piles, choice.face).species))
+    :wanted => min(needed, turn.blend.room_for(policy.exposed_layer(@piles, choice.face).species))
     :heat | :off_recipe => needed
   }
 
   chips = @piles[choice.face.pile].dig(choice.face.end, limit)
   @used += chips.mass
-  Cut { choice, chips, blend_before: proof_only(blend) }
+  Cut { choice, chips, blend_before: proof_only(turn.blend) }
 }

@@ -1,5 +1,7 @@
 import ./pile { Equipment }
-import ./samples { level_species, pine }
+import ./policy { Policy }
+import ./samples { level_species, pine, under }
+import ./units { Celsius }
 
 // Each delivery is a pile's position, a mass and a temperature.
 pub fn yard_of(equipment: [Equipment], deliveries: [(Size, Load, Celsius)]) -> Yard {
@@ -15,12 +17,12 @@ pub fn yard_of(equipment: [Equipment], deliveries: [(Size, Load, Celsius)]) -> Y
 pub fn fed(
   edit yard: Yard,
   demand: Load,
-  rule: Policy,
+  policy: Policy,
   hot_order: [Size] = [],
   stay: Load = 0,
 ) -> List<(Size, Tonnes)> {
   var blend = Blend([], demand)
-  yard.feed(demand, edit blend, hot_order, rule, stay, 55, [level_species(1)])
+  yard.feed(demand, edit blend, hot_order, under(policy, stay: stay), [level_species(1)])
     .map(cut => (cut.chips.delivery, Tonnes(cut.chips.mass)))
 }
 

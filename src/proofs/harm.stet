@@ -3,38 +3,32 @@
 // piles, on its shares, and on the stay.
 part of harm
 
-pub proof fn rules_prevent_harm(
-  plan: Plan,
-  logs: [DayLog],
-  warning: Celsius,
-  rule: Policy,
-  stay: Load,
-) {
-  require rules.are_days_kept(plan, logs, warning)
-  require logs.all(log => rules.follows_policy(log.stacked, log.cuts, rule, stay, plan.species))
-  claim is_harmless(plan, logs, warning, stay)
+pub proof fn rules_prevent_harm(plan: Plan, logs: [DayLog], settings: Settings) {
+  require rules.are_days_kept(plan, logs, settings.warning)
+  require logs.all(log => rules.follows_policy(log.stacked, log.cuts, settings, plan.species))
+  claim is_harmless(plan, logs, settings)
 
-  days_keep_traces(plan, logs, warning)
+  days_keep_traces(plan, logs, settings.warning)
   prove every delivery: Int { is_not_overdrawn(plan, logs, delivery) } by {
-    days_overdraw_nothing(plan, logs, warning, delivery)
+    days_overdraw_nothing(plan, logs, settings.warning, delivery)
   }
 
   prove every log in logs {
-    keeps_no_pile_waiting(plan, log, warning) and never_sends_back(log)
+    keeps_no_pile_waiting(plan, log, settings.warning) and never_sends_back(log)
   } by {
-    order_keeps_no_pile_waiting(plan, log, warning)
-    order_never_sends_back(plan, log, warning)
+    order_keeps_no_pile_waiting(plan, log, settings.warning)
+    order_never_sends_back(plan, log, settings.warning)
   }
 
   prove every log in logs {
     overfills_only_if_forced(log) and is_free_without_recipe(plan, log)
   } by {
-    shares_are_not_overfilled(plan, log, warning, rule, stay)
-    one_share_wants_everything(plan, log, warning, rule, stay)
+    shares_are_not_overfilled(plan, log, settings)
+    one_share_wants_everything(plan, log, settings)
   }
 
-  prove every log in logs { leaves_early_only_if_forced(plan, log, warning, stay) } by {
-    policy_keeps_the_stay(plan, log, warning, rule, stay)
+  prove every log in logs { leaves_early_only_if_forced(plan, log, settings) } by {
+    policy_keeps_the_stay(plan, log, settings)
   }
 }
 
@@ -222,51 +216,27 @@ proof fn digging_heats_nothing(piles: [Pile], cuts: [Cut], warning: Celsius, fro
   if from < to { digging_heats_nothing(piles, cuts, warning, from, to - 1) }
 }
 
-spec fn is_dug_to_recipe(
-  plan: Plan,
-  log: DayLog,
-  warning: Celsius,
-  rule: Policy,
-  stay: Load,
-) -> Bool {
-  rules.is_dug(log, warning)
+spec fn is_dug_to_recipe(plan: Plan, log: DayLog, settings: Settings) -> Bool {
+  rules.is_dug(log, settings.warning)
     and rules.is_blended(log, plan)
-    and rules.follows_policy(log.stacked, log.cuts, rule, stay, plan.species)
+    and rules.follows_policy(log.stacked, log.cuts, settings, plan.species)
 }
 
-proof fn shares_are_not_overfilled(
-  plan: Plan,
-  log: DayLog,
-  warning: Celsius,
-  rule: Policy,
-  stay: Load,
-) {
-  require is_dug_to_recipe(plan, log, warning, rule, stay)
+proof fn shares_are_not_overfilled(plan: Plan, log: DayLog, settings: Settings) {
+  require is_dug_to_recipe(plan, log, settings)
   claim overfills_only_if_forced(log)
 }
 
-proof fn one_share_wants_everything(
-  plan: Plan,
-  log: DayLog,
-  warning: Celsius,
-  rule: Policy,
-  stay: Load,
-) {
-  require is_dug_to_recipe(plan, log, warning, rule, stay)
+proof fn one_share_wants_everything(plan: Plan, log: DayLog, settings: Settings) {
+  require is_dug_to_recipe(plan, log, settings)
   claim is_free_without_recipe(plan, log)
 }
 
-proof fn policy_keeps_the_stay(
-  plan: Plan,
-  log: DayLog,
-  warning: Celsius,
-  rule: Policy,
-  stay: Load,
-) {
-  require is_dug_to_recipe(plan, log, warning, rule, stay)
-  claim leaves_early_only_if_forced(plan, log, warning, stay)
+proof fn policy_keeps_the_stay(plan: Plan, log: DayLog, settings: Settings) {
+  require is_dug_to_recipe(plan, log, settings)
+  claim leaves_early_only_if_forced(plan, log, settings)
 
-  one_share_wants_everything(plan, log, warning, rule, stay)
+  one_share_wants_everything(plan, log, settings)
   prove every to in 0..log.cuts.size {
     every from in 0..to {
       if is_visit(log.cuts, from, to) {
