@@ -3,7 +3,7 @@
 part proofs/harm
 
 import ./blend { share_in }
-import ./pile { Layer, Pile, are_layers_aged, share }
+import ./pile { Layer, Pile, are_layers_aged }
 import ./plan { Plan }
 import ./policy { Face }
 import ./rules { after_cuts, has_hot_piles, is_buried, is_due, is_hot, layer_at, piles_left }
@@ -138,7 +138,7 @@ spec fn is_traced(chips: Layer, plan: Plan, pile: Int, days: Int) -> Bool {
 
 // What the mill has had of a delivery, with what's still stored, is no more than it weighed.
 spec fn is_not_overdrawn(plan: Plan, logs: [DayLog], delivery: Int) -> Bool {
-  fed = logs.sum(log => log.cuts.sum(cut => share(cut.chips, delivery)))
+  fed = logs.sum(log => log.cuts.sum(cut => cut.chips.mass_from(delivery)))
   fed + mass_from(piles_left(plan, logs), delivery) <= weight_by(plan, delivery, logs.size)
 }
 

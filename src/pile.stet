@@ -93,12 +93,12 @@ pub spec fn Pile.is_over(self, limit: Celsius) -> Bool {
 }
 
 // How much of one delivery is in a layer.
-pub spec fn share(layer: Layer, delivery: Int) -> Tonnes {
-  if layer.delivery == delivery { layer.mass } else { 0 }
+pub spec fn Layer.mass_from(self, delivery: Int) -> Tonnes {
+  if @delivery == delivery { @mass } else { 0 }
 }
 
 pub spec fn Pile.mass_from(self, delivery: Int) -> Tonnes {
-  @layers.sum(layer => share(layer, delivery))
+  @layers.sum(layer => layer.mass_from(delivery))
 }
 
 pub fn Pile.stack(edit self, layer: Layer) {
@@ -242,7 +242,7 @@ pub fn Pile.dig(edit self, end: End, limit: Load) -> Layer {
   // Nothing appears or vanishes, and nothing is put down to the wrong delivery.
   claim @total() + result.mass == (old self).total()
   claim every delivery: Int {
-    @mass_from(delivery) + share(result, delivery) == (old self).mass_from(delivery)
+    @mass_from(delivery) + result.mass_from(delivery) == (old self).mass_from(delivery)
   }
 
   index = @exposed_at(end)
@@ -270,7 +270,8 @@ pub fn Pile.age(edit self, species: [Species], air: Reading) -> Tonnes {
   var aged = List<Layer>(), decayed: Tonnes = 0
   for at, layer in @layers {
     invariant every delivery: Int {
-      aged.sum(each => share(each, delivery)) <= @layers[..at].sum(each => share(each, delivery))
+      aged.sum(each => each.mass_from(delivery))
+        <= @layers[..at].sum(each => each.mass_from(delivery))
     }
 
     // Layers are put back from the ground up, in the order that they had.

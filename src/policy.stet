@@ -1,4 +1,5 @@
-// Decides where to dig next. Heat comes first, then the recipe, and the policy settles the rest.
+// Decides where to dig next. Heat comes first, then the recipe, then the stay, and the policy
+// settles the rest.
 import ./blend { Blend }
 import ./decay { Species }
 import ./pile { End, Layer, Pile }

@@ -121,7 +121,7 @@ fn day_orders(plan: Plan, log: DayLog, warning: Celsius) -> Text {
   for at, reading in log.temperatures {
     if reading is some(temperature) and temperature > warning {
       text.add("  HOT: {plan.sites[at].name} is at {degrees(temperature)}")
-      text.add("{stacking_note(plan, at, log.day.date)}\n")
+      text.add("{fresh_chips_remark(plan, at, log.day.date)}\n")
     }
   }
 
@@ -158,7 +158,7 @@ fn blend_lines(plan: Plan, blend: Blend) -> Text {
 
 // Fresh chips bury the heat deeper, and can keep it out of reach however much is dug. Only the
 // manager can send them elsewhere.
-fn stacking_note(plan: Plan, site: Size, date: Date) -> Text {
+fn fresh_chips_remark(plan: Plan, site: Size, date: Date) -> Text {
   mass = plan.deliveries_on(date).filter(each => each.pile == site).sum(each => each.mass)
   if mass == 0 { "" } else { ", and today's deliveries put {amount(mass)} t on it" }
 }
@@ -170,11 +170,11 @@ fn order(plan: Plan, cuts: [Cut]) -> Text {
   choice = cuts[0].choice
   mass = amount(cuts.sum(cut => cut.chips.mass))
   face = "the {choice.face.end} of {plan.sites[choice.face.pile].name}"
-  "Dig {mass} t from {face}{remark(choice.reason)}\n"
+  "Dig {mass} t from {face}{reason_remark(choice.reason)}\n"
     + layer_table(plan, cuts.map(cut => cut.chips), "     ")
 }
 
-table remark(reason: Reason) -> Str {
+table reason_remark(reason: Reason) -> Str {
   :heat       => ", which is too hot"
   :wanted     => ""
   :off_recipe => ", off the recipe"

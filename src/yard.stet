@@ -1,7 +1,7 @@
 // The piles, and the books that account for every kilogram that came into them.
 import ./blend { Blend }
 import ./decay { Species }
-import ./pile { Layer, Pile, Site, share }
+import ./pile { Layer, Pile, Site }
 import ./policy { Choice, Face, Turn }
 import ./rules { after_cuts, has_hot_piles, is_hot }
 import ./settings { Settings }
@@ -97,7 +97,7 @@ pub fn Yard.feed(
 
   // The cuts list just what each delivery lost to the mill.
   claim every delivery: Int {
-    result.sum(cut => share(cut.chips, delivery))
+    result.sum(cut => cut.chips.mass_from(delivery))
       == mass_from(old @piles, delivery) - mass_from(@piles, delivery)
   }
 

@@ -99,7 +99,8 @@ proof fn days_overdraw_nothing(plan: Plan, logs: [DayLog], warning: Celsius, del
 
 proof fn aging_adds_nothing(before: [Layer], after: [Layer], plan: Plan, delivery: Int) {
   require are_layers_aged(before, after, plan.species)
-  claim after.sum(layer => share(layer, delivery)) <= before.sum(layer => share(layer, delivery))
+  claim after.sum(layer => layer.mass_from(delivery))
+    <= before.sum(layer => layer.mass_from(delivery))
 }
 
 // What a delivery adds on this day to the piles in `from..to`.
@@ -132,7 +133,7 @@ proof fn stacking_adds_once(
 
 proof fn pile_gains_once(plan: Plan, count: Int, pile: Int, day: Int, delivery: Int) {
   require count >= 0
-  claim rules.all_new_layers(plan, count, pile, day).sum(layer => share(layer, delivery))
+  claim rules.all_new_layers(plan, count, pile, day).sum(layer => layer.mass_from(delivery))
     == if delivery < count { gain(plan, delivery, day, pile, pile + 1) } else { 0 }
 
   if count > 0 { pile_gains_once(plan, count - 1, pile, day, delivery) }
@@ -141,7 +142,7 @@ proof fn pile_gains_once(plan: Plan, count: Int, pile: Int, day: Int, delivery: 
 proof fn digging_moves_mass(piles: [Pile], cuts: [Cut], warning: Celsius, delivery: Int) {
   require rules.can_follow(piles, cuts, warning)
 
-  spec fed = cuts.sum(cut => share(cut.chips, delivery))
+  spec fed = cuts.sum(cut => cut.chips.mass_from(delivery))
   claim mass_from(after_cuts(piles, cuts), delivery) + fed == mass_from(piles, delivery)
 
   if cuts.size > 0 {
