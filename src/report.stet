@@ -25,47 +25,60 @@ fn warning_and_stay(warning: Celsius, stay: Load) -> Text {
 }
 
 pub fn comparison(plan: Plan, warning: Celsius, stay: Load, summaries: [Summary]) -> Text {
-  var risks: List<List<Text>> = [
-    [
-      "policy", "fiber lost, t", "of delivered", "peak", "hot pile-days", "degree-days",
-      "mill short, t",
-    ],
+  var risks: List<Column> = [
+    :fiber_lost,
+    :of_delivered,
+    :peak,
+    :hot_pile_days,
+    :degree_days,
+    :short,
   ]
+  if plan.recipes is not none { risks.push(:off_recipe) }
 
-  var books: List<List<Text>> = [["policy", "delivered, t", "= stored", "+ used", "+ decayed"]]
-  for each in summaries {
-    risks.push([
-      each.policy.name,
-      amount(each.decayed),
-      percent(each.decayed, each.delivered),
-      each.peak.map(peak => degrees(peak)) else "-",
-      each.hot_pile_days.with_commas(),
-      each.degree_days.text().with_commas(),
-      amount(each.shortfall),
-    ])
-
-    books.push([
-      each.policy.name,
-      amount(each.delivered),
-      amount(each.stored),
-      amount(each.used),
-      amount(each.decayed),
-    ])
-  }
-
-  if plan.recipes is not none {
-    risks[0].push("off recipe, t")
-    for at, each in summaries { risks[at + 1].push(amount(each.off_recipe)) }
-  }
-
-  alignments: List<unicode.Align> = [:left, :right, :right, :right, :right, :right, :right, :right]
+  dates = "from {plan.first_date()} to {plan.last_date()}"
   best = summary.recommended(summaries).policy
   [
-    "Reclaim policies from {plan.first_date()} to {plan.last_date()}, {warning_and_stay(warning, stay)}\n",
-    unicode.format_table(risks, alignments),
-    unicode.format_table(books, alignments),
+    "Reclaim policies {dates}, {warning_and_stay(warning, stay)}\n",
+    policy_table(summaries, risks),
+    policy_table(summaries, [:delivered, :stored, :used, :decayed]),
     "Recommended: {best} (fewest degree-days over the warning, then least fiber lost)\n",
   ].join("\n")
+}
+
+table Column    | heading: Str {
+  fiber_lost    | "fiber lost, t"
+  of_delivered  | "of delivered"
+  peak          | "peak"
+  hot_pile_days | "hot pile-days"
+  degree_days   | "degree-days"
+  short         | "mill short, t"
+  off_recipe    | "off recipe, t"
+  delivered     | "delivered, t"
+  stored        | "= stored"
+  used          | "+ used"
+  decayed       | "+ decayed"
+}
+
+fn Column.cell(self, row: Summary) -> Text {
+  match self {
+    :fiber_lost | :decayed => amount(row.decayed)
+    :of_delivered => percent(row.decayed, row.delivered)
+    :peak => row.peak.map(peak => degrees(peak)) else "-"
+    :hot_pile_days => row.hot_pile_days.with_commas()
+    :degree_days => row.degree_days.text().with_commas()
+    :short => amount(row.shortfall)
+    :off_recipe => amount(row.off_recipe)
+    :delivered => amount(row.delivered)
+    :stored => amount(row.stored)
+    :used => amount(row.used)
+  }
+}
+
+// Gives each policy a row, with its name and then these columns.
+fn policy_table(summaries: [Summary], columns: [Column]) -> Text {
+  headings = ["policy"] + columns.map(column => copy column.heading)
+  rows = summaries.map(row => [row.policy.name] + columns.map(column => column.cell(row)))
+  unicode.format_table([headings] + rows, [:left] + columns.map(_ => unicode.Align.right))
 }
 
 // Lists the orders for the run's days, from `first` on.
