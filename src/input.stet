@@ -88,14 +88,17 @@ fn parse_sites(pile_rows: [(Int, PileRow)]) -> List<Site> {
 
 // Returns the species in the order of their first rows, and as those spell them.
 fn parse_species(decay_rows: [(Int, DecayRow)]) -> List<Species> {
-  var seen = Set<(NameKey, Reading)>()
+  var by_name = Map<NameKey, List<DecayRow>>(), seen = Set<(NameKey, Reading)>()
   for (line, row) in decay_rows {
-    if not seen.add((key(row.species), row.temp_c)) {
+    name = key(row.species)
+    if not seen.add((name, row.temp_c)) {
       fail invalid(:decay, line, "{row.species} already has a rate for this temperature")
     }
+
+    by_name.get_or_insert(name, []).push(row)
   }
 
-  decay_rows.map(((_, row)) => row).group_by(row => key(row.species)).map((_, rates) => {
+  by_name.map((_, rates) => {
     points = rates.map(row => Point { temperature: row.temp_c, rate: row.loss_percent })
     curve = Curve { points: points.sorted_by(point => point.temperature) }
     Species { name: rates[0].species, curve }
