@@ -55,13 +55,13 @@ spec fn excess(reading: Celsius?, warning: Celsius) -> Int {
 pub fn summarize(run: Run) -> Summary {
   claim result.scores(run)
 
+  warning = run.settings.warning
   temperatures = run.logs.flat_map(log => log.temperatures.filter_map(each => each))
-  hot = temperatures.filter(temperature => temperature > run.settings.warning)
+  hot = temperatures.filter(temperature => temperature > warning)
   prove is_peak(temperatures.max(), run.logs) by { readings_by_day(run.logs) }
-  prove hot.size == hot_days(run.logs, run.settings.warning)
-      and hot.sum(each => each - run.settings.warning).units
-        == total_excess(run.logs, run.settings.warning) by {
-    hot_readings_by_day(run.logs, run.settings.warning)
+  prove hot.size == hot_days(run.logs, warning)
+      and hot.sum(each => each - warning).units == total_excess(run.logs, warning) by {
+    hot_readings_by_day(run.logs, warning)
   }
 
   Summary {
@@ -74,7 +74,7 @@ pub fn summarize(run: Run) -> Summary {
     off_recipe: run.logs.sum(log => log.blend.off_recipe()),
     peak: temperatures.max(),
     hot_pile_days: hot.size,
-    degree_days: units.round_up(hot.sum(temperature => temperature - run.settings.warning)),
+    degree_days: units.round_up(hot.sum(temperature => temperature - warning)),
   }
 }
 
@@ -86,11 +86,9 @@ pub fn compare(plan: Plan, warning: Celsius, stay: Load) -> List<Summary> {
     )
   }
 
-  Policy.all.map(
-    policy => summarize(
-      simulation.simulate(plan, Settings { policy, warning, stay }, plan.last_date())
-    )
-  )
+  Policy.all.map(policy => {
+    summarize(simulation.simulate(plan, Settings { policy, warning, stay }, plan.last_date()))
+  })
 }
 
 // Heat risk counts before fiber, since a fire costs more than decay.

@@ -79,8 +79,8 @@ pub fn Yard.feed(
   settings: Settings,
   species: [Species],
 ) -> List<Cut> {
-  proved require has_hot_piles(hot_order, @piles, settings.warning),
-    blend.fed.all(mass => mass == 0)
+  spec warning = settings.warning
+  proved require has_hot_piles(hot_order, @piles, warning), blend.fed.all(mass => mass == 0)
 
   // The mill gets no more than it asked for, and less only if the yard is left empty.
   spec fed = result.sum(cut => cut.chips.mass)
@@ -88,9 +88,8 @@ pub fn Yard.feed(
   claim @used == old @used + fed and @delivered == old @delivered
 
   // The cuts can be made in the order listed, and they're all that happened to the piles.
-  claim rules.can_follow(old @piles, result, settings.warning)
-    and @piles == after_cuts(old @piles, result)
-  claim rules.follows_order(old @piles, result, hot_order, settings.warning)
+  claim rules.can_follow(old @piles, result, warning) and @piles == after_cuts(old @piles, result)
+  claim rules.follows_order(old @piles, result, hot_order, warning)
   claim rules.follows_policy(old @piles, result, settings, species)
   claim rules.follows_shares(old @piles, result, old blend, demand)
   claim rules.is_blend_of(blend, old blend, result)
@@ -105,14 +104,13 @@ pub fn Yard.feed(
   var crew_at: Face? = none, dug_there: Tonnes = 0
   while needed > 0 {
     decreases needed.units
-    invariant rules.can_follow(old @piles, cuts, settings.warning)
-      and @piles == after_cuts(old @piles, cuts)
+    invariant rules.can_follow(old @piles, cuts, warning) and @piles == after_cuts(old @piles, cuts)
     invariant needed == demand - cuts.sum(cut => cut.chips.mass)
     invariant rules.is_blend_of(blend, old blend, cuts)
     invariant crew_at == cuts.last()?.choice.face
     invariant if crew_at is some(face) { dug_there == rules.dug_since_coming(cuts, face) }
     invariant every at: Int {
-      if is_hot(@piles, at, settings.warning) { is_hot(old @piles, at, settings.warning) }
+      if is_hot(@piles, at, warning) { is_hot(old @piles, at, warning) }
     }
 
     stay_at = if dug_there < settings.stay { crew_at } else { none }
@@ -135,15 +133,15 @@ fn Yard.dig_next(
   settings: Settings,
   species: [Species],
 ) -> Cut? {
-  proved require needed > 0, has_hot_piles(turn.hot_order, @piles, settings.warning)
+  spec warning = settings.warning
+  proved require needed > 0, has_hot_piles(turn.hot_order, @piles, warning)
 
   claim if result is some(cut) {
-    rules.is_allowed(old @piles, cut, settings.warning)
-      and @piles == rules.after_cut(old @piles, cut)
+    rules.is_allowed(old @piles, cut, warning) and @piles == rules.after_cut(old @piles, cut)
   }
 
   claim if result is some(cut) {
-    rules.is_in_turn(old @piles, cut.choice, turn.hot_order, settings.warning)
+    rules.is_in_turn(old @piles, cut.choice, turn.hot_order, warning)
   }
 
   claim if result is some(cut) {
@@ -163,7 +161,7 @@ fn Yard.dig_next(
 
   // Digging heats no pile.
   claim every at: Int {
-    if is_hot(@piles, at, settings.warning) { is_hot(old @piles, at, settings.warning) }
+    if is_hot(@piles, at, warning) { is_hot(old @piles, at, warning) }
   }
 
   choice = try policy.choose(@piles, turn, settings, species)
