@@ -21,7 +21,7 @@ pub data Sheets {
 // The plan, and the rows that the notes look into. Each row has its line number.
 pub data Accepted {
   plan: Plan,
-  decay_rows: List<(Int, DecayRow)>,
+  decay_rows: Map<NameKey, List<(Int, DecayRow)>>,  // by species
   delivery_rows: List<(Int, DeliveryRow)>,
   weather: Map<Date, Reading>,
 }
@@ -53,8 +53,8 @@ const default_venting: Percent = 3
 // Each sheet is read and checked before the next, so the first mistake is the one that's reported.
 pub fn parse(sheets: Sheets) -> Accepted {
   sites = parse_sites(rows<PileRow>(:piles, sheets.piles))
-  decay_rows = rows<DecayRow>(:decay, sheets.decay)
-  species = parse_species(decay_rows)
+  decay_rows = group_rates(rows<DecayRow>(:decay, sheets.decay))
+  species = decay_rows.map((_, rates) => parse_species(rates))
   weather = parse_weather(rows<WeatherRow>(:weather, sheets.weather))
   days = parse_days(rows<DemandRow>(:demand, sheets.demand), weather)
 
@@ -86,23 +86,27 @@ fn parse_sites(pile_rows: [(Int, PileRow)]) -> List<Site> {
   sites.values()
 }
 
-// Returns the species in the order of their first rows, and as those spell them.
-fn parse_species(decay_rows: [(Int, DecayRow)]) -> List<Species> {
-  var by_name = Map<NameKey, List<DecayRow>>(), seen = Set<(NameKey, Reading)>()
-  for (line, row) in decay_rows {
+// Returns each species' rows, with the species in the order of their first rows.
+fn group_rates(take decay_rows: List<(Int, DecayRow)>) -> Map<NameKey, List<(Int, DecayRow)>> {
+  var by_species = Map<NameKey, List<(Int, DecayRow)>>(), seen = Set<(NameKey, Reading)>()
+  for (line, row) in take decay_rows {
     name = key(row.species)
     if not seen.add((name, row.temp_c)) {
       fail invalid(:decay, line, "{row.species} already has a rate for this temperature")
     }
 
-    by_name.get_or_insert(name, []).push(row)
+    by_species.get_or_insert(name, []).push((line, row))
   }
 
-  by_name.map((_, rates) => {
-    points = rates.map(row => Point { temperature: row.temp_c, rate: row.loss_percent })
-    curve = Curve { points: points.sorted_by(point => point.temperature) }
-    Species { name: rates[0].species, curve }
-  })
+  by_species
+}
+
+// A species is named as its first row spells it.
+fn parse_species(rates: [(Int, DecayRow)]) -> Species {
+  (_, first) = rates[0]
+  points = rates.map(((_, row)) => Point { temperature: row.temp_c, rate: row.loss_percent })
+  curve = Curve { points: points.sorted_by(point => point.temperature) }
+  Species { name: first.species, curve }
 }
 
 fn parse_weather(weather_rows: [(Int, WeatherRow)]) -> Map<Date, Reading> {

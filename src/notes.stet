@@ -33,7 +33,7 @@ fn rates_by_species(accepted: Accepted) -> List<Rates> {
   plan = accepted.plan
   delivered = Set.of(plan.deliveries.map(delivery => delivery.species))
   delivered_names = Set.of(delivered.map(at => key(plan.species[at].name)))
-  accepted.decay_rows.group_by(((_, row)) => key(row.species)).map((name, rows) => {
+  accepted.decay_rows.map((name, rows) => {
     (first_line, first) = rows[0]
     (warmest_line, warmest) = rows.max_by(((_, row)) => row.temp_c) else panic("a group has a row")
     Rates {
