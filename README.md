@@ -1,18 +1,40 @@
 # chippile
 
-Tracks dated layers of wood chips as a pulp mill's piles are built, warm themselves and are dug out.
-It compares reclaim policies by fiber lost and heat risk, and prints daily digging orders.
+A pulp mill stores its wood chips in piles. The chips decay there, which loses fiber and warms the
+pile, and a pile that gets too hot is a fire risk. chippile helps the yard's manager decide where to
+dig. You give it the deliveries, the mill's daily demand, the weather and the rates of decay. It follows
+each delivery as a dated layer in its pile, compares four policies for reclaiming the chips, and prints
+each day's digging orders.
 
-Build it with `stet build`, which writes tmp/main, and try it on the yard in example/:
+## Try it
+Build it with `stet build`, which writes tmp/main. The folder example/ holds a yard of three piles, with
+two months of deliveries and demand. All masses are dry tonnes.
 
-    tmp/main compare example                     # score every policy, and recommend one
-    tmp/main orders example                      # each day's orders, under the recommended policy
-    tmp/main piles example --date 2027-06-07     # each pile's layers after that day's digging
-    tmp/main compare example --warning 50        # the warning is 55 °C unless you set it
-    tmp/main orders example --stay 200           # have the crew dig 200 t at an end before it moves
+Start with `compare`, which runs the whole plan under each policy and recommends one:
 
-`orders` and `piles` both take `--policy` and `--date`. Each order lists the deliveries that it feeds
-to the mill, in the order that they're dug:
+    $ tmp/main compare example
+    Reclaim policies from 2027-06-01 to 2027-07-31, with a warning over 55.0 °C
+
+    policy   fiber lost, t  of delivered     peak  hot pile-days  degree-days  mill short, t
+    oldest         184.990         0.44%  64.1 °C             20         83.1          0.000
+    newest         209.894         0.50%  59.0 °C             17         25.1          0.000
+    hottest        167.773         0.40%  55.2 °C              2          0.3          0.000
+    fastest        169.641         0.40%  60.2 °C              8         23.9          0.000
+
+    policy   delivered, t   = stored      + used  + decayed
+    oldest     42,050.000  8,265.010  33,600.000    184.990
+    newest     42,050.000  8,240.106  33,600.000    209.894
+    hottest    42,050.000  8,282.227  33,600.000    167.773
+    fastest    42,050.000  8,280.359  33,600.000    169.641
+
+    Recommended: hottest (fewest degree-days over the warning, then least fiber lost)
+
+The first table shows what each policy costs in fiber and in heat risk. `peak` is the highest temperature
+of any pile. `hot pile-days` counts each pile on each day that it's over the warning temperature, and
+`degree-days` adds up the degrees by which it's over. The second table shows that the books balance.
+
+`orders` tells the crew where to dig. Each order lists the deliveries that it feeds to the mill, in the
+order that they're dug. A pile that's over the warning is dug first, whatever the policy:
 
     $ tmp/main orders example --policy oldest --date 2027-06-07
     Digging orders under the oldest policy, with a warning over 55.0 °C
@@ -24,83 +46,70 @@ to the mill, in the order that they're dug:
 
     So far: 11,550.000 t delivered = 7,330.374 stored + 4,200.000 used + 19.626 decayed
 
+`piles` shows what each pile holds after that day's digging, from its top layer down:
+
+    $ tmp/main piles example --policy oldest --date 2027-06-07
+    Piles after the digging on 2027-06-07, under the oldest policy, with a warning over 55.0 °C
+
+    North, dug from the bottom: 3,367.890 t, at up to 38.1 °C
+      D-110  of 2027-06-04  spruce    709.666 t  16.3 °C
+      D-107  of 2027-06-01  aspen     863.185 t  21.2 °C
+      D-105  of 2027-05-20  pine    1,695.954 t  34.5 °C
+      D-102  of 2027-05-06  spruce     99.085 t  38.1 °C
+
+    South, dug from the top: 1,827.147 t, at up to 58.3 °C (HOT)
+      D-111  of 2027-06-07  pine     305.000 t  20.0 °C
+      D-103  of 2027-05-12  pine     426.857 t  44.5 °C
+      D-101  of 2027-05-03  aspen  1,095.290 t  58.3 °C
+
+    Rail, dug from either end: 2,135.337 t, at up to 36.4 °C
+      D-109  of 2027-06-03  aspen    738.931 t  20.6 °C
+      D-104  of 2027-05-14  pine   1,396.406 t  36.4 °C
+
+    So far: 11,550.000 t delivered = 7,330.374 stored + 4,200.000 used + 19.626 decayed
+
+| Option | Commands | What it does |
+|-|-|-|
+| `--policy NAME` | `orders`, `piles` | It follows this policy, and not the recommended one. |
+| `--date DATE` | `orders`, `piles` | It shows only this day. Without it, `orders` shows every day and `piles` shows the last. |
+| `--warning DEGREES` | all three | It sets the warning temperature, which is otherwise 55 °C. |
+| `--stay TONNES` | all three | It has the crew dig this much at an end before it moves, as under [The stay](#the-stay). |
+
 **If you follow the orders from day to day, pass `--policy`.** Nothing is saved between runs, and the
 recommendation may change as the plan is extended. The orders would then assume that the earlier days
 were dug under the new policy too. For the same reason, **pass the same `--stay` each time.** And
 **keep past days in demand.csv,** or the chips that were dug on them are back in the yard. To see just
 today's orders, use `--date`.
 
-It exits with 1 for a mistake in a sheet, with 2 for a wrong command line or a file that can't be
+The program exits with 1 for a mistake in a sheet, with 2 for a wrong command line or a file that can't be
 read, and with 3 if a report couldn't be written. A closed pipe ends it quietly, with 141.
 
 ## What you enter
 A yard is a folder of five CSV sheets, or six with a recipe, in UTF-8. Masses are dry tonnes, to the
 kilogram, and dates are written as 2027-06-01. Every column has to be there, and others are ignored.
 
-| Sheet | Columns | |
+| Sheet | Columns | What it holds |
 |-|-|-|
-| piles.csv | `pile`, `dig_from`, `area_m2`, `venting_percent` | `dig_from` is `top`, `bottom` or `both`. Venting is how fast the sides cool the pile, and is 3 if blank. Of a layer's heat above the air's, 3 takes 2.9% in a day, and 100 takes half. |
-| decay.csv | `species`, `temp_c`, `loss_percent` | The dry mass lost in a day. Rates are interpolated between a species' rows, and stay level beyond them. |
-| weather.csv | `date`, `air_c` | The mean air temperature, for at least every day in demand.csv. |
-| demand.csv | `date`, `dry_t` | The days to plan, with no gaps. Write 0 for a day off. |
-| deliveries.csv | `delivery`, `date`, `species`, `pile`, `dry_t`, `temp_c` | A blank `temp_c` is that day's air. A row from before the first day is opening stock, so give the mass and the temperature that it has on that first day. |
-| recipe.csv | `from`, `species`, `percent` | Optional. The blend that the mill is to be fed, as under [Recipes](#recipes). |
+| piles.csv | `pile`, `dig_from`, `area_m2`, `venting_percent` | Each row is a pile. `dig_from` is `top`, `bottom` or `both`. Venting is how fast the sides cool the pile, and is 3 if blank. Of a layer's heat above the air's, 3 takes 2.9% in a day, and 100 takes half. |
+| decay.csv | `species`, `temp_c`, `loss_percent` | Each row gives the share of a species' dry mass that's lost in a day at one temperature. Rates are interpolated between a species' rows, and stay level beyond them. |
+| weather.csv | `date`, `air_c` | It gives the mean air temperature, for at least every day in demand.csv. |
+| demand.csv | `date`, `dry_t` | It lists the days to plan, with no gaps, and what the mill needs on each. Write 0 for a day off. |
+| deliveries.csv | `delivery`, `date`, `species`, `pile`, `dry_t`, `temp_c` | Each row is a delivery. A blank `temp_c` is that day's air. A row from before the first day is opening stock, so give the mass and the temperature that it has on that first day. |
+| recipe.csv | `from`, `species`, `percent` | This sheet is optional. It gives the blend that the mill is to be fed, as under [Recipes](#recipes). |
 
-**Don't type `"` as a ditto mark.** In CSV it opens a quoted cell, which takes in every row up to the
-next `"`. So in any sheet and column, a quoted cell that spans lines is refused if only spaces stand
-between its opening quote and the next comma or line end. The message names the line where its row
-begins. Other cells may span lines, so `"wet` on one row and `sandy"` on a later one still join them.
-
-    chippile: deliveries.csv: line 3: a lone quote joins this line to the next
-
-### Notes on likely slips
-Some things are accepted, but may be slips. All three commands note them on standard error, once a run,
-whatever `--date` is, and not if a sheet is refused. Opening stock and rows of 0 t count. The notes come
-in the order below, and then by line. They never change a report or an exit code. **These are simple
-rules, and can't catch every slip.**
-
-**A species that no delivery has** is accepted, so that one table can serve every season. In case it's
-a misspelling, it's noted by its first row.
-
-    chippile: decay.csv: line 3: note: no delivery is of the species apsen
-
-**Rates that stop below the warning** can hide a hot pile, since they stay level beyond the last row.
-So a species that a delivery has is noted if its highest `temp_c` is below this run's warning, by that
-row. One exactly at the warning is enough. Rates that stop there get no note, though a hot pile's peak
-may then read too low. Nor do wrong rates, or rows that are missing lower down.
-
-    chippile: decay.csv: line 3: note: the rates for pine stop below the warning
-
-**Days that were deleted from demand.csv** put the chips that were dug on them back in the yard. So
-opening stock is noted if its date has a row in weather.csv, though only the first such row in
-deliveries.csv. There's no note if those days are gone from weather.csv too, or had no delivery. And
-real opening stock is noted too, if weather.csv has its day. Delete that day's weather to quiet it.
-
-    chippile: deliveries.csv: line 8: note: D-107 is opening stock, but weather.csv has its day: were days deleted from demand.csv?
-
-**A mistyped year** makes a delivery opening stock, which may be dug before it comes. So each delivery
-that's dated more than 180 days before the first day is noted, even if it has the note above. So is
-stock that's really that old. A wrong date within the 180 days is missed, such as last year's for a
-delivery that's due over half a year into the plan.
-
-    chippile: deliveries.csv: line 20: note: D-119 is opening stock from over 180 days before the plan: is its year right?
-
-**A recipe under another name** isn't read. So if the yard has no recipe.csv, each name in its folder
-that begins with `recipe` is noted, whatever the capitals, in byte order. None is opened. There's no
-note for a name such as blend.csv, for a second recipe beside recipe.csv, or if the folder can't be
-listed.
-
-    chippile: Recipe.csv: note: this isn't read, since a recipe must be named recipe.csv
+Before you type a sheet by hand, see [Slips in the sheets](#slips-in-the-sheets).
 
 ## What it does each day
 1. **Stored chips age.** Each layer decays at the rate for its species and temperature, and each 1%
    lost warms it by 33 °C. Heat flows between layers, and out through the top and the sides.
 2. **Deliveries are stacked,** each as one layer on top of its pile.
-3. **Temperatures are read.** A pile's is that of its hottest layer. Heat risk is counted from these,
-   in *hot pile-days*, and in *degree-days*, which add up the degrees over the warning.
-4. **The mill is fed,** a layer at a time. The piles that are over the warning come first, in the order
-   given under [Hot piles](#hot-piles). While none is, the policy chooses, among the ends that any
-   [recipe](#recipes) allows, and keeps the crew at one for any [stay](#the-stay):
+3. **Temperatures are read.** A pile's is that of its hottest layer. A pile is *hot* if it's over the
+   warning. The hot pile-days and the degree-days are counted from these readings.
+4. **The mill is fed,** a layer at a time. A *cut* is what's dug from one layer at one time, and is one
+   line of an order. Only a layer that's exposed at the top or the bottom can be cut, as the pile's
+   equipment allows. The hot piles come first, in the order given under [Hot piles](#hot-piles). While
+   no pile is hot, the policy chooses among the ends that any [recipe](#recipes) allows, and keeps the
+   crew at one for any [stay](#the-stay).
 
 | Policy | Digs |
 |-|-|
@@ -213,15 +222,65 @@ temperature, and no heat goes into the ground. Its constants are round estimates
 | Venting | 3% per day, unless piles.csv gives it | It's a share of the heat above the air's that a layer ends the day with. |
 | Time step | 1 day | |
 
+## Slips in the sheets
+A sheet that breaks a rule is refused, with a message that names the line. Other slips are harder to
+see, and the program looks for those below.
+
+### Ditto marks
+**Don't type `"` as a ditto mark.** In CSV it opens a quoted cell, which takes in every row up to the
+next `"`. So in any sheet and column, a quoted cell that spans lines is refused if only spaces stand
+between its opening quote and the next comma or line end. The message names the line where its row
+begins. Other cells may span lines, so `"wet` on one row and `sandy"` on a later one still join them.
+
+    chippile: deliveries.csv: line 3: a lone quote joins this line to the next
+
+### Notes on likely slips
+Some things are accepted, but may be slips. All three commands note them on standard error, once a run,
+whatever `--date` is, and not if a sheet is refused. Opening stock and rows of 0 t count. The notes come
+in the order below, and then by line. They never change a report or an exit code. **These are simple
+rules, and can't catch every slip.**
+
+**A species that no delivery has** is accepted, so that one table can serve every season. In case it's
+a misspelling, it's noted by its first row.
+
+    chippile: decay.csv: line 3: note: no delivery is of the species apsen
+
+**Rates that stop below the warning** can hide a hot pile, since they stay level beyond the last row.
+So a species that a delivery has is noted if its highest `temp_c` is below this run's warning, by that
+row. One exactly at the warning is enough. Rates that stop there get no note, though a hot pile's peak
+may then read too low. Nor do wrong rates, or rows that are missing lower down.
+
+    chippile: decay.csv: line 3: note: the rates for pine stop below the warning
+
+**Days that were deleted from demand.csv** put the chips that were dug on them back in the yard. So
+opening stock is noted if its date has a row in weather.csv, though only the first such row in
+deliveries.csv. There's no note if those days are gone from weather.csv too, or had no delivery. And
+real opening stock is noted too, if weather.csv has its day. Delete that day's weather to quiet it.
+
+    chippile: deliveries.csv: line 8: note: D-107 is opening stock, but weather.csv has its day: were days deleted from demand.csv?
+
+**A mistyped year** makes a delivery opening stock, which may be dug before it comes. So each delivery
+that's dated more than 180 days before the first day is noted, even if it has the note above. So is
+stock that's really that old. A wrong date within the 180 days is missed, such as last year's for a
+delivery that's due over half a year into the plan.
+
+    chippile: deliveries.csv: line 20: note: D-119 is opening stock from over 180 days before the plan: is its year right?
+
+**A recipe under another name** isn't read. So if the yard has no recipe.csv, each name in its folder
+that begins with `recipe` is noted, whatever the capitals, in byte order. None is opened. There's no
+note for a name such as blend.csv, for a second recipe beside recipe.csv, or if the folder can't be
+listed.
+
+    chippile: Recipe.csv: note: this isn't read, since a recipe must be named recipe.csv
+
 ## What's proved, and what's tested
 The proofs hold for any yard and on every day. They begin after the sheets are read, and end before the
 results are printed. They take each layer's temperature as the heat model gives it, so they don't show
 that a real pile's heat is found. A run can't go on forever, but they don't rule out its stopping with
 an internal error. src/rules.stet and src/harm.stet state the main rules.
 
-A *cut* is what's dug from one layer at one time, and is one line of an order.
-
-Proved of the piles and the books:
+### Proved
+These rules are proved of the piles and the books:
 - Each delivery is stacked whole, on its day, on top of its own pile.
 - Layers lie in the order that they arrived. Each day, a stored layer decays at the rate for its
   species and temperature. Aging removes it only when all of it has decayed.
@@ -232,7 +291,7 @@ Proved of the piles and the books:
 - The mill gets just the day's demand, or less only if the yard is left empty, whatever the recipe.
 - The mass delivered so far equals the stored, used and decayed mass, to the kilogram.
 
-Proved of hot piles, whatever the policy, the recipe and the stay:
+These are proved of hot piles, whatever the policy, the recipe and the stay:
 - Each day, the piles that read over the warning are put in the order given under
   [Hot piles](#hot-piles), ties included.
 - While any pile is over the warning, each cut is from the first in that order that's still over it,
@@ -242,7 +301,7 @@ Proved of hot piles, whatever the policy, the recipe and the stay:
 - A buried pile is never dug while a hot pile that isn't buried is waiting.
 - Once the crew has left a hot pile, it isn't sent back there for heat that day.
 
-Proved of where the crew digs while no pile is hot:
+These are proved of where the crew digs while no pile is hot:
 - The recipe comes first. Each cut is at an end that it allows, as under [Recipes](#recipes). With no
   recipe, every end that can be dug is allowed.
 - The stay comes next. While its end is allowed, the crew stays until it has dug the stay there,
@@ -252,7 +311,7 @@ Proved of where the crew digs while no pile is hot:
   pile that has one, and at the end nearest its heat if both are allowed.
 - A cut is marked as off the recipe just when no wanted layer is exposed. With no recipe, none is.
 
-Proved of how much is dug:
+These are proved of how much is dug:
 - A day's shares are those of the latest recipe that has begun, rounded as under [Recipes](#recipes).
   They add up to its demand.
 - A cut takes its whole layer, unless the mill needs less. A cut of a wanted layer also stops when its
@@ -260,7 +319,7 @@ Proved of how much is dug:
   is exposed.
 - A day's blend shows what its cuts gave each share, and adds up to those cuts.
 
-Proved of the commands:
+These are proved of the commands:
 - `orders` and `piles` use the warning, the stay, the policy and the date that you asked for. With no
   `--policy`, they use the recommended one. A date is refused only if it's outside the plan.
 - In `compare`, each policy's figures come from its own run of the whole plan, with the warning and the
@@ -269,21 +328,27 @@ Proved of the commands:
 - Once the sheets are accepted, giving the notes never changes the plan, refuses the yard or writes to
   standard output, even if the folder can't be listed.
 
-Checked on every run, once the sheets are read and sorted: the numbers are in range, the days, the
-deliveries and the recipes are in date order, no delivery comes after the last day, and no recipe has a
-species twice or comes to more than 100.
+### Checked on every run
+Once the sheets are read and sorted, the program checks that the numbers are in range, and that the
+days, the deliveries and the recipes are in date order. It also checks that no delivery comes after the
+last day, and that no recipe has a species twice or comes to more than 100.
 
-Only tested:
-- Reading the sheets and the command line, and so the refusal of ditto marks.
-- Which notes are given, and in what order. test/reference.py compares them with a separate model on
-  412 random yards, of which 200 are drawn to have several slips at once.
-- How a layer's temperature changes from day to day. The heat flow is compared with an exact solution.
-- How ties between layers, ends and policies are broken, and between piles under `hottest`.
-- The `of delivered` column in `compare`.
-- Wording the results, so that the printed text lists every cut and layer. test/reference.py compares
-  each word of the three reports with a separate model on 212 random yards. Of those, 90 have recipes
-  and 60 a stay. test/large.sh and test/large_recipe.sh check that ten years of orders add up.
+### Only tested
+- Reading the sheets and the command line is only tested, and so is the refusal of ditto marks.
+- So is which notes are given, and in what order. test/reference.py compares them with a separate model
+  on 412 random yards, of which 200 are drawn to have several slips at once.
+- How a layer's temperature changes from day to day is only tested. The heat flow is compared with an
+  exact solution.
+- Only tests check how ties between layers, ends and policies are broken, and between piles under
+  `hottest`. The same goes for the `of delivered` column in `compare`.
+- The wording of the results is only tested, and so is that the printed text lists every cut and layer.
+  test/reference.py compares each word of the three reports with a separate model on 212 random yards.
+  Of those, 90 have recipes and 60 a stay. test/large.sh and test/large_recipe.sh check that ten years
+  of orders add up.
 
+To check it all yourself, run `stet prove --thorough` and then `stet test --thorough --scripts`.
+
+## How long it takes
 Ten years of 100 truckloads a day take about 10 seconds and 160 MB with a month's chips in the yard,
 and about 25 seconds with three months'. A cut may look at every layer in the yard. With a recipe of
 twenty species that's half off every day, they take about 14 and 37 seconds.

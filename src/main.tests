@@ -1,7 +1,7 @@
 // The two ways that any test runs the real main, on a simulated machine that has a yard's sheets in
-// yard/. Then come the tests of the exit codes.
+// yard/. Then come the tests of the exit codes, and of README.md's examples.
 import server/scenarios { CommandResult, run_command, write_file }
-import ./samples { small_yard }
+import ./samples { example_yard, small_yard }
 
 pub const every_command: List<Text> = ["compare yard", "orders yard", "piles yard"]
 
@@ -55,4 +55,19 @@ test "a sheet that isn't UTF-8 can't be read" with scenarios {
       stderr: "chippile: \"yard/piles.csv\": it isn't UTF-8 text\n",
     }
   })
+}
+
+const readme: Str = embed "../README.md"
+
+test "README.md's examples run as shown" with scenarios {
+  prompts = readme.lines().filter(line => line.starts_with("    $ "))
+  expect prompts.size == 3
+
+  prompt = prompts[each(0..3)]
+  command = prompt.trim_prefix("    $ tmp/main ").replace("example", "yard")
+  outcome = run_on(example_yard(), command)
+  expect (outcome.exit_code, outcome.stderr) == (0, "")
+
+  shown = outcome.stdout.lines().map(line => if line.is_empty() { "\n" } else { "    {line}\n" })
+  expect readme.contains("{prompt}\n{shown.join("")}\n")
 }
