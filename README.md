@@ -138,6 +138,11 @@ day's demand can still hold up the others. So can one that gets a single hot loa
 or that can be dug from either end and has its heat nearer the top. The cure for each is to deliver
 elsewhere.
 
+**Deep heat in one pile can keep another waiting, even with no deliveries,** and delivering elsewhere
+doesn't cure that. In one trial, the hotter pile had 20,000 t of cool chips in the way of its heat, and
+the mill needed 600 t a day. The other hot pile wasn't dug for 41 days, and reached 103.7 °C. Each day's
+orders do list the waiting pile as HOT.
+
 ### Recipes
 This recipe.csv asks for 20% aspen and 80% anything else in June, and from July on for 10% aspen, 40%
 spruce and 50% anything else:
@@ -207,10 +212,13 @@ and no end has less in the way of one. So a recipe can still give a day many ord
 ### The heat model
 The heat model is for planning, and is no substitute for probes. Each layer covers its pile's whole
 area and has one temperature, the chips are taken to be half water, and there's no freezing, boiling
-or fire. So a large delivery's core reads a few degrees cooler as one row than as a row for each truck.
-Adjust `venting_percent` until `piles` agrees with your probes. The example's rates are made up.
+or fire. Adjust `venting_percent` until `piles` agrees with your probes. The example's rates are made up.
 
-The air's temperature is all that it knows of the weather. The top of a pile is held at that
+**A delivery that's entered as one row can hide a hot pile,** since its core reads cooler than it does
+with a row for each truck. In one trial, 1,000 t peaked at 53.8 °C as one row, which gave no warning, and
+at 58.5 °C as 50 rows. Gaps of up to 8 °C were seen at the usual venting.
+
+The air's temperature is all that the model knows of the weather. The top of a pile is held at that
 temperature, and no heat goes into the ground. Its constants are round estimates:
 
 | Constant | Value | |
