@@ -68,6 +68,8 @@ order that they're dug. A pile that's over the warning is dug first, whatever th
 
     So far: 11,550.000 t delivered = 7,330.374 stored + 4,200.000 used + 19.626 decayed
 
+The commands take these options:
+
 | Option | Commands | What it does |
 |-|-|-|
 | `--policy NAME` | `orders`, `piles` | It follows this policy, and not the recommended one. |
@@ -81,8 +83,8 @@ were dug under the new policy too. For the same reason, **pass the same `--stay`
 **keep past days in demand.csv,** or the chips that were dug on them are back in the yard. To see just
 today's orders, use `--date`.
 
-The program exits with 1 for a mistake in a sheet, with 2 for a wrong command line or a file that can't be
-read, and with 3 if a report couldn't be written. A closed pipe ends it quietly, with 141.
+The program exits with 1 for a mistake in a sheet, with 2 for a wrong command line or a file that
+can't be read, and with 3 if a report couldn't be written. A closed pipe ends it quietly, with 141.
 
 ## What you enter
 A yard is a folder of five CSV sheets, or six with a recipe, in UTF-8. Masses are dry tonnes, to the
@@ -110,6 +112,8 @@ Before you type a sheet by hand, see [Slips in the sheets](#slips-in-the-sheets)
    equipment allows. The hot piles come first, in the order given under [Hot piles](#hot-piles). While
    no pile is hot, the policy chooses among the ends that any [recipe](#recipes) allows, and keeps the
    crew at one for any [stay](#the-stay).
+
+There are four policies:
 
 | Policy | Digs |
 |-|-|
